@@ -1,0 +1,209 @@
+// The new proposal. Each of its characters knows where it came from, and every change to it is made
+// here, so that none can lose that.
+import ./source { Source, Span }
+
+// A position in one of the draft's sources.
+pub data Origin { source: Size, offset: Size }
+
+// A character of the draft. One that was typed has no origin.
+pub data Glyph { char: Char, origin: Origin? = none, is_approved: Bool = false }
+
+// A change that replaces `span` with `glyphs`.
+data Step { span: Span, glyphs: List<Glyph> }
+
+pub type Draft {
+  pub readonly client: Text,
+  // A source is never changed or removed, so an origin always means the same character.
+  pub readonly sources: List<Frozen<Source>> = [],
+  pub readonly glyphs: List<Glyph> = [],
+  pub readonly clipboard: List<Glyph> = [],
+  undos: List<Step> = [],
+  redos: List<Step> = [],
+}
+  // Every borrowed character is the very one that its origin names, wherever it's waiting.
+  claim all_match(@glyphs, @sources) and all_match(@clipboard, @sources)
+  claim every step in @undos { all_match(step.glyphs, @sources) }
+  claim every step in @redos { all_match(step.glyphs, @sources) }
+
+spec fn all_match(glyphs: [Glyph], sources: [Frozen<Source>]) -> Bool {
+  every glyph in glyphs {
+    if glyph.origin is some(origin) {
+      origin.source < sources.size
+        and origin.offset < sources[origin.source].chars.size
+        and sources[origin.source].chars[origin.offset] == glyph.char
+    }
+  }
+}
+
+spec fn replaced(glyphs: [Glyph], span: Span, inserted: [Glyph]) -> [Glyph] {
+  glyphs[..span.start] + inserted + glyphs[span.end..]
+}
+
+spec fn unapproved(glyphs: [Glyph]) -> [Glyph] {
+  glyphs.map(glyph => Glyph { char: glyph.char, origin: glyph.origin, is_approved: false })
+}
+
+// Whether `glyphs` are this passage of a source, each with its own origin, and none approved.
+spec fn is_passage(glyphs: [Glyph], source: Size, passage: Span) -> Bool {
+  glyphs.size == passage.end - passage.start and every at, glyph in glyphs {
+    glyph.origin is some(origin)
+      and origin.source == source
+      and origin.offset == passage.start + at
+      and not glyph.is_approved
+  }
+}
+
+pub fn Draft.new(client: Str) -> Draft { Draft { client } }
+
+pub fn Draft.chars(self) -> List<Char> { @glyphs.map(glyph => glyph.char) }
+
+pub fn Draft.text(self) -> Text { Text.from_chars(@chars()) }
+
+// Returns the source's position in `sources`.
+pub fn Draft.add_source(edit self, take source: Source) -> Size {
+  claim result < @sources.size and @sources[result].value == old source
+  claim @sources.size >= (old @sources).size
+  claim every at, earlier in old @sources { @sources[at] == earlier }
+
+  if @sources.find_where(known => known.value == source) is some(at) { return at }
+  @sources.push(Frozen.of(source))
+  @sources.size - 1
+}
+
+// Replaces `span` with text of the user's own, which may be empty.
+pub fn Draft.write(edit self, span: Span, text: Str) {
+  require span.end <= @glyphs.size
+  claim @glyphs == replaced(old @glyphs, span, text.char_list().map(char => Glyph { char }))
+
+  @change(span, text.char_list().map(char => Glyph { char }))
+}
+
+// Replaces `span` with a passage of a source.
+pub fn Draft.borrow(edit self, span: Span, source: Size, passage: Span) {
+  require span.end <= @glyphs.size
+  require source < @sources.size and passage.end <= @sources[source].chars.size
+  claim @glyphs.size == (old @glyphs).size - span.size() + passage.size()
+  claim is_passage(@glyphs[span.start..span.start + passage.size()], source, passage)
+  claim @glyphs[..span.start] == (old @glyphs)[..span.start]
+  claim @glyphs[span.start + passage.size()..] == (old @glyphs)[span.end..]
+
+  @change(span, passage_glyphs(@sources[source].chars, source, passage))
+}
+
+pub fn Draft.copy_passage(edit self, source: Size, passage: Span) {
+  require source < @sources.size and passage.end <= @sources[source].chars.size
+  claim is_passage(@clipboard, source, passage)
+
+  @clipboard = passage_glyphs(@sources[source].chars, source, passage)
+}
+
+fn passage_glyphs(chars: [Char], source: Size, passage: Span) -> List<Glyph> {
+  require passage.end <= chars.size
+  claim is_passage(result, source, passage)
+  claim every at, glyph in result { glyph.char == chars[passage.start + at] }
+
+  List.filled_by(passage.size(), at => Glyph {
+    char: chars[passage.start + at],
+    origin: Origin { source, offset: passage.start + at },
+  })
+}
+
+pub fn Draft.copy_span(edit self, span: Span) {
+  require span.end <= @glyphs.size
+  claim @clipboard == @glyphs[span.start..span.end] and @glyphs == old @glyphs
+
+  @clipboard = copy @glyphs[span.start..span.end]
+}
+
+pub fn Draft.cut(edit self, span: Span) {
+  require span.end <= @glyphs.size
+  claim @clipboard == (old @glyphs)[span.start..span.end]
+  claim @glyphs == replaced(old @glyphs, span, [])
+
+  @copy_span(span)
+  @change(span, [])
+}
+
+// Replaces `span` with the clipboard. An approval was for the place where it was given, so it
+// doesn't come along.
+pub fn Draft.paste(edit self, span: Span) {
+  require span.end <= @glyphs.size
+  claim @glyphs == replaced(old @glyphs, span, unapproved(old @clipboard))
+
+  // A paste never adds an approval.
+  claim @glyphs.count(glyph => glyph.is_approved) <= (old @glyphs).count(glyph => glyph.is_approved)
+
+  @change(span, @clipboard.map(glyph => Glyph { ..glyph, is_approved: false }))
+}
+
+pub fn Draft.approve(edit self, span: Span) {
+  require span.end <= @glyphs.size
+  claim @glyphs.size == (old @glyphs).size and @clipboard == old @clipboard
+  claim every at, before in old @glyphs {
+    @glyphs[at] == Glyph { ..before, is_approved: before.is_approved or span.has(at) }
+  }
+
+  @change(span, @glyphs[span.start..span.end].map(glyph => Glyph { ..glyph, is_approved: true }))
+}
+
+// Takes back the last change, and returns where the text that it put back is.
+pub fn Draft.undo(edit self) -> Span? {
+  inverse = apply(edit @glyphs, try @undos.pop())
+  span = inverse.span
+  @redos.push(inverse)
+  span
+}
+
+pub fn Draft.redo(edit self) -> Span? {
+  inverse = apply(edit @glyphs, try @redos.pop())
+  span = inverse.span
+  @undos.push(inverse)
+  span
+}
+
+// Makes one undo take back the last two changes, if the last only added text after the other's.
+pub fn Draft.join_last_changes(edit self) {
+  [.., first, last] = @undos else return
+  if not last.glyphs.is_empty() or last.span.start != first.span.end { return }
+  end = last.span.end
+  @undos.pop()
+  @undos[@undos.size - 1].span.end = end
+}
+
+fn Draft.change(edit self, span: Span, take glyphs: List<Glyph>) {
+  require span.end <= @glyphs.size
+  proved require all_match(glyphs, @sources)
+
+  @undos.push(apply(edit @glyphs, Step { span, glyphs }))
+  @redos.clear()
+}
+
+// Makes the change, and returns the one that takes it back.
+fn apply(edit glyphs: List<Glyph>, take step: Step) -> Step {
+  require step.span.end <= glyphs.size
+
+  span = step.span
+  inverse = Step {
+    span: Span { start: span.start, end: span.start + step.glyphs.size },
+    glyphs: copy glyphs[span.start..span.end],
+  }
+
+  glyphs.replace_range(span.start, span.end, take step.glyphs)
+  inverse
+}
+
+// An undo brings back every character, origin and approval, and leaves the earlier changes to be
+// undone in their turn. A redo then brings back the change.
+pub fn undo_and_redo_are_exact(before: Draft, span: Span, take inserted: List<Glyph>) -> Bool {
+  require span.end <= before.glyphs.size
+  proved require all_match(inserted, before.sources)
+  claim result
+
+  var draft = copy before
+  draft.change(span, inserted)
+  after = copy draft
+  _ = draft.undo()
+  is_undone = draft.glyphs == before.glyphs and draft.undos == before.undos
+  _ = draft.redo()
+  is_undone and draft.glyphs == after.glyphs and draft.undos == after.undos
+}

@@ -1,0 +1,26 @@
+// A text that passages are borrowed from. Positions in every module count characters, not bytes.
+import ./archive { Proposal }
+
+// The characters from `start` up to, but not including, `end`.
+pub data Span { start: Size, end: Size } where start <= end
+
+pub fn Span.at(position: Size) -> Span { Span { start: position, end: position } }
+pub fn Span.size(self) -> Size { @end - @start }
+pub fn Span.is_empty(self) -> Bool { @start == @end }
+pub fn Span.has(self, position: Int) -> Bool { @start <= position < @end }
+pub fn Span.text_in(self, chars: [Char]) -> Text { Text.from_chars(chars[@start..@end]) }
+
+// `client` is none for text that was pasted from another program.
+pub data Source { client: Text?, title: Text, chars: List<Char> }
+
+pub fn Source.of(proposal: Proposal) -> Source {
+  Source { client: proposal.client, title: proposal.title, chars: proposal.text.char_list() }
+}
+
+pub fn Source.outside(text: Str) -> Source {
+  Source { client: none, title: "text pasted from another program", chars: text.char_list() }
+}
+
+pub fn Source.name(self) -> Text {
+  if @client is some(client) { "{client} / {@title}" } else { @title }
+}
