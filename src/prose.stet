@@ -1,0 +1,117 @@
+// Splits prose into words and sentences.
+import unicode
+import ./source { Span }
+
+// A line that's this long and has no full stop was probably wrapped, and isn't a title.
+const wrapped_line_size = 50
+
+const abbreviations =
+  Set.of("mr mrs ms dr prof st mt no vs approx e.g i.e".words().map(word => Text(word)))
+
+pub fn is_word_char(char: Char) -> Bool {
+  match char {
+    'a'..='z' | 'A'..='Z' | '0'..='9' | '$' | '%' => true
+    _ if Int(char) < 128 => false
+    else => unicode.is_letter(char)
+      or unicode.is_digit(char)
+      or unicode.category(char) is :currency_symbol | :nonspacing_mark | :spacing_mark
+  }
+}
+
+// Whether this is punctuation inside a word, as in 48,000 or priya@example.com.
+fn is_inner_mark(chars: [Char], at: Size) -> Bool {
+  if at == 0 or at + 1 >= chars.size { return false }
+  (before, after) = (chars[at - 1], chars[at + 1])
+  match chars[at] {
+    '.' | '@' | '_' => is_word_char(before) and is_word_char(after)
+    ',' | ':' | '/' => unicode.is_digit(before) and unicode.is_digit(after)
+    else => false
+  }
+}
+
+pub fn words(chars: [Char]) -> List<Span> {
+  var found = List<Span>(), at: Size = 0
+  while at < chars.size {
+    start = at
+    while at < chars.size and (is_word_char(chars[at]) or is_inner_mark(chars, at)) { at += 1 }
+    if at > start { found.push(Span { start, end: at }) } else { at += 1 }
+  }
+
+  found
+}
+
+// Two spellings of a word have the same key if they differ only in case.
+pub fn key(chars: [Char], word: Span) -> Text {
+  text = word.text_in(chars)
+  if text.is_ascii() { text.lower_ascii() } else { unicode.name_key(text) }
+}
+
+// The keys of the words in `span`, with a space between each two. Terms are compared in this form.
+pub fn term(chars: [Char], span: Span) -> Text {
+  part = chars[span.start..span.end]
+  words(part).map(word => key(part, word)).join(" ")
+}
+
+pub fn line_start(chars: [Char], at: Size) -> Size {
+  if chars[..at].find_last_where(char => char == '\n') is some(end) { end + 1 } else { 0 }
+}
+
+// Whether the line break at `at` is in the middle of a paragraph.
+fn is_wrap(chars: [Char], at: Size) -> Bool {
+  next = chars[at + 1..].first_where(char => char != ' ') else return false
+  line = chars[line_start(chars, at)..at]
+  if line.is_empty() or line[0] is '#' | '|' { return false }
+  unicode.is_lower(next) or (line.size >= wrapped_line_size and is_word_char(next))
+}
+
+// Whether the character at `at` is a space or a line break that ends a sentence.
+pub fn is_sentence_break(chars: [Char], at: Size) -> Bool {
+  if not chars[at].is_space() { return false }
+  if chars[at] == '\n' and not is_wrap(chars, at) { return true }
+  last =
+    chars[..at].find_last_where(char => char is not '"' | '”' | '’' | ')' | '*') else return false
+  chars[last] is '!' | '?' or (chars[last] == '.' and not ends_in_abbreviation(chars[..last]))
+}
+
+fn ends_in_abbreviation(chars: [Char]) -> Bool {
+  before = chars.find_last_where(char => not is_word_char(char) and char != '.')
+  word = Span { start: if before is some(at) { at + 1 } else { 0 }, end: chars.size }
+  is_initial = word.size() == 1 and unicode.is_upper(chars[word.start])
+  is_initial or abbreviations.has(key(chars, word))
+}
+
+// The whole of the sentence, or sentences, that `span` is in.
+pub fn sentence_around(chars: [Char], span: Span) -> Span {
+  var start = span.start, end = span.end
+  while start > 0 and not is_sentence_break(chars, start - 1) { start -= 1 }
+  while start < span.start and chars[start].is_space() { start += 1 }
+  while end < chars.size and not is_sentence_break(chars, end) { end += 1 }
+  Span { start, end }
+}
+
+// The paragraph at `position`, with the blank lines that follow it.
+pub fn paragraph_at(chars: [Char], position: Size) -> Span {
+  starts = paragraph_starts(chars)
+  next = starts.partition_point(start => start <= position)
+  Span { start: starts[next - 1], end: starts.get(next) else chars.size }
+}
+
+// Counts from 1.
+pub fn paragraph_number(chars: [Char], position: Size) -> Size {
+  paragraph_starts(chars).count(start => start <= position)
+}
+
+fn paragraph_starts(chars: [Char]) -> List<Size> {
+  var starts: List<Size> = [0], line_breaks = 0, line = 0, has_text = false
+  for at, char in chars {
+    if char == '\n' {
+      line_breaks += 1
+      line = at + 1
+    } else if not char.is_space() {
+      if has_text and line_breaks >= 2 { starts.push(line) }
+      (has_text, line_breaks) = (true, 0)
+    }
+  }
+
+  starts
+}
