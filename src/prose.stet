@@ -52,6 +52,31 @@ pub fn term(chars: [Char], span: Span) -> Text {
   words(part).map(word => key(part, word)).join(" ")
 }
 
+// `is_opening` is true where any word might have a capital, so that one says nothing about a name:
+// at the start of a sentence or of a table's cell, and anywhere in a Markdown heading.
+pub data Word { span: Span, key: Text, is_lower: Bool, is_opening: Bool }
+
+pub fn read_words(chars: [Char]) -> List<Word> {
+  var found = List<Word>(), gap_start: Size = 0, is_heading = false
+  for span in words(chars) {
+    var is_opening = found.is_empty()
+    for at in gap_start..span.start {
+      if chars[at] == '\n' { is_heading = false }
+      if chars[at] == '#' and (at == 0 or chars[at - 1] == '\n') { is_heading = true }
+      if chars[at] == '|' or is_sentence_break(chars, at) { is_opening = true }
+    }
+
+    // A script that has no capitals isn't lower case, since any of its words may be a name.
+    letters = chars[span.start..span.end]
+    is_lower = letters.any(char => unicode.is_lower(char))
+      and not letters.any(char => unicode.is_upper(char))
+    found.push(Word { span, key: key(chars, span), is_lower, is_opening: is_opening or is_heading })
+    gap_start = span.end
+  }
+
+  found
+}
+
 pub fn line_start(chars: [Char], at: Size) -> Size {
   if chars[..at].find_last_where(char => char == '\n') is some(end) { end + 1 } else { 0 }
 }

@@ -29,6 +29,13 @@ expect sentence_of("Title\nIt^ costs 3.5 times\nthat\n- item") == "It^ costs 3.5
 expect sentence_of("{"word ".repeat(10)}in^\nLeeds. Next").ends_with("in^\nLeeds.")
 expect sentence_of("# {"word ".repeat(10)}\nLeeds^\n\nnext") == "Leeds^"
 
+test "a word opens a sentence, a cell or a heading" {
+  found = read_words("# Big Plan\nWe like Dr. Nair. | One two | Three".char_list())
+  openers = found.filter(word => word.is_opening).map(word => word.key)
+  expect openers == ["big", "plan", "we", "one", "three"]
+  expect found.filter(word => word.is_lower).map(word => word.key) == ["like", "two"]
+}
+
 test "paragraphs are separated by blank lines" {
   chars = "\n\nOne\nline\n \n\n  Two".char_list()
   expect paragraph_at(chars, 7).text_in(chars) == "\n\nOne\nline\n \n\n"
