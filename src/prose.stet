@@ -1,12 +1,10 @@
 // Splits prose into words and sentences.
 import unicode
+import ./english
 import ./source { Span }
 
 // A line that's this long and has no full stop was probably wrapped, and isn't a title.
 const wrapped_line_size = 50
-
-const abbreviations =
-  Set.of("mr mrs ms dr prof st mt no vs approx e.g i.e".words().map(word => Text(word)))
 
 pub fn is_word_char(char: Char) -> Bool {
   match char {
@@ -102,7 +100,7 @@ fn ends_in_abbreviation(chars: [Char]) -> Bool {
   before = chars.find_last_where(char => not is_word_char(char) and char != '.')
   word = Span { start: if before is some(at) { at + 1 } else { 0 }, end: chars.size }
   is_initial = word.size() == 1 and unicode.is_upper(chars[word.start])
-  is_initial or abbreviations.has(key(chars, word))
+  is_initial or english.abbreviations.has(key(chars, word))
 }
 
 // The whole of the sentence, or sentences, that `span` is in.

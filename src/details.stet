@@ -1,0 +1,119 @@
+// Picks out the details of a source that would be out of place in another client's proposal.
+import unicode
+import ./english
+import ./lexicon { Lexicon }
+import ./prose { Word }
+import ./source { Source, Span }
+
+pub table Kind | description: Str {
+  name         | "a name or place"
+  figure       | "a figure or date"
+  jargon       | "a word peculiar to one client"
+}
+
+pub data Detail { span: Span, kind: Kind }
+
+// An ordinary word is a client's own if no other client uses it, and that one does this often.
+const min_jargon_count = 3
+const min_jargon_size = 3
+
+// What may come between two words of one name or figure.
+const joiners: List<Text> = [" ", "\u{a0}", "\n", "-", "–", "'", "’", "&", " & ", ". "]
+
+// Returns the suspect details in order, for a proposal that's being written for `new_client`.
+pub fn find(source: Source, lexicon: Lexicon, new_client: Str) -> List<Detail> {
+  if source.client is some(client) and is_same_client(client, new_client) { return [] }
+  candidates(source, lexicon).filter(detail => {
+    term = prose.term(source.chars, detail.span)
+
+    // Nobody knows whose outside text is, so it's suspect only where it echoes a past proposal.
+    not lexicon.is_shared_by_all(term)
+      and (source.client is not none or echoes_another_client(term, lexicon, new_client))
+  })
+}
+
+pub fn is_same_client(first: Str, second: Str) -> Bool {
+  unicode.name_key(first) == unicode.name_key(second)
+}
+
+fn echoes_another_client(term: Str, lexicon: Lexicon, new_client: Str) -> Bool {
+  is_echo(term, lexicon, new_client)
+    or term.split(' ').any(word => is_echo(word, lexicon, new_client))
+}
+
+fn is_echo(term: Str, lexicon: Lexicon, new_client: Str) -> Bool {
+  not lexicon.is_shared_by_all(term)
+    and lexicon.users(term).any(client => not is_same_client(client, new_client))
+}
+
+// Returns every name, figure and piece of jargon, whoever else uses it.
+fn candidates(source: Source, lexicon: Lexicon) -> List<Detail> {
+  chars = source.chars[..]
+  client_name = Set.of(prose.read_words((source.client else "").char_list()).map(word => word.key))
+  var found = List<Detail>()
+  for word in prose.read_words(chars) {
+    kind = kind_of(chars, word, lexicon, client_name.has(word.key)) else continue
+    if edit found.last() is some(last) and continues(chars, last, word.span, kind) {
+      last.span = Span { start: last.span.start, end: word.span.end }
+    } else {
+      found.push(Detail { span: word.span, kind })
+    }
+  }
+
+  found
+}
+
+fn kind_of(chars: [Char], word: Word, lexicon: Lexicon, is_in_client_name: Bool) -> Kind? {
+  if is_address(word.key) { return :name }
+  if is_list_number(chars, word) { return none }
+  if is_figure(word) { return :figure }
+  if not word.is_lower and not word.is_opening and word.key != "i" { return :name }
+  if english.common_words.has(word.key) { return none }
+
+  // A capital that opens a sentence proves nothing, so go by how the word is written elsewhere.
+  usage = lexicon.usage(word.key)
+  if not word.is_lower and (is_in_client_name or usage.is_name or not usage.is_ever_lower) {
+    return :name
+  }
+
+  is_stressed = is_in_client_name or usage.count >= min_jargon_count
+  if usage.client_count == 1 and is_stressed and word.span.size() >= min_jargon_size {
+    :jargon
+  } else {
+    none
+  }
+}
+
+// An e-mail address or a web site, but not "e.g" or "3.50".
+fn is_address(key: Str) -> Bool {
+  (_, some(ending)) = key.cut_last('.') else return key.has('@')
+  ending.size >= 2 and key[0].is_letter() and ending.bytes.all(byte => byte.is_letter())
+}
+
+fn is_list_number(chars: [Char], word: Word) -> Bool {
+  word.is_opening
+    and word.key.size <= 2
+    and word.key.to_int() is not none
+    and chars.get(word.span.end) is some('.' | ')')
+}
+
+fn is_figure(word: Word) -> Bool {
+  is_month = english.months.has(word.key) and not word.is_lower
+  is_month or english.number_words.has(word.key) or word.key.char_list().any(char => {
+    unicode.is_digit(char) or char == '%' or unicode.category(char) is :currency_symbol
+  })
+}
+
+// Whether the word belongs to the detail before it, as York does to New, and March to 14.
+fn continues(chars: [Char], last: Detail, word: Span, kind: Kind) -> Bool {
+  if kind != last.kind or kind is :jargon { return false }
+  gap = Span { start: last.span.end, end: word.start }
+  for at in gap.start..gap.end {
+    if prose.is_sentence_break(chars, at) { return false }
+  }
+
+  // The second test is for names such as Stoke-on-Trent.
+  between = gap.text_in(chars)
+  joiners.has(between)
+    or (between.starts_with("-") and between.ends_with("-") and not between.has(' '))
+}

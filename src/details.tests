@@ -1,0 +1,70 @@
+import ./archive { Proposal }
+
+const other =
+  "We will plan the new project in 2026. Brightline has read the contract. Training helps."
+
+fn proposal(client: Str, text: Str) -> Proposal { Proposal { client, title: "bid.txt", text } }
+
+fn lit_in(source: Source, acme: Str, new_client: Str) -> List<Text> {
+  lexicon = Lexicon.learn([proposal("Acme Dairy", acme), proposal("Birch", other)])
+  find(source, lexicon, new_client).map(detail => detail.span.text_in(source.chars))
+}
+
+// Returns the details of a proposal for Acme Dairy, when the only other one is `other`.
+fn lit(text: Str) -> List<Text> {
+  lit_in(Source.of(proposal("Acme Dairy", text)), text, "Harbor")
+}
+
+test "names and places" {
+  expect lit("We will meet Dr. Priya O'Neil in Stoke-on-Trent.")
+    == ["Dr. Priya O'Neil", "Stoke-on-Trent"]
+  expect lit("In New York, Ware & Sons use iPads. Leeds too.")
+    == ["New York", "Ware & Sons", "iPads", "Leeds"]
+  expect lit("We cover Acme's sites in 東京, e.g. at acme.example")
+    == ["Acme", "東京", "acme.example"]
+  expect lit("For Priya\nLeeds") == ["Priya", "Leeds"]
+}
+
+test "figures and dates" {
+  expect lit("It's £1.2 million, or 12% by 14 March 2026.")
+    == ["£1.2 million", "12%", "14 March 2026"]
+  expect lit("We have forty-two vans at LS1 4AP, and may add one.") == ["forty-two", "LS1 4AP"]
+  expect lit("7. We need 7.") == ["7"]
+}
+
+test "a term that every client has is left alone, unless it's part of a longer name" {
+  expect lit("We are BRIGHTLINE, in 2026, with a New Project.").is_empty()
+  expect lit("We are on New Street.") == ["New Street"]
+}
+
+test "a capital that opens a sentence or is in a heading needs other evidence" {
+  expect lit("# Our Routes\nDrivers know routes. However, drivers vary.").is_empty()
+  expect lit("Reading comes first. We are reading up on Reading.")
+    == ["Reading", "reading", "Reading"]
+  expect lit("Bath is first. We take Bath.") == ["Bath", "Bath"]
+}
+
+test "an ordinary word is lit if only one client uses it, and often or in its name" {
+  expect lit("A tanker, a tanker, a tanker, a van, a van, a dairy.")
+    == ["tanker", "tanker", "tanker", "dairy"]
+  expect lit("A plan, a plan, a plan, because because because.").is_empty()
+}
+
+test "the new client's own proposals have no leftovers" {
+  text = "We open in Leeds."
+  expect lit_in(Source.of(proposal("Acme Dairy", text)), text, "acme dairy").is_empty()
+}
+
+test "outside text is lit only where it echoes an earlier client" {
+  pasted = Source.outside("See Brightline in Hull, or Greater Leeds, for £5 or £6.")
+  expect lit_in(pasted, "We are Brightline, in Leeds, for £5.", "Harbor") == ["Greater Leeds", "£5"]
+}
+
+test "details are in order, and don't overlap" (text: Text) {
+  source = Source.of(proposal("Acme Dairy", text))
+  var end = 0
+  for detail in find(source, Lexicon.learn([proposal("Birch", other)]), "Harbor") {
+    expect end <= detail.span.start < detail.span.end <= source.chars.size
+    end = detail.span.end
+  }
+}
