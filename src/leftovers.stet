@@ -1,0 +1,109 @@
+// Finds the details in a draft that still belong to an earlier client.
+import ./details { Detail }
+import ./draft { Draft, Glyph, Origin }
+import ./lexicon { Lexicon }
+import ./prose
+import ./source { Span }
+
+// `span` is in the draft. It's what remains of `detail`, which is in the source that `origin`
+// names.
+pub data Leftover { span: Span, origin: Origin, detail: Detail }
+
+// A Finder serves one draft, and remembers the details of each of its sources.
+pub type Finder { pub readonly lexicon: Frozen<Lexicon>, details: List<Frozen<List<Detail>>> = [] }
+
+pub fn Finder.new(take lexicon: Lexicon) -> Finder { Finder { lexicon: Frozen.of(lexicon) } }
+
+// Returns the leftovers in order.
+pub fn Finder.find(edit self, draft: Draft) -> List<Leftover> {
+  // A term that every client has is never a leftover, even if an edit made it out of one that was.
+  claim every leftover in result {
+    not @lexicon.is_shared_by_all(prose.term(draft.chars(), leftover.span))
+  }
+
+  for source in draft.sources[@details.size..] {
+    @details.push(Frozen.of(details.find(source.value, @lexicon.value, draft.client)))
+  }
+
+  chars = draft.chars()
+  @trace_words(draft, chars).filter(leftover => {
+    not @lexicon.is_shared_by_all(prose.term(chars, leftover.span))
+  })
+}
+
+fn Finder.trace_words(self, draft: Draft, chars: [Char]) -> List<Leftover> {
+  var found = List<Leftover>(), previous: Leftover? = none
+  for word in prose.words(chars) {
+    current = @trace_word(draft, chars, word)
+    if current is some(next) {
+      if previous is some(earlier) and is_same_occurrence(chars, earlier, next) {
+        found[found.size - 1].span.end = word.end
+      } else {
+        found.push(next)
+      }
+    }
+
+    previous = current
+  }
+
+  found
+}
+
+// Whether two neighboring words are parts of one detail, and not two copies of it.
+fn is_same_occurrence(chars: [Char], first: Leftover, second: Leftover) -> Bool {
+  first.origin.source == second.origin.source
+    and first.detail == second.detail
+    and first.origin.offset < second.origin.offset
+    and chars[first.span.end..second.span.start].count(char => char == '\n') <= 1
+}
+
+// Edits can put pieces of several sources in one word, and any of them can make it a leftover.
+fn Finder.trace_word(self, draft: Draft, chars: [Char], word: Span) -> Leftover? {
+  glyphs = draft.glyphs[word.start..word.end]
+  for at, glyph in glyphs {
+    if glyph.is_approved or (at > 0 and follows_on(glyphs[at - 1], glyph)) { continue }
+    origin = glyph.origin else continue
+    detail = @detail_at(origin) else continue
+    original = word_at(draft.sources[origin.source].chars, detail.span, origin.offset) else continue
+    if not is_rewritten(glyphs, prose.key(chars, word), original) {
+      return Leftover { span: word, origin, detail }
+    }
+  }
+
+  none
+}
+
+// Whether the second glyph has nothing to add to what the first has shown.
+fn follows_on(first: Glyph, second: Glyph) -> Bool {
+  origin = first.origin else return false
+  not first.is_approved
+    and prose.is_word_char(first.char)
+    and second.origin == Origin { ..origin, offset: origin.offset + 1 }
+}
+
+fn Finder.detail_at(self, origin: Origin) -> Detail? {
+  known = @details[origin.source].value[..]
+  detail = try known.get(known.partition_point(each => each.span.end <= origin.offset))
+  if detail.span.has(origin.offset) { detail } else { none }
+}
+
+// Returns the key of the word at `offset`, which is inside `within`.
+fn word_at(chars: [Char], within: Span, offset: Size) -> Text? {
+  part = chars[within.start..within.end]
+  prose.key(part, try prose.words(part).first_where(word => word.has(offset - within.start)))
+}
+
+// A word counts as replaced once something has been typed in it and something of the original has
+// gone. So a stray key or a stray Backspace doesn't put its light out.
+fn is_rewritten(glyphs: [Glyph], key: Str, original: Str) -> Bool {
+  glyphs.any(glyph => glyph.origin is none) and not has_in_order(key, original)
+}
+
+fn has_in_order(text: Str, wanted: Str) -> Bool {
+  var matched: Size = 0
+  for byte in text.bytes {
+    if wanted.get(matched) == byte { matched += 1 }
+  }
+
+  matched == wanted.size
+}

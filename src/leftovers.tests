@@ -1,0 +1,126 @@
+import ./archive { Proposal }
+import ./source { Source }
+
+const acme = Proposal {
+  client: "Acme",
+  title: "bid.txt",
+  text: "we see Leeds and New Yorker for £48,000 in 2026",
+}
+
+const birch = Proposal { client: "Birch", title: "bid.txt", text: "we see the new York for 2026" }
+const older = Proposal { client: "Acme", title: "old.txt", text: "the york" }
+
+type Desk { draft: Draft, finder: Finder }
+
+// Begins with all of Acme's proposal in the draft.
+fn Desk.new() -> Desk {
+  var draft = Draft.new("Harbor")
+  source = draft.add_source(Source.of(acme))
+  draft.borrow(Span.at(0), source, Span { start: 0, end: acme.text.char_count() })
+  Desk { draft, finder: Finder.new(Lexicon.learn([acme, birch, older])) }
+}
+
+fn span_in(text: Str, part: Str) -> Span {
+  start = text.cut_text(part).0.char_count()
+  Span { start, end: start + part.char_count() }
+}
+
+fn Desk.span(self, part: Str) -> Span { span_in(@draft.text(), part) }
+
+fn Desk.lit(edit self) -> List<Text> {
+  chars = @draft.chars()
+  @finder.find(@draft).map(leftover => leftover.span.text_in(chars))
+}
+
+fn lit_after(part: Str, typed: Str) -> List<Text> {
+  var desk = Desk.new()
+  desk.draft.write(desk.span(part), typed)
+  desk.lit()
+}
+
+test "a borrowed detail is lit, and the same word typed by hand isn't" {
+  expect lit_after("we", "Leeds") == ["Leeds", "New Yorker", "£48,000"]
+  expect lit_after("Leeds", "Leeds") == ["New Yorker", "£48,000"]
+}
+
+test "a detail goes out when it's rewritten, even if some of its characters stay" {
+  expect lit_after("eeds", "ondon") == ["New Yorker", "£48,000"]
+  expect lit_after("48", "52") == ["Leeds", "New Yorker"]
+  expect lit_after("New", "Old") == ["Leeds", "Yorker", "£48,000"]
+}
+
+test "a slip doesn't put a detail out" {
+  expect lit_after("ds", "")[0] == "Lee"
+  expect lit_after("ds", "ds")[0] == "Leeds"
+  expect lit_after("ds", "xds")[0] == "Leexds"
+  expect lit_after(" L", "L")[0] == "seeLeeds"
+}
+
+test "what an edit leaves isn't lit if every client has it" {
+  expect lit_after("Yorker", "Forest") == ["Leeds", "£48,000"]
+  var desk = Desk.new()
+  desk.draft.write(desk.span("New "), "")
+  desk.draft.write(desk.span("er"), "")
+  expect desk.lit() == ["Leeds", "£48,000"]
+}
+
+test "an approval covers one occurrence, and not one that's pasted later" {
+  var desk = Desk.new()
+  desk.draft.approve(desk.span("Leeds"))
+  expect desk.lit() == ["New Yorker", "£48,000"]
+  desk.draft.copy_span(desk.span("Leeds "))
+  desk.draft.paste(Span.at(0))
+  desk.draft.paste(Span.at(0))
+  expect desk.lit() == ["Leeds", "Leeds", "New Yorker", "£48,000"]
+}
+
+test "an approved word doesn't shelter a detail that's pasted into it" {
+  var desk = Desk.new()
+  desk.draft.approve(desk.span("Leeds"))
+  desk.draft.borrow(Span.at(desk.span("Leeds").end), 0, span_in(acme.text, "Leeds"))
+  expect desk.lit()[0] == "LeedsLeeds"
+}
+
+type Move = write(Bool) | borrow | cut | paste | approve | undo | redo
+
+test "whatever is done, just the right things are lit" (moves: List<(Move, u8, u8)>) {
+  var desk = Desk.new()
+  for (move, place, size) in moves {
+    start = place % (desk.draft.glyphs.size + 1)
+    span = Span { start, end: min(start + size % 12, desk.draft.glyphs.size) }
+    match move {
+      :write(is_space) => desk.draft.write(span, if is_space { " " } else { "q" })
+      :borrow => desk.draft.borrow(span, 0, Span { start: size % 8, end: 12 + size % 20 })
+      :cut => desk.draft.cut(span)
+      :paste => desk.draft.paste(span)
+      :approve => desk.draft.approve(span)
+      :undo => _ = desk.draft.undo()
+      :redo => _ = desk.draft.redo()
+    }
+  }
+
+  found = desk.finder.find(desk.draft)
+  glyphs = desk.draft.glyphs
+
+  // Each "Leeds" that's whole and not approved is lit.
+  leeds = List.filled_by(5, at => Glyph {
+    char: "Leeds".char_list()[at],
+    origin: Origin { source: 0, offset: 7 + at },
+  })
+
+  for at in 0..glyphs.size {
+    if glyphs[at..].first_items(5) == leeds { expect found.any(leftover => leftover.span.has(at)) }
+  }
+
+  var end = 0
+  for leftover in found {
+    text = leftover.span.text_in(desk.draft.chars())
+    expect not ["we", "see", "new", "york", "for", "2026"].has(text.lower_ascii())
+    expect glyphs[leftover.span.start..leftover.span.end].any(glyph => {
+      glyph.origin == leftover.origin and not glyph.is_approved
+    })
+
+    expect end <= leftover.span.start
+    end = leftover.span.end
+  }
+}
