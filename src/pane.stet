@@ -114,6 +114,11 @@ pub fn Pane.selection(self) -> Span {
   Span { start: min(@anchor, @cursor), end: max(@anchor, @cursor) }
 }
 
+// What Copy and Cut act on: the selection, or if there's none, the paragraph at the cursor.
+pub fn Pane.passage(self) -> Span {
+  if @anchor == @cursor { prose.paragraph_at(@chars.value, @cursor) } else { @selection() }
+}
+
 pub fn Pane.select(edit self, span: Span) {
   @anchor = span.start
   @move_to(span.end, extends: true)

@@ -1,0 +1,130 @@
+// A draft with a cursor in it, and its leftovers, which are found again after every change.
+import ./archive
+import ./draft { Draft }
+import ./leftovers { Finder, Leftover }
+import ./lexicon { Lexicon }
+import ./pane { Pane }
+import ./prose
+import ./source { Source, Span }
+
+pub type Editor {
+  pub readonly draft: Draft,
+  pub readonly finder: Finder,
+  pub readonly leftovers: List<Leftover> = [],
+  pub pane: Pane,
+  // Where the cursor was left, if the last change typed part of a word.
+  typing_at: Size? = none,
+}
+
+pub fn Editor.new(take draft: Draft, take lexicon: Lexicon) -> Editor {
+  var editor = Editor { draft, finder: Finder.new(lexicon), pane: Pane.new([]) }
+  editor.refresh(0)
+  editor
+}
+
+fn Editor.refresh(edit self, cursor: Size) {
+  @leftovers = @finder.find(@draft)
+  @pane.set_text(@draft.chars(), Span.at(cursor))
+  @typing_at = none
+}
+
+// Replaces the selection with text of the user's own.
+pub fn Editor.write(edit self, text: Str) {
+  span = @pane.selection()
+  if span.is_empty() and text.is_empty() { return }
+  @draft.write(span, text)
+  @refresh(span.start + text.char_count())
+}
+
+// A word is undone as a whole, along with the space after it.
+pub fn Editor.type_char(edit self, char: Char) {
+  continues = @typing_at is some(at) and @pane.selection() == Span.at(at)
+  @write("{char}")
+  if continues { @draft.join_last_changes() }
+  if not char.is_space() { @typing_at = @pane.cursor }
+}
+
+// Erases the selection, or if there's none, what the motion passes over.
+pub fn Editor.erase(edit self, motion: pane.Motion) {
+  if @pane.selection().is_empty() { @pane.move(motion, extends: true) }
+  @write("")
+}
+
+pub fn Editor.copy_selection(edit self) {
+  span = @pane.passage()
+  if not span.is_empty() { @draft.copy_span(span) }
+}
+
+pub fn Editor.cut(edit self) {
+  span = @pane.passage()
+  if span.is_empty() { return }
+  @draft.cut(span)
+  @refresh(span.start)
+}
+
+pub fn Editor.paste(edit self) {
+  if @draft.clipboard.is_empty() { return }
+  span = @pane.selection()
+  @draft.paste(span)
+  @refresh(span.start + @draft.clipboard.size)
+}
+
+// Replaces the selection with a passage of the source, and leaves the clipboard alone.
+pub fn Editor.borrow(edit self, source: Source, passage: Span) {
+  if passage.is_empty() { return }
+  span = @pane.selection()
+  added = @draft.add_source(source)
+  @draft.borrow(span, added, passage)
+  @refresh(span.start + passage.size())
+}
+
+// Text from the terminal's own clipboard becomes a source by itself.
+pub fn Editor.paste_outside(edit self, text: Str) {
+  source = Source.outside(archive.with_plain_line_breaks(text))
+  @borrow(source, Span { start: 0, end: source.chars.size })
+}
+
+pub fn Editor.undo(edit self) {
+  if @draft.undo() is some(span) { @refresh(span.end) }
+}
+
+pub fn Editor.redo(edit self) {
+  if @draft.redo() is some(span) { @refresh(span.end) }
+}
+
+// The leftover that's selected, or that the cursor is in or next to.
+pub fn Editor.current_leftover(self) -> Leftover? {
+  selection = @pane.selection()
+  leftover = try @leftovers.first_where(each => selection.end <= each.span.end)
+  if leftover.span.start <= selection.start { leftover } else { none }
+}
+
+// Selects the next leftover, so that typing replaces it. After the last comes the first.
+pub fn Editor.select_next(edit self) {
+  next =
+    @leftovers.first_where(each => each.span.end > @pane.selection().end) else @leftovers.first()
+  if next is some(leftover) { @pane.select(leftover.span) }
+}
+
+// Returns false if the cursor isn't at a leftover.
+pub fn Editor.approve(edit self) -> Bool {
+  leftover = @current_leftover() else return false
+  @draft.approve(leftover.span)
+  @refresh(leftover.span.end)
+  true
+}
+
+// Says where the character at the cursor came from, if it was borrowed.
+pub fn Editor.whereabouts(self) -> Text? {
+  if @current_leftover() is some(leftover) {
+    return "{leftover.detail.kind.description}, from {@place_of(leftover.origin)}"
+  }
+
+  glyph = try (@draft.glyphs.get(@pane.cursor) else @draft.glyphs.last())
+  "{if glyph.is_approved { "approved, " } else { "" }}from {@place_of(try glyph.origin)}"
+}
+
+pub fn Editor.place_of(self, origin: draft.Origin) -> Text {
+  source = @draft.sources[origin.source]
+  "{source.value.name()}, paragraph {prose.paragraph_number(source.chars, origin.offset)}"
+}
