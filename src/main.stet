@@ -1,4 +1,4 @@
-// leftovers PAST
+// leftovers PAST --client NAME
 //
 // Edits a new proposal, and lights up the details in it that belonged to an earlier client.
 import cli
@@ -8,13 +8,17 @@ import terminal
 import extra/term_ui as ui
 import ./app { App }
 import ./archive { Archive }
+import ./draft { Draft }
 import ./view
 
 // Edits a proposal, and lights up what's left over from earlier clients. PAST has a folder of .txt
 // or .md proposals for each client.
-data Options { past: cli.File }
+data Options {
+  past: cli.File,
+  client: Text,  // who the new proposal is for
+}
 
-Options is cli.Cli { past as "PAST" }
+Options is cli.Cli { past as "PAST", client as "--client NAME" }
 
 // How long the program has to finish after a signal such as SIGTERM.
 const time_to_stop = 5s
@@ -48,7 +52,7 @@ fn run_on_screen(edit app: App) -> ui.Ending {
 }
 
 fn run(options: Options) -> u8 {
-  var app = App.new(load_archive(options.past.path()))
+  var app = App.new(load_archive(options.past.path()), Draft.new(options.client))
   match run_on_screen(edit app) {
     :quit => 0
     :interrupted => 130

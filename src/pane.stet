@@ -124,6 +124,8 @@ pub fn Pane.select(edit self, span: Span) {
   @move_to(span.end, extends: true)
 }
 
+pub fn Pane.select_all(edit self) { @select(Span { start: 0, end: @chars.value.size }) }
+
 pub fn Pane.move_to(edit self, position: Size, extends: Bool) {
   require position <= @chars.value.size
 

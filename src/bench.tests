@@ -1,0 +1,64 @@
+// Runs the real view with no terminal, for the tests of each screen.
+import extra/term_ui as ui
+import extra/tui { Frame }
+import ./app { App }
+import ./archive { Archive, Proposal }
+import ./draft { Draft }
+import ./paint
+import ./view
+
+pub const up = "\x1b[A"
+pub const down = "\x1b[B"
+pub const right = "\x1b[C"
+pub const left = "\x1b[D"
+pub const escape = "\x1b"
+
+const acme_text = """
+  Brightline will route your vans.
+
+  We start in Leeds on 14 March. The Leeds depot pays £48,000 to Brightline.
+
+  """
+
+pub fn ctrl(letter: u8) -> Text { "{Char(letter & 0x1f)}" }
+
+pub fn pasted(text: Str) -> Text { "\x1b[200~{text}\x1b[201~" }
+
+pub fn sample_archive() -> Archive {
+  Archive {
+    proposals: [
+      Proposal { client: "Acme", title: "vans.txt", text: acme_text },
+      Proposal { client: "Birch", title: "clinics.txt", text: "Brightline will start in Hull." },
+    ],
+  }
+}
+
+pub data Bench { app: App, session: ui.Session, frame: Frame }
+
+pub fn Bench.new(take archive: Archive = sample_archive(), size: (Int, Int) = (100, 24)) -> Bench {
+  app = App.new(archive, Draft.new("Harbor"))
+  var bench = Bench { app, session: ui.Session.new(size), frame: Frame.new(size) }
+  bench.render()
+  bench
+}
+
+pub fn Bench.render(edit self) {
+  @frame = @session.render((edit provider) => with ui.View = edit provider { view.show(edit @app) })
+}
+
+pub fn Bench.press(edit self, keys: Str) {
+  @session.send_keys(keys)
+  @render()
+}
+
+pub fn Bench.shows(self, text: Str) -> Bool { @frame.text().contains(text) }
+
+pub fn Bench.text(self) -> Text { @app.editor.draft.text() }
+
+// The text that's lit on the screen, between the title bar and the last two lines.
+pub fn Bench.lit(self) -> List<Text> {
+  rows = @frame.runs()
+  rows[1..rows.size - 2].flat_map(runs => runs.filter_map(run => {
+    if run.style.background == paint.lit.background { run.text } else { none }
+  }))
+}

@@ -1,0 +1,55 @@
+// What each key does while the user is editing.
+import extra/tui { Event, Key }
+import ./app { Command }
+import ./pane { Motion }
+
+pub fn command_for(event: Event) -> Command? {
+  if event is :paste(text) { return :paste_outside(text) }
+  :key(key, mods) = event else return none
+
+  // Some terminals keep Ctrl with an arrow for themselves, and some keep Alt, so either will do.
+  is_long = mods.has_ctrl or mods.has_alt
+  if motion_for(key, is_long) is some(motion) {
+    return if mods.has_shift { :extend(motion) } else { :move(motion) }
+  }
+
+  match key {
+    :char(char) if mods is :plain => :type_char(char)
+    :char(char) if mods is :ctrl => control_command(char)
+    :enter => :type_char('\n')
+    :backspace => :erase(if is_long { :word_left } else { :left })
+    :delete => :erase(if is_long { :word_right } else { :right })
+    else => none
+  }
+}
+
+table motion_for(key: Key, is_long: Bool) -> Motion? {
+  :left      | false => :left
+  :left      | true  => :word_left
+  :right     | false => :right
+  :right     | true  => :word_right
+  :up        | false => :up
+  :up        | true  => :paragraph_up
+  :down      | false => :down
+  :down      | true  => :paragraph_down
+  :home      | false => :row_start
+  :home      | true  => :text_start
+  :end       | false => :row_end
+  :end       | true  => :text_end
+  :page_up   | _     => :page_up
+  :page_down | _     => :page_down
+  _          | _     => none
+}
+
+table control_command(char: Char) -> Command? {
+  'a'  => :select_all
+  'c'  => :copy_text
+  'x'  => :cut
+  'v'  => :paste
+  'z'  => :undo
+  'y'  => :redo
+  'w'  => :erase(:word_left)
+  'n'  => :next_leftover
+  'k'  => :approve
+  else => none
+}
