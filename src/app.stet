@@ -1,15 +1,19 @@
 // The state of the interface, and what the user can do to it. There are no ports here.
-import ./archive { Archive }
+import ./archive { Archive, Proposal }
+import ./details { Detail }
 import ./draft { Draft }
 import ./editor { Editor }
 import ./lexicon { Lexicon }
-import ./pane { Motion }
+import ./pane { Motion, Pane }
+import ./picker { Picker }
+import ./source { Source }
 
 pub type Command =
   | move(Motion)
   | extend(Motion)
   | select_all
   | type_char(Char)
+  | enter
   | erase(Motion)
   | copy_text
   | cut
@@ -19,10 +23,21 @@ pub type Command =
   | redo
   | next_leftover
   | approve
+  | open
+  | switch_pane
+  | close_past
+
+// A past proposal that's open beside the draft. `details` are what would be lit if it were
+// borrowed.
+pub data Past { source: Frozen<Source>, details: Frozen<List<Detail>>, pane: Pane, has_focus: Bool }
+
+pub type Screen = editing | picking(Picker)
 
 pub data App {
   archive: Frozen<Archive>,
   editor: Editor,
+  past: Past? = none,
+  screen: Screen = :editing,
   // A message that stays until the next command.
   notice: Text = "",
 }
@@ -32,27 +47,87 @@ pub fn App.new(take archive: Archive, take draft: Draft) -> App {
   App { archive: Frozen.of(archive), editor }
 }
 
+pub fn App.is_in_past(self) -> Bool { @past is some(past) and past.has_focus }
+
+pub fn App.focus_past(edit self, has_focus: Bool) {
+  if edit @past is some(past) { past.has_focus = has_focus }
+}
+
+pub fn App.focused_pane(self) -> edit Pane {
+  if edit @past is some(past) and past.has_focus { past.pane } else { @editor.pane }
+}
+
+pub fn App.details_of(self, source: Source) -> List<Detail> {
+  details.find(source, @editor.finder.lexicon.value, @editor.draft.client)
+}
+
+pub fn App.open(edit self, proposal: Proposal) {
+  source = Source.of(proposal)
+  @past = Past {
+    details: Frozen.of(@details_of(source)),
+    pane: Pane.new(source.chars),
+    source: Frozen.of(source),
+    has_focus: true,
+  }
+
+  @screen = :editing
+}
+
 pub fn App.run(edit self, command: Command) {
   @notice.clear()
+  if @is_in_past() and command is :type_char(_) | :erase(_) | :cut {
+    return @notice.add("A past proposal can't be changed. Tab goes to the draft.")
+  }
+
+  if command is :paste | :paste_outside(_) | :next_leftover | :approve { @focus_past(false) }
   match command {
-    :move(motion) => @editor.pane.move(motion, extends: false)
-    :extend(motion) => @editor.pane.move(motion, extends: true)
-    :select_all => @editor.pane.select_all()
+    :move(motion) => @focused_pane().move(motion, extends: false)
+    :extend(motion) => @focused_pane().move(motion, extends: true)
+    :select_all => @focused_pane().select_all()
     :type_char(char) => @editor.type_char(char)
+    :enter => if @is_in_past() { @borrow() } else { @editor.type_char('\n') }
     :erase(motion) => @editor.erase(motion)
-    :copy_text => @editor.copy_selection()
+    :copy_text => @copy_text()
     :cut => @editor.cut()
     :paste => @editor.paste()
     :paste_outside(text) => @editor.paste_outside(text)
     :undo => @editor.undo()
     :redo => @editor.redo()
-    :next_leftover => if @editor.leftovers.is_empty() {
-      @notice = "Nothing is lit."
-    } else {
-      @editor.select_next()
-    }
+    :next_leftover => if not @editor.select_next() { @notice = "Nothing is lit." }
     :approve => if not @editor.approve() {
       @notice = "The cursor isn't at a leftover. Ctrl-N finds the next."
     }
+    :open => @screen = :picking(Picker {})
+    :switch_pane => if @past is none {
+      @screen = :picking(Picker {})
+    } else {
+      @focus_past(not @is_in_past())
+    }
+    :close_past => if @is_in_past() { @past = none }
   }
+}
+
+fn App.copy_text(edit self) {
+  if @past is some(past) and past.has_focus {
+    @editor.copy_passage(past.source.value, past.pane.passage())
+  } else {
+    @editor.copy_selection()
+  }
+
+  @notice = "Copied. Ctrl-V pastes it in the draft."
+}
+
+// Moves on afterwards, so that each Enter takes one more paragraph.
+fn App.borrow(edit self) {
+  edit past = @past else return
+  passage = past.pane.passage()
+  if not past.pane.selection().is_empty() {
+    @editor.borrow(past.source.value, passage)
+  } else if past.pane.cursor < past.source.chars.size {
+    @editor.borrow_paragraph(past.source.value, passage)
+  } else {
+    @notice = "That's the end of this proposal."
+  }
+
+  past.pane.move_to(passage.end, extends: false)
 }

@@ -32,6 +32,12 @@ pub fn find(source: Source, lexicon: Lexicon, new_client: Str) -> List<Detail> {
   })
 }
 
+// Returns the one of these details, which are in order, that has the character at `offset`.
+pub fn find_at(details: [Detail], offset: Size) -> Detail? {
+  detail = try details.get(details.partition_point(each => each.span.end <= offset))
+  if detail.span.has(offset) { detail } else { none }
+}
+
 pub fn is_same_client(first: Str, second: Str) -> Bool {
   unicode.name_key(first) == unicode.name_key(second)
 }

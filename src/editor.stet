@@ -55,6 +55,11 @@ pub fn Editor.copy_selection(edit self) {
   if not span.is_empty() { @draft.copy_span(span) }
 }
 
+pub fn Editor.copy_passage(edit self, source: Source, passage: Span) {
+  added = @draft.add_source(source)
+  @draft.copy_passage(added, passage)
+}
+
 pub fn Editor.cut(edit self) {
   span = @pane.passage()
   if span.is_empty() { return }
@@ -78,6 +83,16 @@ pub fn Editor.borrow(edit self, source: Source, passage: Span) {
   @refresh(span.start + passage.size())
 }
 
+// A source's last paragraph has no blank line after it, so this adds one.
+pub fn Editor.borrow_paragraph(edit self, source: Source, paragraph: Span) {
+  require not paragraph.is_empty()
+
+  @borrow(source, paragraph)
+  if paragraph.end < source.chars.size or source.chars.last_items(2) == ['\n', '\n'] { return }
+  @write(if source.chars.last() == '\n' { "\n" } else { "\n\n" })
+  @draft.join_last_changes()
+}
+
 // Text from the terminal's own clipboard becomes a source by itself.
 pub fn Editor.paste_outside(edit self, text: Str) {
   source = Source.outside(archive.with_plain_line_breaks(text))
@@ -99,11 +114,13 @@ pub fn Editor.current_leftover(self) -> Leftover? {
   if leftover.span.start <= selection.start { leftover } else { none }
 }
 
-// Selects the next leftover, so that typing replaces it. After the last comes the first.
-pub fn Editor.select_next(edit self) {
-  next =
-    @leftovers.first_where(each => each.span.end > @pane.selection().end) else @leftovers.first()
-  if next is some(leftover) { @pane.select(leftover.span) }
+// Selects the next leftover, so that typing replaces it. After the last comes the first. Returns
+// false if there are none.
+pub fn Editor.select_next(edit self) -> ignorable Bool {
+  first = @leftovers.first() else return false
+  next = @leftovers.first_where(each => each.span.end > @pane.selection().end) else first
+  @pane.select(next.span)
+  true
 }
 
 // Returns false if the cursor isn't at a leftover.

@@ -16,7 +16,9 @@ pub fn command_for(event: Event) -> Command? {
   match key {
     :char(char) if mods is :plain => :type_char(char)
     :char(char) if mods is :ctrl => control_command(char)
-    :enter => :type_char('\n')
+    :enter => :enter
+    :tab => :switch_pane
+    :escape => :close_past
     :backspace => :erase(if is_long { :word_left } else { :left })
     :delete => :erase(if is_long { :word_right } else { :right })
     else => none
@@ -49,6 +51,7 @@ table control_command(char: Char) -> Command? {
   'z'  => :undo
   'y'  => :redo
   'w'  => :erase(:word_left)
+  'o'  => :open
   'n'  => :next_leftover
   'k'  => :approve
   else => none

@@ -63,7 +63,7 @@ fn Finder.trace_word(self, draft: Draft, chars: [Char], word: Span) -> Leftover?
   for at, glyph in glyphs {
     if glyph.is_approved or (at > 0 and follows_on(glyphs[at - 1], glyph)) { continue }
     origin = glyph.origin else continue
-    detail = @detail_at(origin) else continue
+    detail = details.find_at(@details[origin.source].value, origin.offset) else continue
     original = word_at(draft.sources[origin.source].chars, detail.span, origin.offset) else continue
     if not is_rewritten(glyphs, prose.key(chars, word), original) {
       return Leftover { span: word, origin, detail }
@@ -79,12 +79,6 @@ fn follows_on(first: Glyph, second: Glyph) -> Bool {
   not first.is_approved
     and prose.is_word_char(first.char)
     and second.origin == Origin { ..origin, offset: origin.offset + 1 }
-}
-
-fn Finder.detail_at(self, origin: Origin) -> Detail? {
-  known = @details[origin.source].value[..]
-  detail = try known.get(known.partition_point(each => each.span.end <= origin.offset))
-  if detail.span.has(origin.offset) { detail } else { none }
 }
 
 // Returns the key of the word at `offset`, which is inside `within`.

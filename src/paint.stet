@@ -1,11 +1,14 @@
 // The styles of text, and the drawing of a pane.
 import extra/term_ui as ui
 import extra/tui { Frame, Run, Style }
+import ./app { Past }
+import ./details
 import ./editor { Editor }
 import ./pane { Pane }
 
 // A leftover is underlined too, for a terminal that has no colors.
 pub const lit = Style { color: :numbered(16), background: :numbered(220), underline: true }
+pub const suspect = Style { color: :yellow, underline: true }
 pub const borrowed = Style { color: :cyan }
 pub const approved = Style { color: :green }
 pub const muted = Style { dim: true }
@@ -17,6 +20,10 @@ pub fn draft_style(editor: Editor, at: Size) -> Style {
   if next is some(leftover) and leftover.span.has(at) { return lit }
   glyph = editor.draft.glyphs[at]
   if glyph.is_approved { approved } else if glyph.origin is none { Style {} } else { borrowed }
+}
+
+pub fn past_style(past: Past, at: Size) -> Style {
+  if details.find_at(past.details.value, at) is none { Style {} } else { suspect }
 }
 
 pub fn draw_pane(edit frame: Frame, shown: Pane, has_focus: Bool, style_at: fn(Size) -> Style) {

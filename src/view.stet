@@ -1,21 +1,45 @@
-// The screen: the draft, a line that says where the text at the cursor came from, and the keys.
+// The screen: a past proposal beside the draft, a line that says where the text at the cursor came
+// from, and the keys.
 import extra/term_ui as ui
 import extra/tui { Run }
-import ./app { App }
+import ./app { App, Past }
 import ./keys
 import ./paint
+import ./picker_view
+
+const draft_hints: [(Str, Str)] = [
+  ("^O", "open"),
+  ("Tab", "switch"),
+  ("^N", "next"),
+  ("^K", "approve"),
+  ("^Q", "quit"),
+]
+
+const past_hints: [(Str, Str)] = [
+  ("Enter", "borrow"),
+  ("^C", "copy"),
+  ("Tab", "draft"),
+  ("^O", "open"),
+  ("Esc", "close"),
+]
 
 pub fn show(edit app: App) {
   title_bar(app)
-  draft_panel(edit app)
+  ui.row(height: :fill, () => {
+    if edit app.past is some(past) { past_panel(edit past) }
+    draft_panel(edit app)
+  })
+
   status_line(app)
-  paint.key_hints([("^N", "next leftover"), ("^K", "approve"), ("^Z", "undo"), ("^Q", "quit")])
+  paint.key_hints(if app.is_in_past() { past_hints } else { draft_hints })
 
   if ui.is_pressed(:char('q'), mods: :ctrl) { ui.quit() }
   ui.on_event(event => {
     app.run(keys.command_for(event) else return false)
     true
   })
+
+  if app.screen is :picking(picker) { picker_view.show(edit app, picker) }
 }
 
 fn title_bar(app: App) {
@@ -30,23 +54,41 @@ fn title_bar(app: App) {
   })
 }
 
+fn past_panel(edit past: Past) {
+  text_panel("past", past.source.value.name(), past.has_focus, (columns, rows) => {
+    past.pane.resize(columns, rows)
+    ui.canvas((edit frame) => {
+      paint.draw_pane(edit frame, past.pane, past.has_focus, at => paint.past_style(past, at))
+    })
+  })
+}
+
 fn draft_panel(edit app: App) {
-  ui.panel(
-    "Draft",
-    width: :fill,
-    height: :fill,
-    padding: (1, 0),
-    () => ui.with_size((columns, rows) => {
-      app.editor.pane.resize(columns, rows)
-      ui.canvas((edit frame) => {
-        paint.draw_pane(edit frame, app.editor.pane, true, at => paint.draft_style(app.editor, at))
-      })
-    }),
-  )
+  has_focus = not app.is_in_past()
+  text_panel("draft", "Draft", has_focus, (columns, rows) => {
+    edit editor = app.editor
+    editor.pane.resize(columns, rows)
+    ui.canvas((edit frame) => {
+      paint.draw_pane(edit frame, editor.pane, has_focus, at => paint.draft_style(editor, at))
+    })
+  })
+}
+
+fn text_panel(name: Str, title: Str, has_focus: Bool, contents: fn(Size, Size)) {
+  border = if has_focus { ui.theme().focus } else { paint.muted }
+  ui.component(name, () => {
+    ui.panel(title, width: :fill, height: :fill, padding: (1, 0), border_style: border, () => {
+      ui.with_size(contents)
+    })
+  })
 }
 
 fn status_line(app: App) {
   if not app.notice.is_empty() { return ui.label(" {app.notice}", style: paint.bold) }
+  if app.is_in_past() {
+    return ui.label(" Enter borrows the selection, or else the paragraph at the cursor.")
+  }
+
   var runs: List<Run> = [Run { text: " " }]
   if app.editor.current_leftover() is some(leftover) {
     text = leftover.span.text_in(app.editor.pane.chars.value).replace("\n", " ")

@@ -34,3 +34,32 @@ test "a key that can't act says why" {
   bench.press("a")
   expect not bench.shows("The cursor isn't at a leftover")
 }
+
+test "each Enter in a past proposal borrows one more paragraph" {
+  var bench = Bench.new()
+  bench.press("{ctrl('o')}\r\r\r")
+  expect bench.text().starts_with("Brightline will route your vans.\n\nWe start in Leeds")
+  expect bench.text().ends_with("to Brightline.\n\n")
+  expect bench.lit() == ["Leeds", "14 March", "Leeds", "£48,000"]
+  bench.press("\r")
+  expect bench.shows("That's the end of this proposal.")
+  bench.press(ctrl('z'))
+  expect bench.text() == "Brightline will route your vans.\n\n"
+}
+
+test "a selection is copied from a past proposal, which can't be changed" {
+  var bench = Bench.new()
+  bench.press("{ctrl('o')}birch\r\x1b[F\x1b[1;6D{ctrl('x')}")
+  expect bench.shows("A past proposal can't be changed") and bench.shows("start in Hull.")
+  bench.press("{ctrl('c')}{ctrl('v')}!{ctrl('n')}")
+  expect bench.text() == "Hull.!"
+  expect bench.shows("Hull is a name or place, from Birch / clinics.txt, paragraph 1")
+}
+
+test "an approved term is lit again in a passage that's borrowed later" {
+  var bench = Bench.new()
+  bench.press("{ctrl('o')}birch\r\r{ctrl('n')}{ctrl('k')}")
+  expect bench.lit().is_empty()
+  bench.press("\x1b[1;5F\t{ctrl('a')}\r")
+  expect bench.lit() == ["Hull"] and bench.text().count("Hull") == 2
+}
