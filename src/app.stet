@@ -8,6 +8,9 @@ import ./pane { Motion, Pane }
 import ./picker { Picker }
 import ./source { Source }
 
+// What the interface leaves for main to do, since it needs a file.
+pub type Request = save | quit
+
 pub type Command =
   | move(Motion)
   | extend(Motion)
@@ -26,6 +29,7 @@ pub type Command =
   | open
   | switch_pane
   | close_past
+  | ask(Request)
 
 // A past proposal that's open beside the draft. `details` are what would be lit if it were
 // borrowed.
@@ -40,6 +44,9 @@ pub data App {
   screen: Screen = :editing,
   // A message that stays until the next command.
   notice: Text = "",
+  request: Request? = none,
+  // Why the last save failed, if it did.
+  save_failure: Text? = none,
 }
 
 pub fn App.new(take archive: Archive, take draft: Draft) -> App {
@@ -103,6 +110,7 @@ pub fn App.run(edit self, command: Command) {
     } else {
       @focus_past(not @is_in_past())
     }
+    :ask(request) => @request = request
     :close_past => if @is_in_past() { @past = none }
   }
 }

@@ -161,6 +161,11 @@ pub fn Draft.redo(edit self) -> Span? {
   span
 }
 
+pub fn Draft.forget_history(edit self) {
+  @undos.clear()
+  @redos.clear()
+}
+
 // Makes one undo take back the last two changes, if the last only added text after the other's.
 pub fn Draft.join_last_changes(edit self) {
   [.., first, last] = @undos else return

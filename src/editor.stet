@@ -12,6 +12,7 @@ pub type Editor {
   pub readonly finder: Finder,
   pub readonly leftovers: List<Leftover> = [],
   pub pane: Pane,
+  pub is_saved: Bool = false,
   // Where the cursor was left, if the last change typed part of a word.
   typing_at: Size? = none,
 }
@@ -19,6 +20,7 @@ pub type Editor {
 pub fn Editor.new(take draft: Draft, take lexicon: Lexicon) -> Editor {
   var editor = Editor { draft, finder: Finder.new(lexicon), pane: Pane.new([]) }
   editor.refresh(0)
+  editor.is_saved = true
   editor
 }
 
@@ -26,6 +28,7 @@ fn Editor.refresh(edit self, cursor: Size) {
   @leftovers = @finder.find(@draft)
   @pane.set_text(@draft.chars(), Span.at(cursor))
   @typing_at = none
+  @is_saved = false
 }
 
 // Replaces the selection with text of the user's own.

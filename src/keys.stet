@@ -51,6 +51,7 @@ table control_command(char: Char) -> Command? {
   'z'  => :undo
   'y'  => :redo
   'w'  => :erase(:word_left)
+  's'  => :ask(:save)
   'o'  => :open
   'n'  => :next_leftover
   'k'  => :approve

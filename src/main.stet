@@ -1,24 +1,33 @@
-// leftovers PAST --client NAME
+// leftovers PAST WORK [--client NAME]
 //
 // Edits a new proposal, and lights up the details in it that belonged to an earlier client.
 import cli
 import io
 import screen_io { ScreenIo }
+import system
 import terminal
 import extra/term_ui as ui
 import ./app { App }
 import ./archive { Archive }
+import ./details
 import ./draft { Draft }
+import ./saved
 import ./view
+import ./work_folder
 
 // Edits a proposal, and lights up what's left over from earlier clients. PAST has a folder of .txt
-// or .md proposals for each client.
+// or .md proposals for each client. WORK is a folder for the new proposal, and is made if need be.
 data Options {
   past: cli.File,
-  client: Text,  // who the new proposal is for
+  work: cli.File,
+  client: ClientName?,  // who the proposal is for, which is needed to start a new one
 }
 
-Options is cli.Cli { past as "PAST", client as "--client NAME" }
+type ClientName = Text where not it.is_blank(), "can't be blank"
+
+Options is cli.Cli { past as "PAST", work as "WORK", client as "--client NAME" }
+
+const save_interval = 1s
 
 // How long the program has to finish after a signal such as SIGTERM.
 const time_to_stop = 5s
@@ -37,10 +46,77 @@ fn load_archive(folder: Path) -> Archive {
   past
 }
 
-fn run_on_screen(edit app: App) -> ui.Ending {
+fn lock_work_folder(work: Path, past: Path) -> io.Lock {
+  // Otherwise the draft's own exports would be learned from, and its leftovers could look shared.
+  is_inside = io.is_within(work, past) catch e { fail Failure { message: "can't use WORK: {e}" } }
+  if is_inside {
+    fail Failure { message: "WORK has to be outside the folder of past proposals" }
+  }
+
+  work_folder.lock(work) catch e {
+    if e.reason is :busy {
+      fail Failure { message: "that draft is open in another window" }
+    }
+
+    fail Failure { message: "can't use WORK: {e}" }
+  }
+}
+
+fn open_draft(work: Path, client: ClientName?) -> Draft {
+  existing = work_folder.load(work) catch e {
+    fail match e {
+      io.Error(error) => Failure { message: "can't read the draft: {error}" }
+      saved.Damaged(damage) => Failure {
+        message: "draft.json isn't a draft: {system.unquoted_line(damage.reason)}",
+      }
+    }
+  }
+
+  if existing is some(found) {
+    if client is some(name) and not details.is_same_client(name, found.client) {
+      fail Failure { message: "that draft is for {found.client}, so choose another WORK folder" }
+    }
+
+    return found
+  }
+
+  started = Draft.new(client else fail Failure { message: "to start a draft, add --client NAME" })
+  work_folder.save(work, started) catch e { fail Failure { message: "can't save the draft: {e}" } }
+  started
+}
+
+// Editing goes on after a failure, and the save is tried again.
+fn save_changes(work: Path, edit app: App) {
+  if app.editor.is_saved { return }
+  work_folder.save(work, app.editor.draft) catch e {
+    app.save_failure = "{e}"
+    return
+  }
+
+  (app.editor.is_saved, app.save_failure) = (true, none)
+}
+
+// The first Ctrl-Q after a failed save only warns, so that the user can make room and try again.
+fn quit_if_saved(work: Path, edit app: App) {
+  warning = "Ctrl-Q again quits anyway, and prints the draft's file for you to keep."
+  save_changes(work, edit app)
+  if app.editor.is_saved or app.notice == warning { ui.quit() } else { app.notice = warning }
+}
+
+fn serve_requests(work: Path, edit app: App) {
+  if not app.editor.is_saved and ui.every("save", save_interval) { save_changes(work, edit app) }
+  request = app.request.take() else return
+  match request {
+    :save => save_changes(work, edit app)
+    :quit => quit_if_saved(work, edit app)
+  }
+}
+
+fn run_on_screen(work: Path, edit app: App) -> ui.Ending {
   (ending, received) = terminal.full_screen(time_to_stop, screen => with ScreenIo = screen.io() {
     ui.run(edit app, (edit state, edit provider) => with ui.View = edit provider {
       view.show(edit state)
+      serve_requests(work, edit state)
     })
   }) catch e {
     fail Failure { message: "can't use the terminal: {e}" }
@@ -52,8 +128,21 @@ fn run_on_screen(edit app: App) -> ui.Ending {
 }
 
 fn run(options: Options) -> u8 {
-  var app = App.new(load_archive(options.past.path()), Draft.new(options.client))
-  match run_on_screen(edit app) {
+  work = options.work.path()
+  past = load_archive(options.past.path())
+  _lock = lock_work_folder(work, options.past.path())
+  var app = App.new(past, open_draft(work, options.client))
+  ending = run_on_screen(work, edit app)
+
+  save_changes(work, edit app)
+  if app.save_failure is some(reason) {
+    Console.print(saved.encode(app.editor.draft))
+    fail Failure {
+      message: "can't save draft.json, so it's printed above: {system.unquoted_line(reason)}",
+    }
+  }
+
+  match ending {
     :quit => 0
     :interrupted => 130
   }

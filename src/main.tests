@@ -1,8 +1,12 @@
 // These tests run the real main on a simulated machine.
+import unix
 import extra/tui
-import server/scenarios { HostProcess, becomes_true, run_command, start_command, write_file }
+import server/scenarios {
+  main_host, read_file, wait, power_loss, HostProcess, becomes_true, run_command, start_command,
+  write_file,
+}
 
-const arguments = "past --client Harbor"
+const arguments = "past work --client Harbor"
 const quit = "\x11"
 
 fn screen(editor: HostProcess) -> Text {
@@ -17,6 +21,14 @@ fn press(editor: HostProcess, keys: Str, expected: Str) {
   expect becomes_true(3s, () => screen(editor).contains(expected))
 }
 
+const borrow_from_acme = "\x0f\r\r"
+
+fn start_editor(command: Str = arguments) -> HostProcess {
+  editor = start_command(command, has_terminal: true)
+  press(editor, "", "Proposal for Harbor")
+  editor
+}
+
 fn write_past_proposals() {
   write_file("past/Acme/bid.txt", "We will open in Leeds.")
   write_file("past/Birch/bid.txt", "We will open in Cardiff.")
@@ -25,7 +37,7 @@ fn write_past_proposals() {
 test "it edits a draft, and quits" with scenarios {
   scenarios.run(main, autostart: false, () => {
     write_past_proposals()
-    editor = start_command(arguments, has_terminal: true)
+    editor = start_editor()
     press(editor, "\x1b[200~In Leeds\x1b[201~", "1 leftover")
 
     // These copy and undo, and don't stop the program.
@@ -43,5 +55,95 @@ test "it says why it can't start" with scenarios {
     write_past_proposals()
     result = run_command(arguments)
     expect result.exit_code == 1 and result.stderr.contains("can't use the terminal")
+  })
+}
+
+test "a draft comes back with its sources, even if the past proposal has changed" with scenarios {
+  scenarios.run(main, autostart: false, () => {
+    write_past_proposals()
+    first = start_editor()
+    first.type_text("{borrow_from_acme}{quit}")
+    expect first.wait_for_exit(1s) == 0
+
+    write_file("past/Acme/bid.txt", "We will open in Bath.")
+    press(start_editor("past work"), "\x0e", "Leeds is a name or place, from Acme / bid.txt")
+  })
+}
+
+test "a draft survives a kill after a moment, and other signals at once" with scenarios {
+  scenarios.run(main, autostart: false, () => {
+    write_past_proposals()
+    first = start_editor()
+    press(first, "Dear all", "Dear all")
+    signal = each(unix.SignalKind.kill, :term, :hup)
+    if signal is :kill { wait(1500ms) }
+    first.signal(signal)
+    expect first.wait_for_exit(6s) is not none
+    press(start_editor(), "", "Dear all")
+  })
+}
+
+test "whatever fails during a save, the old draft or the new one is there" with scenarios {
+  scenarios.run(main, autostart: false, () => {
+    write_past_proposals()
+    editor = start_editor()
+    press(editor, "old\x13", "old")
+    wait(2s)
+    simulate(() => {
+      editor.type_text(" new\x13")
+      wait(2s)
+    })
+
+    editor.signal(:kill)
+    text = saved.decode(read_file("work/draft.json") else "").text()
+    expect text == "old" or text == "old new"
+  })
+}
+
+test "two windows can't edit one draft" with scenarios {
+  scenarios.run(main, autostart: false, () => {
+    write_past_proposals()
+    first = start_editor()
+    press(first, "mine", "mine")
+    second = start_command(arguments, has_terminal: true)
+    second.type_text("theirs{quit}")
+    first.type_text("!")
+    expect second.wait_for_exit(1s) == 1 and second.terminal_output().contains("another window")
+    first.type_text(quit)
+    expect first.wait_for_exit(1s) == 0
+    expect saved.decode(read_file("work/draft.json") else "").text() == "mine!"
+  })
+}
+
+test "on a full disk it warns, and then saves if there's room or else prints the draft"
+    with scenarios {
+  scenarios.run(main, autostart: false, () => {
+    write_past_proposals()
+    editor = start_editor()
+    main_host().edit_disk(disk => disk.free_bytes = 0)
+    press(editor, "precious", "Not saved")
+    press(editor, quit, "Ctrl-Q again quits anyway")
+
+    has_room = each(false, true)
+    if has_room { main_host().edit_disk(disk => disk.free_bytes = 1 << 20) }
+    editor.type_text(quit)
+    expect editor.wait_for_exit(1s) == if has_room { 0 } else { 1 }
+    kept = if has_room { read_file("work/draft.json") else "" } else { editor.terminal_output() }
+    expect kept.contains(`"typed":"precious"`)
+  })
+}
+
+test "it leaves alone a folder that it can't take for this draft" with scenarios {
+  scenarios.run(main, autostart: false, () => {
+    write_past_proposals()
+    expect run_command("past work").stderr.contains("add --client NAME")
+    expect run_command("past past/Harbor --client Harbor").stderr.contains("has to be outside")
+
+    write_file("work/draft.json", "shopping list")
+    expect run_command(arguments).stderr.contains("draft.json isn't a draft")
+    expect read_file("work/draft.json") == "shopping list"
+
+    write_file("work/draft.json", saved.encode(Draft.new("Cobalt")))
+    expect run_command(arguments).stderr.contains("that draft is for Cobalt")
   })
 }

@@ -33,7 +33,12 @@ pub fn show(edit app: App) {
   status_line(app)
   paint.key_hints(if app.is_in_past() { past_hints } else { draft_hints })
 
-  if ui.is_pressed(:char('q'), mods: :ctrl) { ui.quit() }
+  // Ctrl-Q works in a dialog too.
+  ui.intercept_keys(event => {
+    if event is :key(:char('q'), :ctrl) { app.request = :quit } else { return false }
+    true
+  })
+
   ui.on_event(event => {
     app.run(keys.command_for(event) else return false)
     true
@@ -46,6 +51,7 @@ fn title_bar(app: App) {
   count = app.editor.leftovers.size
   ui.row(gap: 2, () => {
     ui.label(" Proposal for {app.editor.draft.client}", style: paint.bold, width: :fill)
+    ui.label(if app.editor.is_saved { "saved" } else { "" }, style: paint.muted)
     if count == 0 {
       ui.label("nothing lit ", style: paint.approved)
     } else {
@@ -84,6 +90,7 @@ fn text_panel(name: Str, title: Str, has_focus: Bool, contents: fn(Size, Size)) 
 }
 
 fn status_line(app: App) {
+  if app.save_failure is some(reason) { ui.label(" Not saved: {reason}", style: paint.warning) }
   if not app.notice.is_empty() { return ui.label(" {app.notice}", style: paint.bold) }
   if app.is_in_past() {
     return ui.label(" Enter borrows the selection, or else the paragraph at the cursor.")

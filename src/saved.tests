@@ -1,0 +1,50 @@
+// What a user can tell of each character: itself, its approval, and which source and where.
+fn facts(draft: Draft) -> List<(Char, Bool, (Source, Size)?)> {
+  draft.glyphs.map(glyph => {
+    origin = glyph.origin.map(known => (copy draft.sources[known.source].value, known.offset))
+    (glyph.char, glyph.is_approved, origin)
+  })
+}
+
+type Change = write(Text) | borrow(Source) | approve
+
+test "every character comes back with its source and its approval" (
+  changes: List<(Change, u8, u8)>,
+) {
+  var before = Draft.new("Harbor")
+  for (change, place, size) in changes.first_items(20) {
+    start = place % (before.glyphs.size + 1)
+    span = Span { start, end: min(start + size % 4, before.glyphs.size) }
+    match change {
+      :write(text) => before.write(span, text)
+      :borrow(source) => {
+        added = before.add_source(source)
+        before.borrow(span, added, Span { start: source.chars.size / 3, end: source.chars.size })
+      }
+      :approve => before.approve(span)
+    }
+  }
+
+  var after = decode(encode(before))
+  expect after.client == "Harbor" and facts(after) == facts(before)
+  expect after.undo() is none
+}
+
+test "a source that the draft no longer uses isn't saved" {
+  var before = Draft.new("Harbor")
+  for text in ["secret", "kept"] {
+    added = before.add_source(Source.outside(text))
+    before.borrow(Span { start: 0, end: before.glyphs.size }, added, Span { start: 0, end: 4 })
+  }
+
+  expect not encode(before).contains("secret") and decode(encode(before)).text() == "kept"
+}
+
+test "a damaged draft is refused" {
+  good = `{"client":"H","pieces":[{"content":{"borrowed":{"source":0,"start":1,"end":3}}}],`
+    + `"sources":[{"title":"t","text":"abc"}]}`
+  expect decode(good).text() == "bc"
+  (part, wrong) =
+    each((`"source":0`, `"source":1`), (":3", ":4"), (":1", ":9"), ("pieces", "parts"))
+  expect decode(good.replace(part, wrong)) fails Damaged { .. }
+}
