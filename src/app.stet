@@ -6,6 +6,7 @@ import ./editor { Editor }
 import ./lexicon { Lexicon }
 import ./pane { Motion, Pane }
 import ./picker { Picker }
+import ./review { Review }
 import ./source { Source }
 
 // What the interface leaves for main to do, since it needs a file.
@@ -26,6 +27,7 @@ pub type Command =
   | redo
   | next_leftover
   | approve
+  | review
   | open
   | switch_pane
   | close_past
@@ -35,7 +37,7 @@ pub type Command =
 // borrowed.
 pub data Past { source: Frozen<Source>, details: Frozen<List<Detail>>, pane: Pane, has_focus: Bool }
 
-pub type Screen = editing | picking(Picker)
+pub type Screen = editing | picking(Picker) | reviewing(Review)
 
 pub data App {
   archive: Frozen<Archive>,
@@ -55,6 +57,15 @@ pub fn App.new(take archive: Archive, take draft: Draft) -> App {
 }
 
 pub fn App.is_in_past(self) -> Bool { @past is some(past) and past.has_focus }
+
+// Whether a dialog or a text field is taking the keys.
+pub fn App.is_asking(self) -> Bool {
+  match @screen {
+    :editing => false
+    :picking(_) => true
+    :reviewing(walk) => walk.replacement is not none
+  }
+}
 
 pub fn App.focus_past(edit self, has_focus: Bool) {
   if edit @past is some(past) { past.has_focus = has_focus }
@@ -86,7 +97,10 @@ pub fn App.run(edit self, command: Command) {
     return @notice.add("A past proposal can't be changed. Tab goes to the draft.")
   }
 
-  if command is :paste | :paste_outside(_) | :next_leftover | :approve { @focus_past(false) }
+  if command is :paste | :paste_outside(_) | :next_leftover | :approve | :review {
+    @focus_past(false)
+  }
+
   match command {
     :move(motion) => @focused_pane().move(motion, extends: false)
     :extend(motion) => @focused_pane().move(motion, extends: true)
@@ -104,6 +118,7 @@ pub fn App.run(edit self, command: Command) {
     :approve => if not @editor.approve() {
       @notice = "The cursor isn't at a leftover. Ctrl-N finds the next."
     }
+    :review => @screen = :reviewing(Review.start(edit @editor))
     :open => @screen = :picking(Picker {})
     :switch_pane => if @past is none {
       @screen = :picking(Picker {})

@@ -55,10 +55,10 @@ pub fn Bench.shows(self, text: Str) -> Bool { @frame.text().contains(text) }
 
 pub fn Bench.text(self) -> Text { @app.editor.draft.text() }
 
-// The text that's lit on the screen, between the title bar and the last two lines.
+// The text that's lit inside the panels on the screen.
 pub fn Bench.lit(self) -> List<Text> {
-  rows = @frame.runs()
-  rows[1..rows.size - 2].flat_map(runs => runs.filter_map(run => {
+  rows = @frame.runs().filter(runs => runs.first() is some(run) and run.text.starts_with("│"))
+  rows.flat_map(runs => runs.filter_map(run => {
     if run.style.background == paint.lit.background { run.text } else { none }
   }))
 }

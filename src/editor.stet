@@ -126,6 +126,12 @@ pub fn Editor.select_next(edit self) -> ignorable Bool {
   true
 }
 
+pub fn Editor.select_previous(edit self) {
+  last = @leftovers.last() else return
+  previous = @leftovers.last_where(each => each.span.end <= @pane.selection().start) else last
+  @pane.select(previous.span)
+}
+
 // Returns false if the cursor isn't at a leftover.
 pub fn Editor.approve(edit self) -> Bool {
   leftover = @current_leftover() else return false
@@ -136,10 +142,6 @@ pub fn Editor.approve(edit self) -> Bool {
 
 // Says where the character at the cursor came from, if it was borrowed.
 pub fn Editor.whereabouts(self) -> Text? {
-  if @current_leftover() is some(leftover) {
-    return "{leftover.detail.kind.description}, from {@place_of(leftover.origin)}"
-  }
-
   glyph = try (@draft.glyphs.get(@pane.cursor) else @draft.glyphs.last())
   "{if glyph.is_approved { "approved, " } else { "" }}from {@place_of(try glyph.origin)}"
 }

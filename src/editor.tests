@@ -64,7 +64,8 @@ test "a paragraph that's moved still says where it came from" {
   editor.paste()
   editor.select_next()
   expect editor.draft.text() == "We open in Leeds for £5.\n\nWe open.\n\n"
-  expect editor.whereabouts() == "a name or place, from Acme / bid.txt, paragraph 2"
+  expect editor.current_leftover() is some(leftover)
+    and editor.place_of(leftover.origin) == "Acme / bid.txt, paragraph 2"
 }
 
 test "text from another program is checked too, and doesn't displace what was cut" {

@@ -52,6 +52,7 @@ table control_command(char: Char) -> Command? {
   'y'  => :redo
   'w'  => :erase(:word_left)
   's'  => :ask(:save)
+  'e'  => :review
   'o'  => :open
   'n'  => :next_leftover
   'k'  => :approve

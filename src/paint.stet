@@ -4,6 +4,7 @@ import extra/tui { Frame, Run, Style }
 import ./app { Past }
 import ./details
 import ./editor { Editor }
+import ./leftovers { Leftover }
 import ./pane { Pane }
 
 // A leftover is underlined too, for a terminal that has no colors.
@@ -54,6 +55,14 @@ pub fn draw_pane(edit frame: Frame, shown: Pane, has_focus: Bool, style_at: fn(S
   if has_focus and shown.top_row <= row < shown.top_row + frame.rows {
     frame.cursor = (column, row - shown.top_row)
   }
+}
+
+pub fn about_leftover(editor: Editor, leftover: Leftover, place: Str) -> List<Run> {
+  [
+    Run { text: " " },
+    Run { text: leftover.span.text_in(editor.pane.chars.value).replace("\n", " "), style: lit },
+    Run { text: " is {leftover.detail.kind.description}, from {place}" },
+  ]
 }
 
 // A line of keys and what they do.

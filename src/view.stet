@@ -1,17 +1,18 @@
 // The screen: a past proposal beside the draft, a line that says where the text at the cursor came
 // from, and the keys.
 import extra/term_ui as ui
-import extra/tui { Run }
 import ./app { App, Past }
 import ./keys
 import ./paint
 import ./picker_view
+import ./review_view
 
 const draft_hints: [(Str, Str)] = [
   ("^O", "open"),
   ("Tab", "switch"),
   ("^N", "next"),
   ("^K", "approve"),
+  ("^E", "export"),
   ("^Q", "quit"),
 ]
 
@@ -25,6 +26,28 @@ const past_hints: [(Str, Str)] = [
 
 pub fn show(edit app: App) {
   title_bar(app)
+  if app.save_failure is some(reason) { ui.label(" Not saved: {reason}", style: paint.warning) }
+  if app.screen is :reviewing(walk) {
+    review_view.show(edit app, walk)
+  } else {
+    editing_screen(edit app)
+  }
+
+  if app.screen is :picking(picker) { picker_view.show(edit app, picker) }
+  ui.intercept_keys(event => match event {
+    :key(:char('q'), :ctrl) => {
+      app.request = :quit
+      true
+    }
+
+    // These are Copy and Undo, so where they have nothing to do, they mustn't stop the program.
+    :key(:char('c'), :ctrl) => app.screen is not :editing
+    :key(:char('z'), :ctrl) => app.is_asking()
+    else => false
+  })
+}
+
+fn editing_screen(edit app: App) {
   ui.row(height: :fill, () => {
     if edit app.past is some(past) { past_panel(edit past) }
     draft_panel(edit app)
@@ -32,19 +55,10 @@ pub fn show(edit app: App) {
 
   status_line(app)
   paint.key_hints(if app.is_in_past() { past_hints } else { draft_hints })
-
-  // Ctrl-Q works in a dialog too.
-  ui.intercept_keys(event => {
-    if event is :key(:char('q'), :ctrl) { app.request = :quit } else { return false }
-    true
-  })
-
   ui.on_event(event => {
     app.run(keys.command_for(event) else return false)
     true
   })
-
-  if app.screen is :picking(picker) { picker_view.show(edit app, picker) }
 }
 
 fn title_bar(app: App) {
@@ -90,18 +104,17 @@ fn text_panel(name: Str, title: Str, has_focus: Bool, contents: fn(Size, Size)) 
 }
 
 fn status_line(app: App) {
-  if app.save_failure is some(reason) { ui.label(" Not saved: {reason}", style: paint.warning) }
-  if not app.notice.is_empty() { return ui.label(" {app.notice}", style: paint.bold) }
-  if app.is_in_past() {
-    return ui.label(" Enter borrows the selection, or else the paragraph at the cursor.")
+  editor = app.editor
+  if not app.notice.is_empty() {
+    ui.label(" {app.notice}", style: paint.bold)
+  } else if app.is_in_past() {
+    ui.label(" Enter borrows the selection, or else the paragraph at the cursor.")
+  } else if editor.current_leftover() is some(leftover) {
+    ui.styled_text(
+      paint.about_leftover(editor, leftover, editor.place_of(leftover.origin)),
+      wraps: false,
+    )
+  } else {
+    ui.label(" {editor.whereabouts() else ""}", style: paint.borrowed)
   }
-
-  var runs: List<Run> = [Run { text: " " }]
-  if app.editor.current_leftover() is some(leftover) {
-    text = leftover.span.text_in(app.editor.pane.chars.value).replace("\n", " ")
-    runs += [Run { text, style: paint.lit }, Run { text: " is " }]
-  }
-
-  runs.push(Run { text: app.editor.whereabouts() else "", style: paint.borrowed })
-  ui.styled_text(runs, wraps: false)
 }

@@ -1,0 +1,137 @@
+// The screen that shows each leftover in its sentence, beside the sentence that it came from.
+import extra/term_ui as ui
+import extra/tui { Run, Style }
+import ./app { App }
+import ./editor { Editor }
+import ./leftovers { Leftover }
+import ./paint
+import ./pane { Pane }
+import ./prose
+import ./review { Review }
+import ./source { Span }
+
+pub fn show(edit app: App, take walk: Review) {
+  if app.editor.leftovers.is_empty() { return all_clear(edit app) }
+  leftover = app.editor.current_leftover() else panic("a review keeps a leftover selected")
+  number = app.editor.leftovers.count(each => each.span.start <= leftover.span.start)
+  ui.label(" Before you export: leftover {number} of {app.editor.leftovers.size}")
+  side_by_side(app.editor, leftover)
+  explanation(app.editor, leftover)
+
+  if walk.replacement is none {
+    decide(edit app.editor, edit walk)
+  } else {
+    ask_replacement(edit app.editor, edit walk)
+  }
+
+  is_leaving = walk.replacement is none and ui.is_pressed(:escape)
+  app.screen = if is_leaving { :editing } else { :reviewing(walk) }
+}
+
+fn side_by_side(editor: Editor, leftover: Leftover) {
+  source = editor.draft.sources[leftover.origin.source]
+  chars = editor.pane.chars.value[..]
+  ui.row(height: :fill, () => {
+    sentence_panel(
+      "Original, paragraph {prose.paragraph_number(source.chars, leftover.origin.offset)}",
+      source.chars,
+      leftover.detail.span,
+      paint.suspect,
+    )
+    sentence_panel(
+      "Your draft, paragraph {prose.paragraph_number(chars, leftover.span.start)}",
+      chars,
+      leftover.span,
+      paint.lit,
+    )
+  })
+}
+
+// A sentence that's too long for the panel is scrolled to the marked part.
+fn sentence_panel(title: Str, chars: [Char], marked: Span, style: Style) {
+  sentence = prose.sentence_around(chars, marked)
+  ui.panel(title, width: :fill, height: :fill, padding: (1, 0), () => ui.canvas((edit frame) => {
+    var shown = Pane.new(chars[sentence.start..sentence.end].map(char => if char == '\n' {
+      ' '
+    } else {
+      char
+    }))
+
+    shown.resize(frame.columns, frame.rows)
+    shown.move_to(marked.end - sentence.start, extends: false)
+    paint.draw_pane(edit frame, shown, false, at => if marked.has(sentence.start + at) {
+      style
+    } else {
+      Style {}
+    })
+  }))
+}
+
+fn explanation(editor: Editor, leftover: Leftover) {
+  source = editor.draft.sources[leftover.origin.source]
+  ui.styled_text(paint.about_leftover(editor, leftover, source.value.name()), wraps: false)
+
+  lexicon = editor.finder.lexicon
+  users = lexicon.value.users(prose.term(source.chars, leftover.detail.span))
+  names = if users.is_empty() { "" } else { ": {users.join(", ")}" }
+  ui.label(
+    " Used by {users.size} of {lexicon.clients.size} past clients{names}",
+    style: paint.muted,
+  )
+}
+
+fn decide(edit editor: Editor, edit walk: Review) {
+  ui.label("")
+  paint.key_hints([
+    ("a", "approve"),
+    ("r", "replace"),
+    ("n", "next"),
+    ("p", "previous"),
+    ("u", "undo"),
+    ("Esc", "edit here"),
+  ])
+  if ui.is_pressed(:char('a')) { review.approve(edit editor) }
+  if ui.is_pressed(:char('r')) { walk.replacement = "" }
+  if ui.is_pressed(:char('n')) or ui.is_pressed(:right) { editor.select_next() }
+  if ui.is_pressed(:char('p')) or ui.is_pressed(:left) { editor.select_previous() }
+  if is_undo_pressed() { review.undo(edit editor) }
+}
+
+fn is_undo_pressed() -> Bool {
+  ui.is_pressed(:char('u')) or ui.is_pressed(:char('z'), mods: :ctrl)
+}
+
+fn ask_replacement(edit editor: Editor, edit walk: Review) {
+  suggestion = walk.suggestion(editor)
+  ui.row(() => {
+    ui.label(" Replace with: ", style: paint.bold)
+    if edit walk.replacement is some(typed)
+        and ui.text_input("replacement", edit typed, placeholder: suggestion else "") {
+      walk.replace(edit editor)
+    }
+  })
+
+  paint.key_hints([
+    ("Enter", if suggestion is none { "replace" } else { "replace, as last time if it's blank" }),
+    ("Esc", "cancel"),
+  ])
+  if ui.is_pressed(:escape) { walk.replacement = none }
+  ui.intercept_keys(event => {
+    :paste(text) = event else return false
+    walk.replace_by_paste(edit editor, text)
+    true
+  })
+}
+
+fn all_clear(edit app: App) {
+  ui.panel("Before you export", height: :fill, padding: (1, 1), () => {
+    ui.text(
+      "Nothing is lit. Every suspect detail has been replaced or approved.",
+      style: paint.approved,
+    )
+  })
+
+  paint.key_hints([("u", "undo"), ("Esc", "back to the draft")])
+  if is_undo_pressed() { review.undo(edit app.editor) }
+  if ui.is_pressed(:escape) { app.screen = :editing }
+}

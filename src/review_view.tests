@@ -1,0 +1,67 @@
+import ./bench { Bench, ctrl, escape, pasted }
+
+// Borrows all of Acme's proposal, and starts the review.
+fn reviewing() -> Bench {
+  var bench = Bench.new()
+  bench.press("{ctrl('o')}\r\r\r{ctrl('e')}")
+  bench
+}
+
+// The text on both sides of the first row that has these words.
+fn sides(bench: Bench, words: Str) -> List<Text> {
+  row = bench.frame.text().lines().first_where(line => line.contains(words)) else return []
+  row.split_text("│").filter_map(side => if side.is_blank() { none } else { Text(side.trim()) })
+}
+
+test "the original sentence is shown beside the one that was rewritten" {
+  var bench = reviewing()
+  expect bench.shows("leftover 1 of 4") and bench.shows("Used by 1 of 2 past clients: Acme")
+  bench.press("rYork\r")
+  expect sides(bench, "We start")
+    == ["We start in Leeds on 14 March.", "We start in York on 14 March."]
+  expect bench.lit() == ["14 March"] and bench.shows("is a figure or date, from Acme / vans.txt")
+}
+
+test "a term that comes up again is offered its last replacement, and nothing more" {
+  var bench = reviewing()
+  bench.press("rYork\ra")
+  expect bench.lit() == ["Leeds"]
+  bench.press("r")
+  expect bench.shows("Replace with: York")
+  bench.press("\rr\r")
+  expect bench.text().contains("The York depot pays £48,000") and bench.shows("leftover 1 of 1")
+}
+
+test "what's skipped comes round again, and a decision can be undone" {
+  var bench = reviewing()
+  bench.press("naaa")
+  expect bench.shows("leftover 1 of 1") and bench.shows("We start in Leeds")
+  bench.press("a")
+  expect bench.shows("Nothing is lit")
+  bench.press("u{ctrl('z')}")
+  expect bench.shows("leftover 2 of 2") and bench.lit() == ["£48,000"]
+  bench.press("pp")
+  expect bench.shows("leftover 2 of 2")
+}
+
+test "Esc cancels a replacement, and then goes to the leftover in the draft" {
+  var bench = reviewing()
+  bench.press("nrsoon")
+  bench.press(escape)
+  expect bench.shows("leftover 2 of 4")
+  bench.press(escape)
+  bench.press("1 May")
+  expect bench.text().contains("in Leeds on 1 May.")
+}
+
+test "a replacement that's pasted is checked like any other paste" {
+  var bench = reviewing()
+  bench.press("rNorth {pasted("Hull")}p")
+  expect bench.text().contains("in North Hull on") and bench.lit() == ["Hull"]
+}
+
+test "a leftover at the end of a very long sentence is in sight" {
+  var bench = Bench.new()
+  bench.press("{pasted("{"on and ".repeat(500)}in Leeds")}{ctrl('e')}")
+  expect bench.lit() == ["Leeds"]
+}
