@@ -10,7 +10,7 @@ import ./review { Review }
 import ./source { Source }
 
 // What the interface leaves for main to do, since it needs a file.
-pub type Request = save | quit
+pub type Request = save | export | quit
 
 pub type Command =
   | move(Motion)

@@ -1,7 +1,7 @@
 // A draft with a cursor in it, and its leftovers, which are found again after every change.
 import ./archive
 import ./draft { Draft }
-import ./leftovers { Finder, Leftover }
+import ./leftovers { Cleared, Finder, Leftover }
 import ./lexicon { Lexicon }
 import ./pane { Pane }
 import ./prose
@@ -139,6 +139,8 @@ pub fn Editor.approve(edit self) -> Bool {
   @refresh(leftover.span.end)
   true
 }
+
+pub fn Editor.clear_for_export(edit self) -> Cleared? { @finder.clear_for_export(@draft) }
 
 // Says where the character at the cursor came from, if it was borrowed.
 pub fn Editor.whereabouts(self) -> Text? {

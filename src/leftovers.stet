@@ -31,6 +31,14 @@ pub fn Finder.find(edit self, draft: Draft) -> List<Leftover> {
   })
 }
 
+// The text of a draft that has no leftovers. Only this module can make one, and an export needs
+// one.
+pub check Cleared { pub text: Text }
+
+pub fn Finder.clear_for_export(edit self, draft: Draft) -> Cleared? {
+  if @find(draft).is_empty() { Cleared { text: draft.text() } } else { none }
+}
+
 fn Finder.trace_words(self, draft: Draft, chars: [Char]) -> List<Leftover> {
   var found = List<Leftover>(), previous: Leftover? = none
   for word in prose.words(chars) {

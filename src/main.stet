@@ -103,11 +103,23 @@ fn quit_if_saved(work: Path, edit app: App) {
   if app.editor.is_saved or app.notice == warning { ui.quit() } else { app.notice = warning }
 }
 
+fn export(work: Path, edit app: App) {
+  cleared = app.editor.clear_for_export() else panic("an export is only offered if nothing is lit")
+  app.screen = :editing
+  name = work_folder.export(work, cleared) catch e {
+    app.notice = "Not exported: {e}"
+    return
+  }
+
+  app.notice = "Exported as {name}, in {work.display()}"
+}
+
 fn serve_requests(work: Path, edit app: App) {
   if not app.editor.is_saved and ui.every("save", save_interval) { save_changes(work, edit app) }
   request = app.request.take() else return
   match request {
     :save => save_changes(work, edit app)
+    :export => export(work, edit app)
     :quit => quit_if_saved(work, edit app)
   }
 }

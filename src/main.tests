@@ -147,3 +147,29 @@ test "it leaves alone a folder that it can't take for this draft" with scenarios
     expect run_command(arguments).stderr.contains("that draft is for Cobalt")
   })
 }
+
+test "nothing is exported until the review is done, and no export is replaced" with scenarios {
+  scenarios.run(main, autostart: false, () => {
+    write_past_proposals()
+    editor = start_editor()
+    press(editor, "{borrow_from_acme}\x05\r\x03", "leftover 1 of 1")
+    wait(2s)
+    expect read_file("work/proposal.txt") is none
+
+    press(editor, "rYork\r\r", "Exported as proposal.txt")
+    press(editor, "\x1a\x05a\r", "Exported as proposal-2.txt")
+    expect read_file("work/proposal.txt") == "We will open in York.\n\n"
+    expect read_file("work/proposal-2.txt") == "We will open in Leeds.\n\n"
+    expect read_file("past/Acme/bid.txt") == "We will open in Leeds."
+  })
+}
+
+test "an export that fails says so" with scenarios {
+  scenarios.run(main, autostart: false, () => {
+    write_past_proposals()
+    editor = start_editor()
+    main_host().edit_disk(disk => disk.free_bytes = 0)
+    press(editor, "Hello\x05\r", "Not exported")
+    expect read_file("work/proposal.txt") is none
+  })
+}

@@ -131,7 +131,8 @@ fn all_clear(edit app: App) {
     )
   })
 
-  paint.key_hints([("u", "undo"), ("Esc", "back to the draft")])
+  paint.key_hints([("Enter", "export"), ("u", "undo"), ("Esc", "back to the draft")])
+  if ui.is_pressed(:enter) { app.request = :export }
   if is_undo_pressed() { review.undo(edit app.editor) }
   if ui.is_pressed(:escape) { app.screen = :editing }
 }

@@ -1,6 +1,7 @@
-// The folder that holds one draft. This is the only module that writes files.
+// The folder that holds one draft and its exports. This is the only module that writes files.
 import io
 import ./draft { Draft }
+import ./leftovers { Cleared }
 import ./saved
 
 // Keeps other copies of the program out for as long as the result is held.
@@ -16,3 +17,17 @@ pub fn load(folder: Path) -> Draft? {
 }
 
 pub fn save(folder: Path, draft: Draft) { io.save("{folder}/draft.json", saved.encode(draft)) }
+
+// Writes proposal.txt, or if that's taken, proposal-2.txt and so on. Returns the file's name.
+pub fn export(folder: Path, cleared: Cleared) -> Text {
+  var name = "proposal.txt", number = 1
+  loop {
+    io.save_new("{folder}/{name}", cleared.text) catch io.Error { reason: :exists, .. } {
+      number += 1
+      name = "proposal-{number}.txt"
+      continue
+    }
+
+    return name
+  }
+}
