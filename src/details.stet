@@ -82,12 +82,15 @@ fn kind_of(chars: [Char], word: Word, lexicon: Lexicon, is_in_client_name: Bool)
     return :name
   }
 
-  is_stressed = is_in_client_name or usage.count >= min_jargon_count
-  if usage.client_count == 1 and is_stressed and word.span.size() >= min_jargon_size {
-    :jargon
-  } else {
-    none
-  }
+  if usage.client_count != 1 or word.span.size() < min_jargon_size { return none }
+  count = usage.count + other_form_count(word.key, lexicon)
+  if is_in_client_name or count >= min_jargon_count { :jargon } else { none }
+}
+
+// How often the word's plural, or its singular, is used, unless several clients use that.
+fn other_form_count(key: Str, lexicon: Lexicon) -> Int {
+  usage = lexicon.usage(if key.strip_suffix("s") is some(singular) { singular } else { "{key}s" })
+  if usage.client_count == 1 { usage.count } else { 0 }
 }
 
 // An e-mail address or a web site, but not "e.g" or "3.50".

@@ -50,6 +50,11 @@ test "an ordinary word is lit if only one client uses it, and often or in its na
   expect lit("A plan, a plan, a plan, because because because.").is_empty()
 }
 
+test "a word and its plural count together" {
+  expect lit("A tanker, a tanker, some tankers, a van, some vans.")
+    == ["tanker", "tanker", "tankers"]
+}
+
 test "the new client's own proposals have no leftovers" {
   text = "We open in Leeds."
   expect lit_in(Source.of(proposal("Acme Dairy", text)), text, "acme dairy").is_empty()
