@@ -28,6 +28,7 @@ pub type Command =
   | next_leftover
   | approve
   | review
+  | help
   | open
   | switch_pane
   | close_past
@@ -37,7 +38,7 @@ pub type Command =
 // borrowed.
 pub data Past { source: Frozen<Source>, details: Frozen<List<Detail>>, pane: Pane, has_focus: Bool }
 
-pub type Screen = editing | picking(Picker) | reviewing(Review)
+pub type Screen = editing | picking(Picker) | reviewing(Review) | help
 
 pub data App {
   archive: Frozen<Archive>,
@@ -53,7 +54,14 @@ pub data App {
 
 pub fn App.new(take archive: Archive, take draft: Draft) -> App {
   editor = Editor.new(draft, Lexicon.learn(archive.proposals))
-  App { archive: Frozen.of(archive), editor }
+  unread = archive.unread.size
+  notice = if unread == 0 {
+    ""
+  } else {
+    "{unread.with_noun("file wasn't", "files weren't")} read. Ctrl-O says which, and why."
+  }
+
+  App { archive: Frozen.of(archive), editor, notice }
 }
 
 pub fn App.is_in_past(self) -> Bool { @past is some(past) and past.has_focus }
@@ -62,7 +70,7 @@ pub fn App.is_in_past(self) -> Bool { @past is some(past) and past.has_focus }
 pub fn App.is_asking(self) -> Bool {
   match @screen {
     :editing => false
-    :picking(_) => true
+    :picking(_) | :help => true
     :reviewing(walk) => walk.replacement is not none
   }
 }
@@ -119,6 +127,7 @@ pub fn App.run(edit self, command: Command) {
       @notice = "The cursor isn't at a leftover. Ctrl-N finds the next."
     }
     :review => @screen = :reviewing(Review.start(edit @editor))
+    :help => @screen = :help
     :open => @screen = :picking(Picker {})
     :switch_pane => if @past is none {
       @screen = :picking(Picker {})

@@ -17,6 +17,7 @@ pub fn command_for(event: Event) -> Command? {
     :char(char) if mods is :plain => :type_char(char)
     :char(char) if mods is :ctrl => control_command(char)
     :enter => :enter
+    :function(1) => :help
     :tab => :switch_pane
     :escape => :close_past
     :backspace => :erase(if is_long { :word_left } else { :left })

@@ -2,6 +2,7 @@
 // from, and the keys.
 import extra/term_ui as ui
 import ./app { App, Past }
+import ./help_view
 import ./keys
 import ./paint
 import ./picker_view
@@ -14,6 +15,7 @@ const draft_hints: [(Str, Str)] = [
   ("^K", "approve"),
   ("^E", "export"),
   ("^Q", "quit"),
+  ("F1", "help"),
 ]
 
 const past_hints: [(Str, Str)] = [
@@ -22,11 +24,19 @@ const past_hints: [(Str, Str)] = [
   ("Tab", "draft"),
   ("^O", "open"),
   ("Esc", "close"),
+  ("F1", "help"),
 ]
 
 pub fn show(edit app: App) {
   title_bar(app)
   if app.save_failure is some(reason) { ui.label(" Not saved: {reason}", style: paint.warning) }
+  if app.editor.finder.lexicon.clients.size == 1 {
+    ui.label(
+      " Nothing can be lit until there are past proposals for a second client.",
+      style: paint.warning,
+    )
+  }
+
   if app.screen is :reviewing(walk) {
     review_view.show(edit app, walk)
   } else {
@@ -34,6 +44,7 @@ pub fn show(edit app: App) {
   }
 
   if app.screen is :picking(picker) { picker_view.show(edit app, picker) }
+  if app.screen is :help and help_view.show() { app.screen = :editing }
   ui.intercept_keys(event => match event {
     :key(:char('q'), :ctrl) => {
       app.request = :quit
@@ -114,6 +125,8 @@ fn status_line(app: App) {
       paint.about_leftover(editor, leftover, editor.place_of(leftover.origin)),
       wraps: false,
     )
+  } else if editor.draft.glyphs.is_empty() {
+    ui.label(" Start typing, or press Ctrl-O to borrow from a past proposal.")
   } else {
     ui.label(" {editor.whereabouts() else ""}", style: paint.borrowed)
   }

@@ -1,4 +1,5 @@
-import ./bench { Bench, ctrl, left, pasted }
+import ./archive { Archive, Unread }
+import ./bench { Bench, ctrl, escape, left, pasted, sample_archive }
 
 test "what's typed is shown, with the cursor after it" {
   var bench = Bench.new()
@@ -62,4 +63,21 @@ test "an approved term is lit again in a passage that's borrowed later" {
   expect bench.lit().is_empty()
   bench.press("\x1b[1;5F\t{ctrl('a')}\r")
   expect bench.lit() == ["Hull"] and bench.text().count("Hull") == 2
+}
+
+test "F1 lists the keys, which do nothing until it's closed" {
+  var bench = Bench.new(size: (80, 24))
+  expect bench.shows("Start typing")
+  bench.press("\x1bOPx{ctrl('c')}")
+  expect bench.shows("In a past proposal, borrow the selection or paragraph")
+  bench.press(escape)
+  bench.press("y")
+  expect bench.text() == "y"
+}
+
+test "it warns if there's too little to learn from" {
+  unread = Unread { name: "Birch/bid.docx", reason: "isn't a .txt or .md file" }
+  bench = Bench.new(Archive { proposals: [sample_archive().proposals[0]], unread: [unread] })
+  expect bench.shows("for a second client") and bench.shows("1 file wasn't read")
+  expect not Bench.new().shows("for a second client")
 }
