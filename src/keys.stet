@@ -1,7 +1,9 @@
-// What each key does while the user is editing.
-import extra/tui { Event, Key }
+// What each key, and the mouse, does while the user is editing.
+import extra/tui { Event, Key, MouseEvent }
 import ./app { Command }
-import ./pane { Motion }
+import ./pane { Motion, Pane }
+
+const wheel_rows = 3
 
 pub fn command_for(event: Event) -> Command? {
   if event is :paste(text) { return :paste_outside(text) }
@@ -58,4 +60,16 @@ table control_command(char: Char) -> Command? {
   'n'  => :next_leftover
   'k'  => :approve
   else => none
+}
+
+// The mouse's column and row are counted from the corner of the pane.
+pub fn point(edit pane: Pane, mouse: MouseEvent) {
+  position = pane.position_at(mouse.column, pane.top_row + mouse.row)
+  match mouse.act {
+    :press(:left) => pane.point_to(position, extends: mouse.mods.has_shift)
+    :drag(:left) => pane.point_to(position, extends: true)
+    :scroll_up => pane.scroll(-wheel_rows)
+    :scroll_down => pane.scroll(wheel_rows)
+    else => {}
+  }
 }

@@ -51,7 +51,7 @@ pub fn Pane.resize(edit self, columns: Size, height: Size) {
   if columns == @columns and height == @height { return }
   (@columns, @height) = (columns, height)
   @rewrap()
-  @reveal_cursor()
+  @move_to(@cursor, extends: true)
 }
 
 pub fn cell_width(char: Char) -> Size {
@@ -127,12 +127,24 @@ pub fn Pane.select(edit self, span: Span) {
 pub fn Pane.select_all(edit self) { @select(Span { start: 0, end: @chars.value.size }) }
 
 pub fn Pane.move_to(edit self, position: Size, extends: Bool) {
+  @place_cursor(position, extends, margin: min(@height / 4, 2))
+}
+
+// Like `move_to`, but the text doesn't slide away from under the mouse.
+pub fn Pane.point_to(edit self, position: Size, extends: Bool) {
+  @place_cursor(position, extends, margin: 0)
+}
+
+// Scrolls so that `margin` rows are in sight on each side of the cursor.
+fn Pane.place_cursor(edit self, position: Size, extends: Bool, margin: Size) {
   require position <= @chars.value.size
 
   @cursor = position
   if not extends { @anchor = position }
   @goal_column = none
-  @reveal_cursor()
+  (_, row) = @cell_of(position)
+  top = max(min(@top_row, row - margin), row + margin + 1 - @height)
+  @scroll(top - @top_row)
 }
 
 pub fn Pane.move(edit self, motion: Motion, extends: Bool) {
@@ -192,12 +204,4 @@ fn Pane.word_end_after(self, position: Size) -> Size {
 // Scrolls without moving the cursor, and stops at the ends of the text.
 pub fn Pane.scroll(edit self, rows: Int) {
   @top_row = max(min(@top_row + rows, @row_count() - @height), 0)
-}
-
-// Leaves a few rows in sight on each side of the cursor, if there's room.
-fn Pane.reveal_cursor(edit self) {
-  (_, row) = @cell_of(@cursor)
-  margin = min(@height / 4, 2)
-  top = max(min(@top_row, row - margin), row + margin + 1 - @height)
-  @scroll(top - @top_row)
 }

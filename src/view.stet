@@ -5,6 +5,7 @@ import ./app { App, Past }
 import ./help_view
 import ./keys
 import ./paint
+import ./pane { Pane }
 import ./picker_view
 import ./review_view
 
@@ -88,6 +89,7 @@ fn title_bar(app: App) {
 fn past_panel(edit past: Past) {
   text_panel("past", past.source.value.name(), past.has_focus, (columns, rows) => {
     past.pane.resize(columns, rows)
+    if follow_mouse(edit past.pane) { past.has_focus = true }
     ui.canvas((edit frame) => {
       paint.draw_pane(edit frame, past.pane, past.has_focus, at => paint.past_style(past, at))
     })
@@ -97,12 +99,26 @@ fn past_panel(edit past: Past) {
 fn draft_panel(edit app: App) {
   has_focus = not app.is_in_past()
   text_panel("draft", "Draft", has_focus, (columns, rows) => {
-    edit editor = app.editor
-    editor.pane.resize(columns, rows)
+    app.editor.pane.resize(columns, rows)
+    if follow_mouse(edit app.editor.pane) { app.focus_past(false) }
+    editor = app.editor
     ui.canvas((edit frame) => {
       paint.draw_pane(edit frame, editor.pane, has_focus, at => paint.draft_style(editor, at))
     })
   })
+}
+
+// Returns true when the pane is clicked.
+fn follow_mouse(edit pane: Pane) -> Bool {
+  var is_clicked = false
+  ui.on_event(event => {
+    :mouse(mouse) = event else return false
+    keys.point(edit pane, mouse)
+    is_clicked = mouse.act is :press(:left)
+    true
+  })
+
+  is_clicked
 }
 
 fn text_panel(name: Str, title: Str, has_focus: Bool, contents: fn(Size, Size)) {

@@ -81,3 +81,25 @@ test "it warns if there's too little to learn from" {
   expect bench.shows("for a second client") and bench.shows("1 file wasn't read")
   expect not Bench.new().shows("for a second client")
 }
+
+// A report from the mouse, whose columns and rows count from 1.
+fn mouse(button: Int, column: Int, row: Int) -> Text { "\x1b[<{button};{column};{row}M" }
+
+test "the mouse selects, and chooses a pane" {
+  var bench = Bench.new()
+  bench.press("{ctrl('o')}birch\r\t")
+  bench.press("{mouse(0, 28, 3)}{mouse(32, 32, 3)}\x1b[<0;32;3m\r")
+  expect bench.text() == "Hull"
+  bench.press("{mouse(0, 53, 3)}in ")
+  expect bench.text() == "in Hull"
+}
+
+test "the wheel scrolls, and a key comes back to the cursor" {
+  var bench = Bench.new()
+  bench.press("top{"\r".repeat(21)}end")
+  expect not bench.shows("top")
+  bench.press(mouse(64, 5, 5))
+  expect bench.shows("top") and bench.frame.cursor is none
+  bench.press("s")
+  expect bench.shows("ends")
+}
