@@ -1,5 +1,6 @@
 import ./archive { Archive, Unread }
 import ./bench { Bench, ctrl, escape, left, pasted, sample_archive }
+import ./saved
 
 test "what's typed is shown, with the cursor after it" {
   var bench = Bench.new()
@@ -102,4 +103,66 @@ test "the wheel scrolls, and a key comes back to the cursor" {
   expect bench.shows("top") and bench.frame.cursor is none
   bench.press("s")
   expect bench.shows("ends")
+}
+
+// Each of these is one or a few keys. The last two are a paste and a drag.
+const any_keys: List<Text> = [
+  "a",
+  "r",
+  "n",
+  "p",
+  "u",
+  " ",
+  "é",
+  "\r",
+  "\r",
+  "\t",
+  "\x7f",
+  "\x1b",
+  "\x1bOP",
+  "\x01",
+  "\x03",
+  "\x05",
+  "\x05",
+  "\x0b",
+  "\x0e",
+  "\x0f\r",
+  "\x16",
+  "\x17",
+  "\x18",
+  "\x19",
+  "\x1a",
+  "\x1b[A",
+  "\x1b[B",
+  "\x1b[C",
+  "\x1b[D",
+  "\x1b[3~",
+  "\x1b[6~",
+  "\x1b[1;6C",
+  "\x1b[1;6D",
+  "\x1b[1;2A",
+  "\x1b[200~Hull\t東\u{301}\r\x1b[201~",
+  "\x1b[<0;9;4M\x1b[<32;70;2M\x1b[<0;70;2m",
+]
+
+test "whatever is pressed, at any size, the lights are right and the draft can be saved" (
+  presses: List<u8>,
+  columns: u8,
+  rows: u8,
+) {
+  var bench = Bench.new(size: (100 - columns % 101, 24 - rows % 25))
+  bench.press("{ctrl('o')}\r\r\r\t")
+  for choice in presses.first_items(60) {
+    bench.press(any_keys[choice % any_keys.size])
+    editor = bench.app.editor
+    expect editor.pane.chars.value == editor.draft.chars() and not bench.session.has_quit()
+
+    // A program that started afresh on the saved draft would light the same text.
+    reopened = App.new(sample_archive(), saved.decode(saved.encode(editor.draft))).editor
+    expect reopened.draft.text() == editor.draft.text()
+    expect reopened.leftovers.map(each => each.span) == editor.leftovers.map(each => each.span)
+    for leftover in editor.leftovers {
+      expect leftover.span.text_in(editor.pane.chars.value) != "Brightline"
+    }
+  }
 }
