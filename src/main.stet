@@ -100,7 +100,8 @@ fn save_changes(work: Path, edit app: App) {
 fn quit_if_saved(work: Path, edit app: App) {
   warning = "Ctrl-Q again quits anyway, and prints the draft's file for you to keep."
   save_changes(work, edit app)
-  if app.editor.is_saved or app.notice == warning { ui.quit() } else { app.notice = warning }
+  if app.editor.is_saved or app.notice == warning { return ui.quit() }
+  (app.screen, app.notice) = (:editing, warning)
 }
 
 fn export(work: Path, edit app: App) {

@@ -122,6 +122,7 @@ test "on a full disk it warns, and then saves if there's room or else prints the
     editor = start_editor()
     main_host().edit_disk(disk => disk.free_bytes = 0)
     press(editor, "precious", "Not saved")
+    press(editor, "\x05", "Before you export")
     press(editor, quit, "Ctrl-Q again quits anyway")
 
     has_room = each(false, true)
