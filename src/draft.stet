@@ -13,7 +13,6 @@ data Step { span: Span, glyphs: List<Glyph> }
 
 pub type Draft {
   pub readonly client: Text,
-  // A source is never changed or removed, so an origin always means the same character.
   pub readonly sources: List<Frozen<Source>> = [],
   pub readonly glyphs: List<Glyph> = [],
   pub readonly clipboard: List<Glyph> = [],
@@ -24,6 +23,12 @@ pub type Draft {
   claim all_match(@glyphs, @sources) and all_match(@clipboard, @sources)
   claim every step in @undos { all_match(step.glyphs, @sources) }
   claim every step in @redos { all_match(step.glyphs, @sources) }
+
+  // A source is never changed or removed, so an origin always means the same place.
+  claim every method {
+    @sources.size >= (old @sources).size
+      and every at, earlier in old @sources { @sources[at] == earlier }
+  }
 
 spec fn all_match(glyphs: [Glyph], sources: [Frozen<Source>]) -> Bool {
   every glyph in glyphs {
@@ -62,8 +67,6 @@ pub fn Draft.text(self) -> Text { Text.from_chars(@chars()) }
 // Returns the source's position in `sources`.
 pub fn Draft.add_source(edit self, take source: Source) -> Size {
   claim result < @sources.size and @sources[result].value == old source
-  claim @sources.size >= (old @sources).size
-  claim every at, earlier in old @sources { @sources[at] == earlier }
 
   if @sources.find_where(known => known.value == source) is some(at) { return at }
   @sources.push(Frozen.of(source))
@@ -197,18 +200,43 @@ fn apply(edit glyphs: List<Glyph>, take step: Step) -> Step {
   inverse
 }
 
+// Every kind of change, for the proof below.
+pub type Edit = write(Text) | borrow(source: Size, passage: Span) | cut | paste | approve
+
 // An undo brings back every character, origin and approval, and leaves the earlier changes to be
-// undone in their turn. A redo then brings back the change.
-pub fn undo_and_redo_are_exact(before: Draft, span: Span, take inserted: List<Glyph>) -> Bool {
-  require span.end <= before.glyphs.size
-  proved require all_match(inserted, before.sources)
+// undone in their turn.
+pub fn undo_is_exact(before: Draft, span: Span, made: Edit) -> Bool {
   claim result
 
   var draft = copy before
-  draft.change(span, inserted)
-  after = copy draft
-  _ = draft.undo()
-  is_undone = draft.glyphs == before.glyphs and draft.undos == before.undos
-  _ = draft.redo()
-  is_undone and draft.glyphs == after.glyphs and draft.undos == after.undos
+  match made {
+    :write(text) => draft.write(span, text)
+    :borrow(source, passage) => draft.borrow(span, source, passage)
+    :cut => draft.cut(span)
+    :paste => draft.paste(span)
+    :approve => draft.approve(span)
+  }
+
+  draft.undo() is not none and draft.glyphs == before.glyphs and draft.undos == before.undos
+}
+
+// A redo takes back an undo, however many came before it.
+pub fn redo_is_exact(before: Draft) -> Bool {
+  claim result
+
+  var draft = copy before
+  draft.undo() is none or (draft.redo() is not none and draft == before)
+}
+
+// Undoing two changes that were joined is the same as undoing each.
+pub fn joined_undo_is_exact(before: Draft) -> Bool {
+  claim result
+
+  var joined = copy before, separate = copy before
+  joined.join_last_changes()
+  if joined == before { return true }
+  _ = joined.undo()
+  _ = separate.undo()
+  _ = separate.undo()
+  joined.glyphs == separate.glyphs and joined.undos == separate.undos
 }
