@@ -53,6 +53,7 @@ table control_command(char: Char) -> Command? {
   'v'  => :paste
   'z'  => :undo
   'y'  => :redo
+  'h'  => :erase(:left)  // Some terminals send this for Backspace.
   'w'  => :erase(:word_left)
   's'  => :ask(:save)
   'e'  => :review

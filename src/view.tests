@@ -4,7 +4,7 @@ import ./saved
 
 test "what's typed is shown, with the cursor after it" {
   var bench = Bench.new()
-  bench.press("Dear Leeds\rWe\x7f")
+  bench.press("Dear Leeds\rWet\x7f\x08")
   expect bench.shows("Dear Leeds") and bench.text() == "Dear Leeds\nW"
   expect bench.frame.cursor == (3, 3) and bench.lit().is_empty()
 }
