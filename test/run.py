@@ -33,7 +33,8 @@ class Editor:
         self.keyboard, terminal = pty.openpty()
         fcntl.ioctl(terminal, termios.TIOCSWINSZ, struct.pack("4H", 30, 120, 0, 0))
         command = [os.environ["PROGRAM"], "past", "work", *arguments]
-        self.process = subprocess.Popen(command, stdin=terminal, stdout=terminal)
+        settings = {**os.environ, "TERM": "xterm-256color", "NO_COLOR": ""}
+        self.process = subprocess.Popen(command, stdin=terminal, stdout=terminal, env=settings)
         os.close(terminal)
 
     def press(self, step, keys, expected):
