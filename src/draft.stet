@@ -95,7 +95,7 @@ pub fn Draft.borrow(edit self, span: Span, source: Size, passage: Span) {
 
 pub fn Draft.copy_passage(edit self, source: Size, passage: Span) {
   require source < @sources.size and passage.end <= @sources[source].chars.size
-  claim is_passage(@clipboard, source, passage)
+  claim is_passage(@clipboard, source, passage) and @glyphs == old @glyphs
 
   @clipboard = passage_glyphs(@sources[source].chars, source, passage)
 }
