@@ -16,3 +16,29 @@
 3. Approving one occurrence approves nothing else, and never a passage that I paste later.
 4. A suspect detail stays lit until I replace or approve it, and nothing is exported while one is lit.
 5. I don't lose my draft, and no past proposal or earlier export is ever changed.
+
+## Other rules
+What's lit:
+- A name is a run of words with capitals, or an e-mail or web address. A capital that opens a
+  sentence or a table's cell, or is in a Markdown heading, doesn't make a name of a common word. Nor
+  does it of a word that the proposals write in lower case, unless they also use that as a name.
+- A figure has a digit, a currency sign, a month or a number word from two up. A list's numbers aren't.
+- Any other word is lit if just one client uses it, either in its own name or at least three times,
+  counting its plural.
+- A name or figure of several words is one term. So "New Street" is lit even if every client has
+  "new" and "street".
+- A word counts as replaced once something has been typed in it and some of the original has gone.
+  Only adding to it, or only shortening it, leaves it lit.
+- What you type is never lit, and nor is what you borrow from the same client's earlier proposals.
+- Text that's pasted from another program is its own source. A detail in it is lit if an earlier
+  client, but not every client, uses that detail or a word of it.
+
+Files:
+- The proposals are learned afresh at each start. A client counts only if one of its files was read.
+  Files that weren't read are listed under Ctrl-O, apart from hidden ones.
+- The draft's folder has to be outside the folder of past proposals, and is open in one window at a time.
+- A draft stays with the client that it was started for.
+- Undo and the clipboard last until you quit.
+- Each export is a new file: proposal.txt, then proposal-2.txt, and so on.
+- If the draft can't be saved, the screen says so and Ctrl-Q warns first. Quitting anyway prints
+  draft.json's contents, and exits with 1.
