@@ -35,8 +35,12 @@ pub fn sample_archive() -> Archive {
 
 pub data Bench { app: App, session: ui.Session, frame: Frame }
 
-pub fn Bench.new(take archive: Archive = sample_archive(), size: (Int, Int) = (100, 24)) -> Bench {
-  app = App.new(archive, Draft.new("Harbor"))
+pub fn Bench.new(
+  take archive: Archive = sample_archive(),
+  size: (Int, Int) = (100, 24),
+  client: Str = "Harbor",
+) -> Bench {
+  app = App.new(archive, Draft.new(client))
   var bench = Bench { app, session: ui.Session.new(size), frame: Frame.new(size) }
   bench.render()
   bench

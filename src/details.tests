@@ -25,6 +25,10 @@ test "names and places" {
   expect lit("For Priya\nLeeds") == ["Priya", "Leeds"]
 }
 
+test "hyphens don't carry a name over a line break" {
+  expect lit("We are in Stoke-\non-Trent.") == ["Stoke", "Trent"]
+}
+
 test "figures and dates" {
   expect lit("It's £1.2 million, or 12% by 14 March 2026.")
     == ["£1.2 million", "12%", "14 March 2026"]

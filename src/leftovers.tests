@@ -81,6 +81,16 @@ test "an approved word doesn't shelter a detail that's pasted into it" {
   expect desk.lit()[0] == "LeedsLeeds"
 }
 
+test "a leftover doesn't reach over a borrowed line break, even between two copies of a name" {
+  var desk = Desk.new()
+  lines = "at Leeds Castle\nsoon"
+  source = desk.draft.add_source(Source.of(Proposal { ..acme, text: lines }))
+  desk.draft.borrow(desk.span(acme.text), source, span_in(lines, "at Leeds Castle\n"))
+  desk.draft.borrow(Span.at(desk.draft.glyphs.size), source, span_in(lines, "Castle"))
+  desk.draft.write(desk.span(" Castle"), "")
+  expect desk.draft.text() == "at Leeds\nCastle" and desk.lit() == ["Leeds", "Castle"]
+}
+
 type Move = write(Bool) | borrow | cut | paste | approve | undo | redo
 
 test "whatever is done, just the right things are lit" (moves: List<(Move, u8, u8)>) {

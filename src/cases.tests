@@ -1,0 +1,68 @@
+// Whole cases, from the keys to the screen, in which a draft for Nova borrows Acme's proposal.
+import ./archive { Archive, Proposal }
+import ./bench { Bench, ctrl, pasted }
+
+const birch = """
+  Attention: Tom Lee
+  Date: 9 June
+
+  Your main Contact at Brightline is Sam Okafor, who will learn each street on the new route in 12 days.
+  """
+
+const thanks = "\n\nThank you for meeting Sam Okafor of Brightline."
+const letterhead = "Attention: Priya Nair, Regional Head of Fleet Operations\nDate: 3 May"
+
+fn proposal(client: Str, text: Str) -> Proposal { Proposal { client, title: "bid.txt", text } }
+
+fn past_with(acme: Str) -> Archive {
+  Archive { proposals: [proposal("Acme", acme + thanks), proposal("Birch", birch)] }
+}
+
+fn borrowing(take past: Archive) -> Bench {
+  var bench = Bench.new(past, size: (200, 24), client: "Nova")
+  bench.press("{ctrl('o')}\r{ctrl('a')}\r")
+  bench
+}
+
+fn leftovers(bench: Bench) -> List<Text> {
+  editor = bench.app.editor
+  editor.leftovers.map(leftover => leftover.span.text_in(editor.pane.chars.value))
+}
+
+test "a name ends with its line, so replacing it leaves the next line alone" {
+  var bench = borrowing(past_with(letterhead))
+  expect leftovers(bench) == ["Priya Nair", "Regional Head", "Fleet Operations", "3 May"]
+  bench.press("{ctrl('e')}nnrSales\r")
+  expect bench.text() == "Attention: Priya Nair, Regional Head of Sales\nDate: 3 May{thanks}"
+}
+
+test "a figure ends with its line" {
+  prices = "The cost of a tracker for every tanker in the fleet: £4,200\n12 months of support: £900"
+  expect leftovers(borrowing(past_with(prices))) == ["£4,200", "£900"]
+}
+
+test "each part of a wrapped name is reviewed by itself, in the whole sentence" {
+  sentence = "We collect from all of the farms that lie right across West\nYorkshire."
+  var bench = borrowing(past_with(sentence))
+  expect leftovers(bench) == ["West", "Yorkshire"]
+  for (keys, lit) in [(ctrl('e'), "West"), ("a", "Yorkshire")] {
+    bench.press(keys)
+    expect bench.lit() == [lit] and bench.frame.text().count(sentence.replace("\n", " ")) == 2
+  }
+
+  expect leftovers(bench) == ["Yorkshire"]
+}
+
+test "a name ends with its line in outside text, and in the list of what's peculiar" {
+  var bench = Bench.new(past_with(letterhead))
+  bench.press("{pasted(letterhead)}{ctrl('o')}")
+  expect leftovers(bench) == ["Priya Nair", "Regional Head", "Fleet Operations", "3 May"]
+  expect bench.shows("Peculiar: Priya Nair · Regional Head · Fleet Operations · 3 May")
+}
+
+test "a name that I type a line break in is still one leftover" {
+  var bench = borrowing(past_with("We are in New Street."))
+  bench.app.editor.pane.move_to("We are in New ".size, extends: false)
+  bench.press("\t\r")
+  expect leftovers(bench) == ["New \nStreet"]
+}
