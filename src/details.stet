@@ -22,6 +22,9 @@ const joiners: List<Text> = [" ", "\u{a0}", "\n", "-", "–", "'", "’", "&", "
 
 // Returns the suspect details in order, for a proposal that's being written for `new_client`.
 pub fn find(source: Source, lexicon: Lexicon, new_client: Str) -> List<Detail> {
+  // A detail ends where its line ends.
+  claim every detail in result { prose.is_on_one_line(source.chars, detail.span) }
+
   if source.client is some(client) and is_same_client(client, new_client) { return [] }
   candidates(source, lexicon).filter(detail => {
     term = prose.term(source.chars, detail.span)

@@ -21,6 +21,9 @@ pub fn Finder.find(edit self, draft: Draft) -> List<Leftover> {
     not @lexicon.is_shared_by_all(prose.term(draft.chars(), leftover.span))
   }
 
+  // Replacing a leftover can't join two borrowed lines, since any line break in it was typed.
+  claim every leftover in result { has_no_borrowed_break(draft.glyphs, leftover.span) }
+
   for source in draft.sources[@details.size..] {
     @details.push(Frozen.of(details.find(source.value, @lexicon.value, draft.client)))
   }
@@ -29,6 +32,11 @@ pub fn Finder.find(edit self, draft: Draft) -> List<Leftover> {
   @trace_words(draft, chars).filter(leftover => {
     not @lexicon.is_shared_by_all(prose.term(chars, leftover.span))
   })
+}
+
+spec fn has_no_borrowed_break(glyphs: [Glyph], span: Span) -> Bool {
+  span.end <= glyphs.size
+    and every at in span.start..span.end { glyphs[at].char != '\n' or glyphs[at].origin is none }
 }
 
 // The text of a draft that has no leftovers. Only this module can make one, and an export needs

@@ -75,6 +75,10 @@ pub fn read_words(chars: [Char]) -> List<Word> {
   found
 }
 
+pub spec fn is_on_one_line(chars: [Char], span: Span) -> Bool {
+  span.end <= chars.size and every at in span.start..span.end { chars[at] != '\n' }
+}
+
 pub fn line_start(chars: [Char], at: Size) -> Size {
   if chars[..at].find_last_where(char => char == '\n') is some(end) { end + 1 } else { 0 }
 }
