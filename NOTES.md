@@ -16,6 +16,7 @@
 3. Approving one occurrence approves nothing else, and never a passage that I paste later.
 4. A suspect detail stays lit until I replace or approve it, and nothing is exported while one is lit.
 5. I don't lose my draft, and no past proposal or earlier export is ever changed.
+6. Replacing a leftover never joins two lines that were apart in the text that I borrowed.
 
 ## Other rules
 What's lit:
@@ -27,6 +28,8 @@ What's lit:
   counting its plural.
 - A name or figure of several words is one term. So "New Street" is lit even if every client has
   "new" and "street".
+- One line break that you type inside a lit name leaves it one leftover. A second, or one that was
+  borrowed or pasted, divides it, and each side is judged by itself.
 - A word counts as replaced once something has been typed in it and some of the original has gone.
   Only adding to it, or only shortening it, leaves it lit.
 - What you type is never lit, and nor is what you borrow from the same client's earlier proposals.

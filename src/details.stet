@@ -18,7 +18,7 @@ const min_jargon_count = 3
 const min_jargon_size = 3
 
 // What may come between two words of one name or figure.
-const joiners: List<Text> = [" ", "\u{a0}", "\n", "-", "–", "'", "’", "&", " & ", ". "]
+const joiners: List<Text> = [" ", "\u{a0}", "-", "–", "'", "’", "&", " & ", ". "]
 
 // Returns the suspect details in order, for a proposal that's being written for `new_client`.
 pub fn find(source: Source, lexicon: Lexicon, new_client: Str) -> List<Detail> {
@@ -57,6 +57,8 @@ fn is_echo(term: Str, lexicon: Lexicon, new_client: Str) -> Bool {
 
 // Returns every name, figure and piece of jargon, whoever else uses it.
 fn candidates(source: Source, lexicon: Lexicon) -> List<Detail> {
+  claim every detail in result { prose.is_on_one_line(source.chars, detail.span) }
+
   chars = source.chars[..]
   client_name = Set.of(prose.read_words((source.client else "").char_list()).map(word => word.key))
   var found = List<Detail>()
@@ -121,7 +123,7 @@ fn continues(chars: [Char], last: Detail, word: Span, kind: Kind) -> Bool {
   if kind != last.kind or kind is :jargon { return false }
   gap = Span { start: last.span.end, end: word.start }
   for at in gap.start..gap.end {
-    if prose.is_sentence_break(chars, at) { return false }
+    if chars[at] == '\n' or prose.is_sentence_break(chars, at) { return false }
   }
 
   // The second test is for names such as Stoke-on-Trent.

@@ -48,11 +48,19 @@ pub fn Finder.clear_for_export(edit self, draft: Draft) -> Cleared? {
 }
 
 fn Finder.trace_words(self, draft: Draft, chars: [Char]) -> List<Leftover> {
+  proved require chars == draft.chars()
+  claim every leftover in result { has_no_borrowed_break(draft.glyphs, leftover.span) }
+
   var found = List<Leftover>(), previous: Leftover? = none
   for word in prose.words(chars) {
+    invariant every leftover in found { has_no_borrowed_break(draft.glyphs, leftover.span) }
+    invariant if previous is some(earlier) {
+      found.last() is some(last) and last.span.end == earlier.span.end
+    }
+
     current = @trace_word(draft, chars, word)
     if current is some(next) {
-      if previous is some(earlier) and is_same_occurrence(chars, earlier, next) {
+      if previous is some(earlier) and is_same_occurrence(draft.glyphs, earlier, next) {
         found[found.size - 1].span.end = word.end
       } else {
         found.push(next)
@@ -66,15 +74,23 @@ fn Finder.trace_words(self, draft: Draft, chars: [Char]) -> List<Leftover> {
 }
 
 // Whether two neighboring words are parts of one detail, and not two copies of it.
-fn is_same_occurrence(chars: [Char], first: Leftover, second: Leftover) -> Bool {
+fn is_same_occurrence(glyphs: [Glyph], first: Leftover, second: Leftover) -> Bool {
   first.origin.source == second.origin.source
     and first.detail == second.detail
     and first.origin.offset < second.origin.offset
-    and chars[first.span.end..second.span.start].count(char => char == '\n') <= 1
+    and can_reach_over(glyphs[first.span.end..second.span.start])
+}
+
+// A leftover may reach over one line break, but only if the user typed it.
+fn can_reach_over(gap: [Glyph]) -> Bool {
+  gap.count(glyph => glyph.char == '\n') <= 1
+    and gap.all(glyph => glyph.char != '\n' or glyph.origin is none)
 }
 
 // Edits can put pieces of several sources in one word, and any of them can make it a leftover.
 fn Finder.trace_word(self, draft: Draft, chars: [Char], word: Span) -> Leftover? {
+  claim if result is some(leftover) { leftover.span == word }
+
   glyphs = draft.glyphs[word.start..word.end]
   for at, glyph in glyphs {
     if glyph.is_approved or (at > 0 and follows_on(glyphs[at - 1], glyph)) { continue }

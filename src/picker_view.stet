@@ -60,9 +60,7 @@ fn preview(app: App, proposal: Proposal) -> Text {
 
   source = Source.of(proposal)
   var counts = Map<Text, Int>()
-  for detail in app.details_of(source) {
-    counts.increment(detail.span.text_in(source.chars).replace("\n", " "))
-  }
+  for detail in app.details_of(source) { counts.increment(detail.span.text_in(source.chars)) }
 
   terms = counts.entry_list().sorted_by(entry => -entry.value).map(entry => entry.key)
   if terms.is_empty() {

@@ -28,6 +28,8 @@ fn is_inner_mark(chars: [Char], at: Size) -> Bool {
 }
 
 pub fn words(chars: [Char]) -> List<Span> {
+  claim every word in result { is_on_one_line(chars, word) }
+
   var found = List<Span>(), at: Size = 0
   while at < chars.size {
     start = at
@@ -55,6 +57,8 @@ pub fn term(chars: [Char], span: Span) -> Text {
 pub data Word { span: Span, key: Text, is_lower: Bool, is_opening: Bool }
 
 pub fn read_words(chars: [Char]) -> List<Word> {
+  claim every word in result { is_on_one_line(chars, word.span) }
+
   var found = List<Word>(), gap_start: Size = 0, is_heading = false
   for span in words(chars) {
     var is_opening = found.is_empty()
