@@ -66,3 +66,29 @@ test "a name that I type a line break in is still one leftover" {
   bench.press("\t\r")
   expect leftovers(bench) == ["New \nStreet"]
 }
+
+test "our own name isn't lit with the client's, so it's still there after a replacement" {
+  var bench = borrowing(past_with("Brightline & Acme will plan the routes."))
+  expect leftovers(bench) == ["Acme"]
+  bench.press("{ctrl('n')}Nova")
+  expect bench.text() == "Brightline & Nova will plan the routes.{thanks}"
+}
+
+test "what's beside our own name is judged by itself, and other names stay whole" {
+  contact = "Contact Brightline about the depot in New Street."
+  expect leftovers(borrowing(past_with(contact))) == ["New Street"]
+  workshop = "We met Sam Jones at the Acme Brightline Leeds workshop."
+  expect leftovers(borrowing(past_with(workshop))) == ["Sam Jones", "Acme", "Leeds"]
+}
+
+test "a name isn't our own if one client doesn't have it" {
+  var past = past_with("Brightline & Acme will plan the routes.")
+  past.proposals.push(proposal("Cobalt", "We thank Sam Okafor."))
+  expect leftovers(borrowing(past)) == ["Brightline & Acme", "Brightline"]
+}
+
+test "our own name isn't lit in outside text, or listed as peculiar" {
+  var bench = Bench.new(past_with("Brightline & Acme will plan the routes."))
+  bench.press("{pasted("Ask Sam Okafor & Acme, or Brightline Hull.")}{ctrl('o')}")
+  expect leftovers(bench) == ["Acme"] and bench.shows("Peculiar: Acme ")
+}
