@@ -1,0 +1,123 @@
+import ./archive { Proposal }
+import ./details
+import ./draft { Draft }
+import ./leftovers { Finder }
+import ./lexicon { Lexicon }
+import ./source { Source, Span }
+
+fn proposal(client: Str, text: Str) -> Proposal { Proposal { client, title: "bid.txt", text } }
+
+fn draft_of(source: Source) -> Draft {
+  var draft = Draft.new("Nova")
+  added = draft.add_source(source)
+  draft.borrow(Span.at(0), added, Span { start: 0, end: source.chars.size })
+  draft
+}
+
+// The model's proposals are runs of capitals, with common words between them.
+type Token = sam | okafor | leeds
+type Tokens = List<Token> where 1 <= it.size <= 4
+data Run { tokens: Tokens, mark: Mark, place: Place }
+
+table Mark  | between: Str {
+  space     | " "
+  ampersand | " & "
+  hyphen    | "-"
+}
+
+table Place | before: Str {
+  inside    | "We are with "
+  sentence  | "We are. "
+  cell      | "| we | "
+  heading   | "# We are with "
+}
+
+fn Run.part(self, start: Size, end: Size) -> Text {
+  @tokens[start..end].map(token => token.name.upper_ascii()).join(@mark.between)
+}
+
+fn text_of(runs: [Run]) -> Text {
+  runs.map(run => "{run.place.before}{run.part(0, run.tokens.size)} too.").join("\n\n")
+}
+
+// Every stretch of the run, as its start and its end.
+fn Run.stretches(self) -> List<(Size, Size)> {
+  var found = List<(Size, Size)>()
+  for start in 0..@tokens.size {
+    for end in start + 1..=@tokens.size { found.push((start, end)) }
+  }
+
+  found
+}
+
+fn is_own(tokens: [Token], clients: [List<Run>]) -> Bool {
+  clients.all(runs => runs.any(run => run.place is :inside and run.tokens == tokens))
+}
+
+fn is_shared(tokens: [Token], clients: [List<Run>]) -> Bool {
+  clients.all(runs => runs.any(run => {
+    run.stretches().any(((start, end)) => run.tokens[start..end] == tokens)
+  }))
+}
+
+// What's left of the run on each side of our own names, unless every client has it.
+fn Run.lit(self, clients: [List<Run>]) -> List<Text> {
+  own = @stretches().filter(((start, end)) => is_own(@tokens[start..end], clients))
+  var found = List<Text>(), from: Size = 0
+  for at in 0..=@tokens.size {
+    if at < @tokens.size and not own.any(((start, end)) => start <= at < end) { continue }
+    if from < at and not is_shared(@tokens[from..at], clients) { found.push(@part(from, at)) }
+    from = at + 1
+  }
+
+  found
+}
+
+type Runs = List<Run> where it.size <= 6
+
+test "just what the model leaves of each run of capitals is marked and lit" (
+  everywhere: Runs,
+  acme: Runs,
+  birch: Runs,
+  cobalt: Runs,
+) {
+  clients: List<List<Run>> = [acme + everywhere, birch + everywhere, cobalt + everywhere]
+  lexicon = Lexicon.learn([
+    proposal("Acme", text_of(acme)),
+    proposal("Birch", text_of(clients[1])),
+    proposal("Cobalt", text_of(clients[2])),
+    proposal("Acme", text_of(everywhere)),
+  ])
+
+  expected = acme.flat_map(run => run.lit(clients))
+  for source in [Source.of(proposal("Acme", text_of(acme))), Source.outside(text_of(acme))] {
+    marked = details.find(source, lexicon, "Nova")
+    expect marked.map(detail => detail.span.text_in(source.chars)) == expected
+    var finder = Finder.new(lexicon)
+    lit = finder.find(draft_of(source))
+    expect lit.map(leftover => leftover.span.text_in(source.chars)) == expected
+  }
+}
+
+test "whatever is erased or typed over, our own name isn't lit, and the client's is" {
+  ours = "We are Sam Okafor, of Brightline."
+  text = "at Acme Sam Jones Okafor Brightlines Leeds"
+  var finder =
+    Finder.new(Lexicon.learn([proposal("Acme", "{text}. {ours}"), proposal("Birch", ours)]))
+  var draft = draft_of(Source.of(proposal("Acme", text)))
+  typed = each("", " ", "Okafor")
+  for start in "at Acme ".size..=text.size {
+    for end in start..=text.size {
+      draft.write(Span { start, end }, typed)
+      lit = finder.find(draft)
+      expect lit[0].span.start == "at ".size
+      for name in ["Sam Okafor", "Brightline"] {
+        (before, some(_)) = "{draft.text()} ".cut_text(" {name} ") else continue
+        at = before.size + 1
+        expect lit.all(leftover => leftover.span.end <= at or at + name.size <= leftover.span.start)
+      }
+
+      _ = draft.undo()
+    }
+  }
+}
