@@ -12,7 +12,8 @@
 ## Rules that must always hold
 1. Every character that I paste keeps its source, through cutting, moving, rewriting around it,
    undo and redo, and after I close the draft and open it again.
-2. A term that's in every client's proposals is never called a leftover.
+2. A term that's in every client's proposals is never called a leftover, and our own name is never
+   lit as part of one.
 3. Approving one occurrence approves nothing else, and never a passage that I paste later.
 4. A suspect detail stays lit until I replace or approve it, and nothing is exported while one is lit.
 5. I don't lose my draft, and no past proposal or earlier export is ever changed.
@@ -26,10 +27,12 @@ What's lit:
 - A figure has a digit, a currency sign, a month or a number word from two up. A list's numbers aren't.
 - Any other word is lit if just one client uses it, either in its own name or at least three times,
   counting its plural.
-- A name or figure of several words is one term. So "New Street" is lit even if every client has
-  "new" and "street".
-- One line break that you type inside a lit name leaves it one leftover. A second, or one that was
-  borrowed or pasted, divides it, and each side is judged by itself.
+- A name or figure of several words on one line is one term, unless our own name divides it. So "New
+  Street" is lit even if every client has "new" and "street".
+- Our own name is recognized in any case, and also where an edit has made it. A word that counts
+  as a figure, such as "3M" or the "Three" of "Three Rivers", is never part of it.
+- A line break that you type inside a lit name leaves it one leftover. A blank line, or a line break
+  that was borrowed, divides it, and each side is judged by itself.
 - A word counts as replaced once something has been typed in it and some of the original has gone.
   Only adding to it, or only shortening it, leaves it lit.
 - What you type is never lit, and nor is what you borrow from the same client's earlier proposals.

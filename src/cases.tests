@@ -1,6 +1,9 @@
 // Whole cases, from the keys to the screen, in which a draft for Nova borrows Acme's proposal.
+import ./app { App }
 import ./archive { Archive, Proposal }
 import ./bench { Bench, ctrl, pasted }
+import ./paint
+import ./saved
 
 const birch = """
   Attention: Tom Lee
@@ -91,4 +94,27 @@ test "our own name isn't lit in outside text, or listed as peculiar" {
   var bench = Bench.new(past_with("Brightline & Acme will plan the routes."))
   bench.press("{pasted("Ask Sam Okafor & Acme, or Brightline Hull.")}{ctrl('o')}")
   expect leftovers(bench) == ["Acme"] and bench.shows("Peculiar: Acme ")
+}
+
+test "our own name isn't marked in an open past proposal, and nor is the next line" {
+  var bench = Bench.new(past_with("{letterhead}\n\nBrightline & Acme agree."), size: (200, 24))
+  bench.press("{ctrl('o')}\r")
+  marked = bench.frame.runs().flat_map(runs => runs.filter(run => run.style == paint.suspect))
+  expect marked.map(run => run.text)
+    == ["Priya Nair", "Regional Head", "Fleet Operations", "3 May", "Acme"]
+}
+
+test "a saved approval that takes in our own name still covers just its own occurrence" {
+  text = "Brightline & Acme met Brightline & Priya."
+  draft = saved.decode(
+    `{"client":"Nova","pieces":[`
+      + `{"content":{"borrowed":{"source":0,"start":0,"end":17}},"is_approved":true},`
+      + `{"content":{"borrowed":{"source":0,"start":17,"end":41}},"is_approved":false}],`
+      + `"sources":[{"client":"Acme","title":"bid.txt","text":"`
+      + text
+      + `"}]}`
+  )
+
+  bench = Bench { ..Bench.new(), app: App.new(past_with(text), draft) }
+  expect bench.text() == text and leftovers(bench) == ["Priya"]
 }

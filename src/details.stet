@@ -2,6 +2,7 @@
 import unicode
 import ./english
 import ./lexicon { Lexicon }
+import ./own_names { OwnNames }
 import ./prose { Word }
 import ./source { Source, Span }
 
@@ -17,21 +18,33 @@ pub data Detail { span: Span, kind: Kind }
 const min_jargon_count = 3
 const min_jargon_size = 3
 
-// What may come between two words of one name or figure.
-const joiners: List<Text> = [" ", "\u{a0}", "-", "–", "'", "’", "&", " & ", ". "]
-
 // Returns the suspect details in order, for a proposal that's being written for `new_client`.
 pub fn find(source: Source, lexicon: Lexicon, new_client: Str) -> List<Detail> {
   // A detail ends where its line ends.
   claim every detail in result { prose.is_on_one_line(source.chars, detail.span) }
 
   if source.client is some(client) and is_same_client(client, new_client) { return [] }
-  candidates(source, lexicon).filter(detail => {
+  words = prose.read_words(source.chars)
+  candidates(source, words, lexicon, lexicon.own_names).filter(detail => {
     term = prose.term(source.chars, detail.span)
 
     // Nobody knows whose outside text is, so it's suspect only where it echoes a past proposal.
     not lexicon.is_shared_by_all(term)
       and (source.client is not none or echoes_another_client(term, lexicon, new_client))
+  })
+}
+
+// Returns the terms of the names that stand by themselves: each is no part of a longer name, and
+// isn't where any word might have a capital.
+pub fn standalone_names(source: Source, lexicon: Lexicon) -> List<Text> {
+  words = prose.read_words(source.chars)
+  candidates(source, words, lexicon, OwnNames.empty()).filter_map(detail => {
+    first = words[words.partition_point(word => word.span.start < detail.span.start)]
+    if detail.kind is :name and not first.is_opening {
+      prose.term(source.chars, detail.span)
+    } else {
+      none
+    }
   })
 }
 
@@ -55,19 +68,35 @@ fn is_echo(term: Str, lexicon: Lexicon, new_client: Str) -> Bool {
     and lexicon.users(term).any(client => not is_same_client(client, new_client))
 }
 
-// Returns every name, figure and piece of jargon, whoever else uses it.
-fn candidates(source: Source, lexicon: Lexicon) -> List<Detail> {
+// Returns every name, figure and piece of jargon, whoever else uses it, apart from `own_names`.
+fn candidates(
+  source: Source,
+  words: [Word],
+  lexicon: Lexicon,
+  own_names: OwnNames,
+) -> List<Detail> {
+  proved require every word in words { prose.is_on_one_line(source.chars, word.span) }
   claim every detail in result { prose.is_on_one_line(source.chars, detail.span) }
 
   chars = source.chars[..]
   client_name = Set.of(prose.read_words((source.client else "").char_list()).map(word => word.key))
-  var found = List<Detail>()
-  for word in prose.read_words(chars) {
+  spans = words.map(word => word.span)
+  var found = List<Detail>(), can_continue = false
+  for at, word in words {
+    // Our own name ends a detail, even between hyphens.
+    if own_names.covers(chars, spans, at) {
+      can_continue = false
+      continue
+    }
+
     kind = kind_of(chars, word, lexicon, client_name.has(word.key)) else continue
-    if edit found.last() is some(last) and continues(chars, last, word.span, kind) {
+    if can_continue
+        and edit found.last() is some(last)
+        and continues(chars, last, word.span, kind) {
       last.span = Span { start: last.span.start, end: word.span.end }
     } else {
       found.push(Detail { span: word.span, kind })
+      can_continue = true
     }
   }
 
@@ -120,14 +149,5 @@ fn is_figure(word: Word) -> Bool {
 
 // Whether the word belongs to the detail before it, as York does to New, and March to 14.
 fn continues(chars: [Char], last: Detail, word: Span, kind: Kind) -> Bool {
-  if kind != last.kind or kind is :jargon { return false }
-  gap = Span { start: last.span.end, end: word.start }
-  for at in gap.start..gap.end {
-    if chars[at] == '\n' or prose.is_sentence_break(chars, at) { return false }
-  }
-
-  // The second test is for names such as Stoke-on-Trent.
-  between = gap.text_in(chars)
-  joiners.has(between)
-    or (between.starts_with("-") and between.ends_with("-") and not between.has(' '))
+  kind == last.kind and kind is not :jargon and prose.are_joined(chars, last.span, word)
 }

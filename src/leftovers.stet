@@ -52,13 +52,16 @@ fn Finder.trace_words(self, draft: Draft, chars: [Char]) -> List<Leftover> {
   claim every leftover in result { has_no_borrowed_break(draft.glyphs, leftover.span) }
 
   var found = List<Leftover>(), previous: Leftover? = none
-  for word in prose.words(chars) {
+  words = prose.words(chars)
+  for at, word in words {
     invariant every leftover in found { has_no_borrowed_break(draft.glyphs, leftover.span) }
     invariant if previous is some(earlier) {
       found.last() is some(last) and last.span.end == earlier.span.end
     }
 
-    current = @trace_word(draft, chars, word)
+    // An edit can make our own name out of words that were suspect in their source.
+    var current = @trace_word(draft, chars, word)
+    if current is not none and @lexicon.own_names.covers(chars, words, at) { current = none }
     if current is some(next) {
       if previous is some(earlier) and is_same_occurrence(draft.glyphs, earlier, next) {
         found[found.size - 1].span.end = word.end

@@ -1,6 +1,7 @@
 // What's learned from the past proposals: which clients use which terms, and how words are written.
 // A term is one or more words, in the form that `prose.term` gives.
 import ./archive { Proposal }
+import ./own_names { OwnNames }
 import ./prose
 
 // How a word is used across all of the proposals.
@@ -25,7 +26,11 @@ pub fn Vocabulary.has(self, term: Str) -> Bool {
   term.split(' ').all(word => @words.has(word)) and @running_text.contains(" {term} ")
 }
 
-pub type Lexicon { pub readonly clients: List<Vocabulary> = [], usages: Map<Text, Usage> = Map() }
+pub type Lexicon {
+  pub readonly clients: List<Vocabulary> = [],
+  pub readonly own_names: OwnNames = OwnNames.empty(),
+  usages: Map<Text, Usage> = Map(),
+}
 
 pub fn Lexicon.learn(proposals: [Proposal]) -> Lexicon {
   var lexicon = Lexicon {}
@@ -51,6 +56,7 @@ pub fn Lexicon.learn(proposals: [Proposal]) -> Lexicon {
     vocabulary.running_text.add(" \n")
   }
 
+  lexicon.own_names = OwnNames.learn(proposals, lexicon)
   lexicon
 }
 

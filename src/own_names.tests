@@ -14,6 +14,32 @@ fn draft_of(source: Source) -> Draft {
   draft
 }
 
+// Returns what's marked in Acme's text, when each client also has a proposal that says `ours`.
+fn marked_in(text: Str, ours: Str) -> List<Text> {
+  acme = proposal("Acme", text)
+  lexicon = Lexicon.learn([acme, proposal("Acme", ours), proposal("Birch", ours)])
+  source = Source.of(acme)
+  details.find(source, lexicon, "Nova").map(detail => detail.span.text_in(source.chars))
+}
+
+test "our own name is found whole, even where some of its words wouldn't be taken for names" {
+  expect marked_in("First Route & Acme agree.", "We are First Route.") == ["Acme"]
+  expect marked_in("# Acme Route One Leeds", "We are Route One.") == ["Acme", "Leeds"]
+  expect marked_in("We are Acme Stoke-on-Trent.", "We are in Stoke-on-Trent.") == ["Acme"]
+  expect marked_in("We are Acme-brightline-to-Leeds.", "We are Brightline.") == ["Acme", "Leeds"]
+}
+
+test "words that a comma or a line break divides aren't one of our names" {
+  between = each(", ", "\n")
+  text = "{"we are ".repeat(9)}Acme Sam{between}Okafor Leeds."
+  expect marked_in(text, "We are Sam Okafor.") == ["Acme Sam", "Okafor Leeds"]
+}
+
+test "neither a figure nor the end of a name that opens a sentence is our own" {
+  expect marked_in("We start on 30 June.", "We start in 30 days.") == ["30 June"]
+  expect marked_in("We are with Jo Okafor.", "Sam Okafor is here.") == ["Jo Okafor"]
+}
+
 // The model's proposals are runs of capitals, with common words between them.
 type Token = sam | okafor | leeds
 type Tokens = List<Token> where 1 <= it.size <= 4

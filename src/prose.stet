@@ -6,6 +6,9 @@ import ./source { Span }
 // A line that's this long and has no full stop was probably wrapped, and isn't a title.
 const wrapped_line_size = 50
 
+// What may come between two words of one name or figure.
+const joiners: List<Text> = [" ", "\u{a0}", "-", "–", "'", "’", "&", " & ", ". "]
+
 pub fn is_word_char(char: Char) -> Bool {
   match char {
     'a'..='z' | 'A'..='Z' | '0'..='9' | '$' | '%' => true
@@ -109,6 +112,19 @@ fn ends_in_abbreviation(chars: [Char]) -> Bool {
   word = Span { start: if before is some(at) { at + 1 } else { 0 }, end: chars.size }
   is_initial = word.size() == 1 and unicode.is_upper(chars[word.start])
   is_initial or english.abbreviations.has(key(chars, word))
+}
+
+// Whether what's between these two could be inside one name or figure.
+pub fn are_joined(chars: [Char], first: Span, second: Span) -> Bool {
+  gap = Span { start: first.end, end: second.start }
+  for at in gap.start..gap.end {
+    if chars[at] == '\n' or is_sentence_break(chars, at) { return false }
+  }
+
+  // The second test is for names such as Stoke-on-Trent.
+  between = gap.text_in(chars)
+  joiners.has(between)
+    or (between.starts_with("-") and between.ends_with("-") and not between.has(' '))
 }
 
 // The whole of the sentence, or sentences, that `span` is in.
