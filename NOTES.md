@@ -1,13 +1,9 @@
 # Notes
 
 ## Open questions about the spec
-- **Is "Reading" the same term as "reading"?** Terms are compared without regard to case, so that
-  the promise about shared terms holds however a client's proposals spell them. The price is that
-  the town of Reading isn't lit if every client's proposals say "reading".
-- **Is a term that several clients use, but not all, a leftover?** Yes, if it's a name or a figure.
-  Two earlier clients in Leeds don't make it the new client's city.
-- **Does an approval survive a move?** No. A passage that's cut and pasted is "pasted later", so its
-  details are lit again. Undoing the move brings the approvals back.
+- **Is our own name still ours when a line break divides it?** Not as a whole, since a name ends where
+  its line ends. In "Acme & Sam", with "Okafor" on the next line, "Sam" is lit along with "Acme". A
+  wrapped "Sam Okafor" with no other name joined to it isn't lit.
 
 ## Rules that must always hold
 1. Every character that I paste keeps its source, through cutting, moving, rewriting around it,
@@ -21,6 +17,9 @@
 
 ## Other rules
 What's lit:
+- Case is ignored when terms are compared.
+- A name or figure that several clients use, but not all, is lit.
+- An approval doesn't survive a cut and paste. Undoing the move brings it back.
 - A name is a run of words with capitals, or an e-mail or web address. A capital that opens a
   sentence or a table's cell, or is in a Markdown heading, doesn't make a name of a common word. Nor
   does it of a word that the proposals write in lower case, unless they also use that as a name.

@@ -41,6 +41,10 @@ test "a term that every client has is left alone, unless it's part of a longer n
   expect lit("We are on New Street.") == ["New Street"]
 }
 
+test "a name isn't lit by itself if every client has the ordinary word" {
+  expect lit("We met Will, and Will Jones.") == ["Will Jones"]
+}
+
 test "a capital that opens a sentence or is in a heading needs other evidence" {
   expect lit("# Our Routes\nDrivers know routes. However, drivers vary.").is_empty()
   expect lit("Reading comes first. We are reading up on Reading.")
