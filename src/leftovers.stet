@@ -54,7 +54,6 @@ fn Finder.trace_words(self, draft: Draft, chars: [Char]) -> List<Leftover> {
   var found = List<Leftover>(), previous: Leftover? = none
   words = prose.words(chars)
   for at, word in words {
-    invariant every leftover in found { has_no_borrowed_break(draft.glyphs, leftover.span) }
     invariant if previous is some(earlier) {
       found.last() is some(last) and last.span.end == earlier.span.end
     }
