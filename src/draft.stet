@@ -30,6 +30,12 @@ pub type Draft {
       and every at, earlier in old @sources { @sources[at] == earlier }
   }
 
+  // A draft stays with the client that it was started for.
+  claim every method { @client == old @client }
+
+  // Only copying and cutting change the clipboard, so what was cut is still there to be pasted.
+  claim every method except [copy_passage, copy_span, cut] { @clipboard == old @clipboard }
+
 spec fn all_match(glyphs: [Glyph], sources: [Frozen<Source>]) -> Bool {
   every glyph in glyphs {
     if glyph.origin is some(origin) {
@@ -67,6 +73,7 @@ pub fn Draft.text(self) -> Text { Text.from_chars(@chars()) }
 // Returns the source's position in `sources`.
 pub fn Draft.add_source(edit self, take source: Source) -> Size {
   claim result < @sources.size and @sources[result].value == old source
+  claim @glyphs == old @glyphs and @undos == old @undos and @redos == old @redos
 
   if @sources.find_where(known => known.value == source) is some(at) { return at }
   @sources.push(Frozen.of(source))
@@ -165,12 +172,16 @@ pub fn Draft.redo(edit self) -> Span? {
 }
 
 pub fn Draft.forget_history(edit self) {
+  claim @glyphs == old @glyphs
+
   @undos.clear()
   @redos.clear()
 }
 
 // Makes one undo take back the last two changes, if the last only added text after the other's.
 pub fn Draft.join_last_changes(edit self) {
+  claim @glyphs == old @glyphs and @redos == old @redos
+
   [.., first, last] = @undos else return
   if not last.glyphs.is_empty() or last.span.start != first.span.end { return }
   end = last.span.end
