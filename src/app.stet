@@ -140,6 +140,10 @@ pub fn App.run(edit self, command: Command) {
 }
 
 fn App.copy_text(edit self) {
+  claim if old @past is some(past) and past.has_focus {
+    @editor.draft.is_passage_of(@editor.draft.clipboard, past.source.value, past.pane.passage())
+  }
+
   if @past is some(past) and past.has_focus {
     @editor.copy_passage(past.source.value, past.pane.passage())
   } else {

@@ -46,11 +46,11 @@ spec fn all_match(glyphs: [Glyph], sources: [Frozen<Source>]) -> Bool {
   }
 }
 
-spec fn replaced(glyphs: [Glyph], span: Span, inserted: [Glyph]) -> [Glyph] {
+pub spec fn replaced(glyphs: [Glyph], span: Span, inserted: [Glyph]) -> [Glyph] {
   glyphs[..span.start] + inserted + glyphs[span.end..]
 }
 
-spec fn unapproved(glyphs: [Glyph]) -> [Glyph] {
+pub spec fn unapproved(glyphs: [Glyph]) -> [Glyph] {
   glyphs.map(glyph => Glyph { char: glyph.char, origin: glyph.origin, is_approved: false })
 }
 
@@ -59,6 +59,17 @@ spec fn is_passage(glyphs: [Glyph], source: Size, passage: Span) -> Bool {
   glyphs.size == passage.end - passage.start and every at, glyph in glyphs {
     glyph.origin is some(origin)
       and origin.source == source
+      and origin.offset == passage.start + at
+      and not glyph.is_approved
+  }
+}
+
+// The same, for a source that's given whole, and not by its position in `sources`.
+pub spec fn Draft.is_passage_of(self, glyphs: [Glyph], source: Source, passage: Span) -> Bool {
+  glyphs.size == passage.end - passage.start and every at, glyph in glyphs {
+    glyph.origin is some(origin)
+      and origin.source < @sources.size
+      and @sources[origin.source].value == source
       and origin.offset == passage.start + at
       and not glyph.is_approved
   }

@@ -54,16 +54,27 @@ pub fn Editor.erase(edit self, motion: pane.Motion) {
 }
 
 pub fn Editor.copy_selection(edit self) {
+  spec copied = (old @pane).passage()
+  claim @draft.glyphs == old @draft.glyphs
+  claim copied.is_empty() or @draft.clipboard == @draft.glyphs[copied.start..copied.end]
+
   span = @pane.passage()
   if not span.is_empty() { @draft.copy_span(span) }
 }
 
 pub fn Editor.copy_passage(edit self, source: Source, passage: Span) {
+  claim @draft.is_passage_of(@draft.clipboard, source, passage)
+  claim @draft.glyphs == old @draft.glyphs
+
   added = @draft.add_source(source)
   @draft.copy_passage(added, passage)
 }
 
 pub fn Editor.cut(edit self) {
+  spec taken = (old @pane).passage()
+  claim taken.is_empty() or @draft.clipboard == (old @draft.glyphs)[taken.start..taken.end]
+  claim taken.is_empty() or @draft.glyphs == draft.replaced(old @draft.glyphs, taken, [])
+
   span = @pane.passage()
   if span.is_empty() { return }
   @draft.cut(span)
@@ -71,6 +82,10 @@ pub fn Editor.cut(edit self) {
 }
 
 pub fn Editor.paste(edit self) {
+  spec pasted = draft.unapproved(old @draft.clipboard)
+  claim pasted.is_empty()
+    or @draft.glyphs == draft.replaced(old @draft.glyphs, old @pane.selection(), pasted)
+
   if @draft.clipboard.is_empty() { return }
   span = @pane.selection()
   @draft.paste(span)
@@ -79,6 +94,14 @@ pub fn Editor.paste(edit self) {
 
 // Replaces the selection with a passage of the source, and leaves the clipboard alone.
 pub fn Editor.borrow(edit self, source: Source, passage: Span) {
+  spec selected = (old @pane).selection()
+  spec end = selected.start + passage.end - passage.start
+  claim if not passage.is_empty() {
+    @draft.is_passage_of(@draft.glyphs[selected.start..end], source, passage)
+      and @draft.glyphs[..selected.start] == (old @draft.glyphs)[..selected.start]
+      and @draft.glyphs[end..] == (old @draft.glyphs)[selected.end..]
+  }
+
   if passage.is_empty() { return }
   span = @pane.selection()
   added = @draft.add_source(source)

@@ -58,6 +58,15 @@ test "a selection is copied from a past proposal, which can't be changed" {
   expect bench.shows("Hull is a name or place, from Birch / clinics.txt, paragraph 1")
 }
 
+test "what's taken from a second past proposal has that one's text and source" {
+  var bench = Bench.new()
+  bench.press("{ctrl('o')}acme\r\r{ctrl('o')}birch\r\x1b[F\x1b[1;6D")
+  bench.press(each("{ctrl('c')}{ctrl('v')}", "\r"))
+  bench.press(ctrl('n'))
+  expect bench.text() == "Brightline will route your vans.\n\nHull."
+  expect bench.shows("Hull is a name or place, from Birch / clinics.txt, paragraph 1")
+}
+
 test "an approved term is lit again in a passage that's borrowed later" {
   var bench = Bench.new()
   bench.press("{ctrl('o')}birch\r\r{ctrl('n')}{ctrl('k')}")
