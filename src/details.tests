@@ -68,6 +68,18 @@ test "the new client's own proposals have no leftovers" {
   expect lit_in(Source.of(proposal("Acme Dairy", text)), text, "acme dairy").is_empty()
 }
 
+test "a client whose name only resembles the new client's is another client" {
+  text = "We open in Leeds."
+  new_client = each("Acme", "Dairy", "Acme Dairy North", "AcmeDairy", "Acme Diary", "Acmé Dairy")
+  source = each(Source.of(proposal("Acme Dairy", text)), Source.outside(text))
+  expect lit_in(source, text, new_client) == ["Leeds"]
+}
+
+test "outside text isn't lit for echoing the new client's own proposals" {
+  text = "We open in Leeds."
+  expect lit_in(Source.outside(text), text, " ACME dairy ").is_empty()
+}
+
 test "outside text is lit only where it echoes an earlier client" {
   pasted = Source.outside("See Brightline in Hull, or Greater Leeds, for £5 or £6.")
   expect lit_in(pasted, "We are Brightline, in Leeds, for £5.", "Harbor") == ["Greater Leeds", "£5"]

@@ -146,6 +146,9 @@ test "it leaves alone a folder that it can't take for this draft" with scenarios
 
     write_file("work/draft.json", saved.encode(Draft.new("Cobalt")))
     expect run_command(arguments).stderr.contains("that draft is for Cobalt")
+
+    write_file("work/draft.json", saved.encode(Draft.new("Harbor Foods")))
+    expect run_command(arguments).stderr.contains(`that draft is for "Harbor Foods"`)
   })
 }
 
