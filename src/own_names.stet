@@ -8,22 +8,43 @@ import ./source { Source, Span }
 // Where a word is in a name, by how many words come before it and after it.
 data Position { before: Size, after: Size }
 
-pub type OwnNames { terms: Set<Text> = Set(), positions: Map<Text, Set<Position>> = Map() }
+pub type OwnNames {
+  pub readonly terms: Set<Text> = Set(),
+  positions: Map<Text, Set<Position>> = Map(),
+}
 
 pub fn OwnNames.empty() -> OwnNames { OwnNames {} }
 
 // A name is our own if every client's proposals have it standing by itself. What counts as a name
 // depends on how words are written elsewhere, so the lexicon must have all of its words by now.
 pub fn OwnNames.learn(proposals: [Proposal], lexicon: Lexicon) -> OwnNames {
+  claim every term: Text {
+    result.terms.has(term)
+      == (lexicon.clients.size > 0 and every vocabulary in lexicon.clients {
+        stands_alone(term, vocabulary.client, proposals, lexicon)
+      })
+  }
+
   var terms = Set<Text>()
   for at, vocabulary in lexicon.clients {
+    invariant every term: Text {
+      terms.has(term)
+        == (at > 0 and every earlier in lexicon.clients[..at] {
+          stands_alone(term, earlier.client, proposals, lexicon)
+        })
+    }
+
     var found = Set<Text>()
-    for proposal in proposals {
+    for read_count, proposal in proposals {
+      invariant every term: Text {
+        found.has(term) == stands_alone(term, vocabulary.client, proposals[..read_count], lexicon)
+      }
+
       if proposal.client != vocabulary.client { continue }
 
       // This saves reading most of a large folder a second time.
       if at > 0 and found.has_all(terms) { break }
-      found.extend(details.standalone_names(Source.of(proposal), lexicon))
+      found.extend(names_in(proposal, lexicon))
     }
 
     terms = if at == 0 { found } else { terms.intersection(found) }
@@ -38,6 +59,19 @@ pub fn OwnNames.learn(proposals: [Proposal], lexicon: Lexicon) -> OwnNames {
   }
 
   OwnNames { terms, positions }
+}
+
+// Whether one of the client's proposals has the term as a name that stands by itself.
+spec fn stands_alone(term: Str, client: Str, proposals: [Proposal], lexicon: Lexicon) -> Bool {
+  any proposal in proposals {
+    proposal.client == client
+      and names_in(proposal, lexicon) returns _
+      and names_in(proposal, lexicon).has(term)
+  }
+}
+
+fn names_in(proposal: Proposal, lexicon: Lexicon) -> List<Text> {
+  details.standalone_names(Source.of(proposal), lexicon)
 }
 
 // Whether `words[at]` is all or part of one of our names, given the words around it.

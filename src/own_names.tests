@@ -40,6 +40,20 @@ test "neither a figure nor the end of a name that opens a sentence is our own" {
   expect marked_in("We are with Jo Okafor.", "Sam Okafor is here.") == ["Jo Okafor"]
 }
 
+test "our own name is found in whichever of a client's proposals has it by itself" {
+  acme = proposal("Acme", "We are Brightline & Acme, with Sam Okafor & Leeds.")
+  var proposals: List<Proposal> = [acme]
+  for client in ["Acme", "Birch", "Cobalt"] {
+    var texts: List<Text> = ["We are in Hull{client}.", "We are Sam Okafor.", "We are Brightline."]
+    texts.swap(2, each(0..3))
+    for text in texts { proposals.push(proposal(client, text)) }
+  }
+
+  source = Source.of(acme)
+  marked = details.find(source, Lexicon.learn(proposals), "Nova")
+  expect marked.map(detail => detail.span.text_in(source.chars)) == ["Acme", "Leeds"]
+}
+
 // The model's proposals are runs of capitals, with common words between them.
 type Token = sam | okafor | leeds
 type Tokens = List<Token> where 1 <= it.size <= 4
