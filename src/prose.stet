@@ -30,11 +30,60 @@ fn is_inner_mark(chars: [Char], at: Size) -> Bool {
   }
 }
 
+pub spec fn is_in_word(chars: [Char], at: Int) -> Bool {
+  0 <= at < chars.size and (is_word_char(chars[at]) or is_between_parts(chars, at))
+}
+
+spec fn is_between_parts(chars: [Char], at: Int) -> Bool {
+  0 < at < chars.size - 1
+    and ((chars[at] is '.' | '@' | '_'
+        and is_word_char(chars[at - 1])
+        and is_word_char(chars[at + 1]))
+      or (chars[at] is ',' | ':' | '/'
+        and unicode.is_digit(chars[at - 1])
+        and unicode.is_digit(chars[at + 1])))
+}
+
+// Whether `span` starts where a word does, and ends where one does.
+pub spec fn is_whole_words(chars: [Char], span: Span) -> Bool {
+  span.start < span.end <= chars.size
+    and is_in_word(chars, span.start)
+    and not is_in_word(chars, span.start - 1)
+    and is_in_word(chars, span.end - 1)
+    and not is_in_word(chars, span.end)
+}
+
+pub spec fn is_word(chars: [Char], span: Span) -> Bool {
+  is_whole_words(chars, span) and every at in span.start..span.end { is_in_word(chars, at) }
+}
+
+// Whether these are all of the words, in order.
+pub spec fn are_words(chars: [Char], spans: [Span]) -> Bool {
+  (every span in spans { is_word(chars, span) })
+    and (every later in 0..spans.size {
+      every earlier in 0..later { spans[earlier].end < spans[later].start }
+    })
+    and every at in 0..chars.size {
+      if is_in_word(chars, at) {
+        any span in spans { span.has(at) }
+      }
+    }
+}
+
 pub fn words(chars: [Char]) -> List<Span> {
   claim every word in result { is_on_one_line(chars, word) }
+  claim are_words(chars, result)
 
   var found = List<Span>(), at: Size = 0
   while at < chars.size {
+    invariant not is_in_word(chars, at - 1) or not is_in_word(chars, at)
+    invariant every word in found { is_word(chars, word) and word.end <= at }
+    invariant every done in 0..at {
+      if is_in_word(chars, done) {
+        any word in found { word.has(done) }
+      }
+    }
+
     start = at
     while at < chars.size and (is_word_char(chars[at]) or is_inner_mark(chars, at)) { at += 1 }
     if at > start { found.push(Span { start, end: at }) } else { at += 1 }
@@ -43,16 +92,61 @@ pub fn words(chars: [Char]) -> List<Span> {
   found
 }
 
-// Two spellings of a word have the same key if they differ only in case.
-pub fn key(chars: [Char], word: Span) -> Text {
-  text = word.text_in(chars)
+// Two spellings of a word have the same key if they differ only in case. Spaces divide the keys in
+// a term, so a key has none.
+pub type Key = Text where not it.has(' ')
+
+pub fn key(chars: [Char], word: Span) -> Key {
+  claim result == key_at(chars, word)
+
+  key_of(chars[word.start..word.end])
+}
+
+fn key_of(letters: [Char]) -> Key {
+  text = Text.from_chars(letters)
   if text.is_ascii() { text.lower_ascii() } else { unicode.name_key(text) }
+}
+
+// This is `key` for claims, which need a value whatever they pass.
+pub spec fn key_at(chars: [Char], word: Span) -> [u8] {
+  opaque
+
+  claim not result.has(' ')
+
+  if word.end > chars.size { return [] }
+  letters = chars[word.start..word.end]
+  if letters.size <= 1 << 48 and key_of(letters) returns _ { key_of(letters).bytes } else { [] }
+}
+
+pub spec fn keys_at(chars: [Char], spans: [Span]) -> [[u8]] {
+  spans.map(span => key_at(chars, span))
 }
 
 // The keys of the words in `span`, with a space between each two. Terms are compared in this form.
 pub fn term(chars: [Char], span: Span) -> Text {
+  spec inside = chars[span.start..span.end]
+  claim result == keys_at(inside, words(inside)).join(" ")
+
   part = chars[span.start..span.end]
-  words(part).map(word => key(part, word)).join(" ")
+  term_of(part, words(part))
+}
+
+pub fn term_of(chars: [Char], spans: [Span]) -> Text {
+  claim result == keys_at(chars, spans).join(" ")
+
+  spans.map(word => key(chars, word)).join(" ")
+}
+
+// A term can be split into its keys again.
+pub proof fn term_splits(keys: [[u8]]) {
+  require keys.size > 0, every each in keys { not each.has(' ') }
+  claim keys.join(" ").parts(' ') == keys
+  decreases keys.size
+
+  if keys.size > 1 {
+    term_splits(keys[..keys.size - 1])
+    parts_join(keys[..keys.size - 1].join(" "), ' ', keys[keys.size - 1])
+  }
 }
 
 // `is_opening` is true where any word might have a capital, so that one says nothing about a name:
@@ -61,6 +155,8 @@ pub data Word { span: Span, key: Text, is_lower: Bool, is_opening: Bool }
 
 pub fn read_words(chars: [Char]) -> List<Word> {
   claim every word in result { is_on_one_line(chars, word.span) }
+  claim result.map(word => word.span) == words(chars)
+  claim every word in result { word.key == key_at(chars, word.span) }
 
   var found = List<Word>(), gap_start: Size = 0, is_heading = false
   for span in words(chars) {

@@ -23,6 +23,13 @@ test "a term ignores case, punctuation and how an accent was typed" {
   expect term(chars, Span { start: 0, end: chars.size }) == "café bar"
 }
 
+test "no character of a word puts a space in its key" {
+  for code in u32(0)..=0x10ffff {
+    char = Char.of(code) else continue
+    if is_word_char(char) { expect not key([char], Span { start: 0, end: 1 }).has(' ') }
+  }
+}
+
 expect sentence_of("One. Two^ is \"here.\"  Three!") == "Two^ is \"here.\""
 expect sentence_of("One?  Ask Dr. J. Nair^ in St. Albans. No.") == "Ask Dr. J. Nair^ in St. Albans."
 expect sentence_of("Title\nIt^ costs 3.5 times\nthat\n- item") == "It^ costs 3.5 times\nthat"
