@@ -1,8 +1,10 @@
 // What's learned from the past proposals: which clients use which terms, and how words are written.
 // A term is one or more words, in the form that `prose.term` gives.
+part proofs/lexicon
+
 import ./archive { Proposal }
 import ./own_names { OwnNames }
-import ./prose
+import ./prose { Word }
 
 // How a word is used across all of the proposals.
 pub data Usage {
@@ -22,8 +24,48 @@ pub type Vocabulary {
 
 // Whether the term is in any of this client's proposals.
 pub fn Vocabulary.has(self, term: Str) -> Bool {
+  claim result == @lists(term)
+
   if not term.has(' ') { return @words.has(term) }
   term.split(' ').all(word => @words.has(word)) and @running_text.contains(" {term} ")
+}
+
+pub spec fn Vocabulary.lists(self, term: [u8]) -> Bool {
+  (every key in term.parts(' ') { @has_word(key) })
+    and (not term.has(' ') or @running_text.bytes.contains([' '] + term + [' ']))
+}
+
+pub spec fn Vocabulary.has_word(self, key: [u8]) -> Bool {
+  any word in @words { word == key }
+}
+
+// Adds a proposal's words, and counts them in `usages`.
+fn Vocabulary.add(edit self, words: [Word], edit usages: Map<Text, Usage>) {
+  spec keys = keys_of(words)
+  claim @client == old @client
+  claim @running_text == (old @running_text).bytes + running(keys) + [' ', '\n']
+  claim every key: Text { @words.has(key) == ((old @words).has(key) or keys.has(key)) }
+  claim every key in keys { @has_word(key) }
+
+  for at, word in words {
+    invariant @running_text == (old @running_text).bytes + running(keys[..at])
+    invariant every done in words[..at] { @words.has(done.key) }
+    invariant every key: Text {
+      @words.has(key) == ((old @words).has(key) or keys[..at].has(key))
+    }
+
+    @running_text.add(" {word.key}")
+    edit usage = usages.get_or_insert(word.key, Usage {})
+    usage.count += 1
+    if @words.add(word.key) { usage.client_count += 1 }
+    if word.is_lower {
+      usage.is_ever_lower = true
+    } else if not word.is_opening {
+      usage.is_name = true
+    }
+  }
+
+  @running_text.add(" \n")
 }
 
 pub type Lexicon {
@@ -33,37 +75,81 @@ pub type Lexicon {
 }
 
 pub fn Lexicon.learn(proposals: [Proposal]) -> Lexicon {
+  // A term that's in every client's proposals is found for every client.
+  claim every term: Text {
+    if is_in_every_client(term, proposals) { result.is_listed_by_all(term) }
+  } by {
+    all_list(result.clients, proposals, term)
+  }
+
+  // A word that one client never uses isn't.
+  claim every key: Text {
+    if result.all_have_word(key) { is_in_every_client(key, proposals) }
+  } by {
+    all_mention(result.clients, proposals, key)
+  }
+
   var lexicon = Lexicon {}
-  for proposal in proposals {
+  for read_count, proposal in proposals {
+    invariant are_learned(lexicon.clients, proposals[..read_count])
+
+    spec before = lexicon.clients
     at = lexicon.clients.find_where(known => known.client == proposal.client) else {
       lexicon.clients.push(Vocabulary { client: proposal.client })
       lexicon.clients.size - 1
     }
 
-    edit vocabulary = lexicon.clients[at]
-    for word in prose.read_words(proposal.text.char_list()) {
-      vocabulary.running_text.add(" {word.key}")
-      edit usage = lexicon.usages.get_or_insert(word.key, Usage {})
-      usage.count += 1
-      if vocabulary.words.add(word.key) { usage.client_count += 1 }
-      if word.is_lower {
-        usage.is_ever_lower = true
-      } else if not word.is_opening {
-        usage.is_name = true
-      }
-    }
-
-    vocabulary.running_text.add(" \n")
+    spec earlier = lexicon.clients[at]
+    lexicon.clients[at].add(words_in(proposal), edit lexicon.usages)
+    proof reads_one_more(earlier, lexicon.clients[at], proposals[..read_count + 1])
   }
 
   lexicon.own_names = OwnNames.learn(proposals, lexicon)
   lexicon
 }
 
+fn words_in(proposal: Proposal) -> List<Word> {
+  claim every word in result { not word.key.has(' ') }
+
+  prose.read_words(proposal.text.char_list())
+}
+
+// Whether each client has a proposal that has the term.
+pub spec fn is_in_every_client(term: [u8], proposals: [Proposal]) -> Bool {
+  every one in proposals {
+    any other in proposals { other.client == one.client and mentions(other, term) }
+  }
+}
+
+// Whether the term is one word of the proposal, or several in a row.
+spec fn mentions(proposal: Proposal, term: [u8]) -> Bool {
+  keys = keys_in(proposal)
+  any start in 0..keys.size {
+    any end in start + 1..=keys.size { keys[start..end].join(" ") == term }
+  }
+}
+
+spec fn keys_in(proposal: Proposal) -> [[u8]] {
+  claim every key in result { not key.has(' ') }
+
+  if words_in(proposal) returns _ { keys_of(words_in(proposal)) } else { [] }
+}
+
+spec fn keys_of(words: [Word]) -> [[u8]] { words.map(word => word.key.bytes) }
+
+pub spec fn Lexicon.is_listed_by_all(self, term: [u8]) -> Bool {
+  every client in @clients { client.lists(term) }
+}
+
+pub spec fn Lexicon.all_have_word(self, key: [u8]) -> Bool {
+  every client in @clients { client.has_word(key) }
+}
+
 pub fn Lexicon.usage(self, word: Str) -> Usage { @usages.get(word) else Usage {} }
 
 pub fn Lexicon.is_shared_by_all(self, term: Str) -> Bool {
   claim result == every client in @clients { client.has(term) }
+  claim result == @is_listed_by_all(term)
 
   @clients.all(client => client.has(term))
 }
