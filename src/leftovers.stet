@@ -24,6 +24,11 @@ pub fn Finder.find(edit self, draft: Draft) -> List<Leftover> {
   // Replacing a leftover can't join two borrowed lines, since any line break in it was typed.
   claim every leftover in result { has_no_borrowed_break(draft.glyphs, leftover.span) }
 
+  // No word of our own name is lit.
+  claim every leftover in result {
+    @leaves_out_ours(draft.chars(), prose.words(draft.chars()), leftover.span)
+  }
+
   for source in draft.sources[@details.size..] {
     @details.push(Frozen.of(details.find(source.value, @lexicon.value, draft.client)))
   }
@@ -39,6 +44,12 @@ spec fn has_no_borrowed_break(glyphs: [Glyph], span: Span) -> Bool {
     and every at in span.start..span.end { glyphs[at].char != '\n' or glyphs[at].origin is none }
 }
 
+spec fn Finder.leaves_out_ours(self, chars: [Char], words: [Span], span: Span) -> Bool {
+  every at, word in words {
+    if word.overlaps(span) { not @lexicon.own_names.is_ours(chars, words, at) }
+  }
+}
+
 // The text of a draft that has no leftovers. Only this module can make one, and an export needs
 // one.
 pub check Cleared { pub text: Text }
@@ -50,6 +61,7 @@ pub fn Finder.clear_for_export(edit self, draft: Draft) -> Cleared? {
 fn Finder.trace_words(self, draft: Draft, chars: [Char]) -> List<Leftover> {
   proved require chars == draft.chars()
   claim every leftover in result { has_no_borrowed_break(draft.glyphs, leftover.span) }
+  claim every leftover in result { @leaves_out_ours(chars, prose.words(chars), leftover.span) }
 
   var found = List<Leftover>(), previous: Leftover? = none
   words = prose.words(chars)
@@ -57,6 +69,9 @@ fn Finder.trace_words(self, draft: Draft, chars: [Char]) -> List<Leftover> {
     invariant if previous is some(earlier) {
       found.last() is some(last) and last.span.end == earlier.span.end
     }
+
+    invariant if previous is some(earlier) { at > 0 and earlier.span == words[at - 1] }
+    invariant every leftover in found { @leaves_out_ours(chars, words, leftover.span) }
 
     // An edit can make our own name out of words that were suspect in their source.
     var current = @trace_word(draft, chars, word)

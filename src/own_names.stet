@@ -12,6 +12,24 @@ pub type OwnNames {
   pub readonly terms: Set<Text> = Set(),
   positions: Map<Text, Set<Position>> = Map(),
 }
+  // Each word of each name leads to that name.
+  claim every term in @terms { is_term_indexed(@positions, term) }
+
+spec fn is_term_indexed(positions: Map<Text, Set<Position>>, term: [u8]) -> Bool {
+  keys = term.parts(' ')
+  every at, key in keys { is_indexed(positions, key, at, keys.size - 1 - at) }
+}
+
+spec fn is_indexed(
+  positions: Map<Text, Set<Position>>,
+  key: [u8],
+  before: Int,
+  after: Int,
+) -> Bool {
+  any word, known in positions {
+    word == key and any position in known { position.before == before and position.after == after }
+  }
+}
 
 pub fn OwnNames.empty() -> OwnNames { OwnNames {} }
 
@@ -52,13 +70,33 @@ pub fn OwnNames.learn(proposals: [Proposal], lexicon: Lexicon) -> OwnNames {
 
   var positions = Map<Text, Set<Position>>()
   for term in terms {
-    keys = term.split(' ').list()
-    for at, key in keys {
-      positions.get_or_insert(key, Set()).add(Position { before: at, after: keys.size - 1 - at })
-    }
+    invariant every done in terms { _rest.has(done) or is_term_indexed(positions, done) }
+
+    index(term, edit positions)
   }
 
   OwnNames { terms, positions }
+}
+
+fn index(term: Str, edit positions: Map<Text, Set<Position>>) {
+  claim is_term_indexed(positions, term)
+  claim keeps(old positions, positions)
+
+  keys = term.split(' ').list()
+  for at, key in keys {
+    invariant keeps(old positions, positions)
+    invariant every done in 0..at {
+      is_indexed(positions, keys[done], done, keys.size - 1 - done)
+    }
+
+    positions.get_or_insert(key, Set()).add(Position { before: at, after: keys.size - 1 - at })
+  }
+}
+
+spec fn keeps(before: Map<Text, Set<Position>>, after: Map<Text, Set<Position>>) -> Bool {
+  every key, known in before {
+    after.get(key) is some(now) and every each in known { now.has(each) }
+  }
 }
 
 // Whether one of the client's proposals has the term as a name that stands by itself.
@@ -76,6 +114,18 @@ fn names_in(proposal: Proposal, lexicon: Lexicon) -> List<Text> {
 
 // Whether `words[at]` is all or part of one of our names, given the words around it.
 pub fn OwnNames.covers(self, chars: [Char], words: [Span], at: Size) -> Bool {
+  claim result == @is_ours(chars, words, at)
+
+  prove every first in 0..=at {
+    every end in at + 1..=words.size {
+      if @is_name(chars, words[first..end]) {
+        is_indexed(@positions, prose.key_at(chars, words[at]), at - first, end - at - 1)
+      }
+    }
+  } by {
+    prose.term_splits(prose.keys_at(chars, words[first..end]))
+  }
+
   positions = @positions.get(prose.key(chars, words[at])) else return false
   positions.any(position => {
     position.before <= at
@@ -84,10 +134,23 @@ pub fn OwnNames.covers(self, chars: [Char], words: [Span], at: Size) -> Bool {
   })
 }
 
+pub spec fn OwnNames.is_ours(self, chars: [Char], words: [Span], at: Int) -> Bool {
+  any first in 0..=at {
+    any end in at + 1..=words.size { @is_name(chars, words[first..end]) }
+  }
+}
+
+spec fn OwnNames.is_name(self, chars: [Char], words: [Span]) -> Bool {
+  (every at in 1..words.size { prose.is_join(chars, words[at - 1], words[at]) })
+    and any term in @terms { term == prose.keys_at(chars, words).join(" ") }
+}
+
 fn OwnNames.has(self, chars: [Char], words: [Span]) -> Bool {
+  claim result == @is_name(chars, words)
+
   for at in 1..words.size {
     if not prose.are_joined(chars, words[at - 1], words[at]) { return false }
   }
 
-  @terms.has(prose.term(chars, Span { start: words[0].start, end: words[words.size - 1].end }))
+  @terms.has(prose.term_of(chars, words))
 }

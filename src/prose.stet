@@ -223,6 +223,13 @@ pub fn are_joined(chars: [Char], first: Span, second: Span) -> Bool {
     or (between.starts_with("-") and between.ends_with("-") and not between.has(' '))
 }
 
+// This is `are_joined` for claims.
+pub spec fn is_join(chars: [Char], first: Span, second: Span) -> Bool {
+  chars.size <= 1 << 48
+    and are_joined(chars, first, second) returns _
+    and are_joined(chars, first, second)
+}
+
 // The whole of the sentence, or sentences, that `span` is in.
 pub fn sentence_around(chars: [Char], span: Span) -> Span {
   var start = span.start, end = span.end
