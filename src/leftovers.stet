@@ -29,6 +29,11 @@ pub fn Finder.find(edit self, draft: Draft) -> List<Leftover> {
     @leaves_out_ours(draft.chars(), prose.words(draft.chars()), leftover.span)
   }
 
+  // A leftover never spans two sources, or two details of one, so nor does its approval.
+  claim every leftover in result {
+    is_one_detail(draft.glyphs, prose.words(draft.chars()), leftover)
+  }
+
   for source in draft.sources[@details.size..] {
     @details.push(Frozen.of(details.find(source.value, @lexicon.value, draft.client)))
   }
@@ -50,6 +55,25 @@ spec fn Finder.leaves_out_ours(self, chars: [Char], words: [Span], span: Span) -
   }
 }
 
+// Whether each of the leftover's words has a character of its detail that isn't approved.
+spec fn is_one_detail(glyphs: [Glyph], words: [Span], leftover: Leftover) -> Bool {
+  every word in words {
+    if word.overlaps(leftover.span) {
+      has_piece(glyphs, word, leftover.origin.source, leftover.detail)
+    }
+  }
+}
+
+spec fn has_piece(glyphs: [Glyph], word: Span, source: Size, detail: Detail) -> Bool {
+  any at, glyph in glyphs {
+    word.has(at)
+      and not glyph.is_approved
+      and glyph.origin is some(origin)
+      and origin.source == source
+      and detail.span.has(origin.offset)
+  }
+}
+
 // The text of a draft that has no leftovers. Only this module can make one, and an export needs
 // one.
 pub check Cleared { pub text: Text }
@@ -62,6 +86,7 @@ fn Finder.trace_words(self, draft: Draft, chars: [Char]) -> List<Leftover> {
   proved require chars == draft.chars()
   claim every leftover in result { has_no_borrowed_break(draft.glyphs, leftover.span) }
   claim every leftover in result { @leaves_out_ours(chars, prose.words(chars), leftover.span) }
+  claim every leftover in result { is_one_detail(draft.glyphs, prose.words(chars), leftover) }
 
   var found = List<Leftover>(), previous: Leftover? = none
   words = prose.words(chars)
@@ -72,6 +97,13 @@ fn Finder.trace_words(self, draft: Draft, chars: [Char]) -> List<Leftover> {
 
     invariant if previous is some(earlier) { at > 0 and earlier.span == words[at - 1] }
     invariant every leftover in found { @leaves_out_ours(chars, words, leftover.span) }
+
+    invariant every leftover in found { is_one_detail(draft.glyphs, words, leftover) }
+    invariant if previous is some(earlier) {
+      found.last() is some(last)
+        and last.origin.source == earlier.origin.source
+        and last.detail == earlier.detail
+    }
 
     // An edit can make our own name out of words that were suspect in their source.
     var current = @trace_word(draft, chars, word)
@@ -106,7 +138,9 @@ fn can_reach_over(gap: [Glyph]) -> Bool {
 
 // Edits can put pieces of several sources in one word, and any of them can make it a leftover.
 fn Finder.trace_word(self, draft: Draft, chars: [Char], word: Span) -> Leftover? {
-  claim if result is some(leftover) { leftover.span == word }
+  claim if result is some(leftover) {
+    leftover.span == word and has_piece(draft.glyphs, word, leftover.origin.source, leftover.detail)
+  }
 
   glyphs = draft.glyphs[word.start..word.end]
   for at, glyph in glyphs {

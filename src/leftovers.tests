@@ -81,6 +81,16 @@ test "an approved word doesn't shelter a detail that's pasted into it" {
   expect desk.lit()[0] == "LeedsLeeds"
 }
 
+test "words from two proposals are two leftovers, even if their places in them are the same" {
+  var desk = Desk.new()
+  other = Proposal { ..birch, text: "we see Derby and Old Market for £48,000 in 2026" }
+  source = desk.draft.add_source(Source.of(other))
+  desk.draft.borrow(desk.span("New"), source, span_in(other.text, "Old"))
+  expect desk.lit() == ["Leeds", "Old", "Yorker", "£48,000"]
+  desk.draft.approve(desk.finder.find(desk.draft)[1].span)
+  expect desk.lit() == ["Leeds", "Yorker", "£48,000"]
+}
+
 test "a leftover doesn't reach over a borrowed line break, even between two copies of a name" {
   var desk = Desk.new()
   lines = "at Leeds Castle\nsoon"
