@@ -23,6 +23,22 @@ pub fn find(source: Source, lexicon: Lexicon, new_client: Str) -> List<Detail> {
   // A detail ends where its line ends.
   claim every detail in result { prose.is_on_one_line(source.chars, detail.span) }
 
+  claim are_in_order(source.chars, result)
+
+  // Nothing from the new client's own proposals is suspect.
+  claim if source.client is some(client) and not differ(client, new_client) { result.is_empty() }
+
+  // Each telling word that's another client's is in a detail, unless it's in our own name or every
+  // client uses it.
+  claim every at, word in prose.read_words(source.chars) {
+    if is_telling(word)
+        and is_anothers(word, source, lexicon, new_client)
+        and not lexicon.own_names.is_ours(source.chars, prose.words(source.chars), at)
+        and not lexicon.all_have_word(word.key) {
+      any detail in result { detail.span.holds(word.span) }
+    }
+  }
+
   if source.client is some(client) and is_same_client(client, new_client) { return [] }
   words = prose.read_words(source.chars)
   candidates(source, words, lexicon, lexicon.own_names).filter(detail => {
@@ -32,6 +48,37 @@ pub fn find(source: Source, lexicon: Lexicon, new_client: Str) -> List<Detail> {
     not lexicon.is_shared_by_all(term)
       and (source.client is not none or echoes_another_client(term, lexicon, new_client))
   })
+}
+
+// A name or a number that's inside a sentence. Other words can be suspect too, by rules of thumb.
+pub spec fn is_telling(word: Word) -> Bool {
+  not word.is_lower and not word.is_opening and word.key != "i"
+}
+
+// Whether the word is in another client's proposal, or is outside text that another client has
+// used.
+spec fn is_anothers(word: Word, source: Source, lexicon: Lexicon, new_client: Str) -> Bool {
+  if source.client is some(client) { return differ(client, new_client) }
+  is_used_by_another(word.key, lexicon, new_client)
+}
+
+spec fn is_used_by_another(key: [u8], lexicon: Lexicon, new_client: Str) -> Bool {
+  any user in lexicon.clients { user.has_word(key) and differ(user.client, new_client) }
+}
+
+// The claims don't use `is_same_client`, so that they judge it too.
+spec fn differ(first: Str, second: Str) -> Bool {
+  unicode.name_key(first) returns _
+    and unicode.name_key(second) returns _
+    and unicode.name_key(first) != unicode.name_key(second)
+}
+
+// Whether they're in order, don't overlap, and are each made of whole words.
+pub spec fn are_in_order(chars: [Char], details: [Detail]) -> Bool {
+  (every detail in details { prose.is_whole_words(chars, detail.span) })
+    and every later in 0..details.size {
+      every earlier in 0..later { details[earlier].span.end <= details[later].span.start }
+    }
 }
 
 // Returns the terms of the names that stand by themselves: each is no part of a longer name, and
@@ -59,11 +106,23 @@ pub fn is_same_client(first: Str, second: Str) -> Bool {
 }
 
 fn echoes_another_client(term: Str, lexicon: Lexicon, new_client: Str) -> Bool {
-  is_echo(term, lexicon, new_client)
-    or term.split(' ').any(word => is_echo(word, lexicon, new_client))
+  claim every key in term.bytes.parts(' ') {
+    if is_used_by_another(key, lexicon, new_client) and not lexicon.all_have_word(key) { result }
+  }
+
+  if is_echo(term, lexicon, new_client) { return true }
+  for word in term.split(' ').list() {
+    if is_echo(word, lexicon, new_client) { return true }
+  }
+
+  false
 }
 
 fn is_echo(term: Str, lexicon: Lexicon, new_client: Str) -> Bool {
+  claim if not term.has(' ') and is_used_by_another(term, lexicon, new_client) {
+    result == not lexicon.all_have_word(term)
+  }
+
   not lexicon.is_shared_by_all(term)
     and lexicon.users(term).any(client => not is_same_client(client, new_client))
 }
@@ -76,13 +135,29 @@ fn candidates(
   own_names: OwnNames,
 ) -> List<Detail> {
   proved require every word in words { prose.is_on_one_line(source.chars, word.span) }
+  spec word_spans = words.map(word => word.span)
+  proved require prose.are_words(source.chars, word_spans)
   claim every detail in result { prose.is_on_one_line(source.chars, detail.span) }
+  claim are_in_order(source.chars, result)
+  claim every at, word in words {
+    if is_telling(word) and not own_names.is_ours(source.chars, word_spans, at) {
+      any detail in result { detail.span.holds(word.span) }
+    }
+  }
 
   chars = source.chars[..]
   client_name = Set.of(prose.read_words((source.client else "").char_list()).map(word => word.key))
   spans = words.map(word => word.span)
   var found = List<Detail>(), can_continue = false
   for at, word in words {
+    invariant are_in_order(chars, found)
+    invariant every detail in found { at > 0 and detail.span.end <= spans[at - 1].end }
+    invariant every done in 0..at {
+      if is_telling(words[done]) and not own_names.is_ours(chars, spans, done) {
+        any detail in found { detail.span.holds(spans[done]) }
+      }
+    }
+
     // Our own name ends a detail, even between hyphens.
     if own_names.covers(chars, spans, at) {
       can_continue = false
@@ -104,6 +179,8 @@ fn candidates(
 }
 
 fn kind_of(chars: [Char], word: Word, lexicon: Lexicon, is_in_client_name: Bool) -> Kind? {
+  claim if is_telling(word) { result is not none }
+
   if is_address(word.key) { return :name }
   if is_list_number(chars, word) { return none }
   if is_figure(word) { return :figure }

@@ -156,5 +156,9 @@ pub fn Lexicon.is_shared_by_all(self, term: Str) -> Bool {
 
 // The clients whose proposals have the term.
 pub fn Lexicon.users(self, term: Str) -> List<Text> {
+  claim every vocabulary in @clients {
+    if vocabulary.lists(term) { result.has(vocabulary.client) }
+  }
+
   @clients.filter_map(vocabulary => if vocabulary.has(term) { vocabulary.client } else { none })
 }

@@ -1,4 +1,6 @@
 // Splits prose into words and sentences.
+part proofs/prose
+
 import unicode
 import ./english
 import ./source { Span }
@@ -127,6 +129,15 @@ pub fn term(chars: [Char], span: Span) -> Text {
   spec inside = chars[span.start..span.end]
   claim result == keys_at(inside, words(inside)).join(" ")
 
+  // No word is left out.
+  claim every word: Span {
+    if is_word(chars, word) and span.holds(word) {
+      result.bytes.parts(' ').has(key_at(chars, word))
+    }
+  } by {
+    key_is_in_term(chars, span, words(inside), word)
+  }
+
   part = chars[span.start..span.end]
   term_of(part, words(part))
 }
@@ -137,18 +148,6 @@ pub fn term_of(chars: [Char], spans: [Span]) -> Text {
   spans.map(word => key(chars, word)).join(" ")
 }
 
-// A term can be split into its keys again.
-pub proof fn term_splits(keys: [[u8]]) {
-  require keys.size > 0, every each in keys { not each.has(' ') }
-  claim keys.join(" ").parts(' ') == keys
-  decreases keys.size
-
-  if keys.size > 1 {
-    term_splits(keys[..keys.size - 1])
-    parts_join(keys[..keys.size - 1].join(" "), ' ', keys[keys.size - 1])
-  }
-}
-
 // `is_opening` is true where any word might have a capital, so that one says nothing about a name:
 // at the start of a sentence or of a table's cell, and anywhere in a Markdown heading.
 pub data Word { span: Span, key: Text, is_lower: Bool, is_opening: Bool }
@@ -157,6 +156,14 @@ pub fn read_words(chars: [Char]) -> List<Word> {
   claim every word in result { is_on_one_line(chars, word.span) }
   claim result.map(word => word.span) == words(chars)
   claim every word in result { word.key == key_at(chars, word.span) }
+
+  // A word that has a capital, or no small letter, isn't taken for one in lower case.
+  claim every word in result {
+    letters = chars[word.span.start..word.span.end]
+    word.is_lower
+      == ((any char in letters { unicode.is_lower(char) })
+        and every char in letters { not unicode.is_upper(char) })
+  }
 
   var found = List<Word>(), gap_start: Size = 0, is_heading = false
   for span in words(chars) {

@@ -9,6 +9,7 @@ pub fn Span.size(self) -> Size { @end - @start }
 pub fn Span.is_empty(self) -> Bool { @start == @end }
 pub fn Span.has(self, position: Int) -> Bool { @start <= position < @end }
 pub spec fn Span.overlaps(self, other: Span) -> Bool { @start < other.end and other.start < @end }
+pub spec fn Span.holds(self, other: Span) -> Bool { @start <= other.start and other.end <= @end }
 pub fn Span.text_in(self, chars: [Char]) -> Text { Text.from_chars(chars[@start..@end]) }
 
 // `client` is none for text that was pasted from another program.
