@@ -75,10 +75,13 @@ spec fn differ(first: Str, second: Str) -> Bool {
 
 // Whether they're in order, don't overlap, and are each made of whole words.
 pub spec fn are_in_order(chars: [Char], details: [Detail]) -> Bool {
-  (every detail in details { prose.is_whole_words(chars, detail.span) })
-    and every later in 0..details.size {
-      every earlier in 0..later { details[earlier].span.end <= details[later].span.start }
-    }
+  (every detail in details { prose.is_whole_words(chars, detail.span) }) and are_apart(details)
+}
+
+spec fn are_apart(details: [Detail]) -> Bool {
+  every later in 0..details.size {
+    every earlier in 0..later { details[earlier].span.end <= details[later].span.start }
+  }
 }
 
 // Returns the terms of the names that stand by themselves: each is no part of a longer name, and
@@ -97,6 +100,11 @@ pub fn standalone_names(source: Source, lexicon: Lexicon) -> List<Text> {
 
 // Returns the one of these details, which are in order, that has the character at `offset`.
 pub fn find_at(details: [Detail], offset: Size) -> Detail? {
+  claim if result is some(found) { details.has(found) and found.span.has(offset) }
+  claim if are_apart(details) and any each in details { each.span.has(offset) } {
+    result is not none
+  }
+
   detail = try details.get(details.partition_point(each => each.span.end <= offset))
   if detail.span.has(offset) { detail } else { none }
 }

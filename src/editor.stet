@@ -16,6 +16,7 @@ pub type Editor {
   // Where the cursor was left, if the last change typed part of a word.
   typing_at: Size? = none,
 }
+  claim @finder.serves(@draft)
 
 pub fn Editor.new(take draft: Draft, take lexicon: Lexicon) -> Editor {
   var editor = Editor { draft, finder: Finder.new(lexicon), pane: Pane.new([]) }

@@ -3,7 +3,7 @@ import ./details { Detail }
 import ./draft { Draft, Glyph, Origin }
 import ./lexicon { Lexicon }
 import ./prose
-import ./source { Span }
+import ./source { Source, Span }
 
 // `span` is in the draft. It's what remains of `detail`, which is in the source that `origin`
 // names.
@@ -14,8 +14,33 @@ pub type Finder { pub readonly lexicon: Frozen<Lexicon>, details: List<Frozen<Li
 
 pub fn Finder.new(take lexicon: Lexicon) -> Finder { Finder { lexicon: Frozen.of(lexicon) } }
 
+// Whether the details that it remembers are those of this draft's sources.
+pub spec fn Finder.serves(self, draft: Draft) -> Bool {
+  @details.size <= draft.sources.size and every at, known in @details {
+    known.value == details_of(draft.sources[at].value, @lexicon.value, draft.client)
+  }
+}
+
+spec fn details_of(source: Source, lexicon: Lexicon, client: Text) -> [Detail] {
+  opaque
+
+  claim details.are_in_order(source.chars, result)
+
+  if details.find(source, lexicon, client) returns _ {
+    details.find(source, lexicon, client)
+  } else {
+    []
+  }
+}
+
 // Returns the leftovers in order.
 pub fn Finder.find(edit self, draft: Draft) -> List<Leftover> {
+  proved require @serves(draft)
+  claim @serves(draft) and identical(@lexicon, old @lexicon)
+
+  // A suspect word stays lit, wherever it's moved, until it's typed in or approved.
+  claim @lights_all(draft, result)
+
   // A term that every client has is never a leftover, even if an edit made it out of one that was.
   claim every leftover in result {
     not @lexicon.is_shared_by_all(prose.term(draft.chars(), leftover.span))
@@ -42,6 +67,36 @@ pub fn Finder.find(edit self, draft: Draft) -> List<Leftover> {
   @trace_words(draft, chars).filter(leftover => {
     not @lexicon.is_shared_by_all(prose.term(chars, leftover.span))
   })
+}
+
+// Whether each suspect word is in a leftover, unless it's in our own name or every client uses it.
+pub spec fn Finder.lights_all(self, draft: Draft, leftovers: [Leftover]) -> Bool {
+  chars = draft.glyphs.map(glyph => glyph.char)
+  prose.words(chars) returns _ and every at, word in prose.words(chars) {
+    if is_suspect_word(draft, @lexicon.value, word)
+        and not @lexicon.own_names.is_ours(chars, prose.words(chars), at)
+        and not @lexicon.value.all_have_word(prose.key_at(chars, word)) {
+      any leftover in leftovers { leftover.span.holds(word) }
+    }
+  }
+}
+
+// Whether nothing in the word was typed, and some of it is suspect.
+spec fn is_suspect_word(draft: Draft, lexicon: Lexicon, word: Span) -> Bool {
+  word.end <= draft.glyphs.size
+    and (every at in word.start..word.end { draft.glyphs[at].origin is not none })
+    and any at in word.start..word.end { is_suspect(draft, lexicon, draft.glyphs[at]) }
+}
+
+// Whether it's a letter or a digit of a detail in its source, and hasn't been approved.
+spec fn is_suspect(draft: Draft, lexicon: Lexicon, glyph: Glyph) -> Bool {
+  prose.is_word_char(glyph.char)
+    and not glyph.is_approved
+    and glyph.origin is some(origin)
+    and draft.sources.get(origin.source) is some(source)
+    and any detail in details_of(source.value, lexicon, draft.client) {
+      detail.span.has(origin.offset)
+    }
 }
 
 spec fn has_no_borrowed_break(glyphs: [Glyph], span: Span) -> Bool {
@@ -79,11 +134,24 @@ spec fn has_piece(glyphs: [Glyph], word: Span, source: Size, detail: Detail) -> 
 pub check Cleared { pub text: Text }
 
 pub fn Finder.clear_for_export(edit self, draft: Draft) -> Cleared? {
+  proved require @serves(draft)
+  claim @serves(draft) and identical(@lexicon, old @lexicon)
+
+  // What's exported is the draft, and has no word that should be lit.
+  claim if result is some(cleared) { cleared.text == draft.text() and @lights_all(draft, []) }
+
   if @find(draft).is_empty() { Cleared { text: draft.text() } } else { none }
 }
 
 fn Finder.trace_words(self, draft: Draft, chars: [Char]) -> List<Leftover> {
-  proved require chars == draft.chars()
+  proved require chars == draft.chars() and @serves(draft) and @details.size == draft.sources.size
+  claim every at, word in prose.words(chars) {
+    if is_suspect_word(draft, @lexicon.value, word)
+        and not @lexicon.own_names.is_ours(chars, prose.words(chars), at) {
+      any leftover in result { leftover.span.holds(word) }
+    }
+  }
+
   claim every leftover in result { has_no_borrowed_break(draft.glyphs, leftover.span) }
   claim every leftover in result { @leaves_out_ours(chars, prose.words(chars), leftover.span) }
   claim every leftover in result { is_one_detail(draft.glyphs, prose.words(chars), leftover) }
@@ -103,6 +171,13 @@ fn Finder.trace_words(self, draft: Draft, chars: [Char]) -> List<Leftover> {
       found.last() is some(last)
         and last.origin.source == earlier.origin.source
         and last.detail == earlier.detail
+    }
+
+    invariant every done in 0..at {
+      if is_suspect_word(draft, @lexicon.value, words[done])
+          and not @lexicon.own_names.is_ours(chars, words, done) {
+        any leftover in found { leftover.span.holds(words[done]) }
+      }
     }
 
     // An edit can make our own name out of words that were suspect in their source.
@@ -138,12 +213,18 @@ fn can_reach_over(gap: [Glyph]) -> Bool {
 
 // Edits can put pieces of several sources in one word, and any of them can make it a leftover.
 fn Finder.trace_word(self, draft: Draft, chars: [Char], word: Span) -> Leftover? {
+  proved require @serves(draft) and @details.size == draft.sources.size
+  claim if is_suspect_word(draft, @lexicon.value, word) { result is not none }
   claim if result is some(leftover) {
     leftover.span == word and has_piece(draft.glyphs, word, leftover.origin.source, leftover.detail)
   }
 
   glyphs = draft.glyphs[word.start..word.end]
   for at, glyph in glyphs {
+    invariant if every each in glyphs { each.origin is not none } {
+      every earlier in 0..at { not is_suspect(draft, @lexicon.value, glyphs[earlier]) }
+    }
+
     if glyph.is_approved or (at > 0 and follows_on(glyphs[at - 1], glyph)) { continue }
     origin = glyph.origin else continue
     detail = details.find_at(@details[origin.source].value, origin.offset) else continue
@@ -166,6 +247,8 @@ fn follows_on(first: Glyph, second: Glyph) -> Bool {
 
 // Returns the key of the word at `offset`, which is inside `within`.
 fn word_at(chars: [Char], within: Span, offset: Size) -> Text? {
+  claim if within.has(offset) and prose.is_word_char(chars[offset]) { result is not none }
+
   part = chars[within.start..within.end]
   prose.key(part, try prose.words(part).first_where(word => word.has(offset - within.start)))
 }
