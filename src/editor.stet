@@ -1,6 +1,6 @@
 // A draft with a cursor in it, and its leftovers, which are found again after every change.
 import ./archive
-import ./draft { Draft }
+import ./draft { Draft, Glyph }
 import ./leftovers { Cleared, Finder, Leftover }
 import ./lexicon { Lexicon }
 import ./pane { Pane }
@@ -12,18 +12,34 @@ pub type Editor {
   pub readonly finder: Finder,
   pub readonly leftovers: List<Leftover> = [],
   pub pane: Pane,
-  pub is_saved: Bool = false,
+  pub readonly is_saved: Bool = false,
   // Where the cursor was left, if the last change typed part of a word.
   typing_at: Size? = none,
 }
   claim @finder.serves(@draft)
 
+  // No change to the draft leaves the lights behind.
+  claim every method {
+    if (old @finder).lights_all(old @draft, old @leftovers) {
+      @finder.lights_all(@draft, @leftovers)
+    }
+  }
+
+  // Nor does one leave it marked as saved.
+  claim every method except [mark_saved] {
+    if @is_saved { old @is_saved and @draft.glyphs == old @draft.glyphs }
+  }
+
 pub fn Editor.new(take draft: Draft, take lexicon: Lexicon) -> Editor {
+  claim result.finder.lights_all(result.draft, result.leftovers) and result.draft == old draft
+
   var editor = Editor { draft, finder: Finder.new(lexicon), pane: Pane.new([]) }
   editor.refresh(0)
   editor.is_saved = true
   editor
 }
+
+pub fn Editor.mark_saved(edit self) { @is_saved = true }
 
 fn Editor.refresh(edit self, cursor: Size) {
   @leftovers = @finder.find(@draft)
@@ -34,6 +50,10 @@ fn Editor.refresh(edit self, cursor: Size) {
 
 // Replaces the selection with text of the user's own.
 pub fn Editor.write(edit self, text: Str) {
+  spec typed = text.char_list().map(char => Glyph { char })
+  claim ((old @pane).selection().is_empty() and text.is_empty())
+    or @draft.glyphs == draft.replaced(old @draft.glyphs, (old @pane).selection(), typed)
+
   span = @pane.selection()
   if span.is_empty() and text.is_empty() { return }
   @draft.write(span, text)
@@ -136,6 +156,10 @@ pub fn Editor.redo(edit self) {
 
 // The leftover that's selected, or that the cursor is in or next to.
 pub fn Editor.current_leftover(self) -> Leftover? {
+  claim if result is some(found) {
+    @leftovers.has(found) and found.span.holds(@pane.selection())
+  }
+
   selection = @pane.selection()
   leftover = try @leftovers.first_where(each => selection.end <= each.span.end)
   if leftover.span.start <= selection.start { leftover } else { none }
@@ -158,13 +182,27 @@ pub fn Editor.select_previous(edit self) {
 
 // Returns false if the cursor isn't at a leftover.
 pub fn Editor.approve(edit self) -> Bool {
+  // It marks the leftover at the cursor, and nothing else.
+  spec chosen = (old self).current_leftover()
+  claim result == (chosen is not none) and @draft.glyphs.size == (old @draft.glyphs).size
+  claim every at, before in old @draft.glyphs {
+    is_chosen = chosen is some(one) and one.span.has(at)
+    @draft.glyphs[at] == Glyph { ..before, is_approved: before.is_approved or is_chosen }
+  }
+
   leftover = @current_leftover() else return false
   @draft.approve(leftover.span)
   @refresh(leftover.span.end)
   true
 }
 
-pub fn Editor.clear_for_export(edit self) -> Cleared? { @finder.clear_for_export(@draft) }
+pub fn Editor.clear_for_export(edit self) -> Cleared? {
+  claim if result is some(cleared) {
+    cleared.text == @draft.text() and @finder.lights_all(@draft, [])
+  }
+
+  @finder.clear_for_export(@draft)
+}
 
 // Says where the character at the cursor came from, if it was borrowed.
 pub fn Editor.whereabouts(self) -> Text? {

@@ -93,7 +93,8 @@ fn save_changes(work: Path, edit app: App) {
     return
   }
 
-  (app.editor.is_saved, app.save_failure) = (true, none)
+  app.editor.mark_saved()
+  app.save_failure = none
 }
 
 // The first Ctrl-Q after a failed save only warns, so that the user can make room and try again.
