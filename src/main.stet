@@ -11,6 +11,7 @@ import ./app { App }
 import ./archive { Archive }
 import ./details
 import ./draft { Draft }
+import ./editor { Editor }
 import ./saved
 import ./view
 import ./work_folder
@@ -31,6 +32,12 @@ const save_interval = 1s
 
 // How long the program has to finish after a signal such as SIGTERM.
 const time_to_stop = 5s
+
+// Files are only written by these three, which say what they may replace.
+claim never uses files except [files.read, work_folder.lock, work_folder.save, work_folder.export]
+
+// A draft only counts as saved once it has been.
+claim never uses Editor.mark_saved except [save_changes]
 
 type Failure { message: LogLine }
 
@@ -87,6 +94,13 @@ fn open_draft(work: Path, client: ClientName?) -> Draft {
 
 // Editing goes on after a failure, and the save is tried again.
 fn save_changes(work: Path, edit app: App) {
+  claim before Editor.mark_saved(editor) {
+    last work_folder.save(_, written) returned _ and written == editor.draft
+  }
+
+  // If it still isn't saved, the reason is there to be shown.
+  claim app.editor.is_saved or app.save_failure is not none
+
   if app.editor.is_saved { return }
   work_folder.save(work, app.editor.draft) catch e {
     app.save_failure = "{e}"
@@ -141,12 +155,9 @@ fn run_on_screen(work: Path, edit app: App) -> ui.Ending {
   ending
 }
 
-fn run(options: Options) -> u8 {
-  work = options.work.path()
-  past = load_archive(options.past.path())
-  _lock = lock_work_folder(work, options.past.path())
-  var app = App.new(past, open_draft(work, options.client))
-  ending = run_on_screen(work, edit app)
+fn save_or_print(work: Path, edit app: App) {
+  claim if succeeds { app.editor.is_saved }
+  claim if fails { Console.print called }
 
   save_changes(work, edit app)
   if app.save_failure is some(reason) {
@@ -155,7 +166,23 @@ fn run(options: Options) -> u8 {
       message: "can't save draft.json, so it's printed above: {system.unquoted_line(reason)}",
     }
   }
+}
 
+fn run(options: Options) -> u8 {
+  // However the screen ends, the last changes are saved or else printed.
+  claim after run_on_screen(_, _) returned _ { save_or_print called }
+  claim after run_on_screen(_, _) failed _ { save_or_print called }
+
+  work = options.work.path()
+  past = load_archive(options.past.path())
+  _lock = lock_work_folder(work, options.past.path())
+  var app = App.new(past, open_draft(work, options.client))
+  ending = run_on_screen(work, edit app) catch failure {
+    save_or_print(work, edit app)
+    fail failure
+  }
+
+  save_or_print(work, edit app)
   match ending {
     :quit => 0
     :interrupted => 130
