@@ -1,0 +1,289 @@
+// Drawn edits of a draft that borrows from several sources, against a plain model of what's lit.
+// The model follows NOTES.md, and uses none of the code that finds words, terms or details.
+import ./archive { Proposal }
+import ./draft { Draft }
+import ./editor { Editor }
+import ./lexicon { Lexicon }
+import ./saved
+import ./source { Source, Span }
+
+// Each suspect detail is in brackets. The first three have details in the very same places, and
+// every client has "new" and "street". The draft is for Acme.
+table Past | client: Str  | marked: Str {
+  foods    | "Acme Foods" | "at [New Street] for [48] with Brightline [Leeds]\nin a new street"
+  older    | "Acme Foods" | "at [Old Bridge] for [48] with Brightline"
+  birch    | "Birch"      | "at [New Forest] for [52] with Brightline in a street [Hull]\n[Bath]"
+  same     | "Acme"       | "at Kew Street for 60 with Brightline in a new York"
+  outside  | ""           | "at [Old Forest] or Rome with Brightline\nfor [48] or 60"
+}
+
+const own_name = "brightline"
+
+fn Past.text(self) -> Text { @marked.replace("[", "").replace("]", "") }
+
+fn Past.proposal(self) -> Proposal { Proposal { client: @client, title: @name, text: @text() } }
+
+fn Past.source(self) -> Source {
+  if self is :outside { Source.outside(@text()) } else { Source.of(@proposal()) }
+}
+
+fn proposals() -> List<Proposal> {
+  Past.all.filter_map(past => if past is :outside { none } else { past.proposal() })
+}
+
+// A character of the model's draft. `detail` numbers the brackets that it was in, and `word` is the
+// word that it was part of.
+data Cell { char: Char, from: Place? = none, is_approved: Bool = false }
+data Place { past: Past, offset: Size, detail: Int?, word: Text }
+
+fn Past.cells(self) -> List<Cell> {
+  var cells = List<Cell>(), detail: Int? = none
+  for at, char in @marked.char_list() {
+    match char {
+      '[' => detail = at
+      ']' => detail = none
+      else =>
+        cells.push(Cell { char, from: Place { past: self, offset: cells.size, detail, word: "" } })
+    }
+  }
+
+  for word in words_of(cells) {
+    text = lower(cells, word)
+    for at in word.start..word.end {
+      if edit cells[at].from is some(place) { place.word = text }
+    }
+  }
+
+  cells
+}
+
+fn words_of(cells: [Cell]) -> List<Span> {
+  var words = List<Span>(), start: Size = 0
+  for at in 0..=cells.size {
+    if at < cells.size and not cells[at].char.is_space() { continue }
+    if start < at { words.push(Span { start, end: at }) }
+    start = at + 1
+  }
+
+  words
+}
+
+fn lower(cells: [Cell], span: Span) -> Text {
+  Text.from_chars(cells[span.start..span.end].map(cell => cell.char)).lower_ascii()
+}
+
+fn spaced(text: Str) -> Text { " {text.lower_ascii().words().list().join(" ")} " }
+
+fn is_shared(text: Str) -> Bool {
+  all = proposals()
+  all.all(
+    one => all.any(
+      other => other.client == one.client and spaced(other.text).contains(spaced(text))
+    )
+  )
+}
+
+fn has_letters_of(text: [u8], wanted: [u8]) -> Bool {
+  first = wanted.first() else return true
+  text.find(first) is some(at) and has_letters_of(text[at + 1..], wanted[1..])
+}
+
+// The place of the word's first character that's suspect, and neither approved nor replaced.
+fn suspect_in(cells: [Cell], word: Span) -> Place? {
+  text = lower(cells, word)
+  if text == own_name { return none }
+  is_typed_in = cells[word.start..word.end].any(cell => cell.from is none)
+  for cell in cells[word.start..word.end] {
+    place = cell.from else continue
+    is_replaced = is_typed_in and not has_letters_of(text, place.word)
+    if place.detail is not none and not cell.is_approved and not is_replaced { return place }
+  }
+
+  none
+}
+
+// What's lit, and which source each is from.
+fn lit_in(cells: [Cell]) -> List<(Span, Past)> {
+  var lit = List<(Span, Past)>(), previous: Place? = none
+  for word in words_of(cells) {
+    current = suspect_in(cells, word)
+    if current is some(place) {
+      var span = word
+      if previous is some(earlier)
+          and (earlier.past, earlier.detail) == (place.past, place.detail)
+          and earlier.offset < place.offset {
+        last = lit[lit.size - 1].0
+        breaks = cells[last.end..word.start].filter(cell => cell.char == '\n')
+        if breaks.size <= 1 and breaks.all(cell => cell.from is none) {
+          span = Span { start: last.start, end: word.end }
+          lit.pop()
+        }
+      }
+
+      lit.push((span, place.past))
+    }
+
+    previous = current
+  }
+
+  lit.filter(((span, _)) => not is_shared(lower(cells, span)))
+}
+
+// A few words of a text. It may start inside the first, and may leave out the space after the last.
+data Stretch { word: u8, starts_inside: Bool, word_count: u8, is_trimmed: Bool }
+
+fn Stretch.within(self, cells: [Cell]) -> Span {
+  edges = [0] + words_of(cells).map(word => word.start) + [cells.size]
+  first = @word % edges.size
+  start = min(edges[first] + if @starts_inside { 2 } else { 0 }, cells.size)
+  end = edges[min(first + @word_count % 4, edges.size - 1)] - if @is_trimmed { 1 } else { 0 }
+  Span { start, end: max(start, end) }
+}
+
+table Typed | text: Str {
+  letter    | "e"
+  space     | " "
+  line      | "\n"
+  nothing   | ""
+}
+
+type Action =
+  | write(Typed)
+  | borrow(Past, Stretch)
+  | copy_past(Past, Stretch)
+  | copy_own
+  | cut
+  | paste
+  | approve(u8)
+  | undo
+  | redo
+  | reopen
+
+// The model keeps every version of the draft whole.
+type Model { versions: List<List<Cell>> = [[]], current: Size = 0, clipboard: List<Cell> = [] }
+
+fn Model.cells(self) -> List<Cell> { @versions[@current] }
+
+fn Model.put(edit self, span: Span, inserted: [Cell]) {
+  now = @cells()
+  @versions.truncate(@current + 1)
+  @versions.push(now[..span.start] + inserted + now[span.end..])
+  @current += 1
+}
+
+fn act(edit editor: Editor, edit model: Model, action: Action, span: Span) {
+  cells = model.cells()
+  editor.pane.select(span)
+  match action {
+    :write(typed) => {
+      editor.write(typed.text)
+      if span.is_empty() and typed is :nothing { return }
+      model.put(span, typed.text.char_list().map(char => Cell { char }))
+    }
+    :borrow(past, stretch) => {
+      passage = stretch.within(past.cells())
+      editor.borrow(past.source(), passage)
+      if not passage.is_empty() { model.put(span, past.cells()[passage.start..passage.end]) }
+    }
+    :copy_past(past, stretch) => {
+      passage = stretch.within(past.cells())
+      editor.copy_passage(past.source(), passage)
+      model.clipboard = copy past.cells()[passage.start..passage.end]
+    }
+    :copy_own | :cut => {
+      // With no selection these take a paragraph, which editor.tests covers.
+      if span.is_empty() { return }
+      if action is :cut { editor.cut() } else { editor.copy_selection() }
+      model.clipboard = copy cells[span.start..span.end]
+      if action is :cut { model.put(span, []) }
+    }
+    :paste => {
+      editor.paste()
+      pasted = model.clipboard.map(cell => Cell { ..cell, is_approved: false })
+      if not pasted.is_empty() { model.put(span, pasted) }
+    }
+    :approve(choice) => {
+      before = copy editor.leftovers
+      if before.is_empty() { return }
+      chosen = before[choice % before.size]
+      editor.pane.select(Span.at(chosen.span.start + choice % (chosen.span.size() + 1)))
+      expect editor.approve()
+
+      // That one goes out, and no other.
+      expect editor.leftovers == before.filter(leftover => leftover != chosen)
+      approved = cells[chosen.span.start..chosen.span.end]
+      model.put(chosen.span, approved.map(cell => Cell { ..cell, is_approved: true }))
+    }
+    :undo => {
+      editor.undo()
+      model.current = max(model.current - 1, 0)
+    }
+    :redo => {
+      editor.redo()
+      model.current = min(model.current + 1, model.versions.size - 1)
+    }
+    :reopen => {
+      editor = Editor.new(saved.decode(saved.encode(editor.draft)), Lexicon.learn(proposals()))
+      model = Model { versions: [cells] }
+    }
+  }
+}
+
+fn expect_agreement(edit editor: Editor, cells: [Cell]) {
+  sources = editor.draft.sources
+  expect editor.draft.glyphs.size == cells.size
+  for at, glyph in editor.draft.glyphs {
+    expect (glyph.char, glyph.is_approved) == (cells[at].char, cells[at].is_approved)
+    expect glyph.origin.map(origin => (copy sources[origin.source].title, origin.offset))
+      == cells[at].from.map(place => (place.past.source().title, place.offset))
+  }
+
+  expected = lit_in(cells)
+  expect editor.leftovers.map(each => (each.span, copy sources[each.origin.source].value))
+    == expected.map(((span, past)) => (span, past.source()))
+  expect (editor.clear_for_export() is none) == (expected.size > 0)
+}
+
+// Begins with all of these sources in the draft.
+fn play(start: [Past], steps: [(Action, Stretch)]) {
+  var editor = Editor.new(Draft.new("Acme"), Lexicon.learn(proposals())), model = Model {}
+  for past in start {
+    editor.borrow(past.source(), Span { start: 0, end: past.text().size })
+    model.put(Span.at(model.cells().size), past.cells())
+  }
+
+  expect_agreement(edit editor, model.cells())
+  for (action, stretch) in steps {
+    act(edit editor, edit model, action, stretch.within(model.cells()))
+    expect_agreement(edit editor, model.cells())
+  }
+}
+
+type Steps = List<(Action, Stretch)> where it.size <= 20
+
+test "whatever is borrowed, moved, approved or undone, just what the model lights is lit" (
+  first: Past,
+  second: Past,
+  steps: Steps,
+) {
+  play([first, second], steps)
+}
+
+// Drawn steps seldom put two pieces of details side by side, so this tries every such pair.
+test "any borrowed word beside any other is lit as the model says" {
+  (first, second) = (each(Past.all), each(Past.all))
+  between = each(Typed.all)
+  end = Stretch { word: 0, starts_inside: false, word_count: 0, is_trimmed: false }
+  for left in 1..=words_of(first.cells()).size {
+    for right in 1..=words_of(second.cells()).size {
+      play(
+        [],
+        [
+          (:borrow(second, Stretch { ..end, word: u8(right), word_count: 1 }), end),
+          (:write(between), end),
+          (:borrow(first, Stretch { ..end, word: u8(left), word_count: 1, is_trimmed: true }), end),
+        ],
+      )
+    }
+  }
+}
