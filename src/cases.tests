@@ -70,6 +70,13 @@ test "a name that I type a line break in is still one leftover" {
   expect leftovers(bench) == ["New \nStreet"]
 }
 
+test "a blank line that I type in a name divides it" {
+  var bench = borrowing(past_with("We are in West Yorkshire."))
+  bench.app.editor.pane.move_to("We are in West ".size, extends: false)
+  bench.press("\t\r\r")
+  expect leftovers(bench) == ["West", "Yorkshire"]
+}
+
 test "our own name isn't lit with the client's, so it's still there after a replacement" {
   var bench = borrowing(past_with("Brightline & Acme will plan the routes."))
   expect leftovers(bench) == ["Acme"]

@@ -36,6 +36,24 @@ test "figures and dates" {
   expect lit("7. We need 7.") == ["7"]
 }
 
+test "an e-mail address is a name, with or without a full stop" {
+  expect lit("We are at priya@acme.example or sales@acme now.")
+    == ["priya@acme.example", "sales@acme"]
+}
+
+test "a currency sign or a percent sign is a figure by itself, or with a word" {
+  sign = each("$", "€", "£", "%")
+  expect lit("{sign}") == [sign] and lit("We pay in {sign}k.") == ["{sign}k"]
+}
+
+test "a number that opens a sentence is a figure, unless it numbers a list" {
+  expect lit("12 are in.\n\n13) we are\n\n450. We are") == ["12", "450"]
+}
+
+test "a # only makes a heading at the start of a line" {
+  expect lit("We are # in Over.") == ["Over"] and lit("# We are in Over").is_empty()
+}
+
 test "a term that every client has is left alone, unless it's part of a longer name" {
   expect lit("We are BRIGHTLINE, in 2026, with a New Project.").is_empty()
   expect lit("We are on New Street.") == ["New Street"]
@@ -56,6 +74,22 @@ test "an ordinary word is lit if only one client uses it, and often or in its na
   expect lit("A tanker, a tanker, a tanker, a van, a van, a dairy.")
     == ["tanker", "tanker", "tanker", "dairy"]
   expect lit("A plan, a plan, a plan, because because because.").is_empty()
+}
+
+test "a word of the client's name is a name where it opens a sentence" {
+  expect lit("Dairy Leeds is a dairy.") == ["Dairy Leeds", "dairy"]
+}
+
+test "a name that several clients use is lit, but their ordinary words aren't" {
+  text = "A tanker, a tanker, a tanker, a van, some vans, some vans, in Leeds."
+  lexicon = Lexicon.learn([
+    proposal("Acme Dairy", text),
+    proposal("Birch", "A tanker, some vans, in Leeds."),
+    proposal("Cobalt", other),
+  ])
+
+  source = Source.of(proposal("Acme Dairy", text))
+  expect find(source, lexicon, "Harbor").map(each => each.span.text_in(source.chars)) == ["Leeds"]
 }
 
 test "a word and its plural count together" {

@@ -22,6 +22,15 @@ test "the original sentence is shown beside the one that was rewritten" {
   expect bench.lit() == ["14 March"] and bench.shows("is a figure or date, from Acme / vans.txt")
 }
 
+test "each leftover is shown beside the proposal that it came from" {
+  var bench = Bench.new()
+  bench.press("{ctrl('o')}acme\r\r\r{ctrl('o')}birch\r\r{ctrl('e')}p")
+  expect sides(bench, "in Hull")
+    == ["Brightline will start in Hull.", "Brightline will start in Hull."]
+  expect bench.shows("Hull is a name or place, from Birch / clinics.txt")
+  expect bench.shows("Used by 1 of 2 past clients: Birch")
+}
+
 test "a term that comes up again is offered its last replacement, and nothing more" {
   var bench = reviewing()
   bench.press("rYork\ra")

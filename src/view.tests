@@ -67,6 +67,15 @@ test "what's taken from a second past proposal has that one's text and source" {
   expect bench.shows("Hull is a name or place, from Birch / clinics.txt, paragraph 1")
 }
 
+test "the new client's own proposal has nothing marked, and nothing from it is lit" {
+  var bench = Bench.new(client: "acme")
+  bench.press(ctrl('o'))
+  expect bench.shows("This was written for the same client")
+  bench.press("\r\r\r")
+  expect bench.text().contains("Leeds") and bench.lit().is_empty() and bench.shows("nothing lit")
+  expect bench.frame.runs().all(runs => runs.all(run => run.style != paint.suspect))
+}
+
 test "an approved term is lit again in a passage that's borrowed later" {
   var bench = Bench.new()
   bench.press("{ctrl('o')}birch\r\r{ctrl('n')}{ctrl('k')}")
@@ -165,6 +174,11 @@ test "whatever is pressed, at any size, the lights are right and the draft can b
     bench.press(any_keys[choice % any_keys.size])
     editor = bench.app.editor
     expect editor.pane.chars.value == editor.draft.chars() and not bench.session.has_quit()
+
+    for at in 0..editor.draft.glyphs.size {
+      is_in_leftover = editor.leftovers.any(leftover => leftover.span.has(at))
+      expect (paint.draft_style(editor, at) == paint.lit) == is_in_leftover
+    }
 
     // A program that started afresh on the saved draft would light the same text.
     reopened = App.new(sample_archive(), saved.decode(saved.encode(editor.draft))).editor
