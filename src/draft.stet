@@ -30,6 +30,9 @@ pub type Draft {
       and every at, earlier in old @sources { @sources[at] == earlier }
   }
 
+  // Only `add_source` adds one.
+  claim every method except [add_source] { @sources == old @sources }
+
   // A draft stays with the client that it was started for.
   claim every method { @client == old @client }
 

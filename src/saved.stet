@@ -1,5 +1,7 @@
 // A draft as JSON. It holds a copy of each source that it uses, so that its origins stay true even
 // if a past proposal is later changed or removed.
+part proofs/saved
+
 import json { Json }
 import ./draft { Draft, Glyph }
 import ./source { Source, Span }
@@ -16,33 +18,87 @@ SavedDraft is Json { is_saved = true }
 
 pub data Damaged { reason: Text }
 
-pub fn encode(draft: Draft) -> Text {
+// What a user can tell of a character: itself, its approval, and where in which text it's from.
+spec data Fact { char: Char, is_approved: Bool, place: Place? }
+spec data Place { client: Text?, title: Text, chars: List<Char>, offset: Int }
+
+spec fn facts_of(glyphs: [Glyph], sources: [Frozen<Source>]) -> [Fact] {
+  glyphs.map(glyph => Fact {
+    char: glyph.char,
+    is_approved: glyph.is_approved,
+    place: place_of(glyph, sources),
+  })
+}
+
+spec fn place_of(glyph: Glyph, sources: [Frozen<Source>]) -> Place? {
+  origin = glyph.origin else return none
+  source = sources.get(origin.source) else return none
+  Place { client: source.client, title: source.title, chars: source.chars, offset: origin.offset }
+}
+
+// A draft that's saved can be opened, and each character comes back with its source and approval.
+pub fn reopening_is_exact(before: Draft) -> ProofOnly<Bool> {
+  claim succeeds and result
+
+  after = decode(encode(before))
+  proof_only(
+    after.client == before.client
+      and facts_of(after.glyphs, after.sources) == facts_of(before.glyphs, before.sources)
+  )
+}
+
+pub fn encode(draft: Draft) -> Text { json.encode(SavedDraft.of(draft)) }
+
+fn SavedDraft.of(draft: Draft) -> SavedDraft {
+  claim result.client == draft.client and all_fit(result.pieces, result.sources)
+  claim spelled(result.pieces, result.sources) == facts_of(draft.glyphs, draft.sources)
+
   var saved = SavedDraft { client: draft.client, pieces: [], sources: [] }
   var positions = Map<Size, Size>(), start: Size = 0
   for at, glyph in draft.glyphs {
+    invariant start <= at
+      and (start == at or (at < draft.glyphs.size and is_one_piece(draft.glyphs[start..at + 1])))
+    invariant are_placed(positions, draft.sources, saved.sources)
+    invariant all_fit(saved.pieces, saved.sources)
+    invariant spelled(saved.pieces, saved.sources) == facts_of(draft.glyphs[..start], draft.sources)
+
     if draft.glyphs.get(at + 1) is some(next) and is_same_piece(glyph, next) { continue }
     piece = draft.glyphs[start..at + 1]
+    spec before = saved.sources
+    spec done = draft.glyphs[..start]
     start = at + 1
     content: Content = if piece[0].origin is some(origin) {
-      source = positions.get_or_insert(origin.source, positions.size)
+      source = positions.get(origin.source) else saved.sources.size
+      if source == saved.sources.size {
+        positions[origin.source] = source
+        saved.sources.push(SavedSource.of(draft.sources[origin.source].value))
+      }
+
       :borrowed(Passage { source, start: origin.offset, end: origin.offset + piece.size })
     } else {
-      :typed(Text.from_chars(piece.map(each => each.char)))
+      :typed(text_of(piece.map(each => each.char)))
     }
 
-    saved.pieces.push(Piece { content, is_approved: glyph.is_approved })
+    added = Piece { content, is_approved: glyph.is_approved }
+    proof more_sources_spell_the_same(saved.pieces, before, saved.sources)
+    prove piece_facts(added, saved.sources) == facts_of(piece, draft.sources)
+    prove draft.glyphs[..start] == done + piece
+    saved.pieces.push(added)
   }
 
-  for used, _ in positions {
-    source = draft.sources[used]
-    saved.sources.push(SavedSource {
-      client: source.client,
-      title: source.title,
-      text: Text.from_chars(source.chars),
-    })
-  }
+  saved
+}
 
-  json.encode(saved)
+fn SavedSource.of(source: Source) -> SavedSource {
+  claim is_copy(result, source)
+
+  SavedSource { client: source.client, title: source.title, text: text_of(source.chars) }
+}
+
+fn text_of(chars: [Char]) -> Text {
+  claim result.char_list() == chars
+
+  Text.from_chars(chars)
 }
 
 fn is_same_piece(first: Glyph, second: Glyph) -> Bool {
@@ -53,16 +109,33 @@ fn is_same_piece(first: Glyph, second: Glyph) -> Bool {
 
 pub fn decode(contents: [u8]) -> Draft {
   saved = json.decode_saved<SavedDraft>(contents) catch e { fail Damaged { reason: "{e}" } }
-  var restored = Draft.new(saved.client)
-  positions = saved.sources.map(source => {
-    restored.add_source(Source {
+  saved.restore()
+}
+
+fn SavedDraft.restore(self) -> Draft {
+  claim if all_fit(@pieces, @sources) { succeeds }
+  claim if succeeds {
+    result.client == @client
+      and facts_of(result.glyphs, result.sources) == spelled(@pieces, @sources)
+  }
+
+  var restored = Draft.new(@client), positions = List<Size>()
+  for count, source in @sources {
+    invariant restored.client == @client and restored.glyphs.is_empty()
+    invariant are_restored(positions, restored.sources, @sources[..count])
+
+    positions.push(restored.add_source(Source {
       client: source.client,
       title: source.title,
       chars: source.text.char_list(),
-    })
-  })
+    }))
+  }
 
-  for piece in saved.pieces {
+  for count, piece in @pieces {
+    invariant restored.client == @client and are_restored(positions, restored.sources, @sources)
+    invariant facts_of(restored.glyphs, restored.sources) == spelled(@pieces[..count], @sources)
+
+    spec before = facts_of(restored.glyphs, restored.sources)
     start = restored.glyphs.size
     match piece.content {
       :typed(text) => restored.write(Span.at(start), text)
@@ -78,6 +151,9 @@ pub fn decode(contents: [u8]) -> Draft {
     }
 
     if piece.is_approved { restored.approve(Span { start, end: restored.glyphs.size }) }
+    prove facts_of(restored.glyphs[..start], restored.sources) == before
+    prove facts_of(restored.glyphs[start..], restored.sources) == piece_facts(piece, @sources)
+    prove facts_of(restored.glyphs, restored.sources) == before + piece_facts(piece, @sources)
   }
 
   restored.forget_history()
