@@ -1,4 +1,5 @@
 // Finds the details in a draft that still belong to an earlier client.
+import ./archive { Proposal }
 import ./details { Detail }
 import ./draft { Draft, Glyph, Origin }
 import ./lexicon { Lexicon }
@@ -127,6 +128,16 @@ spec fn has_piece(glyphs: [Glyph], word: Span, source: Size, detail: Detail) -> 
       and origin.source == source
       and detail.span.has(origin.offset)
   }
+}
+
+// From the past proposals to the lights: whatever the draft, no leftover is a term that's in every
+// client's proposals.
+pub fn shared_terms_stay_unlit(proposals: [Proposal], draft: Draft) -> ProofOnly<Bool> {
+  claim result
+
+  var finder = Finder.new(Lexicon.learn(proposals))
+  terms = finder.find(draft).map(leftover => prose.term(draft.chars(), leftover.span))
+  proof_only(every term in terms { not lexicon.is_in_every_client(term, proposals) })
 }
 
 // The text of a draft that has no leftovers. Only this module can make one, and an export needs

@@ -89,6 +89,12 @@ pub fn Lexicon.learn(proposals: [Proposal]) -> Lexicon {
     all_mention(result.clients, proposals, key)
   }
 
+  // Our own names are learned from all of those words.
+  claim identical(result.own_names, OwnNames.learn(proposals, Lexicon {
+    ..result,
+    own_names: OwnNames.empty(),
+  }))
+
   var lexicon = Lexicon {}
   for read_count, proposal in proposals {
     invariant are_learned(lexicon.clients, proposals[..read_count])

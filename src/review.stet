@@ -16,6 +16,13 @@ pub fn Review.start(edit editor: Editor) -> Review {
 }
 
 pub fn approve(edit editor: Editor) {
+  // One key approves nothing outside the leftover that's being looked at.
+  spec shown = (old editor).current_leftover()
+  claim editor.draft.glyphs.size == (old editor.draft.glyphs).size
+  claim every at, before in old editor.draft.glyphs {
+    editor.draft.glyphs[at] == before or (shown is some(leftover) and leftover.span.has(at))
+  }
+
   if editor.approve() { editor.select_next() }
 }
 
