@@ -45,13 +45,6 @@ pub fn OwnNames.learn(proposals: [Proposal], lexicon: Lexicon) -> OwnNames {
 
   var terms = Set<Text>()
   for at, vocabulary in lexicon.clients {
-    invariant every term: Text {
-      terms.has(term)
-        == (at > 0 and every earlier in lexicon.clients[..at] {
-          stands_alone(term, earlier.client, proposals, lexicon)
-        })
-    }
-
     var found = Set<Text>()
     for read_count, proposal in proposals {
       invariant every term: Text {

@@ -80,11 +80,6 @@ pub fn words(chars: [Char]) -> List<Span> {
   while at < chars.size {
     invariant not is_in_word(chars, at - 1) or not is_in_word(chars, at)
     invariant every word in found { is_word(chars, word) and word.end <= at }
-    invariant every done in 0..at {
-      if is_in_word(chars, done) {
-        any word in found { word.has(done) }
-      }
-    }
 
     start = at
     while at < chars.size and (is_word_char(chars[at]) or is_inner_mark(chars, at)) { at += 1 }

@@ -120,10 +120,7 @@ fn SavedDraft.restore(self) -> Draft {
   }
 
   var restored = Draft.new(@client), positions = List<Size>()
-  for count, source in @sources {
-    invariant restored.client == @client and restored.glyphs.is_empty()
-    invariant are_restored(positions, restored.sources, @sources[..count])
-
+  for source in @sources {
     positions.push(restored.add_source(Source {
       client: source.client,
       title: source.title,
@@ -151,8 +148,6 @@ fn SavedDraft.restore(self) -> Draft {
     }
 
     if piece.is_approved { restored.approve(Span { start, end: restored.glyphs.size }) }
-    prove facts_of(restored.glyphs[..start], restored.sources) == before
-    prove facts_of(restored.glyphs[start..], restored.sources) == piece_facts(piece, @sources)
     prove facts_of(restored.glyphs, restored.sources) == before + piece_facts(piece, @sources)
   }
 

@@ -47,35 +47,6 @@ proof fn reads_one_more(before: Vocabulary, after: Vocabulary, proposals: [Propo
   require every key in keys { after.has_word(key) }
 
   claim after.is_learned(proposals)
-
-  prove appears_at(after.running_text.bytes, running(keys) + [' '], before.running_text.size)
-  prove every proposal in proposals[..proposals.size - 1] {
-    if proposal.client == after.client { after.has_read(proposal) }
-  } by {
-    still_contains(
-      before.running_text.bytes,
-      running(keys) + [' ', '\n'],
-      running(keys_in(proposal)) + [' '],
-    )
-  }
-}
-
-proof fn still_contains(text: [u8], added: [u8], part: [u8]) {
-  require text.contains(part)
-  claim (text + added).contains(part)
-
-  prove every at in 0..=text.size {
-    if appears_at(text, part, at) { appears_at(text + added, part, at) }
-  }
-}
-
-proof fn contains_the_middle(text: [u8], head: [u8], part: [u8], tail: [u8]) {
-  require text.contains(head + part + tail)
-  claim text.contains(part)
-
-  prove every at in 0..=text.size {
-    if appears_at(text, head + part + tail, at) { appears_at(text, part, at + head.size) }
-  }
 }
 
 proof fn running_is_joined(keys: [[u8]]) {
@@ -93,14 +64,8 @@ proof fn lists_a_stretch(vocabulary: Vocabulary, proposal: Proposal, start: Int,
 
   claim vocabulary.lists(keys[start..end].join(" "))
 
-  spec wanted = [' '] + keys[start..end].join(" ") + [' ']
-  spec rest = running(keys[end..]) + [' ']
-  prose.term_splits(keys[start..end])
   running_is_joined(keys[start..end])
-  if end < keys.size { running_is_joined(keys[end..]) }
   prove running(keys) == running(keys[..start]) + running(keys[start..end]) + running(keys[end..])
-  prove running(keys) + [' '] == running(keys[..start]) + wanted + rest[1..]
-  contains_the_middle(vocabulary.running_text.bytes, running(keys[..start]), wanted, rest[1..])
 }
 
 proof fn lists_a_mention(vocabulary: Vocabulary, proposal: Proposal, term: [u8]) {

@@ -7,10 +7,7 @@ pub proof fn term_splits(keys: [[u8]]) {
   claim keys.join(" ").parts(' ') == keys
   decreases keys.size
 
-  if keys.size > 1 {
-    term_splits(keys[..keys.size - 1])
-    parts_join(keys[..keys.size - 1].join(" "), ' ', keys[keys.size - 1])
-  }
+  if keys.size > 1 { term_splits(keys[..keys.size - 1]) }
 }
 
 // A word is still one when the text around it is cut short.
@@ -29,15 +26,9 @@ proof fn key_is_in_term(chars: [Char], span: Span, inner_words: [Span], word: Sp
     prove is_in_word(chars, at + span.start)
   }
 
-  prove not is_in_word(inside, start - 1) and not is_in_word(inside, end)
   prove is_in_word(inside, start)
-  prove any inner in inner_words { inner.has(start) }
   if inner_words.find_where(inner => inner.has(start)) is some(at) {
     spec inner = inner_words[at]
-    prove inner.start == start and inner.end == end
-    prove inside[start..end] == chars[word.start..word.end]
     prove key_at(inside, inner) == key_at(chars, word)
-    prove keys_at(inside, inner_words)[at] == key_at(chars, word)
-    term_splits(keys_at(inside, inner_words))
   }
 }

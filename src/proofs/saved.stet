@@ -74,6 +74,4 @@ spec fn are_restored(positions: [Size], sources: [Frozen<Source>], saved: [Saved
 proof fn more_sources_spell_the_same(pieces: [Piece], before: [SavedSource], after: [SavedSource]) {
   require all_fit(pieces, before), before.is_prefix_of(after)
   claim all_fit(pieces, after) and spelled(pieces, after) == spelled(pieces, before)
-
-  prove every piece in pieces { piece_facts(piece, after) == piece_facts(piece, before) }
 }
