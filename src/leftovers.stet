@@ -1,4 +1,5 @@
 // Finds the details in a draft that still belong to an earlier client.
+import unicode
 import ./archive { Proposal }
 import ./details { Detail }
 import ./draft { Draft, Glyph, Origin }
@@ -265,9 +266,11 @@ fn word_at(chars: [Char], within: Span, offset: Size) -> Text? {
 }
 
 // A word counts as replaced once something has been typed in it and something of the original has
-// gone. So a stray key or a stray Backspace doesn't put its light out.
+// gone. So a stray key or a stray Backspace doesn't put its light out. Accents are taken off their
+// letters first, since a key joins one that was typed to the letter before it.
 fn is_rewritten(glyphs: [Glyph], key: Str, original: Str) -> Bool {
-  glyphs.any(glyph => glyph.origin is none) and not has_in_order(key, original)
+  glyphs.any(glyph => glyph.origin is none)
+    and not has_in_order(unicode.nfd(key), unicode.nfd(original))
 }
 
 fn has_in_order(text: Str, wanted: Str) -> Bool {

@@ -56,6 +56,12 @@ test "a slip doesn't put a detail out" {
   expect lit_after(" L", "L")[0] == "seeLeeds"
 }
 
+test "an accent that's typed on a letter only adds to the word" {
+  var desk = Desk.new()
+  desk.draft.write(Span.at(desk.span("Leeds").start + each(1..=5)), "\u{301}")
+  expect desk.lit().size == 3
+}
+
 test "what an edit leaves isn't lit if every client has it" {
   expect lit_after("Yorker", "Forest") == ["Leeds", "£48,000"]
   var desk = Desk.new()
