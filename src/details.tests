@@ -50,6 +50,10 @@ test "a number that opens a sentence is a figure, unless it numbers a list" {
   expect lit("12 are in.\n\n13) we are\n\n450. We are") == ["12", "450"]
 }
 
+test "the invisible mark in an emoji isn't a name" {
+  expect lit("We are \u{2714}\u{fe0f} in Leeds \u{26a0}\u{fe0f}") == ["Leeds"]
+}
+
 test "a # only makes a heading at the start of a line" {
   expect lit("We are # in Over.") == ["Over"] and lit("# We are in Over").is_empty()
 }

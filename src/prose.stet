@@ -15,6 +15,7 @@ pub fn is_word_char(char: Char) -> Bool {
   match char {
     'a'..='z' | 'A'..='Z' | '0'..='9' | '$' | '%' => true
     _ if Int(char) < 128 => false
+    '\u{fe00}'..='\u{fe0f}' => false  // These only choose how a symbol is drawn, as in an emoji.
     else => unicode.is_letter(char)
       or unicode.is_digit(char)
       or unicode.category(char) is :currency_symbol | :nonspacing_mark | :spacing_mark
