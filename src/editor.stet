@@ -133,6 +133,9 @@ pub fn Editor.borrow(edit self, source: Source, passage: Span) {
 // A source's last paragraph has no blank line after it, so this adds one.
 pub fn Editor.borrow_paragraph(edit self, source: Source, paragraph: Span) {
   require not paragraph.is_empty()
+  spec start = (old @pane).selection().start
+  spec end = start + paragraph.end - paragraph.start
+  claim @draft.is_passage_of(@draft.glyphs[start..end], source, paragraph)
 
   @borrow(source, paragraph)
   if paragraph.end < source.chars.size or source.chars.last_items(2) == ['\n', '\n'] { return }
