@@ -33,8 +33,9 @@ What's lit:
 - A line break that you type inside a lit name leaves it one leftover. A blank line, or a line break
   that was borrowed, divides it, and each side is judged by itself.
 - A word counts as replaced once something has been typed in it and some of the original has gone.
-  Only adding to it, or only shortening it, leaves it lit.
+  Only adding to it, even an accent, or only shortening it, leaves it lit.
 - What you type is never lit, and nor is what you borrow from the same client's earlier proposals.
+- Two clients are the same only if their whole names are, ignoring case. "Acme Foods" isn't "Acme".
 - Text that's pasted from another program is its own source. A detail in it is lit if an earlier
   client, but not every client, uses that detail or a word of it.
 

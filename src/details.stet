@@ -50,7 +50,7 @@ pub fn find(source: Source, lexicon: Lexicon, new_client: Str) -> List<Detail> {
   })
 }
 
-// A name or a number that's inside a sentence. Other words can be suspect too, by rules of thumb.
+// A word inside a sentence that isn't in lower case. Others can be suspect too, by rules of thumb.
 pub spec fn is_telling(word: Word) -> Bool {
   not word.is_lower and not word.is_opening and word.key != "i"
 }
