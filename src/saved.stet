@@ -130,6 +130,8 @@ fn SavedDraft.restore(self) -> Draft {
 
   for count, piece in @pieces {
     invariant restored.client == @client and are_restored(positions, restored.sources, @sources)
+
+    // The draft so far is what the pieces so far stand for.
     invariant facts_of(restored.glyphs, restored.sources) == spelled(@pieces[..count], @sources)
 
     spec before = facts_of(restored.glyphs, restored.sources)
