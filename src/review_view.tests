@@ -69,6 +69,18 @@ test "a replacement that's pasted is checked like any other paste" {
   expect bench.text().contains("in North Hull on") and bench.lit() == ["Hull"]
 }
 
+test "what's typed after a paste is more of the replacement, and approves nothing" {
+  var bench = reviewing()
+  bench.press("r{pasted("York")} area\r")
+  expect bench.text().contains("in York area on") and bench.shows("leftover 1 of 3")
+}
+
+test "a paste goes where the cursor is in the replacement" {
+  var bench = reviewing()
+  bench.press("rshire\x1b[H{pasted("York")}\r")
+  expect bench.text().contains("in Yorkshire on")
+}
+
 test "a leftover at the end of a very long sentence is in sight" {
   var bench = Bench.new()
   bench.press("{pasted("{"on and ".repeat(500)}in Leeds")}{ctrl('e')}")
