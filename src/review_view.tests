@@ -86,3 +86,73 @@ test "a leftover at the end of a very long sentence is in sight" {
   bench.press("{pasted("{"on and ".repeat(500)}in Leeds")}{ctrl('e')}")
   expect bench.lit() == ["Leeds"]
 }
+
+// The letters are also keys of the review, and Hull is Birch's.
+table FieldKey | keys: Str {
+  approve      | "a"
+  undo         | "u"
+  space        | " "
+  paste        | "\x1b[200~Hull\x1b[201~"
+  left         | "\x1b[D"
+  home         | "\x1b[H"
+  end          | "\x1b[F"
+  backspace    | "\x7f"
+}
+
+// Each character that the keys leave, with its place in the paste if it came from one.
+fn entered_by(presses: [FieldKey]) -> List<(Char, Size?)> {
+  var entered = List<(Char, Size?)>(), cursor = 0
+  for press in presses {
+    match press {
+      :approve | :undo | :space => {
+        entered.insert(cursor, (Char(press.keys[0]), none))
+        cursor += 1
+      }
+      :paste => for offset, char in "Hull".char_list() {
+        entered.insert(cursor, (char, offset))
+        cursor += 1
+      }
+      :left => cursor = max(cursor - 1, 0)
+      :home => cursor = 0
+      :end => cursor = entered.size
+      :backspace => if cursor > 0 {
+        cursor -= 1
+        _ = entered.remove(cursor)
+      }
+    }
+  }
+
+  entered
+}
+
+type FieldKeys = List<FieldKey> where it.size <= 12
+
+test "only Enter changes the draft, by just what was typed and pasted, and one undo takes it back" (
+  presses: FieldKeys,
+) {
+  var bench = reviewing()
+  before = copy bench.app.editor.draft.glyphs
+  span = bench.app.editor.pane.selection()
+  bench.press("r")
+  for press in presses {
+    bench.press(press.keys)
+    expect bench.app.editor.draft.glyphs == before
+  }
+
+  bench.press("\r")
+  entered = entered_by(presses)
+  if not entered.is_empty() {
+    draft = bench.app.editor.draft
+    end = span.start + entered.size
+    expect draft.glyphs[..span.start] == before[..span.start]
+    expect draft.glyphs[end..] == before[span.end..]
+    for at, glyph in draft.glyphs[span.start..end] {
+      expect (glyph.char, glyph.origin?.offset) == entered[at] and not glyph.is_approved
+      if glyph.origin is some(origin) { expect draft.sources[origin.source].client is none }
+    }
+
+    bench.press("u")
+  }
+
+  expect bench.app.editor.draft.glyphs == before
+}
