@@ -39,6 +39,10 @@ What's lit:
 - Text that's pasted from another program is its own source. A detail in it is lit if an earlier
   client, but not every client, uses that detail or a word of it.
 
+The review:
+- A replacement is typed or pasted, and only Enter puts it in the draft. What was pasted in it keeps
+  its source. The next time that the term comes up, the same replacement is offered.
+
 Files:
 - The proposals are learned afresh at each start. A client counts only if one of its files was read.
   Files that weren't read are listed under Ctrl-O, apart from hidden ones.

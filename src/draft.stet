@@ -8,6 +8,12 @@ pub data Origin { source: Size, offset: Size }
 // A character of the draft. One that was typed has no origin.
 pub data Glyph { char: Char, origin: Origin? = none, is_approved: Bool = false }
 
+// Whether the two follow on in one source, or were both typed, and are approved or not alike.
+pub fn Glyph.is_in_piece_with(self, next: Glyph) -> Bool {
+  @is_approved == next.is_approved
+    and next.origin == @origin.map(origin => Origin { ..origin, offset: origin.offset + 1 })
+}
+
 // A change that replaces `span` with `glyphs`.
 data Step { span: Span, glyphs: List<Glyph> }
 

@@ -39,6 +39,9 @@ pub fn Editor.new(take draft: Draft, take lexicon: Lexicon) -> Editor {
   editor
 }
 
+// An empty editor for a few words, in which nothing is lit.
+pub fn Editor.field() -> Editor { Editor.new(Draft.new(""), Lexicon.learn([])) }
+
 pub fn Editor.mark_saved(edit self) { @is_saved = true }
 
 fn Editor.refresh(edit self, cursor: Size) {
@@ -147,6 +150,25 @@ pub fn Editor.borrow_paragraph(edit self, source: Source, paragraph: Span) {
 pub fn Editor.paste_outside(edit self, text: Str) {
   source = Source.outside(archive.with_plain_line_breaks(text))
   @borrow(source, Span { start: 0, end: source.chars.size })
+}
+
+// Replaces the selection with all of another draft, as one change, in which each character keeps
+// its source.
+pub fn Editor.insert(edit self, other: Draft) {
+  var start: Size = 0
+  for at, glyph in other.glyphs {
+    if other.glyphs.get(at + 1) is some(next) and glyph.is_in_piece_with(next) { continue }
+    piece = other.glyphs[start..at + 1]
+    if piece[0].origin is some(origin) {
+      passage = Span { start: origin.offset, end: origin.offset + piece.size }
+      @borrow(other.sources[origin.source].value, passage)
+    } else {
+      @write(Text.from_chars(piece.map(each => each.char)))
+    }
+
+    if start > 0 { @draft.join_last_changes() }
+    start = at + 1
+  }
 }
 
 pub fn Editor.undo(edit self) {

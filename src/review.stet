@@ -1,13 +1,16 @@
 // The walk through what's still lit, before an export. The leftover that's being looked at is the
 // one that's selected in the editor, so leaving the review puts the user right on it.
+import ./app { Command }
+import ./draft { Draft }
 import ./editor { Editor }
 import ./prose
 
 pub data Review {
-  // What's been typed to replace this leftover, once the user has chosen to.
-  replacement: Text? = none,
+  // What's been entered to replace this leftover, once the user has chosen to. It's a draft of its
+  // own, so that what's pasted in it keeps its source.
+  replacement: Editor? = none,
   // What each term was last replaced with, to offer when it comes up again.
-  suggestions: Map<Text, Text> = Map(),
+  suggestions: Map<Text, Draft> = Map(),
 }
 
 pub fn Review.start(edit editor: Editor) -> Review {
@@ -35,23 +38,36 @@ pub fn undo(edit editor: Editor) {
   }
 }
 
-pub fn Review.suggestion(self, editor: Editor) -> Text? { @suggestions.get(selected_term(editor)) }
+pub fn Review.suggestion(self, editor: Editor) -> Draft? { @suggestions.get(selected_term(editor)) }
 
-// With nothing typed, this takes the suggestion, or if there's none, leaves the leftover alone.
-pub fn Review.replace(edit self, edit editor: Editor) {
-  typed = @replacement.take() else return
-  text = if typed.is_empty() { @suggestion(editor) else return } else { typed }
-  @suggestions[selected_term(editor)] = text
-  editor.write(text)
-  editor.select_next()
+// Edits the replacement, which only Enter puts in the draft. Returns false for other commands.
+pub fn Review.run(edit self, edit editor: Editor, command: Command) -> Bool {
+  edit field = @replacement else return false
+  match command {
+    :move(motion) => field.pane.move(motion, extends: false)
+    :extend(motion) => field.pane.move(motion, extends: true)
+    :select_all => field.pane.select_all()
+    :type_char(char) => field.type_char(char)
+    :erase(motion) => field.erase(motion)
+    :paste_outside(text) => field.paste_outside(text)
+    :enter => @replace(edit editor)
+    else => return false
+  }
+
+  true
 }
 
-// A paste ends the replacement and goes straight into the draft, where it can keep its source.
-pub fn Review.replace_by_paste(edit self, edit editor: Editor, pasted: Str) {
-  if pasted.is_empty() { return }
-  typed = @replacement.take() else return
-  if not typed.is_empty() { editor.write(typed) }
-  editor.paste_outside(pasted)
+// With nothing entered, this takes the suggestion, or if there's none, leaves the leftover alone.
+fn Review.replace(edit self, edit editor: Editor) {
+  field = @replacement.take() else return
+  entered = if field.draft.glyphs.is_empty() {
+    @suggestion(editor) else return
+  } else {
+    field.draft
+  }
+
+  @suggestions[selected_term(editor)] = entered
+  editor.insert(entered)
   editor.select_next()
 }
 

@@ -3,12 +3,15 @@ import extra/term_ui as ui
 import extra/tui { Run, Style }
 import ./app { App }
 import ./editor { Editor }
+import ./keys
 import ./leftovers { Leftover }
 import ./paint
 import ./pane { Pane }
 import ./prose
 import ./review { Review }
 import ./source { Span }
+
+const max_field_rows = 3
 
 pub fn show(edit app: App, take walk: Review) {
   if app.editor.leftovers.is_empty() { return all_clear(edit app) }
@@ -91,7 +94,7 @@ fn decide(edit editor: Editor, edit walk: Review) {
     ("Esc", "edit here"),
   ])
   if ui.is_pressed(:char('a')) { review.approve(edit editor) }
-  if ui.is_pressed(:char('r')) { walk.replacement = "" }
+  if ui.is_pressed(:char('r')) { walk.replacement = Editor.field() }
   if ui.is_pressed(:char('n')) or ui.is_pressed(:right) { editor.select_next() }
   if ui.is_pressed(:char('p')) or ui.is_pressed(:left) { editor.select_previous() }
   if is_undo_pressed() { review.undo(edit editor) }
@@ -105,10 +108,7 @@ fn ask_replacement(edit editor: Editor, edit walk: Review) {
   suggestion = walk.suggestion(editor)
   ui.row(() => {
     ui.label(" Replace with: ", style: paint.bold)
-    if edit walk.replacement is some(typed)
-        and ui.text_input("replacement", edit typed, placeholder: suggestion else "") {
-      walk.replace(edit editor)
-    }
+    if edit walk.replacement is some(field) { show_field(edit field, suggestion?.text() else "") }
   })
 
   paint.key_hints([
@@ -116,11 +116,18 @@ fn ask_replacement(edit editor: Editor, edit walk: Review) {
     ("Esc", "cancel"),
   ])
   if ui.is_pressed(:escape) { walk.replacement = none }
-  ui.intercept_keys(event => {
-    :paste(text) = event else return false
-    walk.replace_by_paste(edit editor, text)
-    true
-  })
+  ui.on_event(event => walk.run(edit editor, keys.command_for(event) else return false))
+}
+
+fn show_field(edit field: Editor, placeholder: Str) {
+  height = min(field.pane.row_count(), max_field_rows)
+  ui.column(width: :fill, height: :fixed(height), () => ui.with_size((columns, rows) => {
+    field.pane.resize(columns, rows)
+    ui.canvas((edit frame) => {
+      paint.draw_pane(edit frame, field.pane, true, at => paint.draft_style(field, at))
+      if field.draft.glyphs.is_empty() { frame.put(0, 0, placeholder, paint.muted) }
+    })
+  }))
 }
 
 fn all_clear(edit app: App) {

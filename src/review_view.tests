@@ -65,8 +65,16 @@ test "Esc cancels a replacement, and then goes to the leftover in the draft" {
 
 test "a replacement that's pasted is checked like any other paste" {
   var bench = reviewing()
-  bench.press("rNorth {pasted("Hull")}p")
+  bench.press("rNorth {pasted("Hull")}\rp")
   expect bench.text().contains("in North Hull on") and bench.lit() == ["Hull"]
+}
+
+test "a replacement that was pasted is offered again, and still has its source" {
+  var bench = reviewing()
+  bench.press("r{pasted("Hull")}")
+  expect bench.shows("Replace with: Hull") and bench.frame.cursor == (19, 22)
+  bench.press("\rnr\rp")
+  expect bench.text().contains("The Hull depot") and bench.lit() == ["Hull"]
 }
 
 test "what's typed after a paste is more of the replacement, and approves nothing" {

@@ -62,7 +62,7 @@ fn SavedDraft.of(draft: Draft) -> SavedDraft {
     invariant all_fit(saved.pieces, saved.sources)
     invariant spelled(saved.pieces, saved.sources) == facts_of(draft.glyphs[..start], draft.sources)
 
-    if draft.glyphs.get(at + 1) is some(next) and is_same_piece(glyph, next) { continue }
+    if draft.glyphs.get(at + 1) is some(next) and glyph.is_in_piece_with(next) { continue }
     piece = draft.glyphs[start..at + 1]
     spec before = saved.sources
     spec done = draft.glyphs[..start]
@@ -99,12 +99,6 @@ fn text_of(chars: [Char]) -> Text {
   claim result.char_list() == chars
 
   Text.from_chars(chars)
-}
-
-fn is_same_piece(first: Glyph, second: Glyph) -> Bool {
-  first.is_approved == second.is_approved
-    and second.origin
-      == first.origin.map(origin => draft.Origin { ..origin, offset: origin.offset + 1 })
 }
 
 pub fn decode(contents: [u8]) -> Draft {
