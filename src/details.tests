@@ -50,6 +50,12 @@ test "a number that opens a sentence is a figure, unless it numbers a list" {
   expect lit("12 are in.\n\n13) we are\n\n450. We are") == ["12", "450"]
 }
 
+test "a number inside a line doesn't number a list" {
+  expect lit("We start on Sept. 14. We are at no. 42.") == ["Sept", "14", "42"]
+  expect lit("## We have (57)\n\n| (63) | (64) |") == ["57", "63", "64"]
+  expect lit("## 2. We are\n\n  - (3) we are\n**4.** We are").is_empty()
+}
+
 test "the invisible mark in an emoji isn't a name" {
   expect lit("We are \u{2714}\u{fe0f} in Leeds \u{26a0}\u{fe0f}") == ["Leeds"]
 }
