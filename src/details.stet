@@ -31,7 +31,7 @@ pub fn find(source: Source, lexicon: Lexicon, new_client: Str) -> List<Detail> {
   // Each telling word that's another client's is in a detail, unless it's in our own name or every
   // client uses it.
   claim every at, word in prose.read_words(source.chars) {
-    if is_telling(word)
+    if is_telling(source.chars, word)
         and is_anothers(word, source, lexicon, new_client)
         and not lexicon.own_names.is_ours(source.chars, prose.words(source.chars), at)
         and not lexicon.all_have_word(word.key) {
@@ -50,9 +50,20 @@ pub fn find(source: Source, lexicon: Lexicon, new_client: Str) -> List<Detail> {
   })
 }
 
-// A word inside a sentence that isn't in lower case. Others can be suspect too, by rules of thumb.
-pub spec fn is_telling(word: Word) -> Bool {
-  not word.is_lower and not word.is_opening and word.key != "i"
+// A word inside a sentence that isn't in lower case, or a number anywhere but where a list has one.
+// Others can be suspect too, by rules of thumb.
+pub spec fn is_telling(chars: [Char], word: Word) -> Bool {
+  (not word.is_lower and not word.is_opening and word.key != "i")
+    or ((any char in word.key.chars.remaining() { unicode.is_digit(char) })
+      and is_inside_line(chars, word.span.start))
+}
+
+// Whether a word, or the edge of a table's cell, comes before `position` on its line.
+spec fn is_inside_line(chars: [Char], position: Size) -> Bool {
+  position <= chars.size and any at in 0..position {
+    (prose.is_word_char(chars[at]) or chars[at] == '|')
+      and prose.is_on_one_line(chars, Span { start: at, end: position })
+  }
 }
 
 // Whether the word is in another client's proposal, or is outside text that another client has
@@ -148,7 +159,7 @@ fn candidates(
   claim every detail in result { prose.is_on_one_line(source.chars, detail.span) }
   claim are_in_order(source.chars, result)
   claim every at, word in words {
-    if is_telling(word) and not own_names.is_ours(source.chars, word_spans, at) {
+    if is_telling(source.chars, word) and not own_names.is_ours(source.chars, word_spans, at) {
       any detail in result { detail.span.holds(word.span) }
     }
   }
@@ -161,7 +172,7 @@ fn candidates(
     invariant are_in_order(chars, found)
     invariant every detail in found { at > 0 and detail.span.end <= spans[at - 1].end }
     invariant every done in 0..at {
-      if is_telling(words[done]) and not own_names.is_ours(chars, spans, done) {
+      if is_telling(chars, words[done]) and not own_names.is_ours(chars, spans, done) {
         any detail in found { detail.span.holds(spans[done]) }
       }
     }
@@ -187,7 +198,7 @@ fn candidates(
 }
 
 fn kind_of(chars: [Char], word: Word, lexicon: Lexicon, is_in_client_name: Bool) -> Kind? {
-  claim if is_telling(word) { result is not none }
+  claim if is_telling(chars, word) { result is not none }
 
   if is_address(word.key) { return :name }
   if is_list_number(chars, word) { return none }
