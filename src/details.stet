@@ -234,6 +234,19 @@ fn is_list_number(chars: [Char], word: Word) -> Bool {
     and word.key.size <= 2
     and word.key.to_int() is not none
     and chars.get(word.span.end) is some('.' | ')')
+    and begins_line(chars, word.span.start)
+}
+
+// A bullet or a heading's mark may come before `position`, but not a word or a table's edge.
+fn begins_line(chars: [Char], position: Size) -> Bool {
+  claim result == not is_inside_line(chars, position)
+
+  for at in reverse 0..position {
+    if chars[at] == '\n' { return true }
+    if prose.is_word_char(chars[at]) or chars[at] == '|' { return false }
+  }
+
+  true
 }
 
 fn is_figure(word: Word) -> Bool {
