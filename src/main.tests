@@ -3,7 +3,7 @@ import unix
 import extra/tui
 import server/scenarios {
   main_host, read_file, wait, power_loss, HostProcess, becomes_true, run_command, start_command,
-  write_file,
+  remove_file, write_file,
 }
 
 const arguments = "past work --client Harbor"
@@ -97,6 +97,19 @@ test "whatever fails during a save, the old draft or the new one is there" with 
     editor.signal(:kill)
     text = saved.decode(read_file("work/draft.json") else "").text()
     expect text == "old" or text == "old new"
+  })
+}
+
+test "Ctrl-S writes the draft again if its file has gone" with scenarios {
+  scenarios.run(main, autostart: false, () => {
+    write_past_proposals()
+    editor = start_editor()
+    press(editor, "precious", "precious")
+    wait(2s)
+    remove_file("work/draft.json")
+    editor.type_text("\x13")
+    wait(2s)
+    expect read_file("work/draft.json") is some(file) and saved.decode(file).text() == "precious"
   })
 }
 
