@@ -131,6 +131,8 @@ fn export(work: Path, edit app: App) {
 }
 
 fn serve_requests(work: Path, edit app: App) {
+  claim if old app.request is some(:save) { work_folder.save called }
+
   if not app.editor.is_saved and ui.every("save", save_interval) { save_changes(work, edit app) }
   request = app.request.take() else return
   match request {
@@ -158,6 +160,11 @@ fn run_on_screen(work: Path, edit app: App) -> ui.Ending {
 fn save_or_print(work: Path, edit app: App) {
   claim if succeeds { app.editor.is_saved }
   claim if fails { Console.print called }
+
+  // An earlier save isn't trusted: the draft is written now, or its file is seen to open.
+  claim if succeeds {
+    work_folder.save returned _ or work_folder.load returned some(_)
+  }
 
   save_changes(work, edit app)
   if app.save_failure is some(reason) {

@@ -113,6 +113,36 @@ test "Ctrl-S writes the draft again if its file has gone" with scenarios {
   })
 }
 
+test "however the program ends, it leaves a draft that opens, even if the file was lost"
+    with scenarios {
+  scenarios.run(main, autostart: false, () => {
+    write_past_proposals()
+    editor = start_editor()
+    press(editor, "precious", "precious")
+    wait(2s)
+    remove_file("work/draft.json")
+    remains: Str? = each(none, "", `{"client":"Har`)
+    if remains is some(text) { write_file("work/draft.json", text) }
+    ending: unix.SignalKind? = each(none, :term, :hup)
+    if ending is some(signal) { editor.signal(signal) } else { editor.type_text(quit) }
+    expect editor.wait_for_exit(6s) is not none
+    press(start_editor(), "", "precious")
+  })
+}
+
+test "quitting with nothing to save leaves alone a draft that was put in its place" with scenarios {
+  scenarios.run(main, autostart: false, () => {
+    write_past_proposals()
+    editor = start_editor()
+    press(editor, "mistake", "mistake")
+    wait(2s)
+    backup = saved.encode(Draft.new("Harbor"))
+    write_file("work/draft.json", backup)
+    editor.type_text(quit)
+    expect editor.wait_for_exit(1s) == 0 and read_file("work/draft.json") == backup
+  })
+}
+
 test "two windows can't edit one draft" with scenarios {
   scenarios.run(main, autostart: false, () => {
     write_past_proposals()
