@@ -51,5 +51,6 @@ Files:
 - A draft stays with the client that it was started for.
 - Undo and the clipboard last until you quit.
 - Each export is a new file: proposal.txt, then proposal-2.txt, and so on.
+- Ctrl-S always writes draft.json. Quitting writes it if there are changes, or if it no longer opens.
 - If the draft can't be saved, the screen says so and Ctrl-Q warns first. Quitting anyway prints
   draft.json's contents, and exits with 1.

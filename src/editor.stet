@@ -43,6 +43,7 @@ pub fn Editor.new(take draft: Draft, take lexicon: Lexicon) -> Editor {
 pub fn Editor.field() -> Editor { Editor.new(Draft.new(""), Lexicon.learn([])) }
 
 pub fn Editor.mark_saved(edit self) { @is_saved = true }
+pub fn Editor.mark_unsaved(edit self) { @is_saved = false }
 
 fn Editor.refresh(edit self, cursor: Size) {
   @leftovers = @finder.find(@draft)

@@ -111,10 +111,21 @@ fn save_changes(work: Path, edit app: App) {
   app.save_failure = none
 }
 
+// The file may have been removed or damaged since the draft was marked as saved.
+fn save_before_leaving(work: Path, edit app: App) {
+  if app.editor.is_saved and not has_draft(work) { app.editor.mark_unsaved() }
+  save_changes(work, edit app)
+}
+
+fn has_draft(work: Path) -> Bool {
+  found = work_folder.load(work) catch _ { return false }
+  found is not none
+}
+
 // The first Ctrl-Q after a failed save only warns, so that the user can make room and try again.
 fn quit_if_saved(work: Path, edit app: App) {
   warning = "Ctrl-Q again quits anyway, and prints the draft's file for you to keep."
-  save_changes(work, edit app)
+  save_before_leaving(work, edit app)
   if app.editor.is_saved or app.notice == warning { return ui.quit() }
   (app.screen, app.notice) = (:editing, warning)
 }
@@ -136,7 +147,10 @@ fn serve_requests(work: Path, edit app: App) {
   if not app.editor.is_saved and ui.every("save", save_interval) { save_changes(work, edit app) }
   request = app.request.take() else return
   match request {
-    :save => save_changes(work, edit app)
+    :save => {
+      app.editor.mark_unsaved()
+      save_changes(work, edit app)
+    }
     :export => export(work, edit app)
     :quit => quit_if_saved(work, edit app)
   }
@@ -166,7 +180,7 @@ fn save_or_print(work: Path, edit app: App) {
     work_folder.save returned _ or work_folder.load returned some(_)
   }
 
-  save_changes(work, edit app)
+  save_before_leaving(work, edit app)
   if app.save_failure is some(reason) {
     Console.print(saved.encode(app.editor.draft))
     fail Failure {
