@@ -41,6 +41,12 @@ test "an e-mail address is a name, with or without a full stop" {
     == ["priya@acme.example", "sales@acme"]
 }
 
+test "all of an address is lit, with its hyphens and its path" {
+  expect lit("We are mary-jane@acme.example") == ["mary-jane@acme.example"]
+  expect lit("We are at https://north-wind.example/wakefield/plan, by van.")
+    == ["north-wind.example", "wakefield"]
+}
+
 test "a currency sign or a percent sign is a figure by itself, or with a word" {
   sign = each("$", "€", "£", "%")
   expect lit("{sign}") == [sign] and lit("We pay in {sign}k.") == ["{sign}k"]
