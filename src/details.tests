@@ -143,3 +143,51 @@ test "details are in order, and don't overlap" (text: Text) {
     end = detail.span.end
   }
 }
+
+// Marks that divide words. None of the words that the addresses are made of is any other client's.
+table Link   | mark: Str {
+  hyphen     | "-"
+  plus       | "+"
+  apostrophe | "'"
+  dot        | "."
+}
+
+table PathLink | mark: Str {
+  slash        | "/"
+  hyphen       | "-"
+  query        | "?"
+  equals       | "="
+  ampersand    | "&"
+  fragment     | "#"
+  home         | "/~"
+}
+
+table Setting | before: Str     | after: Str {
+  spaces      | "at "           | " or"
+  sentence    | "at.\n"         | ". or"
+  brackets    | "at <"          | ">or"
+  link        | "[at](https://" | ")or"
+  cell        | "|at|"          | "|or"
+}
+
+type Links = List<Link> where it.size <= 4
+type PathLinks = List<PathLink> where it.size <= 4
+
+test "each word of an address is lit, and none that's around it" (
+  links: Links,
+  is_mail: Bool,
+  path: PathLinks?,
+  setting: Setting,
+) {
+  var address = ""
+  for at, link in links { address.add("{"p".repeat(at + 1)}{link.mark}") }
+  address.add(if is_mail { "priya@leeds.example" } else { "leeds.example" })
+  if path is some(steps) {
+    address.add("/yard")
+    for at, link in steps { address.add("{link.mark}{"q".repeat(at + 1)}") }
+  }
+
+  marked = lit("{setting.before}{address}{setting.after}").join("")
+  expect marked.bytes.filter(byte => byte.is_letter())
+    == address.bytes.filter(byte => byte.is_letter())
+}
