@@ -23,6 +23,7 @@ What's lit:
 - A name is a run of words with capitals, or an e-mail or web address. A capital that opens a
   sentence or a table's cell, or is in a Markdown heading, doesn't make a name of a common word. Nor
   does it of a word that the proposals write in lower case, unless they also use that as a name.
+- An address is lit in parts where a mark such as "/" or "+" divides it, and each is judged by itself.
 - A figure has a digit, a currency sign, a month or a number word from two up. A list's numbers aren't:
   those are one or two digits that begin a line, outside a table, and end in "." or ")".
 - Any other word is lit if just one client uses it, either in its own name or at least three times,

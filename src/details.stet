@@ -1,5 +1,6 @@
 // Picks out the details of a source that would be out of place in another client's proposal.
 import unicode
+import ./addresses
 import ./english
 import ./lexicon { Lexicon }
 import ./own_names { OwnNames }
@@ -167,6 +168,7 @@ fn candidates(
   chars = source.chars[..]
   client_name = Set.of(prose.read_words((source.client else "").char_list()).map(word => word.key))
   spans = words.map(word => word.span)
+  in_address = addresses.mark(chars, words)
   var found = List<Detail>(), can_continue = false
   for at, word in words {
     invariant are_in_order(chars, found)
@@ -183,7 +185,12 @@ fn candidates(
       continue
     }
 
-    kind = kind_of(chars, word, lexicon, client_name.has(word.key)) else continue
+    kind: Kind = if in_address[at] {
+      :name
+    } else {
+      kind_of(chars, word, lexicon, client_name.has(word.key)) else continue
+    }
+
     if can_continue
         and edit found.last() is some(last)
         and continues(chars, last, word.span, kind) {
@@ -200,7 +207,6 @@ fn candidates(
 fn kind_of(chars: [Char], word: Word, lexicon: Lexicon, is_in_client_name: Bool) -> Kind? {
   claim if is_telling(chars, word) { result is not none }
 
-  if is_address(word.key) { return :name }
   if is_list_number(chars, word) { return none }
   if is_figure(word) { return :figure }
   if not word.is_lower and not word.is_opening and word.key != "i" { return :name }
@@ -221,12 +227,6 @@ fn kind_of(chars: [Char], word: Word, lexicon: Lexicon, is_in_client_name: Bool)
 fn other_form_count(key: Str, lexicon: Lexicon) -> Int {
   usage = lexicon.usage(if key.strip_suffix("s") is some(singular) { singular } else { "{key}s" })
   if usage.client_count == 1 { usage.count } else { 0 }
-}
-
-// An e-mail address or a web site, but not "e.g" or "3.50".
-fn is_address(key: Str) -> Bool {
-  (_, some(ending)) = key.cut_last('.') else return key.has('@')
-  ending.size >= 2 and key[0].is_letter() and ending.bytes.all(byte => byte.is_letter())
 }
 
 fn is_list_number(chars: [Char], word: Word) -> Bool {
