@@ -135,6 +135,11 @@ test "outside text is lit only where it echoes an earlier client" {
   expect lit_in(pasted, "We are Brightline, in Leeds, for £5.", "Harbor") == ["Greater Leeds", "£5"]
 }
 
+test "a word of an earlier client's name is lit in outside text too" {
+  text = "We are in your dairy, at acme."
+  expect lit_in(Source.outside(text), text, "Harbor") == ["dairy", "acme"]
+}
+
 test "details are in order, and don't overlap" (text: Text) {
   source = Source.of(proposal("Acme Dairy", text))
   var end = 0
