@@ -196,3 +196,36 @@ test "each word of an address is lit, and none that's around it" (
   expect marked.bytes.filter(byte => byte.is_letter())
     == address.bytes.filter(byte => byte.is_letter())
 }
+
+table Token | text: Str {
+  acme      | "acme"
+  dairy     | "dairy"
+  opener    | "Dairy"
+  birch     | "birch"
+  van       | "van"
+  vans      | "vans"
+  leeds     | "Leeds"
+  number    | "48"
+  common    | "the"
+  stop      | "."
+}
+
+type Tokens = List<Token> where it.size <= 8
+
+fn text_of(tokens: [Token]) -> Text { tokens.map(token => token.text).join(" ") }
+
+fn lexicon_of(acme: [Token], birch: [Token]) -> Lexicon {
+  Lexicon.learn([proposal("Acme Dairy", text_of(acme)), proposal("Birch", text_of(birch))])
+}
+
+test "what's lit if a proposal is borrowed is lit if it's pasted from another program" (
+  acme: Tokens,
+  birch: Tokens,
+) {
+  lexicon = lexicon_of(acme, birch)
+  pasted = find(Source.outside(text_of(acme)), lexicon, "Harbor")
+  for borrowed in find(Source.of(proposal("Acme Dairy", text_of(acme))), lexicon, "Harbor") {
+    span = borrowed.span
+    expect pasted.any(each => each.span.start <= span.start and span.end <= each.span.end)
+  }
+}
