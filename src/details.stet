@@ -166,7 +166,7 @@ fn candidates(
   }
 
   chars = source.chars[..]
-  client_name = Set.of(prose.read_words((source.client else "").char_list()).map(word => word.key))
+  client_name = client_name_keys(source, lexicon)
   spans = words.map(word => word.span)
   in_address = addresses.mark(chars, words)
   var found = List<Detail>(), can_continue = false
@@ -203,6 +203,14 @@ fn candidates(
 
   found
 }
+
+// Outside text may be any client's, so it gets each word that a client uses of its own name.
+fn client_name_keys(source: Source, lexicon: Lexicon) -> Set<Text> {
+  if source.client is some(client) { return Set.of(keys_in(client)) }
+  Set.of(lexicon.clients.flat_map(known => keys_in(known.client).filter(key => known.has(key))))
+}
+
+fn keys_in(name: Str) -> List<Text> { prose.read_words(name.char_list()).map(word => word.key) }
 
 fn kind_of(chars: [Char], word: Word, lexicon: Lexicon, is_in_client_name: Bool) -> Kind? {
   claim if is_telling(chars, word) { result is not none }
