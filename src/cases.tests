@@ -44,6 +44,13 @@ test "a figure ends with its line" {
   expect leftovers(borrowing(past_with(prices))) == ["£4,200", "£900"]
 }
 
+test "a name that ends in a full stop doesn't take the next sentence's first word with it" {
+  var bench = borrowing(past_with("Our depot is on Park St. Your vans will start there."))
+  expect leftovers(bench) == ["Park St"]
+  bench.press("{ctrl('n')}Mill Lane")
+  expect bench.text() == "Our depot is on Mill Lane. Your vans will start there.{thanks}"
+}
+
 test "each part of a wrapped name is reviewed by itself, in the whole sentence" {
   sentence = "We collect from all of the farms that lie right across West\nYorkshire."
   var bench = borrowing(past_with(sentence))
