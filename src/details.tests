@@ -25,6 +25,25 @@ test "names and places" {
   expect lit("For Priya\nLeeds") == ["Priya", "Leeds"]
 }
 
+test "no common word is joined to a name that may end its sentence, but a title keeps it" {
+  for common in english.common_words {
+    word = common[..1].upper_ascii() + common[1..]
+    for name in ["Park St", "Route B", "B"] {
+      expect lit("We are in {name}. {word} we are")[0] == name
+    }
+
+    if common != "i" and common != "may" {
+      expect lit("We are with Mr. {word} Jones") == ["Mr. {word} Jones"]
+    }
+  }
+}
+
+test "after a full stop that may end a sentence, a word is judged by itself if it's ordinary" {
+  expect lit("We are on Park St. Plan the day.") == ["Park St"]
+  expect lit("We are with K. Than.") == ["K", "Than"]
+  expect lit("We are with J. A. Plan, in St. Albans.") == ["J. A. Plan", "St. Albans"]
+}
+
 test "hyphens don't carry a name over a line break" {
   expect lit("We are in Stoke-\non-Trent.") == ["Stoke", "Trent"]
 }
