@@ -30,6 +30,8 @@ What's lit:
   counting its plural.
 - A name or figure of several words on one line is one term, unless our own name divides it. So "New
   Street" is lit even if every client has "new" and "street".
+- A name ends at "St." or an initial if a common word comes next, and at "St." if a word comes next
+  that the proposals also write in lower case. That word is judged by itself.
 - Our own name is recognized in any case, and also where an edit has made it. A word that counts
   as a figure, such as "3M" or the "Three" of "Three Rivers", is never part of it.
 - A line break that you type inside a lit name leaves it one leftover. A blank line, or a line break

@@ -185,6 +185,7 @@ fn candidates(
       continue
     }
 
+    if at > 0 and may_open_sentence(chars, words[at - 1], word, lexicon) { can_continue = false }
     kind: Kind = if in_address[at] {
       :name
     } else {
@@ -262,6 +263,15 @@ fn is_figure(word: Word) -> Bool {
   is_month or english.number_words.has(word.key) or word.key.char_list().any(char => {
     unicode.is_digit(char) or char == '%' or unicode.category(char) is :currency_symbol
   })
+}
+
+// The full stop of "St." or of an initial may end the sentence too, as in "Park St. We". A surname
+// is often an ordinary word, so after an initial, only a common word suggests that it does.
+fn may_open_sentence(chars: [Char], before: Word, word: Word, lexicon: Lexicon) -> Bool {
+  if chars[before.span.end] != '.' or english.titles.has(before.key) { return false }
+  if word.span.size() == 1 and chars.get(word.span.end) == '.' { return false }
+  english.common_words.has(word.key)
+    or (before.key == "st" and lexicon.usage(word.key).is_ever_lower)
 }
 
 // Whether the word belongs to the detail before it, as York does to New, and March to 14.

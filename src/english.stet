@@ -32,6 +32,9 @@ pub const months = set_of("""
   """)
 
 // A full stop after one of these doesn't end a sentence.
-pub const abbreviations = set_of("mr mrs ms dr prof st mt vs approx e.g i.e")
+pub const abbreviations = titles.union(set_of("st mt vs approx e.g i.e"))
+
+// A name always follows one of these.
+pub const titles = set_of("mr mrs ms dr prof")
 
 fn set_of(text: Str) -> Set<Text> { Set.of(text.words().map(word => Text(word))) }
