@@ -104,6 +104,15 @@ test "a name isn't our own if one client doesn't have it" {
   expect leftovers(borrowing(past)) == ["Brightline & Acme", "Brightline"]
 }
 
+test "two folders whose names differ only in case are one client" {
+  var past = past_with("Brightline & Acme will plan the routes.")
+  past.proposals.push(proposal("acme", "Call them back."))
+  var bench = borrowing(past)
+  expect leftovers(bench) == ["Acme"]
+  bench.press(ctrl('e'))
+  expect bench.shows("Used by 1 of 2 past clients: Acme")
+}
+
 test "our own name isn't lit in outside text, or listed as peculiar" {
   var bench = Bench.new(past_with("Brightline & Acme will plan the routes."))
   bench.press("{pasted("Ask Sam Okafor & Acme, or Brightline Hull.")}{ctrl('o')}")
