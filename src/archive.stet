@@ -1,7 +1,13 @@
 // The folder of past proposals, which has one subfolder for each client.
 import io
+import unicode
 
 pub data Proposal { client: Text, title: Text, text: Text }
+
+// Two folders are one client's if their names have the same key.
+pub spec fn client_key(name: Str) -> [u8] {
+  if unicode.name_key(name) returns _ { unicode.name_key(name).bytes } else { [] }
+}
 
 // A file that the user may take for a proposal, but that nothing was learned from.
 pub data Unread { name: Text, reason: Text }

@@ -2,7 +2,7 @@
 // A term is one or more words, in the form that `prose.term` gives.
 part proofs/lexicon
 
-import ./archive { Proposal }
+import ./archive { Proposal, client_key }
 import ./own_names { OwnNames }
 import ./prose { Word }
 
@@ -123,7 +123,9 @@ fn words_in(proposal: Proposal) -> List<Word> {
 // Whether each client has a proposal that has the term.
 pub spec fn is_in_every_client(term: [u8], proposals: [Proposal]) -> Bool {
   every one in proposals {
-    any other in proposals { other.client == one.client and mentions(other, term) }
+    any other in proposals {
+      client_key(other.client) == client_key(one.client) and mentions(other, term)
+    }
   }
 }
 

@@ -1,5 +1,5 @@
 // The names that are our own, such as the firm's and its people's. These are never lit.
-import ./archive { Proposal }
+import ./archive { Proposal, client_key }
 import ./details
 import ./lexicon { Lexicon }
 import ./prose
@@ -95,7 +95,7 @@ spec fn keeps(before: Map<Text, Set<Position>>, after: Map<Text, Set<Position>>)
 // Whether one of the client's proposals has the term as a name that stands by itself.
 spec fn stands_alone(term: Str, client: Str, proposals: [Proposal], lexicon: Lexicon) -> Bool {
   any proposal in proposals {
-    proposal.client == client
+    client_key(proposal.client) == client_key(client)
       and names_in(proposal, lexicon) returns _
       and names_in(proposal, lexicon).has(term)
   }
