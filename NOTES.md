@@ -40,6 +40,7 @@ What's lit:
   Only adding to it, even an accent, or only shortening it, leaves it lit.
 - What you type is never lit, and nor is what you borrow from the same client's earlier proposals.
 - Two clients are the same only if their whole names are, ignoring case. "Acme Foods" isn't "Acme".
+  Folders named "Acme" and "acme" are one client.
 - Text that's pasted from another program is its own source. A detail in it is lit if an earlier
   client, but not every client, uses that detail or a word of it.
 

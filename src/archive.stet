@@ -4,7 +4,11 @@ import unicode
 
 pub data Proposal { client: Text, title: Text, text: Text }
 
-// Two folders are one client's if their names have the same key.
+pub fn is_same_client(first: Str, second: Str) -> Bool {
+  unicode.name_key(first) == unicode.name_key(second)
+}
+
+// What `is_same_client` compares, for claims.
 pub spec fn client_key(name: Str) -> [u8] {
   if unicode.name_key(name) returns _ { unicode.name_key(name).bytes } else { [] }
 }

@@ -1,6 +1,7 @@
 // Picks out the details of a source that would be out of place in another client's proposal.
 import unicode
 import ./addresses
+import ./archive
 import ./english
 import ./lexicon { Lexicon }
 import ./own_names { OwnNames }
@@ -40,7 +41,7 @@ pub fn find(source: Source, lexicon: Lexicon, new_client: Str) -> List<Detail> {
     }
   }
 
-  if source.client is some(client) and is_same_client(client, new_client) { return [] }
+  if source.client is some(client) and archive.is_same_client(client, new_client) { return [] }
   words = prose.read_words(source.chars)
   candidates(source, words, lexicon, lexicon.own_names).filter(detail => {
     term = prose.term(source.chars, detail.span)
@@ -121,10 +122,6 @@ pub fn find_at(details: [Detail], offset: Size) -> Detail? {
   if detail.span.has(offset) { detail } else { none }
 }
 
-pub fn is_same_client(first: Str, second: Str) -> Bool {
-  unicode.name_key(first) == unicode.name_key(second)
-}
-
 fn echoes_another_client(term: Str, lexicon: Lexicon, new_client: Str) -> Bool {
   claim every key in term.bytes.parts(' ') {
     if is_used_by_another(key, lexicon, new_client) and not lexicon.all_have_word(key) { result }
@@ -144,7 +141,7 @@ fn is_echo(term: Str, lexicon: Lexicon, new_client: Str) -> Bool {
   }
 
   not lexicon.is_shared_by_all(term)
-    and lexicon.users(term).any(client => not is_same_client(client, new_client))
+    and lexicon.users(term).any(client => not archive.is_same_client(client, new_client))
 }
 
 // Returns every name, figure and piece of jargon, whoever else uses it, apart from `own_names`.

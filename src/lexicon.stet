@@ -2,7 +2,7 @@
 // A term is one or more words, in the form that `prose.term` gives.
 part proofs/lexicon
 
-import ./archive { Proposal, client_key }
+import ./archive { Proposal, client_key, is_same_client }
 import ./own_names { OwnNames }
 import ./prose { Word }
 
@@ -100,7 +100,7 @@ pub fn Lexicon.learn(proposals: [Proposal]) -> Lexicon {
     invariant are_learned(lexicon.clients, proposals[..read_count])
 
     spec before = lexicon.clients
-    at = lexicon.clients.find_where(known => known.client == proposal.client) else {
+    at = lexicon.clients.find_where(known => is_same_client(known.client, proposal.client)) else {
       lexicon.clients.push(Vocabulary { client: proposal.client })
       lexicon.clients.size - 1
     }

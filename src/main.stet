@@ -9,7 +9,6 @@ import terminal
 import extra/term_ui as ui
 import ./app { App }
 import ./archive { Archive }
-import ./details
 import ./draft { Draft }
 import ./editor { Editor }
 import ./saved
@@ -80,7 +79,7 @@ fn open_draft(work: Path, client: ClientName?) -> Draft {
   }
 
   if existing is some(found) {
-    if client is some(name) and not details.is_same_client(name, found.client) {
+    if client is some(name) and not archive.is_same_client(name, found.client) {
       fail Failure { message: "that draft is for {found.client}, so choose another WORK folder" }
     }
 

@@ -51,7 +51,7 @@ pub fn OwnNames.learn(proposals: [Proposal], lexicon: Lexicon) -> OwnNames {
         found.has(term) == stands_alone(term, vocabulary.client, proposals[..read_count], lexicon)
       }
 
-      if proposal.client != vocabulary.client { continue }
+      if not archive.is_same_client(proposal.client, vocabulary.client) { continue }
 
       // This saves reading most of a large folder a second time.
       if at > 0 and found.has_all(terms) { break }

@@ -2,7 +2,6 @@
 import extra/term_ui as ui
 import ./app { App }
 import ./archive { Archive, Proposal }
-import ./details
 import ./paint
 import ./picker { Choice, Picker }
 import ./source { Source }
@@ -54,7 +53,7 @@ fn choice_row(archive: Archive, choice: Choice) {
 
 // Lists the details that the proposal has most often.
 fn preview(app: App, proposal: Proposal) -> Text {
-  if details.is_same_client(proposal.client, app.editor.draft.client) {
+  if archive.is_same_client(proposal.client, app.editor.draft.client) {
     return "This was written for the same client, so nothing borrowed from it is lit."
   }
 

@@ -12,10 +12,12 @@ spec fn Vocabulary.has_read(self, proposal: Proposal) -> Bool {
 // Whether the vocabulary has all that its client's proposals have, and no other word.
 spec fn Vocabulary.is_learned(self, proposals: [Proposal]) -> Bool {
   (every proposal in proposals {
-    if proposal.client == @client { @has_read(proposal) }
+    if client_key(proposal.client) == client_key(@client) { @has_read(proposal) }
   })
     and every word in @words {
-      any proposal in proposals { proposal.client == @client and keys_in(proposal).has(word) }
+      any proposal in proposals {
+        client_key(proposal.client) == client_key(@client) and keys_in(proposal).has(word)
+      }
     }
 }
 
@@ -23,13 +25,15 @@ spec fn Vocabulary.is_learned(self, proposals: [Proposal]) -> Bool {
 spec fn are_learned(clients: [Vocabulary], proposals: [Proposal]) -> Bool {
   (every vocabulary in clients { vocabulary.is_learned(proposals) })
     and (every vocabulary in clients {
-      any each in proposals { each.client == vocabulary.client }
+      any each in proposals { client_key(each.client) == client_key(vocabulary.client) }
     })
     and (every each in proposals {
-      any vocabulary in clients { each.client == vocabulary.client }
+      any vocabulary in clients { client_key(each.client) == client_key(vocabulary.client) }
     })
     and every later in 0..clients.size {
-      every earlier in 0..later { clients[earlier].client != clients[later].client }
+      every earlier in 0..later {
+        client_key(clients[earlier].client) != client_key(clients[later].client)
+      }
     }
 }
 
@@ -38,7 +42,8 @@ proof fn reads_one_more(before: Vocabulary, after: Vocabulary, proposals: [Propo
 
   spec keys = keys_in(proposals[proposals.size - 1])
 
-  require after.client == before.client, after.client == proposals[proposals.size - 1].client
+  require after.client == before.client
+  require client_key(after.client) == client_key(proposals[proposals.size - 1].client)
   require after.running_text == before.running_text.bytes + running(keys) + [' ', '\n']
   require every key: Text {
     after.words.has(key) == (before.words.has(key) or keys.has(key))
@@ -86,7 +91,7 @@ proof fn all_list(clients: [Vocabulary], proposals: [Proposal], term: [u8]) {
 
   prove every vocabulary in clients {
     every proposal in proposals {
-      if proposal.client == vocabulary.client and mentions(proposal, term) {
+      if client_key(proposal.client) == client_key(vocabulary.client) and mentions(proposal, term) {
         vocabulary.lists(term)
       }
     }
