@@ -132,6 +132,12 @@ test "a word and its plural count together" {
     == ["tanker", "tanker", "tankers"]
 }
 
+test "another client's plural doesn't count" {
+  acme = proposal("Acme", "a garden")
+  lexicon = Lexicon.learn([acme, proposal("Birch", "gardens, gardens")])
+  expect find(Source.of(acme), lexicon, "Harbor").is_empty()
+}
+
 test "the new client's own proposals have no leftovers" {
   text = "We open in Leeds."
   expect lit_in(Source.of(proposal("Acme Dairy", text)), text, "acme dairy").is_empty()
