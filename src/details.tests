@@ -254,3 +254,16 @@ test "what's lit if a proposal is borrowed is lit if it's pasted from another pr
     expect pasted.any(each => each.span.start <= span.start and span.end <= each.span.end)
   }
 }
+
+test "an ordinary word is lit just when it's one client's, three times with its other form" {
+  (word, other_form) = each((Token.van, Token.vans), (Token.vans, Token.van))
+  (count, other_count) = (each(1..=3), each(0..=2))
+  (birch_count, birch_other_count) = (each(0..=1), each(0..=2))
+  acme = List.filled(count, word) + List.filled(other_count, other_form)
+  birch = List.filled(birch_count, word) + List.filled(birch_other_count, other_form)
+
+  source = Source.of(proposal("Acme Dairy", word.text))
+  is_lit = not find(source, lexicon_of(acme, birch), "Harbor").is_empty()
+  own_count = count + if birch_other_count == 0 { other_count } else { 0 }
+  expect is_lit == (birch_count == 0 and own_count >= 3)
+}
