@@ -27,7 +27,7 @@ What's lit:
 - A figure has a digit, a currency sign, a month or a number word from two up. A list's numbers aren't:
   those are one or two digits that begin a line, outside a table, and end in "." or ")".
 - Any other word is lit if just one client uses it, either in its own name or at least three times,
-  counting its plural.
+  counting its plural if no other client uses that.
 - A name or figure of several words on one line is one term, unless our own name divides it. So "New
   Street" is lit even if every client has "new" and "street".
 - A name ends at "St." or an initial if a common word comes next, and at "St." if a word comes next

@@ -229,10 +229,15 @@ fn kind_of(chars: [Char], word: Word, lexicon: Lexicon, is_in_client_name: Bool)
   if is_in_client_name or count >= min_jargon_count { :jargon } else { none }
 }
 
-// How often the word's plural, or its singular, is used, unless several clients use that.
+// How often the word's plural, or its singular, is used, unless another client uses that.
 fn other_form_count(key: Str, lexicon: Lexicon) -> Int {
-  usage = lexicon.usage(if key.strip_suffix("s") is some(singular) { singular } else { "{key}s" })
-  if usage.client_count == 1 { usage.count } else { 0 }
+  other: Text = if key.strip_suffix("s") is some(singular) { singular } else { "{key}s" }
+  usage = lexicon.usage(other)
+  if usage.client_count == 1 and lexicon.users(other) == lexicon.users(key) {
+    usage.count
+  } else {
+    0
+  }
 }
 
 fn is_list_number(chars: [Char], word: Word) -> Bool {
