@@ -51,6 +51,13 @@ test "a name that ends in a full stop doesn't take the next sentence's first wor
   expect bench.text() == "Our depot is on Mill Lane. Your vans will start there.{thanks}"
 }
 
+test "a soft hyphen doesn't divide a name" {
+  var bench = borrowing(past_with("We are Bright\u{ad}line, in Birming\u{ad}ham."))
+  expect leftovers(bench) == ["Birming\u{ad}ham"]
+  bench.press("{ctrl('n')}York")
+  expect bench.text() == "We are Bright\u{ad}line, in York.{thanks}"
+}
+
 test "each part of a wrapped name is reviewed by itself, in the whole sentence" {
   sentence = "We collect from all of the farms that lie right across West\nYorkshire."
   var bench = borrowing(past_with(sentence))
