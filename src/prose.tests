@@ -23,6 +23,15 @@ test "a term ignores case, punctuation and how an accent was typed" {
   expect term(chars, Span { start: 0, end: chars.size }) == "café bar"
 }
 
+test "an invisible mark that joins letters changes no term, wherever it is in a word" {
+  mark = each('\u{ad}', '\u{200c}', '\u{200d}', '\u{2060}')
+  plain = each("in Zürich now", "for £48000").char_list()
+  var marked = copy plain
+  marked.insert(each(0..=plain.size), mark)
+  expect term(marked, Span { start: 0, end: marked.size })
+    == term(plain, Span { start: 0, end: plain.size })
+}
+
 test "no character of a word puts a space in its key" {
   for code in u32(0)..=0x10ffff {
     char = Char.of(code) else continue
