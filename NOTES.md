@@ -17,7 +17,7 @@
 
 ## Other rules
 What's lit:
-- Case is ignored when terms are compared.
+- Case is ignored when terms are compared, and so is an invisible soft hyphen or joiner in a word.
 - A name or figure that several clients use, but not all, is lit.
 - An approval doesn't survive a cut and paste. Undoing the move brings it back.
 - A name is a run of words with capitals, or an e-mail or web address. A capital that opens a

@@ -11,6 +11,9 @@ const wrapped_line_size = 50
 // What may come between two words of one name or figure.
 const joiners: List<Text> = [" ", "\u{a0}", "-", "–", "'", "’", "&", " & ", ". "]
 
+// A soft hyphen, or another mark that can't be seen and doesn't divide a word.
+fn is_hidden_mark(char: Char) -> Bool { char is '\u{ad}' | '\u{200c}' | '\u{200d}' | '\u{2060}' }
+
 pub fn is_word_char(char: Char) -> Bool {
   match char {
     'a'..='z' | 'A'..='Z' | '0'..='9' | '$' | '%' => true
@@ -29,7 +32,7 @@ fn is_inner_mark(chars: [Char], at: Size) -> Bool {
   match chars[at] {
     '.' | '@' | '_' => is_word_char(before) and is_word_char(after)
     ',' | ':' | '/' => unicode.is_digit(before) and unicode.is_digit(after)
-    else => false
+    else => is_hidden_mark(chars[at]) and is_word_char(before) and is_word_char(after)
   }
 }
 
@@ -39,7 +42,7 @@ pub spec fn is_in_word(chars: [Char], at: Int) -> Bool {
 
 spec fn is_between_parts(chars: [Char], at: Int) -> Bool {
   0 < at < chars.size - 1
-    and ((chars[at] is '.' | '@' | '_'
+    and (((chars[at] is '.' | '@' | '_' or is_hidden_mark(chars[at]))
         and is_word_char(chars[at - 1])
         and is_word_char(chars[at + 1]))
       or (chars[at] is ',' | ':' | '/'
@@ -90,8 +93,8 @@ pub fn words(chars: [Char]) -> List<Span> {
   found
 }
 
-// Two spellings of a word have the same key if they differ only in case. Spaces divide the keys in
-// a term, so a key has none.
+// Two spellings of a word have the same key if they differ only in case or hidden marks. Spaces
+// divide the keys in a term, so a key has none.
 pub type Key = Text where not it.has(' ')
 
 pub fn key(chars: [Char], word: Span) -> Key {
@@ -102,7 +105,8 @@ pub fn key(chars: [Char], word: Span) -> Key {
 
 fn key_of(letters: [Char]) -> Key {
   text = Text.from_chars(letters)
-  if text.is_ascii() { text.lower_ascii() } else { unicode.name_key(text) }
+  if text.is_ascii() { return text.lower_ascii() }
+  unicode.name_key(Text.from_chars(letters.filter(char => not is_hidden_mark(char))))
 }
 
 // This is `key` for claims, which need a value whatever they pass.
