@@ -4,6 +4,25 @@
 - **Is our own name still ours when a line break divides it?** Not as a whole, since a name ends where
   its line ends. In "Acme & Sam", with "Okafor" on the next line, "Sam" is lit along with "Acme". A
   wrapped "Sam Okafor" with no other name joined to it isn't lit.
+- **Is an address replaced once part of it is?** Today it is, like any word. Type "owen" over the
+  "priya" of priya@northwind.example, and the light goes out, with the old domain still there. Judging
+  each side of the "@" by itself would catch that, but would keep an "info@" lit until it's approved.
+- **Should a name or figure be lit when every client has it in another sense?** Today it isn't, since
+  the spec says that such a term is never a leftover. So "Reading" and the "30" of "30 tankers" can
+  be exported unseen. Comparing case, or a figure with its noun, would light more of them.
+- **Should the parts of a divided name stay lit?** Today each is judged by itself. If every client has
+  "new" and "street", "New Street" goes out when you type "big" between them, and is never lit if its
+  line ends after "New". "Brightline House" is alike. The parts could stay lit, against the same rule.
+- **Should a common word be lit as part of a name or figure?** Today it isn't where it opens a
+  sentence, and "one" isn't a figure. Only "Direct" is lit in "First Direct has", and only "twenty" in
+  "twenty-one".
+- **Where does a name end after "Dr." or an initial?** Today "Elm Dr. We" and "option B. Training" are
+  each one name, so replacing it takes the next word too. Dividing them would divide "Dr. He" and
+  "J. Price" as well, whose surnames could then go unlit.
+- **Should a light outlast the folder that it was learned from?** Today it doesn't. Remove Northwind's
+  folder, and "milk" and "tanker" go out in a saved draft, though its names and figures stay lit.
+- **Which draft wins if draft.json is replaced while it's open?** Today the next edit or Ctrl-S
+  overwrites the new file, and just quitting keeps it. Neither warns.
 
 ## Rules that must always hold
 1. Every character that I paste keeps its source, through cutting, moving, rewriting around it,
@@ -55,6 +74,6 @@ Files:
 - A draft stays with the client that it was started for.
 - Undo and the clipboard last until you quit.
 - Each export is a new file: proposal.txt, then proposal-2.txt, and so on.
-- Ctrl-S always writes draft.json. Quitting writes it if there are changes, or if it no longer opens.
+- Ctrl-S writes draft.json even with no changes. So does quitting, if that file no longer opens.
 - If the draft can't be saved, the screen says so and Ctrl-Q warns first. Quitting anyway prints
   draft.json's contents, and exits with 1.
