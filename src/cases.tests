@@ -4,6 +4,7 @@ import ./archive { Archive, Proposal }
 import ./bench { Bench, ctrl, pasted }
 import ./paint
 import ./saved
+import ./source { Span }
 
 const birch = """
   Attention: Tom Lee
@@ -147,4 +148,91 @@ test "a saved approval that takes in our own name still covers just its own occu
 
   bench = Bench { ..Bench.new(), app: App.new(past_with(text), draft) }
   expect bench.text() == text and leftovers(bench) == ["Priya"]
+}
+
+const write_to_sam = "Please write to sam@brightline.example"
+const write_to_priya = "Please write to priya@northwind.example today."
+
+// Every client has Sam's address, and Birch has "twenty".
+fn past_beginning(paragraph: Str) -> Archive {
+  Archive {
+    proposals: [
+      proposal("Acme", "{paragraph}\n\n{write_to_sam}."),
+      proposal("Birch", "{write_to_sam} about the twenty vans that we run."),
+    ],
+  }
+}
+
+fn borrowing_paragraph(paragraph: Str) -> Bench {
+  var bench = Bench.new(past_beginning(paragraph), size: (200, 24), client: "Nova")
+  bench.press("{ctrl('o')}\r\r\t")
+  bench
+}
+
+// Presses the keys with the first `part` of the draft selected.
+fn type_over(edit bench: Bench, part: Str, keys: Str) {
+  (before, some(_)) = bench.text().cut_text(part) else panic("the draft has no such text")
+  start = before.char_count()
+  bench.app.editor.pane.select(Span { start, end: start + part.char_count() })
+  bench.press(keys)
+}
+
+test "a half-retyped address is one leftover, also in a saved draft, until it's approved" {
+  var bench = borrowing_paragraph(write_to_priya)
+  type_over(edit bench, "priya", "owen")
+  expect leftovers(bench) == ["owen@northwind.example"]
+
+  reopened = saved.decode(saved.encode(bench.app.editor.draft))
+  bench.app = App.new(past_beginning(write_to_priya), reopened)
+  bench.press(ctrl('e'))
+  expect bench.lit() == ["owen@northwind.example"] and bench.shows("leftover 1 of 1")
+  expect bench.shows(write_to_priya) and bench.app.editor.clear_for_export() is none
+  bench.press("a\r")
+  expect bench.app.request == :export
+  expect bench.app.editor.clear_for_export()?.text
+    == "Please write to owen@northwind.example today.\n\n"
+}
+
+test "an address goes out with its last part, and undo lights it again" {
+  var bench = borrowing_paragraph(write_to_priya)
+  type_over(edit bench, "northwind", "nova")
+  expect leftovers(bench) == ["priya@nova.example"]
+  type_over(edit bench, "priya", "owen")
+  expect leftovers(bench) == ["owen@nova.example"]
+  type_over(edit bench, "example", "test")
+  expect leftovers(bench).is_empty()
+  bench.press(ctrl('z'))
+  expect leftovers(bench) == ["owen@nova.example"]
+}
+
+test "an address goes out when all of it is replaced, in the draft or in the review" {
+  var bench = borrowing_paragraph(write_to_priya)
+  bench.press(each("{ctrl('n')}owen@nova.example", "{ctrl('e')}rowen@nova.example\r"))
+  expect bench.text() == "Please write to owen@nova.example today.\n\n"
+  expect leftovers(bench).is_empty()
+}
+
+test "an address goes out when an edit makes it one that every client has" {
+  var bench = borrowing_paragraph(write_to_priya)
+  type_over(edit bench, "priya", "sam")
+  type_over(edit bench, "northwind", "brightline")
+  expect bench.text() == "{write_to_sam} today.\n\n" and leftovers(bench).is_empty()
+}
+
+test "a half-retyped web address or file name stays lit, and a figure doesn't" {
+  var bench = borrowing_paragraph(
+    "Please see portal.northwind.example and Northwind_Leeds.xlsx by 14/03/2026."
+  )
+
+  type_over(edit bench, "portal", "www")
+  type_over(edit bench, "Leeds", "York")
+  type_over(edit bench, "14", "21")
+  expect leftovers(bench) == ["www.northwind.example", "Northwind_York.xlsx"]
+}
+
+test "a half-retyped address stays lit if it was pasted from another program" {
+  var bench = Bench.new(past_beginning(write_to_priya), client: "Nova")
+  bench.press(pasted(write_to_priya))
+  type_over(edit bench, "priya", "owen")
+  expect leftovers(bench) == ["owen@northwind.example"]
 }
