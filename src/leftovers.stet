@@ -1,5 +1,6 @@
 // Finds the details in a draft that still belong to an earlier client.
 import unicode
+import ./addresses
 import ./archive { Proposal }
 import ./details { Detail }
 import ./draft { Draft, Glyph, Origin }
@@ -35,12 +36,17 @@ spec fn details_of(source: Source, lexicon: Lexicon, client: Text) -> [Detail] {
   }
 }
 
+spec fn addresses_of(chars: List<Char>) -> [Span] {
+  if addresses.find(chars) returns _ { addresses.find(chars) } else { [] }
+}
+
 // Returns the leftovers in order.
 pub fn Finder.find(edit self, draft: Draft) -> List<Leftover> {
   proved require @serves(draft)
   claim @serves(draft) and identical(@lexicon, old @lexicon)
 
-  // A suspect word stays lit, wherever it's moved, until it's typed in or approved.
+  // A suspect word stays lit, wherever it's moved, until it's typed in or approved. An address does
+  // even if it's typed in, while any part of it is as it was borrowed.
   claim @lights_all(draft, result)
 
   // A term that every client has is never a leftover, even if an edit made it out of one that was.
@@ -83,11 +89,40 @@ pub spec fn Finder.lights_all(self, draft: Draft, leftovers: [Leftover]) -> Bool
   }
 }
 
-// Whether nothing in the word was typed, and some of it is suspect.
+// Whether some of the word is suspect, and either nothing in the word was typed, or that's in a part
+// of an address which is as it was borrowed.
 spec fn is_suspect_word(draft: Draft, lexicon: Lexicon, word: Span) -> Bool {
-  word.end <= draft.glyphs.size
-    and (every at in word.start..word.end { draft.glyphs[at].origin is not none })
-    and any at in word.start..word.end { is_suspect(draft, lexicon, draft.glyphs[at]) }
+  word.end <= draft.glyphs.size and any at in word.start..word.end {
+    is_suspect(draft, lexicon, draft.glyphs[at])
+      and (is_all_borrowed(draft.glyphs, word) or is_in_unchanged_part(draft, at))
+  }
+}
+
+spec fn is_all_borrowed(glyphs: [Glyph], span: Span) -> Bool {
+  span.end <= glyphs.size and every at in span.start..span.end { glyphs[at].origin is not none }
+}
+
+spec fn is_in_unchanged_part(draft: Draft, position: Int) -> Bool {
+  draft.glyphs.get(position) is some(glyph)
+    and glyph.origin is some(origin)
+    and draft.sources.get(origin.source) is some(source)
+    and any address in addresses_of(source.chars) {
+      any part: Span {
+        addresses.is_part(source.chars, address, part)
+          and part.has(origin.offset)
+          and has_passage(draft.glyphs, position - origin.offset, origin.source, part)
+      }
+    }
+}
+
+// Whether each character of a source's passage is among the glyphs, `shift` places further on.
+spec fn has_passage(glyphs: [Glyph], shift: Int, source: Size, passage: Span) -> Bool {
+  every offset in passage.start..passage.end {
+    glyphs.get(offset + shift) is some(glyph)
+      and glyph.origin is some(origin)
+      and origin.source == source
+      and origin.offset == offset
+  }
 }
 
 // Whether it's a letter or a digit of a detail in its source, and hasn't been approved.

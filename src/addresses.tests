@@ -1,0 +1,107 @@
+// Drawn addresses, with a drawn change to each part, against the rule for when one goes out.
+import ./archive { Proposal }
+import ./draft { Draft }
+import ./editor { Editor }
+import ./lexicon { Lexicon }
+import ./saved
+import ./source { Source }
+
+// What's done to a part, and whether that leaves it to be replaced.
+table Change   | is_left: Bool {
+  keep         | true
+  add_letter   | true
+  add_dot      | true
+  shorten      | true
+  retype_start | false
+  retype_end   | false
+  dotted_end   | false
+  type_same    | false
+  type_other   | false
+  type_hyphens | false
+  paste_other  | false
+}
+
+table Divider | text: Str {
+  at          | "@"
+  dot         | "."
+  underscore  | "_"
+}
+
+data Part { is_hyphenated: Bool, change: Change, divider: Divider }
+type Parts = List<Part> where 1 <= it.size <= 3
+
+// An ending has no hyphen.
+type Ending = Change where it is not :type_hyphens
+
+fn put(edit editor: Editor, start: Size, end: Size, typed: Str) {
+  editor.pane.select(Span { start, end })
+  editor.write(typed)
+}
+
+fn make(edit editor: Editor, change: Change, part: Span) {
+  (start, end) = (part.start, part.end)
+  match change {
+    :keep => {}
+    :add_letter => put(edit editor, end, end, "q")
+    :add_dot => put(edit editor, start + 2, start + 2, "q.q")
+    :shorten => put(edit editor, start + 1, start + 2, "")
+    :retype_start => put(edit editor, start, end - 1, "qq")
+    :retype_end => put(edit editor, start + 1, end, "qq")
+    :dotted_end => put(edit editor, start + 1, end, ".qq")
+    :type_same => put(edit editor, start, end, part.text_in(editor.draft.chars()))
+    :type_other => put(edit editor, start, end, "qq")
+    :type_hyphens => put(edit editor, start, end, "q-q'q")
+    :paste_other => {
+      editor.pane.select(part)
+      editor.paste_outside("qq")
+    }
+  }
+}
+
+const before = "we are at "
+const after = "'s door"
+
+fn learned(text: Str) -> Lexicon {
+  Lexicon.learn([
+    Proposal { client: "Acme", title: "bid.txt", text },
+    Proposal { client: "Birch", title: "bid.txt", text: "{before}sam{after}" },
+  ])
+}
+
+fn borrowing(text: Str, is_outside: Bool = false) -> Editor {
+  var editor = Editor.new(Draft.new("Nova"), learned(text))
+  source = Source { ..Source.outside(text), client: if is_outside { none } else { "Acme" } }
+  editor.borrow(source, Span { start: 0, end: source.chars.size })
+  editor
+}
+
+fn lit(editor: Editor) -> List<Text> {
+  editor.leftovers.map(leftover => leftover.span.text_in(editor.draft.chars()))
+}
+
+test "all of an address is one leftover, just while a part of it hasn't been replaced" (
+  parts: Parts,
+  ending: Ending,
+  is_outside: Bool,
+) {
+  var text = copy before, changes = List<(Change, Span)>()
+  for at, part in parts {
+    start = text.size
+    text.add(if part.is_hyphenated { "north-wind" } else { "priya" })
+    changes.push((part.change, Span { start, end: text.size }))
+    text.add(if at + 1 < parts.size { part.divider.text } else { "." })
+  }
+
+  changes.push((ending, Span { start: text.size, end: text.size + "example".size }))
+  text.add("example{after}")
+
+  var editor = borrowing(text, is_outside)
+  for (change, span) in reverse changes { make(edit editor, change, span) }
+
+  address = editor.draft.text().trim_prefix(before).trim_suffix(after)
+  is_lit = changes.any(((change, _)) => change.is_left)
+  expect lit(editor) == if is_lit { [address] } else { [] }
+  expect lit(Editor.new(saved.decode(saved.encode(editor.draft)), learned(text))) == lit(editor)
+  expect editor.select_next() == is_lit and editor.approve() == is_lit
+  expect editor.clear_for_export() is not none
+}
