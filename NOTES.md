@@ -1,12 +1,12 @@
 # Notes
 
 ## Open questions about the spec
+- **Should a hyphen divide the parts of an address?** Today it doesn't. So Leeds-Northwind.xlsx goes
+  out once it's York-Northwind.pdf, with the old name in it. But a word that nothing was typed in is
+  always lit, so "Northwind" still is if Northwind-Leeds.xlsx becomes Northwind-York.pdf.
 - **Is our own name still ours when a line break divides it?** Not as a whole, since a name ends where
   its line ends. In "Acme & Sam", with "Okafor" on the next line, "Sam" is lit along with "Acme". A
   wrapped "Sam Okafor" with no other name joined to it isn't lit.
-- **Is an address replaced once part of it is?** Today it is, like any word. Type "owen" over the
-  "priya" of priya@northwind.example, and the light goes out, with the old domain still there. Judging
-  each side of the "@" by itself would catch that, but would keep an "info@" lit until it's approved.
 - **Should a name or figure be lit when every client has it in another sense?** Today it isn't, since
   the spec says that such a term is never a leftover. So "Reading" and the "30" of "30 tankers" can
   be exported unseen. Comparing case, or a figure with its noun, would light more of them.
@@ -33,6 +33,8 @@
 4. A suspect detail stays lit until I replace or approve it, and nothing is exported while one is lit.
 5. I don't lose my draft, and no past proposal or earlier export is ever changed.
 6. Replacing a leftover never joins two lines that were apart in the text that I borrowed.
+7. A lit address stays lit while any part of it is as I borrowed it, unless I approve it or make it a
+   term that every client has.
 
 ## Other rules
 What's lit:
@@ -42,7 +44,7 @@ What's lit:
 - A name is a run of words with capitals, or an e-mail or web address. A capital that opens a
   sentence or a table's cell, or is in a Markdown heading, doesn't make a name of a common word. Nor
   does it of a word that the proposals write in lower case, unless they also use that as a name.
-- An address is lit in parts where a mark such as "/" or "+" divides it, and each is judged by itself.
+- An address is lit in pieces where a mark such as "/" or "+" divides it, and each is judged by itself.
 - A figure has a digit, a currency sign, a month or a number word from two up. A list's numbers aren't:
   those are one or two digits that begin a line, outside a table, and end in "." or ")".
 - Any other word is lit if just one client uses it, either in its own name or at least three times,
@@ -57,7 +59,10 @@ What's lit:
   that was borrowed, divides it, and each side is judged by itself.
 - A word counts as replaced once something has been typed in it and some of the original has gone.
   Only adding to it, even an accent, or only shortening it, leaves it lit.
-- What you type is never lit, and nor is what you borrow from the same client's earlier proposals.
+- A part of an address counts as replaced just as a word does. An "@", "." or "_" that you type in a
+  part doesn't divide it, unless one of those beside it has gone.
+- What you type is only lit inside a leftover. What you borrow from the same client's earlier
+  proposals isn't lit.
 - Two clients are the same only if their whole names are, ignoring case. "Acme Foods" isn't "Acme".
   Folders named "Acme" and "acme" are one client.
 - Text that's pasted from another program is its own source. A detail in it is lit if an earlier

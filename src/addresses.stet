@@ -1,31 +1,62 @@
-// Finds the words of e-mail and web addresses, which punctuation may divide into several.
-import ./prose { Word }
+// Finds e-mail addresses, web addresses and file names, which punctuation may divide into several
+// words. All three are called addresses here.
+import ./prose
 import ./source { Span }
 
 // Returns the addresses in order. What a "/" or a "+" divides is several, and what a hyphen or an
 // apostrophe joins is one.
-pub fn find(chars: [Char]) -> List<Span> {
-  claim every address in result { prose.is_whole_words(chars, address) }
+pub fn find(chars: [Char], words: [Span]) -> List<Span> {
+  proved require prose.are_words(chars, words)
+  claim are_in_order(chars, result)
 
-  words = prose.read_words(chars)
   marks = mark(chars, words)
   var found = List<Span>()
   for at, word in words {
+    invariant are_in_order(chars, found)
+    invariant every address in found { at > 0 and address.end <= words[at - 1].end }
+
     if not marks[at] { continue }
-    if edit found.last() is some(last) and chars[last.end..word.span.start] is ['-' | '\'' | '’'] {
-      last.end = word.span.end
+    if edit found.last() is some(last) and chars[last.end..word.start] is ['-' | '\'' | '’'] {
+      last.end = word.end
     } else {
-      found.push(word.span)
+      found.push(word)
     }
   }
 
   found
 }
 
+// Whether they're in order, don't overlap, and are each made of whole words.
+pub spec fn are_in_order(chars: [Char], addresses: [Span]) -> Bool {
+  (every address in addresses { prose.is_whole_words(chars, address) }) and are_apart(addresses)
+}
+
+spec fn are_apart(addresses: [Span]) -> Bool {
+  every later in 0..addresses.size {
+    every earlier in 0..later { addresses[earlier].end <= addresses[later].start }
+  }
+}
+
 // Returns the one of these addresses, which are in order, that has the character at `offset`.
 pub fn find_at(addresses: [Span], offset: Size) -> Span? {
+  claim if result is some(found) { addresses.has(found) and found.has(offset) }
+  claim every address in addresses {
+    if are_apart(addresses) and address.has(offset) { result == address }
+  }
+
   address = try addresses.get(addresses.partition_point(each => each.end <= offset))
   if address.has(offset) { address } else { none }
+}
+
+pub fn is_divider(char: Char) -> Bool { char is '@' | '.' | '_' }
+
+// Returns the part of the address that has the character at `offset`.
+pub fn part_at(chars: [Char], address: Span, offset: Size) -> Span {
+  claim every part: Span {
+    if is_part(chars, address, part) and part.has(offset) { result == part }
+  }
+
+  address.around(offset, at => is_divider(chars[at]))
 }
 
 // Whether `part` is all that lies between two of the address's "@", "." and "_", or its ends.
@@ -38,8 +69,8 @@ pub spec fn is_part(chars: [Char], address: Span, part: Span) -> Bool {
 }
 
 // Says of each word whether it's part of an address.
-pub fn mark(chars: [Char], words: [Word]) -> List<Bool> {
-  var marks = words.map(word => is_domain(word.key)), is_in_path = false
+pub fn mark(chars: [Char], words: [Span]) -> List<Bool> {
+  var marks = words.map(word => is_domain(chars[word.start..word.end])), is_in_path = false
 
   // A path follows the domain, as in acme.example/depots?town=leeds.
   for at in 1..words.size {
@@ -59,12 +90,14 @@ pub fn mark(chars: [Char], words: [Word]) -> List<Bool> {
   marks
 }
 
-fn gap_before(chars: [Char], words: [Word], at: Size) -> [Char] {
-  chars[words[at - 1].span.end..words[at].span.start]
+fn gap_before(chars: [Char], words: [Span], at: Size) -> [Char] {
+  chars[words[at - 1].end..words[at].start]
 }
 
 // A word such as acme.example or priya@acme, but not "e.g" or "3.50".
-fn is_domain(key: Str) -> Bool {
+fn is_domain(word: [Char]) -> Bool {
+  if not word.any(char => is_divider(char)) { return false }
+  key = prose.key(word, Span { start: 0, end: word.size })
   (_, some(ending)) = key.cut_last('.') else return key.has('@')
   ending.size >= 2 and key[0].is_letter() and ending.bytes.all(byte => byte.is_letter())
 }

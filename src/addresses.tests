@@ -105,3 +105,73 @@ test "all of an address is one leftover, just while a part of it hasn't been rep
   expect editor.select_next() == is_lit and editor.approve() == is_lit
   expect editor.clear_for_export() is not none
 }
+
+// Types each pair's second text over the first place that has its first.
+fn retyped(text: Str, edits: [(Str, Str)]) -> Editor {
+  var editor = borrowing(text)
+  for (part, typed) in edits {
+    (start, some(_)) = editor.draft.text().cut_text(part) else panic("the draft has no such text")
+    put(edit editor, start.char_count(), start.char_count() + part.char_count(), typed)
+  }
+
+  editor
+}
+
+test "a part that's gone counts as replaced, and what's left stays lit without its ending" {
+  expect lit(retyped("at www.leeds.example", [("www.", ""), ("leeds", "q"), ("ple", "q")])) == []
+  expect lit(retyped("at Acme_Leeds.xlsx", [("Leeds.xlsx", "York")])) == ["Acme_York"]
+}
+
+test "retyping what's beside a shortened part doesn't replace it" {
+  expect lit(retyped("at northwind.example", [("wind.example", ".test")])) == ["north.test"]
+  expect lit(retyped("at priya@northwind", [("priya@north", "owen@")])) == ["owen@wind"]
+}
+
+test "a hyphen doesn't divide a part, but a word that wasn't typed in is still lit" {
+  text = "at north-wind.example"
+  expect lit(retyped(text, [("north", "south")])) == ["south-wind.example"]
+  expect lit(retyped(text, [("north", "south"), ("example", "test")])) == []
+  expect lit(retyped(text, [("wind", "star"), ("example", "test")])) == ["north"]
+}
+
+test "what a slash or a plus divides is judged piece by piece, and each piece by its parts" {
+  expect lit(retyped("at priya+bids@leeds.example", [("priya", "owen")])) == ["bids@leeds.example"]
+  text = "at leeds.example/north_yard"
+  expect lit(retyped(text, [("leeds.example", "york.test"), ("yard", "q")])) == ["north_q"]
+}
+
+test "a word that isn't an address goes out when some of it is retyped" {
+  word = each("£48,000", "48.50", "£48.5m", "48.5km", "48@£4.50", "v48.1", "48_Leeds")
+  expect lit(borrowing("at {word}")) == [word]
+  expect lit(retyped("at {word}", [("48", "52")])) == []
+}
+
+test "an edit that makes a shared address puts it out, even in a longer name" {
+  text = "sam@bright-line.example\n\nat Priya priya@north-line.example"
+  var editor = Editor.new(
+    Draft.new("Nova"),
+    Lexicon.learn([
+      Proposal { client: "Acme", title: "bid.txt", text },
+      Proposal { client: "Birch", title: "bid.txt", text: "sam@bright-line.example" },
+    ]),
+  )
+
+  editor.paste_outside("at Priya priya@north-line.example")
+  put(edit editor, "at Priya ".size, "at Priya priya@north-l".size, "sam@bright-l")
+  expect lit(editor) == ["Priya"]
+}
+
+test "where our own name divides an address, each side is approved by itself" {
+  text = "at leeds-brightline-north.example, at Brightline"
+  var editor = Editor.new(
+    Draft.new("Nova"),
+    Lexicon.learn([
+      Proposal { client: "Acme", title: "bid.txt", text },
+      Proposal { client: "Birch", title: "bid.txt", text: "at Brightline" },
+    ]),
+  )
+
+  editor.paste_outside(text)
+  expect lit(editor) == ["leeds", "north.example"]
+  expect editor.select_next() and editor.approve() and lit(editor) == ["north.example"]
+}

@@ -165,7 +165,7 @@ fn candidates(
   chars = source.chars[..]
   client_name = client_name_keys(source, lexicon)
   spans = words.map(word => word.span)
-  in_address = addresses.mark(chars, words)
+  in_address = addresses.mark(chars, spans)
   var found = List<Detail>(), can_continue = false
   for at, word in words {
     invariant are_in_order(chars, found)

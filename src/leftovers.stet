@@ -12,15 +12,19 @@ import ./source { Source, Span }
 // names.
 pub data Leftover { span: Span, origin: Origin, detail: Detail }
 
-// A Finder serves one draft, and remembers the details of each of its sources.
-pub type Finder { pub readonly lexicon: Frozen<Lexicon>, details: List<Frozen<List<Detail>>> = [] }
+// What's been found in one source.
+data Findings { details: List<Detail>, addresses: List<Span> }
+
+// A Finder serves one draft, and remembers what it found in each of its sources.
+pub type Finder { pub readonly lexicon: Frozen<Lexicon>, findings: List<Frozen<Findings>> = [] }
 
 pub fn Finder.new(take lexicon: Lexicon) -> Finder { Finder { lexicon: Frozen.of(lexicon) } }
 
-// Whether the details that it remembers are those of this draft's sources.
+// Whether what it remembers is true of this draft's sources.
 pub spec fn Finder.serves(self, draft: Draft) -> Bool {
-  @details.size <= draft.sources.size and every at, known in @details {
-    known.value == details_of(draft.sources[at].value, @lexicon.value, draft.client)
+  @findings.size <= draft.sources.size and every at, known in @findings {
+    known.details == details_of(draft.sources[at].value, @lexicon.value, draft.client)
+      and known.addresses == addresses_of(draft.sources[at].chars)
   }
 }
 
@@ -36,9 +40,15 @@ spec fn details_of(source: Source, lexicon: Lexicon, client: Text) -> [Detail] {
   }
 }
 
-spec fn addresses_of(chars: List<Char>) -> [Span] {
-  if addresses.find(chars) returns _ { addresses.find(chars) } else { [] }
+spec fn addresses_of(chars: [Char]) -> [Span] {
+  opaque
+
+  claim addresses.are_in_order(chars, result)
+
+  if chars.size <= 1 << 48 and addresses_in(chars) returns _ { addresses_in(chars) } else { [] }
 }
+
+fn addresses_in(chars: [Char]) -> List<Span> { addresses.find(chars, prose.words(chars)) }
 
 // Returns the leftovers in order.
 pub fn Finder.find(edit self, draft: Draft) -> List<Leftover> {
@@ -63,12 +73,13 @@ pub fn Finder.find(edit self, draft: Draft) -> List<Leftover> {
   }
 
   // A leftover never spans two sources, or two details of one, so nor does its approval.
-  claim every leftover in result {
-    is_one_detail(draft.glyphs, prose.words(draft.chars()), leftover)
-  }
+  claim every leftover in result { @is_one_detail(draft, draft.chars(), leftover) }
 
-  for source in draft.sources[@details.size..] {
-    @details.push(Frozen.of(details.find(source.value, @lexicon.value, draft.client)))
+  for source in draft.sources[@findings.size..] {
+    @findings.push(Frozen.of(Findings {
+      details: details.find(source.value, @lexicon.value, draft.client),
+      addresses: addresses_in(source.chars),
+    }))
   }
 
   chars = draft.chars()
@@ -81,21 +92,25 @@ pub fn Finder.find(edit self, draft: Draft) -> List<Leftover> {
 pub spec fn Finder.lights_all(self, draft: Draft, leftovers: [Leftover]) -> Bool {
   chars = draft.glyphs.map(glyph => glyph.char)
   prose.words(chars) returns _ and every at, word in prose.words(chars) {
-    if is_suspect_word(draft, @lexicon.value, word)
-        and not @lexicon.own_names.is_ours(chars, prose.words(chars), at)
-        and not @lexicon.value.all_have_word(prose.key_at(chars, word)) {
+    if @is_suspect_word(draft, chars, word)
+        and not @lexicon.own_names.is_ours(chars, prose.words(chars), at) {
       any leftover in leftovers { leftover.span.holds(word) }
     }
   }
 }
 
-// Whether some of the word is suspect, and either nothing in the word was typed, or that's in a part
-// of an address which is as it was borrowed.
-spec fn is_suspect_word(draft: Draft, lexicon: Lexicon, word: Span) -> Bool {
-  word.end <= draft.glyphs.size and any at in word.start..word.end {
-    is_suspect(draft, lexicon, draft.glyphs[at])
-      and (is_all_borrowed(draft.glyphs, word) or is_in_unchanged_part(draft, at))
-  }
+// Whether some of the word is suspect where it stands, and not every client uses the word.
+spec fn Finder.is_suspect_word(self, draft: Draft, chars: [Char], word: Span) -> Bool {
+  not @lexicon.value.all_have_word(prose.key_at(chars, word))
+    and any at in word.start..word.end { is_suspect_at(draft, @lexicon.value, word, at) }
+}
+
+// Whether this character of the word is suspect, and either nothing in the word was typed, or it's
+// in a part of an address that's as it was borrowed.
+spec fn is_suspect_at(draft: Draft, lexicon: Lexicon, word: Span, position: Int) -> Bool {
+  draft.glyphs.get(position) is some(glyph)
+    and is_suspect(draft, lexicon, glyph)
+    and (is_all_borrowed(draft.glyphs, word) or is_in_unchanged_part(draft, position))
 }
 
 spec fn is_all_borrowed(glyphs: [Glyph], span: Span) -> Bool {
@@ -107,11 +122,18 @@ spec fn is_in_unchanged_part(draft: Draft, position: Int) -> Bool {
     and glyph.origin is some(origin)
     and draft.sources.get(origin.source) is some(source)
     and any address in addresses_of(source.chars) {
-      any part: Span {
-        addresses.is_part(source.chars, address, part)
-          and part.has(origin.offset)
-          and has_passage(draft.glyphs, position - origin.offset, origin.source, part)
-      }
+      is_in_unchanged_part_of(draft, position, address)
+    }
+}
+
+spec fn is_in_unchanged_part_of(draft: Draft, position: Int, address: Span) -> Bool {
+  draft.glyphs.get(position) is some(glyph)
+    and glyph.origin is some(origin)
+    and draft.sources.get(origin.source) is some(source)
+    and any part: Span {
+      addresses.is_part(source.chars, address, part)
+        and part.has(origin.offset)
+        and has_passage(draft.glyphs, position - origin.offset, origin.source, part)
     }
 }
 
@@ -147,13 +169,28 @@ spec fn Finder.leaves_out_ours(self, chars: [Char], words: [Span], span: Span) -
   }
 }
 
-// Whether each of the leftover's words has a character of its detail that isn't approved.
-spec fn is_one_detail(glyphs: [Glyph], words: [Span], leftover: Leftover) -> Bool {
-  every word in words {
+spec fn Finder.is_one_detail(self, draft: Draft, chars: [Char], leftover: Leftover) -> Bool {
+  prose.words(chars) returns _ and every word in prose.words(chars) {
     if word.overlaps(leftover.span) {
-      has_piece(glyphs, word, leftover.origin.source, leftover.detail)
+      @is_of_detail(draft, chars, word, leftover.origin.source, leftover.detail)
     }
   }
+}
+
+// Whether the word has a character of the detail that isn't approved. Or else its address has one,
+// and nothing calls for the word itself to be lit.
+spec fn Finder.is_of_detail(
+  self,
+  draft: Draft,
+  chars: [Char],
+  word: Span,
+  source: Size,
+  detail: Detail,
+) -> Bool {
+  has_piece(draft.glyphs, word, source, detail)
+    or (not @is_suspect_word(draft, chars, word) and any address in addresses_of(chars) {
+      address.has(word.start) and has_piece(draft.glyphs, address, source, detail)
+    })
 }
 
 spec fn has_piece(glyphs: [Glyph], word: Span, source: Size, detail: Detail) -> Bool {
@@ -191,9 +228,9 @@ pub fn Finder.clear_for_export(edit self, draft: Draft) -> Cleared? {
 }
 
 fn Finder.trace_words(self, draft: Draft, chars: [Char]) -> List<Leftover> {
-  proved require chars == draft.chars() and @serves(draft) and @details.size == draft.sources.size
+  proved require chars == draft.chars() and @serves(draft) and @findings.size == draft.sources.size
   claim every at, word in prose.words(chars) {
-    if is_suspect_word(draft, @lexicon.value, word)
+    if @is_suspect_word(draft, chars, word)
         and not @lexicon.own_names.is_ours(chars, prose.words(chars), at) {
       any leftover in result { leftover.span.holds(word) }
     }
@@ -201,10 +238,11 @@ fn Finder.trace_words(self, draft: Draft, chars: [Char]) -> List<Leftover> {
 
   claim every leftover in result { has_no_borrowed_break(draft.glyphs, leftover.span) }
   claim every leftover in result { @leaves_out_ours(chars, prose.words(chars), leftover.span) }
-  claim every leftover in result { is_one_detail(draft.glyphs, prose.words(chars), leftover) }
+  claim every leftover in result { @is_one_detail(draft, chars, leftover) }
 
   var found = List<Leftover>(), previous: Leftover? = none
   words = prose.words(chars)
+  in_draft = addresses.find(chars, words)
   for at, word in words {
     invariant if previous is some(earlier) {
       found.last() is some(last) and last.span.end == earlier.span.end
@@ -213,7 +251,7 @@ fn Finder.trace_words(self, draft: Draft, chars: [Char]) -> List<Leftover> {
     invariant if previous is some(earlier) { at > 0 and earlier.span == words[at - 1] }
     invariant every leftover in found { @leaves_out_ours(chars, words, leftover.span) }
 
-    invariant every leftover in found { is_one_detail(draft.glyphs, words, leftover) }
+    invariant every leftover in found { @is_one_detail(draft, chars, leftover) }
     invariant if previous is some(earlier) {
       found.last() is some(last)
         and last.origin.source == earlier.origin.source
@@ -221,17 +259,19 @@ fn Finder.trace_words(self, draft: Draft, chars: [Char]) -> List<Leftover> {
     }
 
     invariant every done in 0..at {
-      if is_suspect_word(draft, @lexicon.value, words[done])
+      if @is_suspect_word(draft, chars, words[done])
           and not @lexicon.own_names.is_ours(chars, words, done) {
         any leftover in found { leftover.span.holds(words[done]) }
       }
     }
 
+    whole = addresses.find_at(in_draft, word.start) else word
+    var current = @trace(draft, chars, word, whole) else @trace_rest(draft, chars, word, whole)
+
     // An edit can make our own name out of words that were suspect in their source.
-    var current = @trace_word(draft, chars, word)
     if current is not none and @lexicon.own_names.covers(chars, words, at) { current = none }
     if current is some(next) {
-      if previous is some(earlier) and is_same_occurrence(draft.glyphs, earlier, next) {
+      if previous is some(earlier) and is_same_occurrence(draft.glyphs, earlier, next, whole) {
         found[found.size - 1].span.end = word.end
       } else {
         found.push(next)
@@ -244,11 +284,12 @@ fn Finder.trace_words(self, draft: Draft, chars: [Char]) -> List<Leftover> {
   found
 }
 
-// Whether two neighboring words are parts of one detail, and not two copies of it.
-fn is_same_occurrence(glyphs: [Glyph], first: Leftover, second: Leftover) -> Bool {
+// Whether two neighboring words are parts of one detail, and not two copies of it. `whole` is the
+// address that the second is in, or else that word.
+fn is_same_occurrence(glyphs: [Glyph], first: Leftover, second: Leftover, whole: Span) -> Bool {
   first.origin.source == second.origin.source
     and first.detail == second.detail
-    and first.origin.offset < second.origin.offset
+    and (first.origin.offset < second.origin.offset or whole.has(first.span.start))
     and can_reach_over(glyphs[first.span.end..second.span.start])
 }
 
@@ -258,31 +299,99 @@ fn can_reach_over(gap: [Glyph]) -> Bool {
     and gap.all(glyph => glyph.char != '\n' or glyph.origin is none)
 }
 
-// Edits can put pieces of several sources in one word, and any of them can make it a leftover.
-fn Finder.trace_word(self, draft: Draft, chars: [Char], word: Span) -> Leftover? {
-  proved require @serves(draft) and @details.size == draft.sources.size
-  claim if is_suspect_word(draft, @lexicon.value, word) { result is not none }
-  claim if result is some(leftover) {
-    leftover.span == word and has_piece(draft.glyphs, word, leftover.origin.source, leftover.detail)
+// A word that's been replaced or typed is lit along with the rest of its address.
+fn Finder.trace_rest(self, draft: Draft, chars: [Char], word: Span, whole: Span) -> Leftover? {
+  proved require chars == draft.chars() and @serves(draft) and @findings.size == draft.sources.size
+
+  if word == whole or draft.glyphs[word.start..word.end].all(glyph => glyph.is_approved) {
+    return none
   }
 
-  glyphs = draft.glyphs[word.start..word.end]
+  rest = try @trace(draft, chars, whole, whole)
+  if @address_at(rest.origin) is none { none } else { Leftover { ..rest, span: word } }
+}
+
+// `span` is a word or an address, and `whole` is the address that it's in, or else the same. Edits
+// can put pieces of several sources in one word, and any of them can make it a leftover.
+fn Finder.trace(self, draft: Draft, chars: [Char], span: Span, whole: Span) -> Leftover? {
+  proved require chars == draft.chars() and @serves(draft) and @findings.size == draft.sources.size
+  claim if prose.is_word(chars, span) and @is_suspect_word(draft, chars, span) {
+    result is not none
+  }
+
+  claim if result is some(leftover) {
+    leftover.span == span and has_piece(draft.glyphs, span, leftover.origin.source, leftover.detail)
+  }
+
+  glyphs = draft.glyphs[span.start..span.end]
   for at, glyph in glyphs {
-    invariant if every each in glyphs { each.origin is not none } {
-      every earlier in 0..at { not is_suspect(draft, @lexicon.value, glyphs[earlier]) }
+    invariant if prose.is_word(chars, span)
+        and not @lexicon.value.all_have_word(prose.key_at(chars, span)) {
+      every earlier in span.start..span.start + at {
+        not is_suspect_at(draft, @lexicon.value, span, earlier)
+      }
     }
 
     if glyph.is_approved or (at > 0 and follows_on(glyphs[at - 1], glyph)) { continue }
     origin = glyph.origin else continue
-    detail = details.find_at(@details[origin.source].value, origin.offset) else continue
-    original = word_at(draft.sources[origin.source].chars, detail.span, origin.offset) else continue
-    if not is_rewritten(glyphs, prose.key(chars, word), original) {
-      return Leftover { span: word, origin, detail }
+    detail = details.find_at(@findings[origin.source].details, origin.offset) else continue
+    is_left = if @address_at(origin) is some(address) {
+      prose.is_word_char(glyph.char)
+        and (not has_typing(glyphs)
+          or (is_part_left(draft, chars, whole, span.start + at, address)
+            and not @lexicon.is_shared_by_all(prose.term(chars, span))))
+    } else {
+      word_at(draft.sources[origin.source].chars, detail.span, origin.offset) is some(original)
+        and not is_rewritten(glyphs, prose.key(chars, span), original)
     }
+
+    if is_left { return Leftover { span, origin, detail } }
   }
 
   none
 }
+
+fn Finder.address_at(self, origin: Origin) -> Span? {
+  addresses.find_at(@findings[origin.source].addresses, origin.offset)
+}
+
+// Whether the glyph at `position` is from a part of `address` that hasn't been replaced. `address`
+// is in the glyph's source, and `whole` is what it has become in the draft.
+fn is_part_left(draft: Draft, chars: [Char], whole: Span, position: Size, address: Span) -> Bool {
+  claim if is_in_unchanged_part_of(draft, position, address) { result }
+
+  glyphs = draft.glyphs[..]
+  origin = glyphs[position].origin else return false
+  source = draft.sources[origin.source].chars[..]
+  part = addresses.part_at(source, address, origin.offset)
+  if is_unchanged(glyphs, position - origin.offset, origin.source, part) { return true }
+
+  // A divider that's typed between the part's own is typing in the part. But once one of its own
+  // has gone, a typed one stands in for it.
+  wide =
+    whole.around(position, at => addresses.is_divider(chars[at]) and glyphs[at].origin is not none)
+  has_own_dividers = (part.start == address.start
+      or is_from(glyphs, wide.start - 1, origin.source, part.start - 1))
+    and (part.end == address.end or is_from(glyphs, wide.end, origin.source, part.end))
+  now = if has_own_dividers { wide } else { addresses.part_at(chars, whole, position) }
+  not is_rewritten(glyphs[now.start..now.end], prose.key(chars, now), prose.key(source, part))
+}
+
+fn is_unchanged(glyphs: [Glyph], shift: Int, source: Size, passage: Span) -> Bool {
+  claim result == has_passage(glyphs, shift, source, passage)
+
+  for offset in passage.start..passage.end {
+    if not is_from(glyphs, offset + shift, source, offset) { return false }
+  }
+
+  true
+}
+
+fn is_from(glyphs: [Glyph], position: Int, source: Size, offset: Size) -> Bool {
+  glyphs.get(position) is some(glyph) and glyph.origin == Origin { source, offset }
+}
+
+fn has_typing(glyphs: [Glyph]) -> Bool { glyphs.any(glyph => glyph.origin is none) }
 
 // Whether the second glyph has nothing to add to what the first has shown.
 fn follows_on(first: Glyph, second: Glyph) -> Bool {
@@ -304,8 +413,7 @@ fn word_at(chars: [Char], within: Span, offset: Size) -> Text? {
 // gone. So a stray key or a stray Backspace doesn't put its light out. Accents are taken off their
 // letters first, since a key joins one that was typed to the letter before it.
 fn is_rewritten(glyphs: [Glyph], key: Str, original: Str) -> Bool {
-  glyphs.any(glyph => glyph.origin is none)
-    and not has_in_order(unicode.nfd(key), unicode.nfd(original))
+  has_typing(glyphs) and not has_in_order(unicode.nfd(key), unicode.nfd(original))
 }
 
 fn has_in_order(text: Str, wanted: Str) -> Bool {

@@ -12,6 +12,14 @@ pub spec fn Span.overlaps(self, other: Span) -> Bool { @start < other.end and ot
 pub spec fn Span.holds(self, other: Span) -> Bool { @start <= other.start and other.end <= @end }
 pub fn Span.text_in(self, chars: [Char]) -> Text { Text.from_chars(chars[@start..@end]) }
 
+// The longest stretch of the span that has `position`, and no edge on either side of it.
+pub fn Span.around(self, position: Size, is_edge: fn(Size) -> Bool) -> Span {
+  var start = position, end = position + 1
+  while start > @start and not is_edge(start - 1) { start -= 1 }
+  while end < @end and not is_edge(end) { end += 1 }
+  Span { start, end }
+}
+
 // `client` is none for text that was pasted from another program.
 pub data Source { client: Text?, title: Text, chars: List<Char> }
 
