@@ -236,3 +236,14 @@ test "a half-retyped address stays lit if it was pasted from another program" {
   type_over(edit bench, "priya", "owen")
   expect leftovers(bench) == ["owen@northwind.example"]
 }
+
+test "a half-retyped file name stays lit if it begins with a year" {
+  var bench = borrowing_paragraph("Please see 2026_Northwind.xlsx today.")
+  type_over(edit bench, "2026", "2027")
+  expect leftovers(bench) == ["2027_Northwind.xlsx"]
+}
+
+test "an e-mail address is lit if it begins with an accented letter" {
+  expect leftovers(borrowing_paragraph("Please write to émile@northwind.example."))
+    == ["émile@northwind.example"]
+}
