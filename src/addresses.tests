@@ -141,7 +141,8 @@ test "what a slash or a plus divides is judged piece by piece, and each piece by
 }
 
 test "a word that isn't an address goes out when some of it is retyped" {
-  word = each("£48,000", "48.50", "£48.5m", "48.5km", "48@£4.50", "v48.1", "48_Leeds")
+  word =
+    each("£48,000", "48.50", "£48.5m", "48.5km", "48@£4.50", "48@£4", "v48.1", "c.£48m", "48_Leeds")
   expect lit(borrowing("at {word}")) == [word]
   expect lit(retyped("at {word}", [("48", "52")])) == []
 }
@@ -174,4 +175,13 @@ test "where our own name divides an address, each side is approved by itself" {
   editor.paste_outside(text)
   expect lit(editor) == ["leeds", "north.example"]
   expect editor.select_next() and editor.approve() and lit(editor) == ["north.example"]
+}
+
+test "an address is lit and stays lit, however it begins and ends" {
+  first = each("priya", "émile", "2026", "3m", "東京", "p.nair", "mary-jane")
+  divider = each("@", ".", "_")
+  ending = each(".xlsx", ".mp4", ".7z", ".co.uk", ".рф", "-2026.pdf", "_2.c", "_2.7z", "@intranet")
+  address = "{first}{divider}northwind{ending}"
+  expect lit(borrowing("at {address}")) == [address]
+  expect lit(retyped("at {address}", [(first, "qq")])) == ["qq{divider}northwind{ending}"]
 }
