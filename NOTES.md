@@ -44,6 +44,9 @@ What's lit:
 - A name is a run of words with capitals, or an e-mail or web address. A capital that opens a
   sentence or a table's cell, or is in a Markdown heading, doesn't make a name of a common word. Nor
   does it of a word that the proposals write in lower case, unless they also use that as a name.
+- A word is an address if it has a letter and an "@", or an ending such as ".uk", ".mp4" or ".7z".
+  That takes in file names. An ending has a letter. Unless the word has a "_", it also has two
+  characters or more, and isn't a number's decimals, as in "3.5km".
 - An address is lit in pieces where a mark such as "/" or "+" divides it, and each is judged by itself.
 - A figure has a digit, a currency sign, a month or a number word from two up. A list's numbers aren't:
   those are one or two digits that begin a line, outside a table, and end in "." or ")".

@@ -1,5 +1,6 @@
 // Finds e-mail addresses, web addresses and file names, which punctuation may divide into several
 // words. All three are called addresses here.
+import unicode
 import ./prose
 import ./source { Span }
 
@@ -70,7 +71,7 @@ pub spec fn is_part(chars: [Char], address: Span, part: Span) -> Bool {
 
 // Says of each word whether it's part of an address.
 pub fn mark(chars: [Char], words: [Span]) -> List<Bool> {
-  var marks = words.map(word => is_domain(chars[word.start..word.end])), is_in_path = false
+  var marks = words.map(word => is_address(chars[word.start..word.end])), is_in_path = false
 
   // A path follows the domain, as in acme.example/depots?town=leeds.
   for at in 1..words.size {
@@ -94,12 +95,17 @@ fn gap_before(chars: [Char], words: [Span], at: Size) -> [Char] {
   chars[words[at - 1].end..words[at].start]
 }
 
-// A word such as acme.example or priya@acme, but not "e.g" or "3.50".
-fn is_domain(word: [Char]) -> Bool {
-  if not word.any(char => is_divider(char)) { return false }
-  key = prose.key(word, Span { start: 0, end: word.size })
-  (_, some(ending)) = key.cut_last('.') else return key.has('@')
-  ending.size >= 2 and key[0].is_letter() and ending.bytes.all(byte => byte.is_letter())
+// A word such as acme.example, priya@acme or 2026.mp4, but not "e.g", "3.50" or "3.5km".
+fn is_address(word: [Char]) -> Bool {
+  if word.has('@') { return word.any(char => unicode.is_letter(char)) }
+  dot = word.find_last_where(char => char == '.') else return false
+  ending = word[dot + 1..]
+  if not ending.any(char => unicode.is_letter(char)) { return false }
+
+  // No abbreviation or figure has an underscore.
+  if word.has('_') { return true }
+  ending.size >= 2
+    and (unicode.is_letter(ending[0]) or (ending[0].is_digit() and not word[dot - 1].is_digit()))
 }
 
 fn is_path_mark(char: Char) -> Bool {
