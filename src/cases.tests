@@ -247,3 +247,31 @@ test "an e-mail address is lit if it begins with an accented letter" {
   expect leftovers(borrowing_paragraph("Please write to émile@northwind.example."))
     == ["émile@northwind.example"]
 }
+
+const with_ones = "We run twenty-one vans for one million people."
+
+test "the one of a figure is lit with the rest of it, and replaced with it" {
+  var bench = borrowing_paragraph(with_ones)
+  expect leftovers(bench) == ["twenty-one", "one million"]
+  bench.press("{ctrl('e')}rforty\rr900\r")
+  expect bench.app.editor.clear_for_export()?.text == "We run forty vans for 900 people.\n\n"
+}
+
+test "the one of a figure is lit in outside text" {
+  var bench = Bench.new(past_beginning(with_ones), client: "Nova")
+  bench.press(pasted(with_ones))
+  expect leftovers(bench) == ["twenty-one", "one million"]
+}
+
+test "a saved approval of the rest of a figure doesn't cover its one" {
+  var draft = borrowing_paragraph(with_ones).app.editor.draft
+  start = "We run twenty-one vans for one ".size
+  draft.approve(Span { start, end: start + "million".size })
+  app = App.new(past_beginning(with_ones), saved.decode(saved.encode(draft)))
+  expect leftovers(Bench { ..Bench.new(), app }) == ["twenty-one", "one"]
+}
+
+test "any other one isn't lit" {
+  expect leftovers(borrowing_paragraph("We run two one-hour sessions, and one is a one-off."))
+    == ["two"]
+}
