@@ -267,3 +267,44 @@ test "an ordinary word is lit just when it's one client's, three times with its 
   own_count = count + if birch_other_count == 0 { other_count } else { 0 }
   expect is_lit == (birch_count == 0 and own_count >= 3)
 }
+
+const tens: List<Text> = [
+  "twenty", "thirty", "forty", "fifty", "sixty", "seventy", "eighty", "ninety",
+]
+
+const multiples: List<Text> = ["dozen", "hundred", "thousand", "million", "billion"]
+
+// What's between two words, and whether "one" is a figure after a ten, and before a multiple.
+table Gap     | text: Str  | after_ten: Bool | before_multiple: Bool {
+  hyphen      | "-"        | true            | true
+  hard_hyphen | "\u{2011}" | true            | true
+  hyphen_wrap | "-\n"      | true            | true
+  space       | " "        | false           | true
+  hard_space  | "\u{a0}"   | false           | true
+  wrap        | "\n"       | false           | true
+  paragraph   | "\n\n"     | false           | false
+  comma       | ", "       | false           | false
+  stop        | ". "       | false           | false
+  dash        | " - "      | false           | false
+  ampersand   | " & "      | false           | false
+}
+
+test "beside any number word, one is lit as a digit is if it's in the figure, or else not at all" {
+  (gap, is_first) = (each(Gap.all), each(false, true))
+  for number in english.number_words {
+    text = if is_first { "we are one{gap.text}{number}" } else { "we are {number}{gap.text}one" }
+    is_figure = if is_first {
+      gap.before_multiple and multiples.has(number)
+    } else {
+      gap.after_ten and tens.has(number)
+    }
+
+    as_digit = lit(text.replace("one", "111")).map(term => term.replace("111", "one"))
+    expect lit(text) == if is_figure { as_digit } else { [number] }
+  }
+}
+
+test "the one of a figure is part of it in any case" {
+  expect lit("One million are in. We are Twenty-One, of ONE HUNDRED and one.")
+    == ["One million", "Twenty-One", "ONE HUNDRED"]
+}
