@@ -13,9 +13,8 @@
 - **Should the parts of a divided name stay lit?** Today each is judged by itself. If every client has
   "new" and "street", "New Street" goes out when you type "big" between them, and is never lit if its
   line ends after "New". "Brightline House" is alike. The parts could stay lit, against the same rule.
-- **Should a common word be lit as part of a name or figure?** Today it isn't where it opens a
-  sentence, and "one" isn't a figure. Only "Direct" is lit in "First Direct has", and only "twenty" in
-  "twenty-one".
+- **Should a common word be lit as part of a name?** Today it isn't where it opens a sentence. Only
+  "Direct" is lit in "First Direct has".
 - **Where does a name end after "Dr." or an initial?** Today "Elm Dr. We" and "option B. Training" are
   each one name, so replacing it takes the next word too. Dividing them would divide "Dr. He" and
   "J. Price" as well, whose surnames could then go unlit.
@@ -50,6 +49,9 @@ What's lit:
 - An address is lit in pieces where a mark such as "/" or "+" divides it, and each is judged by itself.
 - A figure has a digit, a currency sign, a month or a number word from two up. A list's numbers aren't:
   those are one or two digits that begin a line, outside a table, and end in "." or ")".
+- "One" is part of a figure after "twenty" to "ninety" and a hyphen, and straight before "dozen",
+  "hundred", "thousand", "million" or "billion", with a space or a hyphen between. If the line wraps
+  there, each side is judged by itself. Anywhere else it's a common word.
 - Any other word is lit if just one client uses it, either in its own name or at least three times,
   counting its plural if no other client uses that.
 - A name or figure of several words on one line is one term, unless our own name divides it. So "New

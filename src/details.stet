@@ -185,6 +185,8 @@ fn candidates(
     if at > 0 and may_open_sentence(chars, words[at - 1], word, lexicon) { can_continue = false }
     kind: Kind = if in_address[at] {
       :name
+    } else if is_one_in_figure(chars, words, at) {
+      :figure
     } else {
       kind_of(chars, word, lexicon, client_name.has(word.key)) else continue
     }
@@ -265,6 +267,22 @@ fn is_figure(word: Word) -> Bool {
   is_month or english.number_words.has(word.key) or word.key.char_list().any(char => {
     unicode.is_digit(char) or char == '%' or unicode.category(char) is :currency_symbol
   })
+}
+
+// Whether `words[at]` is the "one" of a figure such as "twenty-one" or "one million".
+fn is_one_in_figure(chars: [Char], words: [Word], at: Size) -> Bool {
+  one = words[at]
+  if one.key != "one" { return false }
+  if words.get(at - 1) is some(before)
+      and english.tens.has(before.key)
+      and prose.are_hyphenated(chars, before.span, one.span) {
+    return true
+  }
+
+  words.get(at + 1) is some(after)
+    and english.multiples.has(after.key)
+    and (prose.are_hyphenated(chars, one.span, after.span)
+      or prose.are_spaced(chars, one.span, after.span))
 }
 
 // The full stop of "St." or of an initial may end the sentence too, as in "Park St. We". A surname

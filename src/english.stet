@@ -21,11 +21,15 @@ pub const common_words = set_of("""
   """)
 
 // "One" is left out, since it's more often a pronoun.
-pub const number_words = set_of("""
+pub const number_words = small_numbers.union(tens).union(multiples)
+
+const small_numbers = set_of("""
   two three four five six seven eight nine ten eleven twelve thirteen fourteen fifteen sixteen
-  seventeen eighteen nineteen twenty thirty forty fifty sixty seventy eighty ninety dozen hundred
-  thousand million billion
+  seventeen eighteen nineteen
   """)
+
+pub const tens = set_of("twenty thirty forty fifty sixty seventy eighty ninety")
+pub const multiples = set_of("dozen hundred thousand million billion")
 
 pub const months = set_of("""
   january february march april may june july august september october november december

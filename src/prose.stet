@@ -237,6 +237,21 @@ pub spec fn is_join(chars: [Char], first: Span, second: Span) -> Bool {
     and are_joined(chars, first, second)
 }
 
+// Whether a hyphen joins these two words, even at the end of a line.
+pub fn are_hyphenated(chars: [Char], first: Span, second: Span) -> Bool {
+  gap = chars[first.end..second.start]
+  gap.first() is some('-' | '\u{2010}' | '\u{2011}') and gap[1..] is [] | ['\n']
+}
+
+// Whether these two words are in one sentence, with only space between them.
+pub fn are_spaced(chars: [Char], first: Span, second: Span) -> Bool {
+  for at in first.end..second.start {
+    if not chars[at].is_space() or is_sentence_break(chars, at) { return false }
+  }
+
+  true
+}
+
 // The whole of the sentence, or sentences, that `span` is in.
 pub fn sentence_around(chars: [Char], span: Span) -> Span {
   var start = span.start, end = span.end
