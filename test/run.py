@@ -28,11 +28,25 @@ def write_proposals():
                 file.write("\n\n".join(paragraphs))
 
 
+def write_with_names(folder, clients):
+    """Divides 500 proposals among the clients. Each has 300 names, made of words that all clients use."""
+    rng = random.Random(2)
+    words = ["".join(rng.choices("aeioubcdlmnrst", k=6)) for _ in range(500)]
+    for number in range(500):
+        os.makedirs(f"{folder}/Client {number % clients:02}", exist_ok=True)
+        paragraphs = []
+        for _ in range(PARAGRAPHS):
+            names = [" ".join(rng.choices(words, k=3)).title() for _ in range(3)]
+            paragraphs.append(f"We {' '.join(rng.choices(words, k=60))} at {', '.join(names)}.")
+        with open(f"{folder}/Client {number % clients:02}/{number}.txt", "w", encoding="utf-8") as file:
+            file.write("\n\n".join(paragraphs))
+
+
 class Editor:
     def __init__(self, *arguments):
         self.keyboard, terminal = pty.openpty()
         fcntl.ioctl(terminal, termios.TIOCSWINSZ, struct.pack("4H", 30, 120, 0, 0))
-        command = [os.environ["PROGRAM"], "past", "work", *arguments]
+        command = [os.environ["PROGRAM"], *arguments]
         settings = {**os.environ, "TERM": "xterm-256color", "NO_COLOR": ""}
         self.process = subprocess.Popen(command, stdin=terminal, stdout=terminal, env=settings)
         os.close(terminal)
@@ -49,7 +63,9 @@ class Editor:
                 output += os.read(self.keyboard, 1 << 16)
             elif output:
                 os.write(self.keyboard, b"\x0c")
-        print(f"{time.monotonic() - start:6.2f} s  {step}")
+        elapsed = time.monotonic() - start
+        print(f"{elapsed:6.2f} s  {step}")
+        return elapsed
 
     def quit(self):
         os.write(self.keyboard, CTRL_Q.encode())
@@ -62,13 +78,13 @@ class Editor:
 
 
 write_proposals()
-editor = Editor("--client", "Harbor")
+editor = Editor("past", "work", "--client", "Harbor")
 editor.press("start", "", "Proposal for Harbor")
 editor.press("borrow a whole proposal", f"{CTRL_O}\r{CTRL_A}\r", "200 leftovers")
 editor.press("type 100 characters", "\t" + " and so on" * 9 + " until now", "until now")
 editor.quit()
 
-editor = Editor()
+editor = Editor("past", "work")
 editor.press("start again", "", "200 leftovers")
 editor.press("review", f"{CTRL_E}arYork\r" + "ar\r" * (PARAGRAPHS - 1), "Nothing is lit")
 editor.press("export", "\r", "Exported as proposal.txt")
@@ -76,3 +92,18 @@ editor.quit()
 
 with open("past/Client 00/0.txt", encoding="utf-8") as past, open("work/proposal.txt", encoding="utf-8") as new:
     assert new.read() == past.read().replace("Leeds", "York") + " and so on" * 9 + " until now"
+
+
+def time_typing(clients):
+    """Returns the best of three times for 100 keys, after borrowing a whole proposal."""
+    write_with_names(f"past{clients}", clients)
+    editor = Editor(f"past{clients}", f"work{clients}", "--client", "Harbor")
+    editor.press(f"start with {clients} clients", "", "Proposal for Harbor")
+    editor.press("borrow a whole proposal", f"{CTRL_O}\r{CTRL_A}\r\t", "300 leftovers")
+    best = min(editor.press("type 100 keys", " and so on" * 9 + f" until {n}00", f"until {n}00") for n in range(3))
+    editor.quit()
+    return best
+
+
+many, few = time_typing(50), time_typing(5)
+assert few < 3 * many, f"typing took {few:.2f} s with 5 clients, and {many:.2f} s with 50"
