@@ -12,6 +12,8 @@ import time
 
 CLIENTS, PROPOSALS, PARAGRAPHS = 50, 10, 100  # About 25 MB, in proposals of about 20 pages.
 CTRL_A, CTRL_E, CTRL_O, CTRL_Q = "\x01", "\x05", "\x0f", "\x11"
+CTRL_K, CTRL_N, CTRL_V, CTRL_X, CTRL_Y, CTRL_Z = "\x0b", "\x0e", "\x16", "\x18", "\x19", "\x1a"
+RIGHT, CTRL_END = "\x1b[C", "\x1b[1;5F"
 
 
 def write_proposals():
@@ -94,16 +96,31 @@ with open("past/Client 00/0.txt", encoding="utf-8") as past, open("work/proposal
     assert new.read() == past.read().replace("Leeds", "York") + " and so on" * 9 + " until now"
 
 
-def time_typing(clients):
-    """Returns the best of three times for 100 keys, after borrowing a whole proposal."""
+# Each is a run of keys that change the draft, and leave as many leftovers as there were.
+EDITS = {
+    "type": " and so on" * 10,
+    "type and erase": "word\x7f\x7f\x7f\x7f" * 12,
+    "undo and redo": (CTRL_Z + CTRL_Y) * 50,
+    "cut a leftover and paste it": (CTRL_N + CTRL_X + CTRL_V) * 50,
+    "approve and undo": (CTRL_N + CTRL_K + CTRL_Z) * 50,
+    "type in a leftover": (CTRL_N + RIGHT + "s") * 100,
+}
+
+
+def time_edits(clients):
+    """Borrows a whole proposal, and returns the best of three times for each kind of edit."""
     write_with_names(f"past{clients}", clients)
     editor = Editor(f"past{clients}", f"work{clients}", "--client", "Harbor")
     editor.press(f"start with {clients} clients", "", "Proposal for Harbor")
     editor.press("borrow a whole proposal", f"{CTRL_O}\r{CTRL_A}\r\t", "300 leftovers")
-    best = min(editor.press("type 100 keys", " and so on" * 9 + f" until {n}00", f"until {n}00") for n in range(3))
+    times = {}
+    for number, (edit, keys) in enumerate(list(EDITS.items()) * 3):
+        mark = f"done{number:02}"
+        times.setdefault(edit, []).append(editor.press(edit, f"{keys}{CTRL_END} {mark}", mark))
     editor.quit()
-    return best
+    return {edit: min(each) for edit, each in times.items()}
 
 
-many, few = time_typing(50), time_typing(5)
-assert few < 3 * many, f"typing took {few:.2f} s with 5 clients, and {many:.2f} s with 50"
+many, few = time_edits(50), time_edits(5)
+slower = [edit for edit in EDITS if few[edit] > 2.5 * many[edit]]
+assert not slower, f"slower with 5 clients than with 50: {slower}"
