@@ -16,7 +16,14 @@ pub data Leftover { span: Span, origin: Origin, detail: Detail }
 data Findings { details: List<Detail>, addresses: List<Span> }
 
 // A Finder serves one draft, and remembers what it found in each of its sources.
-pub type Finder { pub readonly lexicon: Frozen<Lexicon>, findings: List<Frozen<Findings>> = [] }
+pub type Finder {
+  pub readonly lexicon: Frozen<Lexicon>,
+  findings: List<Frozen<Findings>> = [],
+  // Whether every client has the term. Asking the lexicon can mean searching all of a client's
+  // proposals, which is too slow to do for each leftover at each key.
+  known_terms: Map<Text, Bool> = Map(),
+}
+  claim every term, is_shared in @known_terms { is_shared == @lexicon.value.is_listed_by_all(term) }
 
 pub fn Finder.new(take lexicon: Lexicon) -> Finder { Finder { lexicon: Frozen.of(lexicon) } }
 
@@ -61,7 +68,7 @@ pub fn Finder.find(edit self, draft: Draft) -> List<Leftover> {
 
   // A term that every client has is never a leftover, even if an edit made it out of one that was.
   claim every leftover in result {
-    not @lexicon.is_shared_by_all(prose.term(draft.chars(), leftover.span))
+    not @lexicon.value.is_listed_by_all(prose.term(draft.chars(), leftover.span))
   }
 
   // Replacing a leftover can't join two borrowed lines, since any line break in it was typed.
@@ -83,9 +90,21 @@ pub fn Finder.find(edit self, draft: Draft) -> List<Leftover> {
   }
 
   chars = draft.chars()
-  @trace_words(draft, chars).filter(leftover => {
-    not @lexicon.is_shared_by_all(prose.term(chars, leftover.span))
-  })
+  traced = @trace_words(draft, chars)
+  for leftover in traced { @remember(prose.term(chars, leftover.span)) }
+  traced.filter(leftover => not @is_shared_by_all(prose.term(chars, leftover.span)))
+}
+
+fn Finder.remember(edit self, term: Str) {
+  claim identical(self, Finder { ..old self, known_terms: @known_terms })
+
+  if not @known_terms.has(term) { @known_terms[term] = @lexicon.is_shared_by_all(term) }
+}
+
+fn Finder.is_shared_by_all(self, term: Str) -> Bool {
+  claim result == @lexicon.value.is_listed_by_all(term)
+
+  @known_terms.get(term) else @lexicon.is_shared_by_all(term)
 }
 
 // Whether each suspect word is in a leftover, unless it's in our own name or every client uses it.
@@ -339,7 +358,7 @@ fn Finder.trace(self, draft: Draft, chars: [Char], span: Span, whole: Span) -> L
       prose.is_word_char(glyph.char)
         and (not has_typing(glyphs)
           or (is_part_left(draft, chars, whole, span.start + at, address)
-            and not @lexicon.is_shared_by_all(prose.term(chars, span))))
+            and not @is_shared_by_all(prose.term(chars, span))))
     } else {
       word_at(draft.sources[origin.source].chars, detail.span, origin.offset) is some(original)
         and not is_rewritten(glyphs, prose.key(chars, span), original)
