@@ -1,4 +1,5 @@
 // These tests run the real main on a simulated machine.
+import file_details
 import unix
 import extra/tui
 import server/scenarios {
@@ -218,5 +219,21 @@ test "an export that fails says so" with scenarios {
     main_host().edit_disk(disk => disk.free_bytes = 0)
     press(editor, "Hello\x05\r", "Not exported")
     expect read_file("work/proposal.txt") is none
+  })
+}
+
+test "a linked folder or file is listed as a link, and isn't a client" with scenarios {
+  scenarios.run(main, autostart: false, () => {
+    write_past_proposals()
+    write_file("elsewhere/bid.txt", "We will open in Bath.")
+    main_host().edit_disk(disk => with Fs, Disk, FileInfo, FileControl = edit disk {
+      file_details.make_symlink("../elsewhere", "past/Cobalt")
+      file_details.make_symlink("../../elsewhere/bid.txt", "past/Birch/l.txt")
+    })
+
+    editor = start_editor()
+    press(editor, "\x0f", "Not read: Birch/l.txt is a link")
+    press(editor, "", "Not read: Cobalt is a link")
+    press(editor, "\r\r\x05", "Used by 1 of 2 past clients")
   })
 }
