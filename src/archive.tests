@@ -1,3 +1,4 @@
+import file_details
 import system { FakeDisk }
 
 with Fs, Disk, FileInfo, FileControl = FakeDisk.new()
@@ -45,3 +46,17 @@ test "a proposal that can't be read is listed" {
 }
 
 test "a missing folder is a failure" { expect load("past") fails io.Error { reason: :missing, .. } }
+
+test "any link is listed as one and isn't read, wherever it is and whatever it leads to" {
+  put("Acme/bid.txt", "One")
+  put("Acme/2026/bid.txt", "Two")
+  Fs.files["elsewhere/bid.txt"] = copy "Three".bytes
+  before = load("past")
+
+  name = each("Cobalt", "l.txt", "Acme/l.txt", "Acme/l.docx", "Acme/more", "Acme/2026/l.md")
+  target: Path =
+    each("/here/elsewhere", "/here/elsewhere/bid.txt", "/here/past/Acme/bid.txt", "/here/missing")
+  past: Path = "past"
+  file_details.make_symlink(target, past.inside(name) else panic("it's inside"))
+  expect load("past") == Archive { ..before, unread: [Unread { name, reason: "is a link" }] }
+}
