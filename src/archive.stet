@@ -47,6 +47,7 @@ fn is_hidden(name: Str) -> Bool { name.starts_with(".") or name.contains("/.") }
 
 fn read_proposal(entry: io.WalkEntry) -> Proposal {
   name = entry.name
+  if entry.stat.kind is :link { fail Unread { name, reason: "is a link" } }
   (client, some(title)) = name.cut('/')
     else fail Unread { name, reason: "isn't in a client's folder" }
 
