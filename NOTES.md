@@ -4,24 +4,6 @@
 - **Should a hyphen divide the parts of an address?** Today it doesn't. So Leeds-Northwind.xlsx goes
   out once it's York-Northwind.pdf, with the old name in it. But a word that nothing was typed in is
   always lit, so "Northwind" still is if Northwind-Leeds.xlsx becomes Northwind-York.pdf.
-- **Is our own name still ours when a line break divides it?** Not as a whole, since a name ends where
-  its line ends. In "Acme & Sam", with "Okafor" on the next line, "Sam" is lit along with "Acme". A
-  wrapped "Sam Okafor" with no other name joined to it isn't lit.
-- **Should a name or figure be lit when every client has it in another sense?** Today it isn't, since
-  the spec says that such a term is never a leftover. So "Reading" and the "30" of "30 tankers" can
-  be exported unseen. Comparing case, or a figure with its noun, would light more of them.
-- **Should the parts of a divided name stay lit?** Today each is judged by itself. If every client has
-  "new" and "street", "New Street" goes out when you type "big" between them, and is never lit if its
-  line ends after "New". "Brightline House" is alike. The parts could stay lit, against the same rule.
-- **Should a common word be lit as part of a name?** Today it isn't where it opens a sentence. Only
-  "Direct" is lit in "First Direct has".
-- **Where does a name end after "Dr." or an initial?** Today "Elm Dr. We" and "option B. Training" are
-  each one name, so replacing it takes the next word too. Dividing them would divide "Dr. He" and
-  "J. Price" as well, whose surnames could then go unlit.
-- **Should a light outlast the folder that it was learned from?** Today it doesn't. Remove Northwind's
-  folder, and "milk" and "tanker" go out in a saved draft, though its names and figures stay lit.
-- **Which draft wins if draft.json is replaced while it's open?** Today the next edit or Ctrl-S
-  overwrites the new file, and just quitting keeps it. Neither warns.
 
 ## Rules that must always hold
 1. Every character that I paste keeps its source, through cutting, moving, rewriting around it,
@@ -60,6 +42,8 @@ What's lit:
   that the proposals also write in lower case. That word is judged by itself.
 - Our own name is recognized in any case, and also where an edit has made it. A word that counts
   as a figure, such as "3M" or the "Three" of "Three Rivers", is never part of it.
+- Our own name isn't ours as a whole where a line break divides it. In "Acme & Sam", with "Okafor" on
+  the next line, "Sam" is lit along with "Acme".
 - A line break that you type inside a lit name leaves it one leftover. A blank line, or a line break
   that was borrowed, divides it, and each side is judged by itself.
 - A word counts as replaced once something has been typed in it and some of the original has gone.
@@ -85,5 +69,6 @@ Files:
 - Undo and the clipboard last until you quit.
 - Each export is a new file: proposal.txt, then proposal-2.txt, and so on.
 - Ctrl-S writes draft.json even with no changes. So does quitting, if that file no longer opens.
+  Just quitting keeps a draft.json that was put in its place.
 - If the draft can't be saved, the screen says so and Ctrl-Q warns first. Quitting anyway prints
   draft.json's contents, and exits with 1.
