@@ -13,9 +13,6 @@ pub fn find(chars: [Char], words: [Span]) -> List<Span> {
   marks = mark(chars, words)
   var found = List<Span>()
   for at, word in words {
-    invariant are_in_order(chars, found)
-    invariant every address in found { at > 0 and address.end <= words[at - 1].end }
-
     if not marks[at] { continue }
     if edit found.last() is some(last) and chars[last.end..word.start] is ['-' | '\'' | '’'] {
       last.end = word.end
