@@ -49,7 +49,8 @@ What's lit:
 - A word counts as replaced once something has been typed in it and some of the original has gone.
   Only adding to it, even an accent, or only shortening it, leaves it lit.
 - A part of an address counts as replaced just as a word does. An "@", "." or "_" that you type in a
-  part doesn't divide it, unless one of those beside it has gone.
+  part doesn't divide it, unless one of those beside it has gone. A word that you type in an address,
+  with a space on each side, divides it as it would a name.
 - What you type is only lit inside a leftover. What you borrow from the same client's earlier
   proposals isn't lit.
 - Two clients are the same only if their whole names are, ignoring case. "Acme Foods" isn't "Acme".
