@@ -185,3 +185,36 @@ test "an address is lit and stays lit, however it begins and ends" {
   expect lit(borrowing("at {address}")) == [address]
   expect lit(retyped("at {address}", [(first, "qq")])) == ["qq{divider}northwind{ending}"]
 }
+
+const typed_chars = "q@._-/ "
+type Slips = List<(u8, u8, u8?)> where it.size <= 12
+
+test "however addresses are edited, an unchanged part is lit, and approving puts it out" (
+  slips: Slips,
+) {
+  text = "at mary-jane@leeds.example/north_yard or Acme_Leeds.xlsx"
+  var editor = borrowing(text)
+  for (place, size, key) in slips {
+    start = place % (editor.draft.glyphs.size + 1)
+    end = min(start + size % 8, editor.draft.glyphs.size)
+    put(
+      edit editor,
+      start,
+      end,
+      if key is some(n) { "{Char(typed_chars[n % typed_chars.size])}" } else { "" },
+    )
+  }
+
+  for part in ["mary-jane", "leeds", "example", "north", "yard", "Acme", "Leeds", "xlsx"] {
+    (start, some(_)) = editor.draft.text().cut_text(part) else continue
+    expect editor.leftovers.any(leftover => leftover.span.has(start.size))
+  }
+
+  for _ in 0..editor.leftovers.size { expect editor.select_next() and editor.approve() }
+  expect editor.clear_for_export() is not none
+}
+
+test "only adding to a hyphenated part leaves it lit, even if the rest of the address has gone" {
+  edits = [("at ", "q"), ("e@leeds.", "e")]
+  expect lit(retyped("at mary-jane@leeds.example", edits)) == ["qmary-janeexample"]
+}
