@@ -14,7 +14,7 @@ pub fn find(chars: [Char], words: [Span]) -> List<Span> {
   var found = List<Span>()
   for at, word in words {
     if not marks[at] { continue }
-    if edit found.last() is some(last) and chars[last.end..word.start] is ['-' | '\'' | '’'] {
+    if edit found.last() is some(last) and last.end + 1 == word.start and is_link(chars, last.end) {
       last.end = word.end
     } else {
       found.push(word)
@@ -44,6 +44,22 @@ pub fn find_at(addresses: [Span], offset: Size) -> Span? {
 
   address = try addresses.get(addresses.partition_point(each => each.end <= offset))
   if address.has(offset) { address } else { none }
+}
+
+// Returns the word at `position`, along with those that hyphens or apostrophes join to it. That's
+// what an address has become, even if edits have left it looking like none.
+pub fn linked_words_at(chars: [Char], position: Size) -> Span {
+  Span { start: 0, end: chars.size }.around(position, at => {
+    not (prose.is_word_char(chars[at]) or prose.is_inner_mark(chars, at) or is_link(chars, at))
+  })
+}
+
+fn is_link(chars: [Char], at: Size) -> Bool {
+  chars[at] is '-' | '\'' | '’'
+    and chars.get(at - 1) is some(before)
+    and chars.get(at + 1) is some(after)
+    and prose.is_word_char(before)
+    and prose.is_word_char(after)
 }
 
 pub fn is_divider(char: Char) -> Bool { char is '@' | '.' | '_' }

@@ -285,7 +285,7 @@ fn Finder.trace_words(self, draft: Draft, chars: [Char]) -> List<Leftover> {
     }
 
     whole = addresses.find_at(in_draft, word.start) else word
-    var current = @trace(draft, chars, word, whole) else @trace_rest(draft, chars, word, whole)
+    var current = @trace(draft, chars, word) else @trace_rest(draft, chars, word, whole)
 
     // An edit can make our own name out of words that were suspect in their source.
     if current is not none and @lexicon.own_names.covers(chars, words, at) { current = none }
@@ -326,13 +326,13 @@ fn Finder.trace_rest(self, draft: Draft, chars: [Char], word: Span, whole: Span)
     return none
   }
 
-  rest = try @trace(draft, chars, whole, whole)
+  rest = try @trace(draft, chars, whole)
   if @address_at(rest.origin) is none { none } else { Leftover { ..rest, span: word } }
 }
 
-// `span` is a word or an address, and `whole` is the address that it's in, or else the same. Edits
-// can put pieces of several sources in one word, and any of them can make it a leftover.
-fn Finder.trace(self, draft: Draft, chars: [Char], span: Span, whole: Span) -> Leftover? {
+// `span` is a word or an address. Edits can put pieces of several sources in one word, and any of
+// them can make it a leftover.
+fn Finder.trace(self, draft: Draft, chars: [Char], span: Span) -> Leftover? {
   proved require chars == draft.chars() and @serves(draft) and @findings.size == draft.sources.size
   claim if prose.is_word(chars, span) and @is_suspect_word(draft, chars, span) {
     result is not none
@@ -357,7 +357,7 @@ fn Finder.trace(self, draft: Draft, chars: [Char], span: Span, whole: Span) -> L
     is_left = if @address_at(origin) is some(address) {
       prose.is_word_char(glyph.char)
         and (not has_typing(glyphs)
-          or (is_part_left(draft, chars, whole, span.start + at, address)
+          or (is_part_left(draft, chars, span.start + at, address)
             and not @is_shared_by_all(prose.term(chars, span))))
     } else {
       word_at(draft.sources[origin.source].chars, detail.span, origin.offset) is some(original)
@@ -374,9 +374,9 @@ fn Finder.address_at(self, origin: Origin) -> Span? {
   addresses.find_at(@findings[origin.source].addresses, origin.offset)
 }
 
-// Whether the glyph at `position` is from a part of `address` that hasn't been replaced. `address`
-// is in the glyph's source, and `whole` is what it has become in the draft.
-fn is_part_left(draft: Draft, chars: [Char], whole: Span, position: Size, address: Span) -> Bool {
+// Whether the glyph at `position` is from a part that hasn't been replaced. `address` is in the
+// glyph's source.
+fn is_part_left(draft: Draft, chars: [Char], position: Size, address: Span) -> Bool {
   claim if is_in_unchanged_part_of(draft, position, address) { result }
 
   glyphs = draft.glyphs[..]
@@ -387,12 +387,13 @@ fn is_part_left(draft: Draft, chars: [Char], whole: Span, position: Size, addres
 
   // A divider that's typed between the part's own is typing in the part. But once one of its own
   // has gone, a typed one stands in for it.
+  whole = addresses.linked_words_at(chars, position)
   wide =
     whole.around(position, at => addresses.is_divider(chars[at]) and glyphs[at].origin is not none)
-  has_own_dividers = (part.start == address.start
-      or is_from(glyphs, wide.start - 1, origin.source, part.start - 1))
-    and (part.end == address.end or is_from(glyphs, wide.end, origin.source, part.end))
-  now = if has_own_dividers { wide } else { addresses.part_at(chars, whole, position) }
+  has_own_start =
+    part.start == address.start or is_from(glyphs, wide.start - 1, origin.source, part.start - 1)
+  has_own_end = part.end == address.end or is_from(glyphs, wide.end, origin.source, part.end)
+  now = if has_own_start and has_own_end { wide } else { addresses.part_at(chars, whole, position) }
   not is_rewritten(glyphs[now.start..now.end], prose.key(chars, now), prose.key(source, part))
 }
 

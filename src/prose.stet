@@ -26,7 +26,7 @@ pub fn is_word_char(char: Char) -> Bool {
 }
 
 // Whether this is punctuation inside a word, as in 48,000 or priya@example.com.
-fn is_inner_mark(chars: [Char], at: Size) -> Bool {
+pub fn is_inner_mark(chars: [Char], at: Size) -> Bool {
   if at == 0 or at + 1 >= chars.size { return false }
   (before, after) = (chars[at - 1], chars[at + 1])
   match chars[at] {
