@@ -210,7 +210,13 @@ test "however addresses are edited, an unchanged part is lit, and approving puts
     expect editor.leftovers.any(leftover => leftover.span.has(start.size))
   }
 
-  for _ in 0..editor.leftovers.size { expect editor.select_next() and editor.approve() }
+  // Where two addresses have been run together, a replaced word may be a leftover by itself, and go
+  // out with the rest of its address. So an approval can put out more than one.
+  while editor.select_next() {
+    count = editor.leftovers.size
+    expect editor.approve() and editor.leftovers.size < count
+  }
+
   expect editor.clear_for_export() is not none
 }
 
