@@ -1,9 +1,7 @@
 # Notes
 
 ## Open questions about the spec
-- **Should a hyphen divide the parts of an address?** Today it doesn't. So Leeds-Northwind.xlsx goes
-  out once it's York-Northwind.pdf, with the old name in it. But a word that nothing was typed in is
-  always lit, so "Northwind" still is if Northwind-Leeds.xlsx becomes Northwind-York.pdf.
+None.
 
 ## Rules that must always hold
 1. Every character that I paste keeps its source, through cutting, moving, rewriting around it,
@@ -16,6 +14,9 @@
 6. Replacing a leftover never joins two lines that were apart in the text that I borrowed.
 7. A lit address stays lit while any part of it is as I borrowed it, unless I approve it or make it a
    term that every client has.
+8. Replacing everywhere changes the ticked places and nothing else, and one undo brings them all back
+   with their sources.
+9. Whatever I borrow or paste, a remembered replacement never changes the draft by itself.
 
 ## Other rules
 What's lit:
@@ -48,9 +49,9 @@ What's lit:
   that was borrowed, divides it, and each side is judged by itself.
 - A word counts as replaced once something has been typed in it and some of the original has gone.
   Only adding to it, even an accent, or only shortening it, leaves it lit.
-- A part of an address counts as replaced just as a word does. An "@", "." or "_" that you type in a
-  part doesn't divide it, unless one of those beside it has gone. A word that you type in an address,
-  with a space on each side, divides it as it would a name.
+- An address's parts are divided by "@", ".", "_" and "-", and each counts as replaced just as a word
+  does. One of those marks that you type in a part doesn't divide it, unless one beside it has gone.
+  A word that you type in an address, with a space on each side, divides it as it would a name.
 - What you type is only lit inside a leftover. What you borrow from the same client's earlier
   proposals isn't lit.
 - Two clients are the same only if their whole names are, ignoring case. "Acme Foods" isn't "Acme".
@@ -58,9 +59,25 @@ What's lit:
 - Text that's pasted from another program is its own source. A detail in it is lit if an earlier
   client, but not every client, uses that detail or a word of it.
 
-The review:
-- A replacement is typed or pasted, and only Enter puts it in the draft. What was pasted in it keeps
-  its source. The next time that the term comes up, the same replacement is offered.
+The list of terms:
+- Two leftovers are the same term if they now read the same, whatever their sources. Only whole
+  leftovers count, and what isn't lit never does.
+- The most frequent term comes first, and ties go by the draft's order. A term is spelled as its first
+  leftover is.
+
+Replacing:
+- A replacement is typed or pasted, and only Enter puts it in the draft. What was pasted in it goes in
+  unchanged, and keeps its source in each place. A field is blank only if it's empty: a space counts.
+- All of a term's places start ticked, unless the one that you began at is a figure. Then only it does.
+- Esc changes nothing and remembers nothing. Nor does Enter with nothing ticked, or with a blank field
+  and nothing remembered. Each of them, like a change, takes you back to where you came from.
+- What you type for a place with two or more letters, all capitals, gets capitals if another place has
+  a small letter. For a place that begins with a capital, its first character becomes one if another
+  place begins with a small letter. Unticked places count for both. `r` changes no capitals.
+- The cursor stays by the text that it was at, and the review goes on to the leftover after the one
+  that it showed. Undo and redo go to the first place.
+- The draft remembers each term's last replacement, as it was entered and with its sources, through
+  undo and after you quit. Both fields offer it, and Enter on a blank field takes it.
 
 Files:
 - The proposals are learned afresh at each start. A client counts only if one of its files was read.
