@@ -62,7 +62,7 @@ fn is_link(chars: [Char], at: Size) -> Bool {
     and prose.is_word_char(after)
 }
 
-pub fn is_divider(char: Char) -> Bool { char is '@' | '.' | '_' }
+pub fn is_divider(char: Char) -> Bool { char is '@' | '.' | '_' | '-' }
 
 // Returns the part of the address that has the character at `offset`.
 pub fn part_at(chars: [Char], address: Span, offset: Size) -> Span {
@@ -73,13 +73,13 @@ pub fn part_at(chars: [Char], address: Span, offset: Size) -> Span {
   address.around(offset, at => is_divider(chars[at]))
 }
 
-// Whether `part` is all that lies between two of the address's "@", "." and "_", or its ends.
+// Whether `part` is all that lies between two of the address's "@", ".", "_" and "-", or its ends.
 pub spec fn is_part(chars: [Char], address: Span, part: Span) -> Bool {
   address.holds(part)
     and address.end <= chars.size
-    and (every at in part.start..part.end { chars[at] is not '@' | '.' | '_' })
-    and (part.start == address.start or chars[part.start - 1] is '@' | '.' | '_')
-    and (part.end == address.end or chars[part.end] is '@' | '.' | '_')
+    and (every at in part.start..part.end { chars[at] is not '@' | '.' | '_' | '-' })
+    and (part.start == address.start or chars[part.start - 1] is '@' | '.' | '_' | '-')
+    and (part.end == address.end or chars[part.end] is '@' | '.' | '_' | '-')
 }
 
 // Says of each word whether it's part of an address.

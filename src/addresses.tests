@@ -25,9 +25,10 @@ table Divider | text: Str {
   at          | "@"
   dot         | "."
   underscore  | "_"
+  hyphen      | "-"
 }
 
-data Part { is_hyphenated: Bool, change: Change, divider: Divider }
+data Part { has_apostrophe: Bool, change: Change, divider: Divider }
 type Parts = List<Part> where 1 <= it.size <= 3
 
 // An ending has no hyphen.
@@ -87,7 +88,7 @@ test "all of an address is one leftover, just while a part of it hasn't been rep
   var text = copy before, changes = List<(Change, Span)>()
   for at, part in parts {
     start = text.size
-    text.add(if part.is_hyphenated { "north-wind" } else { "priya" })
+    text.add(if part.has_apostrophe { "north'wind" } else { "priya" })
     changes.push((part.change, Span { start, end: text.size }))
     text.add(if at + 1 < parts.size { part.divider.text } else { "." })
   }
@@ -127,9 +128,17 @@ test "retyping what's beside a shortened part doesn't replace it" {
   expect lit(retyped("at priya@northwind", [("priya@north", "owen@")])) == ["owen@wind"]
 }
 
-test "a hyphen doesn't divide a part, but a word that wasn't typed in is still lit" {
+test "a hyphen divides an address's parts" {
   text = "at north-wind.example"
   expect lit(retyped(text, [("north", "south")])) == ["south-wind.example"]
+  expect lit(retyped(text, [("north", "south"), ("example", "test")])) == ["south-wind.test"]
+  expect lit(retyped(text, [("wind", "star"), ("example", "test")])) == ["north-star.test"]
+  expect lit(retyped(text, [("north", "south"), ("wind", "star"), ("example", "test")])) == []
+}
+
+test "an apostrophe doesn't divide a part, but a word that wasn't typed in is still lit" {
+  text = "at north'wind.example"
+  expect lit(retyped(text, [("north", "south")])) == ["south'wind.example"]
   expect lit(retyped(text, [("north", "south"), ("example", "test")])) == []
   expect lit(retyped(text, [("wind", "star"), ("example", "test")])) == ["north"]
 }
@@ -205,7 +214,7 @@ test "however addresses are edited, an unchanged part is lit, and approving puts
     )
   }
 
-  for part in ["mary-jane", "leeds", "example", "north", "yard", "Acme", "Leeds", "xlsx"] {
+  for part in ["mary", "jane", "leeds", "example", "north", "yard", "Acme", "Leeds", "xlsx"] {
     (start, some(_)) = editor.draft.text().cut_text(part) else continue
     expect editor.leftovers.any(leftover => leftover.span.has(start.size))
   }
@@ -220,7 +229,8 @@ test "however addresses are edited, an unchanged part is lit, and approving puts
   expect editor.clear_for_export() is not none
 }
 
-test "only adding to a hyphenated part leaves it lit, even if the rest of the address has gone" {
+test "only adding to a part leaves it lit, even if the rest of the address has gone" {
+  mark = each("-", "'")
   edits = [("at ", "q"), ("e@leeds.", "e")]
-  expect lit(retyped("at mary-jane@leeds.example", edits)) == ["qmary-janeexample"]
+  expect lit(retyped("at mary{mark}jane@leeds.example", edits)) == ["qmary{mark}janeexample"]
 }

@@ -243,6 +243,15 @@ test "a half-retyped file name stays lit if it begins with a year" {
   expect leftovers(bench) == ["2027_Northwind.xlsx"]
 }
 
+test "a half-retyped file name stays lit while a part beside a hyphen is as it was" {
+  var bench = borrowing_paragraph("Please see Leeds-Northwind.xlsx today.")
+  type_over(edit bench, "Leeds", "York")
+  type_over(edit bench, "xlsx", "pdf")
+  expect leftovers(bench) == ["York-Northwind.pdf"]
+  type_over(edit bench, "Northwind", "Nova")
+  expect leftovers(bench).is_empty()
+}
+
 test "an e-mail address is lit if it begins with an accented letter" {
   expect leftovers(borrowing_paragraph("Please write to émile@northwind.example."))
     == ["émile@northwind.example"]
