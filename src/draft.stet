@@ -14,21 +14,24 @@ pub fn Glyph.is_in_piece_with(self, next: Glyph) -> Bool {
     and next.origin == @origin.map(origin => Origin { ..origin, offset: origin.offset + 1 })
 }
 
-// A change that replaces `span` with `glyphs`.
-data Step { span: Span, glyphs: List<Glyph> }
+// Replaces `span` with `glyphs`.
+pub data Step { span: Span, glyphs: List<Glyph> }
+
+// What one undo takes back. The steps are made from the last to the first.
+type Change = List<Step>
 
 pub type Draft {
   pub readonly client: Text,
   pub readonly sources: List<Frozen<Source>> = [],
   pub readonly glyphs: List<Glyph> = [],
   pub readonly clipboard: List<Glyph> = [],
-  undos: List<Step> = [],
-  redos: List<Step> = [],
+  undos: List<Change> = [],
+  redos: List<Change> = [],
 }
   // Every borrowed character is the very one that its origin names, wherever it's waiting.
   claim all_match(@glyphs, @sources) and all_match(@clipboard, @sources)
-  claim every step in @undos { all_match(step.glyphs, @sources) }
-  claim every step in @redos { all_match(step.glyphs, @sources) }
+  claim every change in @undos { all_steps_match(change, @sources) }
+  claim every change in @redos { all_steps_match(change, @sources) }
 
   // A source is never changed or removed, so an origin always means the same place.
   claim every method {
@@ -45,7 +48,7 @@ pub type Draft {
   // Only copying and cutting change the clipboard, so what was cut is still there to be pasted.
   claim every method except [copy_passage, copy_span, cut] { @clipboard == old @clipboard }
 
-spec fn all_match(glyphs: [Glyph], sources: [Frozen<Source>]) -> Bool {
+pub spec fn all_match(glyphs: [Glyph], sources: [Frozen<Source>]) -> Bool {
   every glyph in glyphs {
     if glyph.origin is some(origin) {
       origin.source < sources.size
@@ -53,6 +56,10 @@ spec fn all_match(glyphs: [Glyph], sources: [Frozen<Source>]) -> Bool {
         and sources[origin.source].chars[origin.offset] == glyph.char
     }
   }
+}
+
+pub spec fn all_steps_match(steps: [Step], sources: [Frozen<Source>]) -> Bool {
+  every step in steps { all_match(step.glyphs, sources) }
 }
 
 pub spec fn replaced(glyphs: [Glyph], span: Span, inserted: [Glyph]) -> [Glyph] {
@@ -176,19 +183,42 @@ pub fn Draft.approve(edit self, span: Span) {
   @change(span, @glyphs[span.start..span.end].map(glyph => Glyph { ..glyph, is_approved: true }))
 }
 
-// Takes back the last change, and returns where the text that it put back is.
+// Replaces several spans, which are in order, as one change.
+pub fn Draft.replace_each(edit self, take steps: List<Step>) {
+  require not steps.is_empty() and are_in_order(steps, @glyphs.size)
+  proved require all_steps_match(steps, @sources)
+
+  @undos.push(apply_all(edit @glyphs, steps))
+  @redos.clear()
+}
+
+fn are_in_order(steps: [Step], size: Size) -> Bool {
+  for at, step in steps {
+    if step.span.end > (steps.get(at + 1)?.span.start else size) { return false }
+  }
+
+  true
+}
+
+// Takes back the last change, and returns where the first of the text that it put back is.
 pub fn Draft.undo(edit self) -> Span? {
-  inverse = apply(edit @glyphs, try @undos.pop())
-  span = inverse.span
+  inverse = apply_all(edit @glyphs, try @undos.pop())
+  span = first_span(inverse)
   @redos.push(inverse)
   span
 }
 
 pub fn Draft.redo(edit self) -> Span? {
-  inverse = apply(edit @glyphs, try @redos.pop())
-  span = inverse.span
+  inverse = apply_all(edit @glyphs, try @redos.pop())
+  span = first_span(inverse)
   @undos.push(inverse)
   span
+}
+
+// The other steps are further on, so whenever they were made, they haven't moved this one.
+fn first_span(change: Change) -> Span {
+  first = change.min_by(step => step.span.start) else panic("a change has a step")
+  first.span
 }
 
 pub fn Draft.forget_history(edit self) {
@@ -202,22 +232,29 @@ pub fn Draft.forget_history(edit self) {
 pub fn Draft.join_last_changes(edit self) {
   claim @glyphs == old @glyphs and @redos == old @redos
 
-  [.., first, last] = @undos else return
+  [.., [first], [last]] = @undos else return
   if not last.glyphs.is_empty() or last.span.start != first.span.end { return }
   end = last.span.end
   @undos.pop()
-  @undos[@undos.size - 1].span.end = end
+  @undos[@undos.size - 1][0].span.end = end
 }
 
 fn Draft.change(edit self, span: Span, take glyphs: List<Glyph>) {
   require span.end <= @glyphs.size
   proved require all_match(glyphs, @sources)
 
-  @undos.push(apply(edit @glyphs, Step { span, glyphs }))
+  @undos.push([apply(edit @glyphs, Step { span, glyphs })])
   @redos.clear()
 }
 
 // Makes the change, and returns the one that takes it back.
+fn apply_all(edit glyphs: List<Glyph>, take change: Change) -> Change {
+  var inverse = Change()
+  while change.pop() is some(step) { inverse.push(apply(edit glyphs, step)) }
+  inverse
+}
+
+// Makes the step, and returns the one that takes it back.
 fn apply(edit glyphs: List<Glyph>, take step: Step) -> Step {
   require step.span.end <= glyphs.size
 

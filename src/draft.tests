@@ -52,6 +52,23 @@ test "only changes that follow on are joined" {
   expect draft.undo() is not none and draft.text() == "" and draft.undo() is none
 }
 
+test "several spans are replaced as one change, and undo and redo go to the first" {
+  var draft = with_sources()
+  draft.borrow(Span.at(0), 0, span(0, 5))
+  before = labels(draft)
+  draft.replace_each([
+    Step { span: span(1, 2), glyphs: [Glyph { char: 'x' }, Glyph { char: 'y' }] },
+    Step {
+      span: span(3, 5),
+      glyphs: [Glyph { char: 'c', origin: Origin { source: 1, offset: 2 } }],
+    },
+  ])
+  after = labels(draft)
+  expect after == ["a@0.0", "x", "y", "c@0.2", "c@1.2"]
+  expect draft.undo() == span(1, 2) and labels(draft) == before
+  expect draft.redo() == span(1, 3) and labels(draft) == after
+}
+
 type Place = Int where 0 <= it <= 8
 type Which = Int where 0 <= it <= 1
 
@@ -63,6 +80,7 @@ type Action =
   | cut
   | paste
   | approve
+  | replace_ends(Bool)
   | undo
   | redo
 
@@ -115,6 +133,15 @@ test "a draft agrees with a model that keeps every version" (steps: List<(Action
       :approve => {
         draft.approve(span(from, to))
         model.put(from, to, chosen.map(label => "{label.replace("+", "")}+"))
+      }
+      :replace_ends(is_empty) => {
+        glyphs: List<Glyph> = if is_empty { [] } else { [Glyph { char: 'x' }, Glyph { char: 'x' }] }
+        draft.replace_each([
+          Step { span: span(0, from), glyphs },
+          Step { span: span(to, places - 1), glyphs },
+        ])
+        inserted = List<Text>.filled(glyphs.size, "x")
+        model.put(0, places - 1, inserted + chosen + inserted)
       }
       :undo => {
         expect (draft.undo() is none) == (model.current == 0)
