@@ -25,11 +25,14 @@ pub type Draft {
   pub readonly sources: List<Frozen<Source>> = [],
   pub readonly glyphs: List<Glyph> = [],
   pub readonly clipboard: List<Glyph> = [],
+  // What each term was last replaced with, as it was entered.
+  pub readonly replacements: Map<Text, List<Glyph>> = Map(),
   undos: List<Change> = [],
   redos: List<Change> = [],
 }
   // Every borrowed character is the very one that its origin names, wherever it's waiting.
   claim all_match(@glyphs, @sources) and all_match(@clipboard, @sources)
+  claim every _, glyphs in @replacements { all_match(glyphs, @sources) }
   claim every change in @undos { all_steps_match(change, @sources) }
   claim every change in @redos { all_steps_match(change, @sources) }
 
@@ -39,8 +42,14 @@ pub type Draft {
       and every at, earlier in old @sources { @sources[at] == earlier }
   }
 
-  // Only `add_source` adds one.
-  claim every method except [add_source] { @sources == old @sources }
+  // Only these two add one.
+  claim every method except [add_source, remember] { @sources == old @sources }
+
+  // A replacement is remembered through every edit and undo, and never brings an approval with it.
+  claim every method except [remember] { @replacements == old @replacements }
+  claim every _, glyphs in @replacements {
+    every glyph in glyphs { not glyph.is_approved }
+  }
 
   // A draft stays with the client that it was started for.
   claim every method { @client == old @client }
@@ -97,6 +106,8 @@ pub fn Draft.chars(self) -> List<Char> { @glyphs.map(glyph => glyph.char) }
 
 pub fn Draft.text(self) -> Text { Text.from_chars(@chars()) }
 
+pub fn text_of(glyphs: [Glyph]) -> Text { Text.from_chars(glyphs.map(glyph => glyph.char)) }
+
 // Returns the source's position in `sources`.
 pub fn Draft.add_source(edit self, take source: Source) -> Size {
   claim result < @sources.size and @sources[result].value == old source
@@ -106,6 +117,21 @@ pub fn Draft.add_source(edit self, take source: Source) -> Size {
   @sources.push(Frozen.of(source))
   @sources.size - 1
 }
+
+// Keeps all of `entered` as the term's replacement, in which each character keeps its source.
+pub fn Draft.remember(edit self, term: Str, entered: Draft) {
+  claim @glyphs == old @glyphs and @undos == old @undos and @redos == old @redos
+
+  var positions = List<Size>()
+  for source in entered.sources { positions.push(@add_source(source.value)) }
+  @replacements[term] = entered.glyphs.map(glyph => Glyph {
+    char: glyph.char,
+    origin: glyph.origin.map(origin => Origin { ..origin, source: positions[origin.source] }),
+  })
+}
+
+// It's empty if none is remembered.
+pub fn Draft.replacement_for(self, term: Str) -> [Glyph] { @replacements.get(term) else [] }
 
 // Replaces `span` with text of the user's own, which may be empty.
 pub fn Draft.write(edit self, span: Span, text: Str) {

@@ -1,6 +1,6 @@
 // A draft with a cursor in it, and its leftovers, which are found again after every change.
 import ./archive
-import ./draft { Draft, Glyph }
+import ./draft { Draft, Glyph, Step }
 import ./leftovers { Cleared, Finder, Leftover }
 import ./lexicon { Lexicon }
 import ./pane { Pane }
@@ -27,7 +27,11 @@ pub type Editor {
 
   // Nor does one leave it marked as saved.
   claim every method except [mark_saved] {
-    if @is_saved { old @is_saved and @draft.glyphs == old @draft.glyphs }
+    if @is_saved {
+      old @is_saved
+        and @draft.glyphs == old @draft.glyphs
+        and @draft.replacements == old @draft.replacements
+    }
   }
 
 pub fn Editor.new(take draft: Draft, take lexicon: Lexicon) -> Editor {
@@ -153,23 +157,35 @@ pub fn Editor.paste_outside(edit self, text: Str) {
   @borrow(source, Span { start: 0, end: source.chars.size })
 }
 
-// Replaces the selection with all of another draft, as one change, in which each character keeps
-// its source.
-pub fn Editor.insert(edit self, other: Draft) {
-  var start: Size = 0
-  for at, glyph in other.glyphs {
-    if other.glyphs.get(at + 1) is some(next) and glyph.is_in_piece_with(next) { continue }
-    piece = other.glyphs[start..at + 1]
-    if piece[0].origin is some(origin) {
-      passage = Span { start: origin.offset, end: origin.offset + piece.size }
-      @borrow(other.sources[origin.source].value, passage)
-    } else {
-      @write(Text.from_chars(piece.map(each => each.char)))
-    }
+// The form in which the text at `span` is compared, and its replacement is remembered.
+pub fn Editor.term_at(self, span: Span) -> Text { prose.term(@pane.chars.value, span) }
 
-    if start > 0 { @draft.join_last_changes() }
-    start = at + 1
+// Remembers what was entered for the term, and puts it in each of the places, as one change. If
+// nothing was entered, it takes what was remembered before. Returns false if there's nothing to do.
+pub fn Editor.replace(edit self, term: Str, entered: Draft, places: [Span]) -> ignorable Bool {
+  if places.is_empty() { return false }
+  if not entered.glyphs.is_empty() {
+    @draft.remember(term, entered)
+  } else if @draft.replacement_for(term).is_empty() {
+    return false
   }
+
+  steps = places.map(span => Step { span, glyphs: @draft.replacement_for(term) })
+  cursor = position_after(steps, @pane.cursor)
+  @draft.replace_each(steps)
+  @refresh(cursor)
+  true
+}
+
+// Where the steps move a position to. One that's in a step's span goes to the end of the new text.
+fn position_after(steps: [Step], position: Size) -> Size {
+  var shift = 0
+  for step in steps {
+    if position < step.span.start { break }
+    shift += step.glyphs.size - (min(step.span.end, position) - step.span.start)
+  }
+
+  position + shift
 }
 
 pub fn Editor.undo(edit self) {

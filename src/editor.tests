@@ -78,6 +78,20 @@ test "text from another program is checked too, and doesn't displace what was cu
   expect editor.lit() == ["Hull", "Leeds", "£5"]
 }
 
+test "a replacement leaves the cursor by the text that it was at" {
+  var editor = with_acme(), field = Editor.field()
+  field.type_text("Newcastle")
+  (before, after) = each(
+    ("We open.\n\nWe", "We open.\n\nWe"),
+    ("We open.\n\nWe open in ", "We open.\n\nWe open in Newcastle"),
+    ("We open.\n\nWe open in Lee", "We open.\n\nWe open in Newcastle"),
+    ("We open.\n\nWe open in Leeds for", "We open.\n\nWe open in Newcastle for"),
+  )
+  editor.pane.move_to(before.size, extends: false)
+  expect editor.replace("leeds", field.draft, [editor.leftovers[0].span])
+  expect editor.pane.selection() == Span.at(after.size)
+}
+
 test "a key that has nothing to act on isn't a change" {
   var editor = empty_editor()
   editor.erase(:left)

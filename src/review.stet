@@ -1,16 +1,12 @@
 // The walk through what's still lit, before an export. The leftover that's being looked at is the
 // one that's selected in the editor, so leaving the review puts the user right on it.
 import ./app { Command }
-import ./draft { Draft }
 import ./editor { Editor }
-import ./prose
 
 pub data Review {
   // What's been entered to replace this leftover, once the user has chosen to. It's a draft of its
   // own, so that what's pasted in it keeps its source.
   replacement: Editor? = none,
-  // What each term was last replaced with, to offer when it comes up again.
-  suggestions: Map<Text, Draft> = Map(),
 }
 
 pub fn Review.start(edit editor: Editor) -> Review {
@@ -38,8 +34,6 @@ pub fn undo(edit editor: Editor) {
   }
 }
 
-pub fn Review.suggestion(self, editor: Editor) -> Draft? { @suggestions.get(selected_term(editor)) }
-
 // Edits the replacement, which only Enter puts in the draft. Returns false for other commands.
 pub fn Review.run(edit self, edit editor: Editor, command: Command) -> Bool {
   edit field = @replacement else return false
@@ -57,20 +51,8 @@ pub fn Review.run(edit self, edit editor: Editor, command: Command) -> Bool {
   true
 }
 
-// With nothing entered, this takes the suggestion, or if there's none, leaves the leftover alone.
 fn Review.replace(edit self, edit editor: Editor) {
   field = @replacement.take() else return
-  entered = if field.draft.glyphs.is_empty() {
-    @suggestion(editor) else return
-  } else {
-    field.draft
-  }
-
-  @suggestions[selected_term(editor)] = entered
-  editor.insert(entered)
-  editor.select_next()
-}
-
-fn selected_term(editor: Editor) -> Text {
-  prose.term(editor.pane.chars.value, editor.pane.selection())
+  shown = editor.pane.selection()
+  if editor.replace(editor.term_at(shown), field.draft, [shown]) { editor.select_next() }
 }

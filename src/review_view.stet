@@ -2,6 +2,7 @@
 import extra/term_ui as ui
 import extra/tui { Run, Style }
 import ./app { App }
+import ./draft
 import ./editor { Editor }
 import ./keys
 import ./leftovers { Leftover }
@@ -105,14 +106,17 @@ fn is_undo_pressed() -> Bool {
 }
 
 fn ask_replacement(edit editor: Editor, edit walk: Review) {
-  suggestion = walk.suggestion(editor)
+  suggestion = draft.text_of(editor.draft.replacement_for(editor.term_at(editor.pane.selection())))
   ui.row(() => {
     ui.label(" Replace with: ", style: paint.bold)
-    if edit walk.replacement is some(field) { show_field(edit field, suggestion?.text() else "") }
+    if edit walk.replacement is some(field) { show_field(edit field, suggestion) }
   })
 
   paint.key_hints([
-    ("Enter", if suggestion is none { "replace" } else { "replace, as last time if it's blank" }),
+    (
+      "Enter",
+      if suggestion.is_empty() { "replace" } else { "replace, as last time if it's blank" },
+    ),
     ("Esc", "cancel"),
   ])
   if ui.is_pressed(:escape) { walk.replacement = none }

@@ -41,6 +41,17 @@ test "a term that comes up again is offered its last replacement, and nothing mo
   expect bench.text().contains("The York depot pays £48,000") and bench.shows("leftover 1 of 1")
 }
 
+test "a replacement is remembered through undo, and after the review is left" {
+  var bench = reviewing()
+  bench.press("rBath\ru")
+  bench.press("rYork\ru")
+  bench.press(escape)
+  bench.press("{ctrl('e')}r")
+  expect bench.shows("Replace with: York") and not bench.text().contains("York")
+  bench.press("\r")
+  expect bench.text().contains("in York on 14 March. The Leeds depot")
+}
+
 test "what's skipped comes round again, and a decision can be undone" {
   var bench = reviewing()
   bench.press("naaa")
