@@ -71,6 +71,16 @@ test "a draft comes back with its sources, even if the past proposal has changed
   })
 }
 
+test "a replacement that was undone is still offered after a new start" with scenarios {
+  scenarios.run(main, autostart: false, () => {
+    write_past_proposals()
+    first = start_editor()
+    first.type_text("{borrow_from_acme}\x05rYork\ru{quit}")
+    expect first.wait_for_exit(1s) == 0
+    press(start_editor(), "\x05r", "Replace with: York")
+  })
+}
+
 test "a draft survives a kill after a moment, and other signals at once" with scenarios {
   scenarios.run(main, autostart: false, () => {
     write_past_proposals()

@@ -6,7 +6,15 @@ import json { Json }
 import ./draft { Draft, Glyph }
 import ./source { Source, Span }
 
-data SavedDraft { client: Text, pieces: List<Piece>, sources: List<SavedSource> }
+data SavedDraft {
+  client: Text,
+  pieces: List<Piece>,
+  sources: List<SavedSource>,
+  replacements: Map<Text, SavedText> = Map(),
+}
+
+// A run of characters, with the sources that its own pieces name.
+data SavedText { pieces: List<Piece>, sources: List<SavedSource> }
 data SavedSource { client: Text?, title: Text, text: Text }
 
 // A piece of the draft, all of whose characters are approved or not alike.
@@ -53,25 +61,39 @@ fn SavedDraft.of(draft: Draft) -> SavedDraft {
   claim result.client == draft.client and all_fit(result.pieces, result.sources)
   claim spelled(result.pieces, result.sources) == facts_of(draft.glyphs, draft.sources)
 
-  var saved = SavedDraft { client: draft.client, pieces: [], sources: [] }
-  var positions = Map<Size, Size>(), start: Size = 0
-  for at, glyph in draft.glyphs {
-    invariant start <= at
-      and (start == at or (at < draft.glyphs.size and is_one_piece(draft.glyphs[start..at + 1])))
-    invariant are_placed(positions, draft.sources, saved.sources)
-    invariant all_fit(saved.pieces, saved.sources)
-    invariant spelled(saved.pieces, saved.sources) == facts_of(draft.glyphs[..start], draft.sources)
+  var replacements = Map<Text, SavedText>()
+  for term, glyphs in draft.replacements {
+    replacements[term] = SavedText.of(glyphs, draft.sources)
+  }
 
-    if draft.glyphs.get(at + 1) is some(next) and glyph.is_in_piece_with(next) { continue }
-    piece = draft.glyphs[start..at + 1]
+  SavedText { pieces, sources } = SavedText.of(draft.glyphs, draft.sources)
+  SavedDraft { client: draft.client, pieces, sources, replacements }
+}
+
+fn SavedText.of(glyphs: [Glyph], sources: [Frozen<Source>]) -> SavedText {
+  proved require draft.all_match(glyphs, sources)
+  claim all_fit(result.pieces, result.sources)
+  claim spelled(result.pieces, result.sources) == facts_of(glyphs, sources)
+
+  var saved = SavedText { pieces: [], sources: [] }
+  var positions = Map<Size, Size>(), start: Size = 0
+  for at, glyph in glyphs {
+    invariant start <= at
+      and (start == at or (at < glyphs.size and is_one_piece(glyphs[start..at + 1])))
+    invariant are_placed(positions, sources, saved.sources)
+    invariant all_fit(saved.pieces, saved.sources)
+    invariant spelled(saved.pieces, saved.sources) == facts_of(glyphs[..start], sources)
+
+    if glyphs.get(at + 1) is some(next) and glyph.is_in_piece_with(next) { continue }
+    piece = glyphs[start..at + 1]
     spec before = saved.sources
-    spec done = draft.glyphs[..start]
+    spec done = glyphs[..start]
     start = at + 1
     content: Content = if piece[0].origin is some(origin) {
       source = positions.get(origin.source) else saved.sources.size
       if source == saved.sources.size {
         positions[origin.source] = source
-        saved.sources.push(SavedSource.of(draft.sources[origin.source].value))
+        saved.sources.push(SavedSource.of(sources[origin.source].value))
       }
 
       :borrowed(Passage { source, start: origin.offset, end: origin.offset + piece.size })
@@ -81,8 +103,8 @@ fn SavedDraft.of(draft: Draft) -> SavedDraft {
 
     added = Piece { content, is_approved: glyph.is_approved }
     proof more_sources_spell_the_same(saved.pieces, before, saved.sources)
-    prove piece_facts(added, saved.sources) == facts_of(piece, draft.sources)
-    prove draft.glyphs[..start] == done + piece
+    prove piece_facts(added, saved.sources) == facts_of(piece, sources)
+    prove glyphs[..start] == done + piece
     saved.pieces.push(added)
   }
 
@@ -113,7 +135,19 @@ fn SavedDraft.restore(self) -> Draft {
       and facts_of(result.glyphs, result.sources) == spelled(@pieces, @sources)
   }
 
-  var restored = Draft.new(@client), positions = List<Size>()
+  var restored = SavedText { pieces: @pieces, sources: @sources }.restore(@client)
+  for term, text in @replacements { restored.remember(term, text.restore(@client)) }
+  restored
+}
+
+fn SavedText.restore(self, client: Str) -> Draft {
+  claim if all_fit(@pieces, @sources) { succeeds }
+  claim if succeeds {
+    result.client == client
+      and facts_of(result.glyphs, result.sources) == spelled(@pieces, @sources)
+  }
+
+  var restored = Draft.new(client), positions = List<Size>()
   for source in @sources {
     positions.push(restored.add_source(Source {
       client: source.client,
@@ -123,7 +157,7 @@ fn SavedDraft.restore(self) -> Draft {
   }
 
   for count, piece in @pieces {
-    invariant restored.client == @client and are_restored(positions, restored.sources, @sources)
+    invariant restored.client == client and are_restored(positions, restored.sources, @sources)
 
     // The draft so far is what the pieces so far stand for.
     invariant facts_of(restored.glyphs, restored.sources) == spelled(@pieces[..count], @sources)

@@ -1,12 +1,12 @@
 // What a user can tell of each character: itself, its approval, and which source and where.
-fn facts(draft: Draft) -> List<(Char, Bool, (Source, Size)?)> {
-  draft.glyphs.map(glyph => {
+fn facts(draft: Draft, glyphs: [Glyph]) -> List<(Char, Bool, (Source, Size)?)> {
+  glyphs.map(glyph => {
     origin = glyph.origin.map(known => (copy draft.sources[known.source].value, known.offset))
     (glyph.char, glyph.is_approved, origin)
   })
 }
 
-type Change = write(Text) | borrow(Source) | approve
+type Change = write(Text) | borrow(Source) | approve | remember(Text)
 
 test "every character comes back with its source and its approval" (
   changes: List<(Change, u8, u8)>,
@@ -22,11 +22,17 @@ test "every character comes back with its source and its approval" (
         before.borrow(span, added, Span { start: source.chars.size / 3, end: source.chars.size })
       }
       :approve => before.approve(span)
+      :remember(term) => before.remember(term, copy before)
     }
   }
 
   var after = decode(encode(before))
-  expect after.client == "Harbor" and facts(after) == facts(before)
+  expect after.client == "Harbor" and facts(after, after.glyphs) == facts(before, before.glyphs)
+  expect after.replacements.keys() == before.replacements.keys()
+  for term, glyphs in before.replacements {
+    expect facts(after, after.replacement_for(term)) == facts(before, glyphs)
+  }
+
   expect after.undo() is none
 }
 
@@ -46,5 +52,19 @@ test "a damaged draft is refused" {
   expect decode(good).text() == "bc"
   (part, wrong) =
     each((`"source":0`, `"source":1`), (":3", ":4"), (":1", ":9"), ("pieces", "parts"))
+  expect decode(good.replace(part, wrong)) fails Damaged { .. }
+}
+
+test "a draft that was saved before replacements were remembered still opens" {
+  opened = decode(`{"client":"H","pieces":[{"content":{"typed":"Dear all"}}],"sources":[]}`)
+  expect opened.text() == "Dear all" and opened.replacements.is_empty()
+}
+
+test "a damaged replacement is refused" {
+  good = `{"client":"H","pieces":[],"sources":[],"replacements":{"leeds":{`
+    + `"pieces":[{"content":{"borrowed":{"source":0,"start":1,"end":3}}}],`
+    + `"sources":[{"title":"t","text":"abc"}]}}}`
+  expect draft.text_of(decode(good).replacement_for("leeds")) == "bc"
+  (part, wrong) = each((`"source":0`, `"source":1`), (":3", ":4"))
   expect decode(good.replace(part, wrong)) fails Damaged { .. }
 }
