@@ -2,10 +2,10 @@
 // one that's selected in the editor, so leaving the review puts the user right on it.
 import ./app { Command }
 import ./editor { Editor }
+import ./field
 
 pub data Review {
-  // What's been entered to replace this leftover, once the user has chosen to. It's a draft of its
-  // own, so that what's pasted in it keeps its source.
+  // What's been entered to replace this leftover, once the user has chosen to.
   replacement: Editor? = none,
 }
 
@@ -36,23 +36,14 @@ pub fn undo(edit editor: Editor) {
 
 // Edits the replacement, which only Enter puts in the draft. Returns false for other commands.
 pub fn Review.run(edit self, edit editor: Editor, command: Command) -> Bool {
-  edit field = @replacement else return false
-  match command {
-    :move(motion) => field.pane.move(motion, extends: false)
-    :extend(motion) => field.pane.move(motion, extends: true)
-    :select_all => field.pane.select_all()
-    :type_char(char) => field.type_char(char)
-    :erase(motion) => field.erase(motion)
-    :paste_outside(text) => field.paste_outside(text)
-    :enter => @replace(edit editor)
-    else => return false
-  }
-
+  edit entered = @replacement else return false
+  if command is not :enter { return field.run(edit entered, command) }
+  @replace(edit editor)
   true
 }
 
 fn Review.replace(edit self, edit editor: Editor) {
-  field = @replacement.take() else return
+  entered = @replacement.take() else return
   shown = editor.pane.selection()
-  if editor.replace(editor.term_at(shown), field.draft, [shown]) { editor.select_next() }
+  if editor.replace(editor.term_at(shown), entered.draft, [shown]) { editor.select_next() }
 }

@@ -2,8 +2,8 @@
 import extra/term_ui as ui
 import extra/tui { Run, Style }
 import ./app { App }
-import ./draft
 import ./editor { Editor }
+import ./field_view
 import ./keys
 import ./leftovers { Leftover }
 import ./paint
@@ -11,8 +11,6 @@ import ./pane { Pane }
 import ./prose
 import ./review { Review }
 import ./source { Span }
-
-const max_field_rows = 3
 
 pub fn show(edit app: App, take walk: Review) {
   if app.editor.leftovers.is_empty() { return all_clear(edit app) }
@@ -106,32 +104,11 @@ fn is_undo_pressed() -> Bool {
 }
 
 fn ask_replacement(edit editor: Editor, edit walk: Review) {
-  suggestion = draft.text_of(editor.draft.replacement_for(editor.term_at(editor.pane.selection())))
-  ui.row(() => {
-    ui.label(" Replace with: ", style: paint.bold)
-    if edit walk.replacement is some(field) { show_field(edit field, suggestion) }
-  })
-
-  paint.key_hints([
-    (
-      "Enter",
-      if suggestion.is_empty() { "replace" } else { "replace, as last time if it's blank" },
-    ),
-    ("Esc", "cancel"),
-  ])
+  offer = editor.draft.replacement_for(editor.term_at(editor.pane.selection()))
+  if edit walk.replacement is some(field) { field_view.show(edit field, offer) }
+  paint.key_hints([("Enter", field_view.enter_hint(offer)), ("Esc", "cancel")])
   if ui.is_pressed(:escape) { walk.replacement = none }
   ui.on_event(event => walk.run(edit editor, keys.command_for(event) else return false))
-}
-
-fn show_field(edit field: Editor, placeholder: Str) {
-  height = min(field.pane.row_count(), max_field_rows)
-  ui.column(width: :fill, height: :fixed(height), () => ui.with_size((columns, rows) => {
-    field.pane.resize(columns, rows)
-    ui.canvas((edit frame) => {
-      paint.draw_pane(edit frame, field.pane, true, at => paint.draft_style(field, at))
-      if field.draft.glyphs.is_empty() { frame.put(0, 0, placeholder, paint.muted) }
-    })
-  }))
 }
 
 fn all_clear(edit app: App) {
