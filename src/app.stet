@@ -3,6 +3,7 @@ import ./archive { Archive, Proposal }
 import ./details { Detail }
 import ./draft { Draft }
 import ./editor { Editor }
+import ./everywhere { Everywhere }
 import ./lexicon { Lexicon }
 import ./pane { Motion, Pane }
 import ./picker { Picker }
@@ -27,6 +28,7 @@ pub type Command =
   | redo
   | next_leftover
   | approve
+  | replace_everywhere
   | review
   | help
   | open
@@ -38,7 +40,14 @@ pub type Command =
 // borrowed.
 pub data Past { source: Frozen<Source>, details: Frozen<List<Detail>>, pane: Pane, has_focus: Bool }
 
-pub type Screen = editing | picking(Picker) | reviewing(Review) | help
+pub type Screen =
+  | editing
+  | picking(Picker)
+  | reviewing(Review)
+  | replacing(Everywhere, back: Screen)
+  | help
+
+const no_leftover = "The cursor isn't at a leftover. Ctrl-N finds the next."
 
 pub data App {
   archive: Frozen<Archive>,
@@ -70,7 +79,7 @@ pub fn App.is_in_past(self) -> Bool { @past is some(past) and past.has_focus }
 pub fn App.is_asking(self) -> Bool {
   match @screen {
     :editing => false
-    :picking(_) | :help => true
+    :picking(_) | :replacing(_, _) | :help => true
     :reviewing(walk) => walk.replacement is not none
   }
 }
@@ -105,7 +114,12 @@ pub fn App.run(edit self, command: Command) {
     return @notice.add("A past proposal can't be changed. Tab goes to the draft.")
   }
 
-  if command is :paste | :paste_outside(_) | :next_leftover | :approve | :review {
+  if command is :paste
+      | :paste_outside(_)
+      | :next_leftover
+      | :approve
+      | :replace_everywhere
+      | :review {
     @focus_past(false)
   }
 
@@ -123,8 +137,11 @@ pub fn App.run(edit self, command: Command) {
     :undo => @editor.undo()
     :redo => @editor.redo()
     :next_leftover => if not @editor.select_next() { @notice = "Nothing is lit." }
-    :approve => if not @editor.approve() {
-      @notice = "The cursor isn't at a leftover. Ctrl-N finds the next."
+    :approve => if not @editor.approve() { @notice = no_leftover }
+    :replace_everywhere => if @editor.current_leftover() is some(leftover) {
+      @screen = :replacing(Everywhere.start(@editor, leftover), :editing)
+    } else {
+      @notice = no_leftover
     }
     :review => @screen = :reviewing(Review.start(edit @editor))
     :help => @screen = :help
@@ -136,6 +153,12 @@ pub fn App.run(edit self, command: Command) {
     }
     :ask(request) => @request = request
     :close_past => if @is_in_past() { @past = none }
+  }
+}
+
+pub fn App.replace_everywhere(edit self, job: Everywhere) {
+  if job.replace(edit @editor) {
+    @notice = "Replaced {job.ticked_count()} of {job.places.size}"
   }
 }
 

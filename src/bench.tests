@@ -66,3 +66,31 @@ pub fn Bench.lit(self) -> List<Text> {
     if run.style.background == paint.lit.background { run.text } else { none }
   }))
 }
+
+pub fn Bench.leftovers(self) -> List<Text> {
+  @app.editor.leftovers.map(leftover => leftover.span.text_in(@app.editor.pane.chars.value))
+}
+
+// The rows of the one panel that's on the screen.
+pub fn Bench.rows(self) -> List<Text> {
+  @frame.text().lines().filter_map(line => {
+    inside = (try line.strip_prefix("│")).replace("│", "").replace("┃", "")
+    if inside.is_blank() { none } else { Text(inside.trim()) }
+  })
+}
+
+pub fn past_for_nova(acme: Str) -> Archive {
+  Archive {
+    proposals: [
+      Proposal { client: "Acme", title: "bid.txt", text: acme },
+      Proposal { client: "Birch", title: "bid.txt", text: "We plan routes for vans in Hull." },
+    ],
+  }
+}
+
+// Borrows all of Acme's text, on a screen of 80 by 24.
+pub fn borrowing_for_nova(acme: Str) -> Bench {
+  var bench = Bench.new(past_for_nova(acme), size: (80, 24), client: "Nova")
+  bench.press("{ctrl('o')}\r{ctrl('a')}\r")
+  bench
+}

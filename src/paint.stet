@@ -12,6 +12,7 @@ pub const lit = Style { color: :numbered(16), background: :numbered(220), underl
 pub const suspect = Style { color: :yellow, underline: true }
 pub const borrowed = Style { color: :cyan }
 pub const approved = Style { color: :green }
+pub const changed = Style { bold: true, underline: true }
 pub const muted = Style { dim: true }
 pub const bold = Style { bold: true }
 pub const warning = Style { color: :red, bold: true }
@@ -57,10 +58,12 @@ pub fn draw_pane(edit frame: Frame, shown: Pane, has_focus: Bool, style_at: fn(S
   }
 }
 
+pub fn on_one_line(text: Str) -> Text { text.replace("\n", " ").replace("\t", " ") }
+
 pub fn about_leftover(editor: Editor, leftover: Leftover, place: Str) -> List<Run> {
   [
     Run { text: " " },
-    Run { text: leftover.span.text_in(editor.pane.chars.value).replace("\n", " "), style: lit },
+    Run { text: on_one_line(leftover.span.text_in(editor.pane.chars.value)), style: lit },
     Run { text: " is {leftover.detail.kind.description}, from {place}" },
   ]
 }

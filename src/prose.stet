@@ -273,7 +273,7 @@ pub fn paragraph_number(chars: [Char], position: Size) -> Size {
   paragraph_starts(chars).count(start => start <= position)
 }
 
-fn paragraph_starts(chars: [Char]) -> List<Size> {
+pub fn paragraph_starts(chars: [Char]) -> List<Size> {
   var starts: List<Size> = [0], line_breaks = 0, line = 0, has_text = false
   for at, char in chars {
     if char == '\n' {

@@ -2,6 +2,7 @@
 // from, and the keys.
 import extra/term_ui as ui
 import ./app { App, Past }
+import ./everywhere_view
 import ./help_view
 import ./keys
 import ./paint
@@ -38,10 +39,10 @@ pub fn show(edit app: App) {
     )
   }
 
-  if app.screen is :reviewing(walk) {
-    review_view.show(edit app, walk)
-  } else {
-    editing_screen(edit app)
+  match app.screen {
+    :reviewing(walk) => review_view.show(edit app, walk)
+    :replacing(job, back) => everywhere_view.show(edit app, job, back)
+    :editing | :picking(_) | :help => editing_screen(edit app)
   }
 
   if app.screen is :picking(picker) { picker_view.show(edit app, picker) }

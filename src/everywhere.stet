@@ -1,0 +1,71 @@
+// Replacing a term in several places at once. A place is one of the term's leftovers.
+import ./draft { Glyph }
+import ./editor { Editor }
+import ./leftovers { Leftover }
+import ./prose
+import ./source { Span }
+
+pub data Place { span: Span, paragraph: Size, is_ticked: Bool }
+
+// The draft can't be edited while one of these is open, so its places stay where they are.
+pub data Everywhere { term: Text, places: List<Place>, chosen: Size, field: Editor }
+
+pub fn Everywhere.start(editor: Editor, began_at: Leftover) -> Everywhere {
+  term = editor.term_at(began_at.span)
+  paragraphs = prose.paragraph_starts(editor.pane.chars.value)
+  places = editor.leftovers.filter(each => editor.term_at(each.span) == term).map(each => Place {
+    span: each.span,
+    paragraph: paragraphs.partition_point(start => start <= each.span.start),
+    // The same figure can count vans here and days there.
+    is_ticked: began_at.detail.kind is not :figure or each.span == began_at.span,
+  })
+
+  chosen = places.count(place => place.span.start < began_at.span.start)
+  Everywhere { term, places, chosen, field: Editor.field() }
+}
+
+pub fn Everywhere.toggle(edit self) { @places[@chosen].is_ticked = not @places[@chosen].is_ticked }
+
+pub fn Everywhere.ticked_count(self) -> Size { @places.count(place => place.is_ticked) }
+
+// Returns false if nothing is ticked, or there's nothing to put there.
+pub fn Everywhere.replace(self, edit editor: Editor) -> Bool {
+  ticked = @places.filter(place => place.is_ticked).map(place => place.span)
+  editor.replace(@term, @field.draft, ticked)
+}
+
+// The draft as it would read afterwards, and where each place would be in it.
+pub data Preview { chars: List<Char>, spans: List<Span> }
+
+pub fn Everywhere.preview(self, editor: Editor) -> Preview {
+  before = editor.pane.chars.value[..]
+  entered = @field.draft.glyphs[..]
+  replacement = if entered.is_empty() { editor.draft.replacement_for(@term) } else { entered }
+  var chars = List<Char>(), spans = List<Span>(), done: Size = 0
+  for place in @places {
+    chars.extend(before[done..place.span.start])
+    start = chars.size
+    if place.is_ticked and not replacement.is_empty() {
+      for glyph in replacement { chars.push(glyph.char) }
+    } else {
+      chars.extend(before[place.span.start..place.span.end])
+    }
+
+    spans.push(Span { start, end: chars.size })
+    done = place.span.end
+  }
+
+  chars.extend(before[done..])
+  Preview { chars, spans }
+}
+
+// What's before and after the span in its paragraph, for up to `reach` characters each way.
+pub fn Preview.around(self, span: Span, reach: Size) -> (Text, Text) {
+  // Each side takes in a character of the span, to tell which paragraph that's in.
+  before = @chars[max(span.start - reach, 0)..span.start + 1]
+  after = @chars[span.end - 1..min(span.end + reach, @chars.size)]
+  (
+    Text.from_chars(before[prose.paragraph_at(before, before.size - 1).start..before.size - 1]),
+    Text.from_chars(after[1..prose.paragraph_at(after, 0).end]),
+  )
+}

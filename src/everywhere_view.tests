@@ -1,0 +1,88 @@
+import ./bench { Bench, borrowing_for_nova, ctrl, down, escape, left, pasted, up }
+
+// Presses Ctrl-R at the leftover that has this number, counting from 1.
+fn replacing(text: Str, number: Size = 1) -> Bench {
+  var bench = borrowing_for_nova(text)
+  bench.press("{ctrl('n').repeat(number)}{ctrl('r')}")
+  bench
+}
+
+test "only the ticked places are replaced, and what isn't lit isn't a place" {
+  var bench = borrowing_for_nova("We visit Leeds, then Leeds, then Leeds, then Leeds.")
+  bench.press("\t We like Leeds.{ctrl('n')}{ctrl('k')}{ctrl('n')}{ctrl('r')}")
+  expect bench.rows().size == 3 and bench.rows().all(row => row.starts_with("[x]"))
+  bench.press("{down}{down}\tYork\r")
+  expect bench.shows("Replaced 2 of 3") and bench.leftovers() == ["Leeds"]
+  expect bench.text() == "We visit Leeds, then York, then York, then Leeds. We like Leeds."
+  expect bench.app.editor.draft.glyphs[9..14].all(glyph => glyph.is_approved)
+}
+
+test "only the figure that I began at starts ticked" {
+  var bench = replacing("We run 24 vans for 24 days.", 2)
+  bench.press("30")
+  expect bench.rows()
+    == ["[ ]   1  We run 24 vans for 30 days.", "[x]   1  We run 24 vans for 30 days."]
+  bench.press("\r")
+  expect bench.text() == "We run 24 vans for 30 days." and bench.leftovers() == ["24"]
+}
+
+test "Esc, nothing ticked and a blank field each change nothing, and remember nothing" {
+  var bench = replacing("We run 24 vans for 24 days.", 2)
+  before = copy bench.app.editor
+  bench.press(each("30{escape}", "\t30\r", "\r"))
+  expect bench.app.editor.draft == before.draft and bench.app.screen is :editing
+  expect bench.app.editor.pane.selection() == before.pane.selection()
+  expect not bench.shows("Replaced")
+}
+
+test "Ctrl-R says if the cursor isn't at a leftover" {
+  var bench = borrowing_for_nova("We visit Leeds today.")
+  bench.press(ctrl('r'))
+  expect bench.shows("The cursor isn't at a leftover")
+}
+
+test "a paste keeps its source in each place, and each is approved by itself" {
+  var bench = replacing("We visit LEEDS and Leeds.")
+  bench.press("{pasted("Hull")}\r")
+  expect bench.text() == "We visit Hull and Hull." and bench.lit() == ["Hull", "Hull"]
+  for _ in 0..2 {
+    bench.press(ctrl('n'))
+    expect bench.shows("Hull is a name or place, from text pasted from another program")
+  }
+
+  bench.press(ctrl('k'))
+  expect bench.app.editor.leftovers.map(each => each.span.start) == ["We visit Hull and ".size]
+}
+
+test "a term is the same whatever its source, and as it now reads" {
+  var bench = borrowing_for_nova("We visit Derby and Derbys.")
+  bench.press("\t{left}\x7f{pasted(" or Derby")}{ctrl('r')}York\r")
+  expect bench.text() == "We visit York and York or York."
+}
+
+test "a row has its own paragraph's words, with what's remembered while the field is blank" {
+  var bench =
+    replacing("We see Leeds.\n\nWe go on.\n\nWe go\nto Leeds, and\nLeeds too.\n\nWe stop.")
+  bench.press("{down}\t{down}\tYork\r{ctrl('n')}{ctrl('r')}{down}\t")
+  expect bench.shows("Replace with: York")
+  expect bench.rows()
+    == ["[x]   3  We go to York, and Leeds too.", "[ ]   3  We go to York, and Leeds too."]
+  bench.press("\r")
+  expect bench.text().ends_with("to York, and\nLeeds too.\n\nWe stop.")
+}
+
+test "the rows scroll from the one that I began at, and each place is in sight" {
+  filler = "and so on ".repeat(20)
+  var bench = replacing("We {filler}see Leeds {filler}\n\n".repeat(40), 30)
+  bench.press("York")
+  expect bench.rows().size == 18 and bench.rows().all(row => row.contains("on see York and so"))
+  expect ui.highlighted_text(bench.frame).contains("[x]  30")
+  bench.press("{up.repeat(28)}\t")
+  expect ui.highlighted_text(bench.frame).contains("[ ]   2") and bench.lit().size <= 1
+}
+
+test "the field has its own keys, and undo leaves the draft alone" {
+  var bench = replacing("We visit Leeds and Leeds.", 2)
+  bench.press("ork\x1b[HY\x1b[F!\x7f{ctrl('z')}{ctrl('c')}\t\r")
+  expect bench.text() == "We visit York and Leeds." and not bench.session.has_quit()
+}
