@@ -1,11 +1,15 @@
 // A draft with a cursor in it, and its leftovers, which are found again after every change.
 import ./archive
+import ./capitals { Capitals }
 import ./draft { Draft, Glyph, Step }
 import ./leftovers { Cleared, Finder, Leftover }
 import ./lexicon { Lexicon }
 import ./pane { Pane }
 import ./prose
 import ./source { Source, Span }
+
+// Where a replacement goes, and which capitals it gets there.
+pub data Target { span: Span, capitals: Capitals = :as_typed }
 
 pub type Editor {
   pub readonly draft: Draft,
@@ -160,17 +164,18 @@ pub fn Editor.paste_outside(edit self, text: Str) {
 // The form in which the text at `span` is compared, and its replacement is remembered.
 pub fn Editor.term_at(self, span: Span) -> Text { prose.term(@pane.chars.value, span) }
 
-// Remembers what was entered for the term, and puts it in each of the places, as one change. If
+// Remembers what was entered for the term, and puts it in each of the targets, as one change. If
 // nothing was entered, it takes what was remembered before. Returns false if there's nothing to do.
-pub fn Editor.replace(edit self, term: Str, entered: Draft, places: [Span]) -> ignorable Bool {
-  if places.is_empty() { return false }
+pub fn Editor.replace(edit self, term: Str, entered: Draft, targets: [Target]) -> ignorable Bool {
+  if targets.is_empty() { return false }
   if not entered.glyphs.is_empty() {
     @draft.remember(term, entered)
   } else if @draft.replacement_for(term).is_empty() {
     return false
   }
 
-  steps = places.map(span => Step { span, glyphs: @draft.replacement_for(term) })
+  replacement = @draft.replacement_for(term)
+  steps = targets.map(each => Step { span: each.span, glyphs: each.capitals.apply(replacement) })
   cursor = position_after(steps, @pane.cursor)
   @draft.replace_each(steps)
   @refresh(cursor)

@@ -88,7 +88,7 @@ test "a replacement leaves the cursor by the text that it was at" {
     ("We open.\n\nWe open in Leeds for", "We open.\n\nWe open in Newcastle for"),
   )
   editor.pane.move_to(before.size, extends: false)
-  expect editor.replace("leeds", field.draft, [editor.leftovers[0].span])
+  expect editor.replace("leeds", field.draft, [Target { span: editor.leftovers[0].span }])
   expect editor.pane.selection() == Span.at(after.size)
 }
 

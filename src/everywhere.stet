@@ -1,23 +1,27 @@
 // Replacing a term in several places at once. A place is one of the term's leftovers.
-import ./draft { Glyph }
-import ./editor { Editor }
+import ./capitals { Capitals }
+import ./editor { Editor, Target }
 import ./leftovers { Leftover }
 import ./prose
 import ./source { Span }
 
-pub data Place { span: Span, paragraph: Size, is_ticked: Bool }
+pub data Place { span: Span, paragraph: Size, capitals: Capitals, is_ticked: Bool }
 
 // The draft can't be edited while one of these is open, so its places stay where they are.
 pub data Everywhere { term: Text, places: List<Place>, chosen: Size, field: Editor }
 
 pub fn Everywhere.start(editor: Editor, began_at: Leftover) -> Everywhere {
   term = editor.term_at(began_at.span)
-  paragraphs = prose.paragraph_starts(editor.pane.chars.value)
-  places = editor.leftovers.filter(each => editor.term_at(each.span) == term).map(each => Place {
-    span: each.span,
-    paragraph: paragraphs.partition_point(start => start <= each.span.start),
+  chars = editor.pane.chars.value[..]
+  spans = editor.leftovers.map(each => each.span).filter(span => editor.term_at(span) == term)
+  paragraphs = prose.paragraph_starts(chars)
+  cases = capitals.for_each(spans.map(span => chars[span.start..span.end]))
+  places = List.filled_by(spans.size, at => Place {
+    span: spans[at],
+    paragraph: paragraphs.partition_point(start => start <= spans[at].start),
+    capitals: cases[at],
     // The same figure can count vans here and days there.
-    is_ticked: began_at.detail.kind is not :figure or each.span == began_at.span,
+    is_ticked: began_at.detail.kind is not :figure or spans[at] == began_at.span,
   })
 
   chosen = places.count(place => place.span.start < began_at.span.start)
@@ -30,7 +34,9 @@ pub fn Everywhere.ticked_count(self) -> Size { @places.count(place => place.is_t
 
 // Returns false if nothing is ticked, or there's nothing to put there.
 pub fn Everywhere.replace(self, edit editor: Editor) -> Bool {
-  ticked = @places.filter(place => place.is_ticked).map(place => place.span)
+  ticked = @places
+    .filter(place => place.is_ticked)
+    .map(place => Target { span: place.span, capitals: place.capitals })
   editor.replace(@term, @field.draft, ticked)
 }
 
@@ -46,7 +52,7 @@ pub fn Everywhere.preview(self, editor: Editor) -> Preview {
     chars.extend(before[done..place.span.start])
     start = chars.size
     if place.is_ticked and not replacement.is_empty() {
-      for glyph in replacement { chars.push(glyph.char) }
+      for glyph in place.capitals.apply(replacement) { chars.push(glyph.char) }
     } else {
       chars.extend(before[place.span.start..place.span.end])
     }

@@ -54,6 +54,20 @@ test "a paste keeps its source in each place, and each is approved by itself" {
   expect bench.app.editor.leftovers.map(each => each.span.start) == ["We visit Hull and ".size]
 }
 
+test "capitals go by the unticked places too, and what's remembered is as I entered it" {
+  var bench = replacing("We visit LEEDS and Leeds.")
+  bench.press("{down}\tYork")
+  expect bench.rows()[0] == "[x]   1  We visit YORK and Leeds."
+  bench.press("\r{ctrl('n')}{ctrl('r')}\r")
+  expect bench.text() == "We visit YORK and York."
+}
+
+test "the review's r changes no capitals" {
+  var bench = borrowing_for_nova("We visit LEEDS and Leeds.")
+  bench.press("{ctrl('e')}rYork\r")
+  expect bench.text() == "We visit York and Leeds."
+}
+
 test "a term is the same whatever its source, and as it now reads" {
   var bench = borrowing_for_nova("We visit Derby and Derbys.")
   bench.press("\t{left}\x7f{pasted(" or Derby")}{ctrl('r')}York\r")

@@ -1,7 +1,7 @@
 // The walk through what's still lit, before an export. The leftover that's being looked at is the
 // one that's selected in the editor, so leaving the review puts the user right on it.
 import ./app { Command }
-import ./editor { Editor }
+import ./editor { Editor, Target }
 import ./field
 
 pub data Review {
@@ -45,5 +45,7 @@ pub fn Review.run(edit self, edit editor: Editor, command: Command) -> Bool {
 fn Review.replace(edit self, edit editor: Editor) {
   entered = @replacement.take() else return
   shown = editor.pane.selection()
-  if editor.replace(editor.term_at(shown), entered.draft, [shown]) { editor.select_next() }
+  if editor.replace(editor.term_at(shown), entered.draft, [Target { span: shown }]) {
+    editor.select_next()
+  }
 }
