@@ -4,6 +4,7 @@ import ./details { Detail }
 import ./draft { Draft }
 import ./editor { Editor }
 import ./everywhere { Everywhere }
+import ./leftovers { Leftover }
 import ./lexicon { Lexicon }
 import ./pane { Motion, Pane }
 import ./picker { Picker }
@@ -54,7 +55,7 @@ pub data App {
   editor: Editor,
   past: Past? = none,
   screen: Screen = :editing,
-  // A message that stays until the next command.
+  // A message that stays until the next command, or away from the draft, the next key.
   notice: Text = "",
   request: Request? = none,
   // Why the last save failed, if it did.
@@ -139,7 +140,7 @@ pub fn App.run(edit self, command: Command) {
     :next_leftover => if not @editor.select_next() { @notice = "Nothing is lit." }
     :approve => if not @editor.approve() { @notice = no_leftover }
     :replace_everywhere => if @editor.current_leftover() is some(leftover) {
-      @screen = :replacing(Everywhere.start(@editor, leftover), :editing)
+      @start_replacing(leftover)
     } else {
       @notice = no_leftover
     }
@@ -156,10 +157,16 @@ pub fn App.run(edit self, command: Command) {
   }
 }
 
-pub fn App.replace_everywhere(edit self, job: Everywhere) {
-  if job.replace(edit @editor) {
-    @notice = "Replaced {job.ticked_count()} of {job.places.size}"
-  }
+// The user comes back to this screen afterwards, whether or not anything is replaced.
+pub fn App.start_replacing(edit self, leftover: Leftover) {
+  @screen = :replacing(Everywhere.start(@editor, leftover), @screen)
+}
+
+pub fn App.finish_replacing(edit self, job: Everywhere, take back: Screen) {
+  @screen = back
+  if not job.replace(edit @editor) { return }
+  @notice = "Replaced {job.ticked_count()} of {job.places.size}"
+  if @screen is :reviewing(_) { @editor.select_next() }
 }
 
 fn App.copy_text(edit self) {

@@ -36,8 +36,8 @@ pub fn show(edit app: App, take job: Everywhere, take back: Screen) {
     ("Esc", "cancel"),
   ])
 
-  if is_entered { app.replace_everywhere(job) }
-  app.screen = if is_entered or ui.is_pressed(:escape) { back } else { :replacing(job, back) }
+  if is_entered { return app.finish_replacing(job, back) }
+  app.screen = if ui.is_pressed(:escape) { back } else { :replacing(job, back) }
 }
 
 fn places(edit job: Everywhere, preview: Preview) {

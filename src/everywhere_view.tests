@@ -100,3 +100,34 @@ test "the field has its own keys, and undo leaves the draft alone" {
   bench.press("ork\x1b[HY\x1b[F!\x7f{ctrl('z')}{ctrl('c')}\t\r")
   expect bench.text() == "We visit York and Leeds." and not bench.session.has_quit()
 }
+
+test "e in the review comes back to it, and goes on to the next leftover after a change" {
+  var bench = borrowing_for_nova("We visit Leeds and Derby, then Leeds.")
+  before = copy bench.app.editor.draft
+  bench.press(ctrl('e'))
+  expect bench.shows("e everywhere") and bench.shows("Esc edit here")
+  for keys in ["eYork{escape}", "e\r"] {
+    bench.press(keys)
+    expect bench.app.editor.draft == before and bench.shows("leftover 1 of 3")
+  }
+
+  bench.press("eYork\r")
+  expect bench.lit() == ["Derby"] and bench.shows("leftover 1 of 1")
+  expect bench.shows("Replaced 2 of 2")
+  bench.press("u")
+  expect bench.app.editor.draft.glyphs == before.glyphs and bench.shows("leftover 1 of 3")
+  expect not bench.shows("Replaced")
+}
+
+test "the review goes on from the leftover that it showed, even if that was unticked" {
+  var bench = borrowing_for_nova("We visit Leeds, Bath, Leeds, Derby, Leeds, Ely.")
+  bench.press("{ctrl('e')}nne{each("", "\t", "{up}\t")}Newcastle upon Tyne\r")
+  expect bench.lit() == ["Derby"]
+}
+
+test "the review says what was replaced when that leaves nothing lit" {
+  var bench = borrowing_for_nova("We visit Leeds and Leeds.")
+  bench.press("{ctrl('e')}eYork\r")
+  expect bench.shows("Nothing is lit") and bench.shows("Replaced 2 of 2")
+  expect bench.app.request is none
+}

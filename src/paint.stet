@@ -68,6 +68,8 @@ pub fn about_leftover(editor: Editor, leftover: Leftover, place: Str) -> List<Ru
   ]
 }
 
+pub fn notice(text: Str) { ui.label(" {text}", style: bold) }
+
 // A line of keys and what they do.
 pub fn key_hints(hints: [(Str, Str)]) {
   var runs = List<Run>()

@@ -21,6 +21,7 @@ pub fn show(edit app: App, take walk: Review) {
   explanation(app.editor, leftover)
 
   if walk.replacement is none {
+    paint.notice(app.notice)
     decide(edit app.editor, edit walk)
   } else {
     ask_replacement(edit app.editor, edit walk)
@@ -28,6 +29,7 @@ pub fn show(edit app: App, take walk: Review) {
 
   is_leaving = walk.replacement is none and ui.is_pressed(:escape)
   app.screen = if is_leaving { :editing } else { :reviewing(walk) }
+  if walk.replacement is none and ui.is_pressed(:char('e')) { app.start_replacing(leftover) }
 }
 
 fn side_by_side(editor: Editor, leftover: Leftover) {
@@ -83,10 +85,10 @@ fn explanation(editor: Editor, leftover: Leftover) {
 }
 
 fn decide(edit editor: Editor, edit walk: Review) {
-  ui.label("")
   paint.key_hints([
     ("a", "approve"),
     ("r", "replace"),
+    ("e", "everywhere"),
     ("n", "next"),
     ("p", "previous"),
     ("u", "undo"),
@@ -119,6 +121,7 @@ fn all_clear(edit app: App) {
     )
   })
 
+  paint.notice(app.notice)
   paint.key_hints([("Enter", "export"), ("u", "undo"), ("Esc", "back to the draft")])
   if ui.is_pressed(:enter) { app.request = :export }
   if is_undo_pressed() { review.undo(edit app.editor) }

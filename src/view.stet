@@ -47,6 +47,11 @@ pub fn show(edit app: App) {
 
   if app.screen is :picking(picker) { picker_view.show(edit app, picker) }
   if app.screen is :help and help_view.show() { app.screen = :editing }
+  ui.intercept_keys(_ => {
+    if app.screen is not :editing { app.notice.clear() }
+    false
+  })
+
   ui.intercept_keys(event => match event {
     :key(:char('q'), :ctrl) => {
       app.request = :quit
@@ -134,7 +139,7 @@ fn text_panel(name: Str, title: Str, has_focus: Bool, contents: fn(Size, Size)) 
 fn status_line(app: App) {
   editor = app.editor
   if not app.notice.is_empty() {
-    ui.label(" {app.notice}", style: paint.bold)
+    paint.notice(app.notice)
   } else if app.is_in_past() {
     ui.label(" Enter borrows the selection, or else the paragraph at the cursor.")
   } else if editor.current_leftover() is some(leftover) {
