@@ -29,6 +29,7 @@ pub type Command =
   | redo
   | next_leftover
   | approve
+  | list_terms
   | replace_everywhere
   | review
   | help
@@ -45,6 +46,7 @@ pub type Screen =
   | editing
   | picking(Picker)
   | reviewing(Review)
+  | listing(chosen: Size)
   | replacing(Everywhere, back: Screen)
   | help
 
@@ -80,7 +82,7 @@ pub fn App.is_in_past(self) -> Bool { @past is some(past) and past.has_focus }
 pub fn App.is_asking(self) -> Bool {
   match @screen {
     :editing => false
-    :picking(_) | :replacing(_, _) | :help => true
+    :picking(_) | :listing(_) | :replacing(_, _) | :help => true
     :reviewing(walk) => walk.replacement is not none
   }
 }
@@ -119,6 +121,7 @@ pub fn App.run(edit self, command: Command) {
       | :paste_outside(_)
       | :next_leftover
       | :approve
+      | :list_terms
       | :replace_everywhere
       | :review {
     @focus_past(false)
@@ -139,6 +142,7 @@ pub fn App.run(edit self, command: Command) {
     :redo => @editor.redo()
     :next_leftover => if not @editor.select_next() { @notice = "Nothing is lit." }
     :approve => if not @editor.approve() { @notice = no_leftover }
+    :list_terms => @screen = :listing(0)
     :replace_everywhere => if @editor.current_leftover() is some(leftover) {
       @start_replacing(leftover)
     } else {

@@ -177,6 +177,8 @@ pub fn Editor.replace(edit self, term: Str, entered: Draft, targets: [Target]) -
   replacement = @draft.replacement_for(term)
   steps = targets.map(each => Step { span: each.span, glyphs: each.capitals.apply(replacement) })
   cursor = position_after(steps, @pane.cursor)
+
+  // allow(slow-guard): Checking that the steps are in order costs less than making them.
   @draft.replace_each(steps)
   @refresh(cursor)
   true

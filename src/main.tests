@@ -81,6 +81,17 @@ test "a replacement that was undone is still offered after a new start" with sce
   })
 }
 
+test "Ctrl-L reaches the program, and what's replaced from its list is saved" with scenarios {
+  scenarios.run(main, autostart: false, () => {
+    write_past_proposals()
+    editor = start_editor()
+    press(editor, "{borrow_from_acme}\x0c", "Lit terms")
+    press(editor, "\rYork\r", "Replaced 1 of 1")
+    wait(2s)
+    expect saved.decode(read_file("work/draft.json") else "").text() == "We will open in York.\n\n"
+  })
+}
+
 test "a draft survives a kill after a moment, and other signals at once" with scenarios {
   scenarios.run(main, autostart: false, () => {
     write_past_proposals()

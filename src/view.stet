@@ -9,6 +9,7 @@ import ./paint
 import ./pane { Pane }
 import ./picker_view
 import ./review_view
+import ./terms_view
 
 const draft_hints: [(Str, Str)] = [
   ("^O", "open"),
@@ -41,6 +42,7 @@ pub fn show(edit app: App) {
 
   match app.screen {
     :reviewing(walk) => review_view.show(edit app, walk)
+    :listing(chosen) => terms_view.show(edit app, chosen)
     :replacing(job, back) => everywhere_view.show(edit app, job, back)
     :editing | :picking(_) | :help => editing_screen(edit app)
   }
@@ -74,7 +76,11 @@ fn editing_screen(edit app: App) {
   status_line(app)
   paint.key_hints(if app.is_in_past() { past_hints } else { draft_hints })
   ui.on_event(event => {
-    app.run(keys.command_for(event) else return false)
+    command = keys.command_for(event) else return false
+
+    // Ctrl-L also redraws a garbled screen, as it does wherever the program has no use for it.
+    if command is :list_terms { ui.repaint() }
+    app.run(command)
     true
   })
 }

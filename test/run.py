@@ -5,6 +5,7 @@ import os
 import pty
 import random
 import select
+import signal
 import struct
 import subprocess
 import termios
@@ -54,7 +55,7 @@ class Editor:
         os.close(terminal)
 
     def press(self, step, keys, expected):
-        """Types the keys, and then Ctrl-L to redraw, until the output has the expected text."""
+        """Types the keys, and then signals a resize to redraw, until the output has the expected text."""
         start, output = time.monotonic(), b""
         os.write(self.keyboard, keys.encode())
         while expected.encode() not in output:
@@ -64,7 +65,7 @@ class Editor:
             if select.select([self.keyboard], [], [], 0.05)[0]:
                 output += os.read(self.keyboard, 1 << 16)
             elif output:
-                os.write(self.keyboard, b"\x0c")
+                self.process.send_signal(signal.SIGWINCH)
         elapsed = time.monotonic() - start
         print(f"{elapsed:6.2f} s  {step}")
         return elapsed
