@@ -13,7 +13,10 @@ const keys: [(Str, Str)] = [
   ("Ctrl-Z, Y", "Undo, redo"),
   ("Ctrl-N", "Select the next leftover. Type to replace it"),
   ("Ctrl-K", "Approve this one occurrence"),
+  ("Ctrl-L", "List the lit terms. Enter replaces one everywhere"),
+  ("Ctrl-R", "Replace this leftover's term everywhere. Tab unticks one"),
   ("Ctrl-E", "Walk through what's still lit, and then export"),
+  ("a, r, e", "In that review, approve, replace, replace everywhere"),
   ("Ctrl-S, Q", "Save now, quit. The draft saves itself as you go"),
 ]
 

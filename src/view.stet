@@ -16,6 +16,8 @@ const draft_hints: [(Str, Str)] = [
   ("Tab", "switch"),
   ("^N", "next"),
   ("^K", "approve"),
+  ("^L", "list"),
+  ("^R", "replace"),
   ("^E", "export"),
   ("^Q", "quit"),
   ("F1", "help"),
@@ -26,9 +28,13 @@ const past_hints: [(Str, Str)] = [
   ("^C", "copy"),
   ("Tab", "draft"),
   ("^O", "open"),
+  ("^L", "list"),
   ("Esc", "close"),
   ("F1", "help"),
 ]
+
+// What the draft's hints need, to fit on one row.
+const hint_columns = 92
 
 pub fn show(edit app: App) {
   title_bar(app)
@@ -74,7 +80,7 @@ fn editing_screen(edit app: App) {
   })
 
   status_line(app)
-  paint.key_hints(if app.is_in_past() { past_hints } else { draft_hints })
+  hint_rows(if app.is_in_past() { past_hints } else { draft_hints })
   ui.on_event(event => {
     command = keys.command_for(event) else return false
 
@@ -82,6 +88,14 @@ fn editing_screen(edit app: App) {
     if command is :list_terms { ui.repaint() }
     app.run(command)
     true
+  })
+}
+
+// Both panes' hints take as many rows, so that the text doesn't jump when the focus moves.
+fn hint_rows(hints: [(Str, Str)]) {
+  ui.with_size(height: :fit, (columns, _) => {
+    per_row = if columns >= hint_columns { hints.size } else { hints.size.ceil_div(2) }
+    for row in hints.chunks(per_row) { paint.key_hints(row) }
   })
 }
 

@@ -1,5 +1,6 @@
 import ./archive { Archive, Unread }
 import ./bench { Bench, ctrl, escape, left, pasted, sample_archive }
+import ./draft
 import ./saved
 
 test "what's typed is shown, with the cursor after it" {
@@ -94,6 +95,20 @@ test "F1 lists the keys, which do nothing until it's closed" {
   expect bench.text() == "y"
 }
 
+test "every hint, and all of F1, is in sight from 80 by 24 up" {
+  var bench = Bench.new(size: (each(80..100), 24))
+  for (keys, hints) in [("", draft_hints), ("{ctrl('o')}\r", past_hints)] {
+    bench.press(keys)
+    for (key, action) in hints { expect bench.shows(" {key} {action}") }
+  }
+
+  bench.press("\t\x1bOP")
+  expect bench.shows("^L list") and bench.shows("^R replace") and bench.shows("Esc close")
+  expect bench.shows("Ctrl-L         List the lit terms. Enter replaces one everywhere")
+  expect bench.shows("Ctrl-R         Replace this leftover's term everywhere. Tab unticks one")
+  expect bench.shows("a, r, e        In that review, approve, replace, replace everywhere")
+}
+
 test "it warns if there's too little to learn from" {
   unread = Unread { name: "Birch/bid.docx", reason: "isn't a .txt or .md file" }
   bench = Bench.new(Archive { proposals: [sample_archive().proposals[0]], unread: [unread] })
@@ -129,6 +144,7 @@ const any_keys: List<Text> = [
   "r",
   "n",
   "p",
+  "e",
   "u",
   " ",
   "é",
@@ -143,6 +159,9 @@ const any_keys: List<Text> = [
   "\x05",
   "\x05",
   "\x0b",
+  "\x0c",
+  "\x0e\x12",
+  "\x12",
   "\x0e",
   "\x0f\r",
   "\x16",
@@ -183,6 +202,10 @@ test "whatever is pressed, at any size, the lights are right and the draft can b
     // A program that started afresh on the saved draft would light the same text.
     reopened = App.new(sample_archive(), saved.decode(saved.encode(editor.draft))).editor
     expect reopened.draft.text() == editor.draft.text()
+    for term, glyphs in editor.draft.replacements {
+      expect draft.text_of(reopened.draft.replacement_for(term)) == draft.text_of(glyphs)
+    }
+
     expect reopened.leftovers.map(each => each.span) == editor.leftovers.map(each => each.span)
     for leftover in editor.leftovers {
       expect leftover.span.text_in(editor.pane.chars.value) != "Brightline"
