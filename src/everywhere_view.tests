@@ -131,3 +131,47 @@ test "the review says what was replaced when that leaves nothing lit" {
   expect bench.shows("Nothing is lit") and bench.shows("Replaced 2 of 2")
   expect bench.app.request is none
 }
+
+// Three spellings of one term, and what "big trucks" is in each once its capitals are carried over.
+table Spelling | text: Str | carried: Str {
+  small        | "lorries" | "big trucks"
+  first        | "Lorries" | "Big trucks"
+  capitals     | "LORRIES" | "BIG TRUCKS"
+}
+
+type Rows = List<(Spelling, Bool)> where 3 <= it.size <= 8
+
+test "the ticked rows are replaced as they were shown, and one undo takes all of them back" (
+  rows: Rows,
+  began_at: u8,
+) {
+  number = began_at % rows.size + 1
+  var bench = replacing(rows.map(((each, _)) => "We plan {each.text}.").join("\n\n"), number)
+  before = copy bench.app.editor.draft.glyphs
+  bench.press("big trucks{up.repeat(number - 1)}")
+
+  has_small = rows.any(((each, _)) => each is :small)
+  has_first = rows.any(((each, _)) => each is :first)
+  var expected = List<Text>(), shown = List<Text>()
+  for at, (spelling, is_ticked) in rows {
+    bench.press(if is_ticked { down } else { "\t{down}" })
+    is_carried = has_small or (has_first and spelling is :capitals)
+    word = if not is_ticked {
+      spelling.text
+    } else if is_carried {
+      spelling.carried
+    } else {
+      "big trucks"
+    }
+
+    expected.push("We plan {word}.")
+    shown.push("[{if is_ticked { "x" } else { " " }}]   {at + 1}  We plan {word}.")
+  }
+
+  expect bench.rows() == shown
+  bench.press("\r")
+  ticked = rows.count(((_, is_ticked)) => is_ticked)
+  expect bench.text() == expected.join("\n\n") and bench.leftovers().size == rows.size - ticked
+  if ticked > 0 { bench.press(ctrl('z')) }
+  expect bench.app.editor.draft.glyphs == before
+}

@@ -3,6 +3,7 @@
 import ./archive { Proposal }
 import ./draft { Draft }
 import ./editor { Editor }
+import ./everywhere { Everywhere }
 import ./lexicon { Lexicon }
 import ./saved
 import ./source { Source, Span }
@@ -155,12 +156,18 @@ type Action =
   | cut
   | paste
   | approve(u8)
+  | replace(choice: u8, toggles: u8, Typed, pasted: Stretch?)
   | undo
   | redo
   | reopen
 
 // The model keeps every version of the draft whole.
-type Model { versions: List<List<Cell>> = [[]], current: Size = 0, clipboard: List<Cell> = [] }
+type Model {
+  versions: List<List<Cell>> = [[]],
+  current: Size = 0,
+  clipboard: List<Cell> = [],
+  remembered: Map<Text, List<Cell>> = Map(),
+}
 
 fn Model.cells(self) -> List<Cell> { @versions[@current] }
 
@@ -169,6 +176,54 @@ fn Model.put(edit self, span: Span, inserted: [Cell]) {
   @versions.truncate(@current + 1)
   @versions.push(now[..span.start] + inserted + now[span.end..])
   @current += 1
+}
+
+// Replaces one term everywhere. Each bit of `toggles` presses Tab on a row. No term here is in two
+// cases, so everywhere_view.tests has the model of capitals.
+fn replace_term(
+  edit editor: Editor,
+  edit model: Model,
+  choice: u8,
+  toggles: u8,
+  typed: Typed,
+  pasted: Span,
+) {
+  cells = model.cells()
+  lit = lit_in(cells).map(((span, _)) => span)
+  if lit.is_empty() { return }
+  began_at = lit[choice % lit.size]
+  term = spaced(lower(cells, began_at))
+  places = lit.filter(span => spaced(lower(cells, span)) == term)
+  is_figure = suspect_in(cells, began_at) is some(place) and place.word is "48" | "52"
+
+  var job = Everywhere.start(editor, editor.leftovers[choice % lit.size]), ticked = List<Span>()
+  expect job.places.map(place => place.span) == places and places[job.chosen] == began_at
+  for at, span in places {
+    is_toggled = (toggles >> (at % 8)) & 1 == 1
+    job.chosen = at
+    if is_toggled { job.toggle() }
+    if is_toggled != (span == began_at or not is_figure) { ticked.push(span) }
+  }
+
+  job.field.write(typed.text)
+  job.field.borrow(Past.outside.source(), pasted)
+  var entered = typed.text.char_list().map(char => Cell { char })
+  entered.extend(Past.outside.cells()[pasted.start..pasted.end])
+  if entered.is_empty() { entered = model.remembered.get(term) else [] }
+
+  preview = job.preview(editor)
+  is_change = not entered.is_empty() and not ticked.is_empty()
+  expect job.replace(edit editor) == is_change and editor.draft.chars() == preview.chars
+  if not is_change { return }
+
+  var after = List<Cell>()
+  for at, cell in cells {
+    if ticked.any(span => span.start == at) { after.extend(entered) }
+    if not ticked.any(span => span.has(at)) { after.push(cell) }
+  }
+
+  model.put(Span { start: 0, end: cells.size }, after)
+  model.remembered[term] = entered
 }
 
 fn act(edit editor: Editor, edit model: Model, action: Action, span: Span) {
@@ -214,6 +269,10 @@ fn act(edit editor: Editor, edit model: Model, action: Action, span: Span) {
       approved = cells[chosen.span.start..chosen.span.end]
       model.put(chosen.span, approved.map(cell => Cell { ..cell, is_approved: true }))
     }
+    :replace(choice, toggles, typed, pasted) => {
+      passage = pasted?.within(Past.outside.cells()) else Span.at(0)
+      replace_term(edit editor, edit model, choice, toggles, typed, passage)
+    }
     :undo => {
       editor.undo()
       model.current = max(model.current - 1, 0)
@@ -224,7 +283,7 @@ fn act(edit editor: Editor, edit model: Model, action: Action, span: Span) {
     }
     :reopen => {
       editor = Editor.new(saved.decode(saved.encode(editor.draft)), Lexicon.learn(proposals()))
-      model = Model { versions: [cells] }
+      model = Model { versions: [cells], remembered: model.remembered }
     }
   }
 }
@@ -286,4 +345,22 @@ test "any borrowed word beside any other is lit as the model says" {
       )
     }
   }
+}
+
+// Drawn steps seldom come back to a term, so this does after each of them.
+test "a replacement is remembered with its sources, whatever is done in between" (
+  past: Past,
+  choice: u8,
+  toggles: u8,
+  typed: Typed,
+  pasted: Stretch?,
+  between: Steps,
+) {
+  start = Stretch { word: 0, starts_inside: false, word_count: 0, is_trimmed: false }
+  var steps: List<(Action, Stretch)> = [(:replace(choice, toggles, typed, pasted), start)]
+  for step in between.first_items(5) {
+    steps.extend([step, (:replace(choice, 0, :nothing, none), start)])
+  }
+
+  play([past, past, past], steps)
 }

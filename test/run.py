@@ -14,6 +14,7 @@ import time
 CLIENTS, PROPOSALS, PARAGRAPHS = 50, 10, 100  # About 25 MB, in proposals of about 20 pages.
 CTRL_A, CTRL_E, CTRL_O, CTRL_Q = "\x01", "\x05", "\x0f", "\x11"
 CTRL_K, CTRL_N, CTRL_V, CTRL_X, CTRL_Y, CTRL_Z = "\x0b", "\x0e", "\x16", "\x18", "\x19", "\x1a"
+CTRL_L = "\x0c"
 RIGHT, CTRL_END = "\x1b[C", "\x1b[1;5F"
 
 
@@ -95,6 +96,26 @@ editor.quit()
 
 with open("past/Client 00/0.txt", encoding="utf-8") as past, open("work/proposal.txt", encoding="utf-8") as new:
     assert new.read() == past.read().replace("Leeds", "York") + " and so on" * 9 + " until now"
+
+# A draft of 20 pages, with 300 places of one term.
+with open("past/Client 00/0.txt", encoding="utf-8") as past:
+    text = past.read().replace("in Leeds", "in Leeds, LEEDS or Leeds")
+with open("past/Client 00/0.txt", "w", encoding="utf-8") as past:
+    past.write(text)
+
+editor = Editor("past", "everywhere", "--client", "Harbor")
+editor.press("start", "", "Proposal for Harbor")
+editor.press("borrow a whole proposal", f"{CTRL_O}\r{CTRL_A}\r", "400 leftovers")
+assert editor.press("replace 300 places", f"{CTRL_L}\rNewcastle\r", "Replaced 300 of 300") < 1
+editor.press("close the list", "\x1b", "F1")
+assert editor.press("undo them", CTRL_Z, "400 leftovers") < 1
+assert editor.press("redo them", CTRL_Y, "100 leftovers") < 1
+editor.press("replace 100 figures", f"{CTRL_E}e" + "\x1b[B\t" * 99 + "£9\r", "Replaced 100 of 100")
+editor.press("export", "\r", "Exported as proposal.txt")
+editor.quit()
+
+with open("everywhere/proposal.txt", encoding="utf-8") as new:
+    assert new.read() == text.replace("Leeds", "Newcastle").replace("LEEDS", "NEWCASTLE").replace("£1,500", "£9")
 
 
 # Each is a run of keys that change the draft, and leave as many leftovers as there were.
