@@ -25,8 +25,15 @@ fn is_in_capitals(place: [Char]) -> Bool {
 
 // Only what was typed is changed. What was pasted has to stay the very text of its source.
 pub fn Capitals.apply(self, entered: [Glyph]) -> List<Glyph> {
+  claim pasted_in(result) == pasted_in(entered)
+  claim every glyph in result { entered.has(glyph) or glyph == Glyph { char: glyph.char } }
+  claim if self is :as_typed { result == entered }
+
   var glyphs = List<Glyph>()
   for at, glyph in entered {
+    invariant pasted_in(glyphs) == pasted_in(entered[..at])
+    invariant if self is :as_typed { glyphs == entered[..at] }
+
     if glyph.origin is none and self is :throughout {
       // A capital can be two letters, as that of "ß" is.
       glyphs.append(unicode.upper("{glyph.char}").char_list().map(char => Glyph { char }))
@@ -39,3 +46,5 @@ pub fn Capitals.apply(self, entered: [Glyph]) -> List<Glyph> {
 
   glyphs
 }
+
+spec fn pasted_in(glyphs: [Glyph]) -> [Glyph] { glyphs.filter(glyph => glyph.origin is not none) }

@@ -1,5 +1,7 @@
 // The new proposal. Each of its characters knows where it came from, and every change to it is made
 // here, so that none can lose that.
+part proofs/draft
+
 import ./source { Source, Span }
 
 // A position in one of the draft's sources.
@@ -75,6 +77,15 @@ pub spec fn replaced(glyphs: [Glyph], span: Span, inserted: [Glyph]) -> [Glyph] 
   glyphs[..span.start] + inserted + glyphs[span.end..]
 }
 
+// The glyphs with each step's span replaced by its glyphs, and all that's between them as it was.
+pub spec fn each_replaced(glyphs: [Glyph], steps: [Step]) -> [Glyph] {
+  last = steps.last() else return glyphs
+  if last.span.end > glyphs.size { return glyphs }
+  each_replaced(glyphs[..last.span.start], steps[..steps.size - 1])
+    + last.glyphs
+    + glyphs[last.span.end..]
+}
+
 pub spec fn unapproved(glyphs: [Glyph]) -> [Glyph] {
   glyphs.map(glyph => Glyph { char: glyph.char, origin: glyph.origin, is_approved: false })
 }
@@ -100,6 +111,22 @@ pub spec fn Draft.is_passage_of(self, glyphs: [Glyph], source: Source, passage: 
   }
 }
 
+// Whether `glyphs` are the other draft's characters, each from the same place in the same source.
+pub spec fn Draft.is_copy_of(self, glyphs: [Glyph], other: Draft) -> Bool {
+  glyphs.size == other.glyphs.size and every at, glyph in other.glyphs {
+    glyphs[at].char == glyph.char
+      and if glyph.origin is some(theirs) {
+        glyphs[at].origin is some(ours)
+          and ours.offset == theirs.offset
+          and @sources.get(ours.source) is some(source)
+          and other.sources.get(theirs.source) is some(original)
+          and source.value == original.value
+      } else {
+        glyphs[at].origin is none
+      }
+  }
+}
+
 pub fn Draft.new(client: Str) -> Draft { Draft { client } }
 
 pub fn Draft.chars(self) -> List<Char> { @glyphs.map(glyph => glyph.char) }
@@ -121,9 +148,20 @@ pub fn Draft.add_source(edit self, take source: Source) -> Size {
 // Keeps all of `entered` as the term's replacement, in which each character keeps its source.
 pub fn Draft.remember(edit self, term: Str, entered: Draft) {
   claim @glyphs == old @glyphs and @undos == old @undos and @redos == old @redos
+  claim @replacements.get(term) is some(kept) and @is_copy_of(kept, entered)
+  claim every other: Text {
+    if other != term { @replacements.get(other) == (old @replacements).get(other) }
+  }
 
   var positions = List<Size>()
-  for source in entered.sources { positions.push(@add_source(source.value)) }
+  for count, source in entered.sources {
+    invariant positions.size == count and every from, to in positions {
+      to < @sources.size and @sources[to].value == entered.sources[from].value
+    }
+
+    positions.push(@add_source(source.value))
+  }
+
   @replacements[term] = entered.glyphs.map(glyph => Glyph {
     char: glyph.char,
     origin: glyph.origin.map(origin => Origin { ..origin, source: positions[origin.source] }),
@@ -213,12 +251,16 @@ pub fn Draft.approve(edit self, span: Span) {
 pub fn Draft.replace_each(edit self, take steps: List<Step>) {
   require not steps.is_empty() and are_in_order(steps, @glyphs.size)
   proved require all_steps_match(steps, @sources)
+  claim @glyphs == each_replaced(old @glyphs, old steps) and @after_undo() == old @glyphs
 
+  proof ordered_steps_are_apart(@glyphs, [], steps)
   @undos.push(apply_all(edit @glyphs, steps))
   @redos.clear()
 }
 
 fn are_in_order(steps: [Step], size: Size) -> Bool {
+  claim result == are_ordered(steps, size)
+
   for at, step in steps {
     if step.span.end > (steps.get(at + 1)?.span.start else size) { return false }
   }
@@ -228,6 +270,8 @@ fn are_in_order(steps: [Step], size: Size) -> Bool {
 
 // Takes back the last change, and returns where the first of the text that it put back is.
 pub fn Draft.undo(edit self) -> Span? {
+  claim @glyphs == (old self).after_undo()
+
   inverse = apply_all(edit @glyphs, try @undos.pop())
   span = first_span(inverse)
   @redos.push(inverse)
@@ -275,8 +319,31 @@ fn Draft.change(edit self, span: Span, take glyphs: List<Glyph>) {
 
 // Makes the change, and returns the one that takes it back.
 fn apply_all(edit glyphs: List<Glyph>, take change: Change) -> Change {
+  claim glyphs == applied(old glyphs, old change) and result == inverted(old glyphs, old change)
+  claim applied(glyphs, result) == old glyphs and inverted(glyphs, result) == old change
+  claim every sources: List<Frozen<Source>> {
+    if all_match(old glyphs, sources) and all_steps_match(old change, sources) {
+      all_match(glyphs, sources) and all_steps_match(result, sources)
+    }
+  }
+
   var inverse = Change()
-  while change.pop() is some(step) { inverse.push(apply(edit glyphs, step)) }
+  while change.pop() is some(step) {
+    invariant applied(glyphs, change) == applied(old glyphs, old change)
+    invariant inverse + inverted(glyphs, change) == inverted(old glyphs, old change)
+    invariant applied(glyphs, inverse) == old glyphs
+    invariant change + inverted(glyphs, inverse) == old change
+    invariant every sources: List<Frozen<Source>> {
+      if all_match(old glyphs, sources) and all_steps_match(old change, sources) {
+        all_match(glyphs, sources)
+          and all_steps_match(change, sources)
+          and all_steps_match(inverse, sources)
+      }
+    }
+
+    inverse.push(apply(edit glyphs, step))
+  }
+
   inverse
 }
 
@@ -311,6 +378,18 @@ pub fn undo_is_exact(before: Draft, span: Span, made: Edit) -> Bool {
     :approve => draft.approve(span)
   }
 
+  draft.undo() is not none and draft.glyphs == before.glyphs and draft.undos == before.undos
+}
+
+// So does one undo of a change to several spans.
+pub fn undo_of_each_is_exact(before: Draft, steps: List<Step>) -> Bool {
+  proved require all_steps_match(steps, before.sources)
+  claim result
+
+  var draft = copy before
+
+  // allow(slow-guard): Only the proof uses this.
+  draft.replace_each(steps)
   draft.undo() is not none and draft.glyphs == before.glyphs and draft.undos == before.undos
 }
 

@@ -167,6 +167,22 @@ pub fn Editor.term_at(self, span: Span) -> Text { prose.term(@pane.chars.value, 
 // Remembers what was entered for the term, and puts it in each of the targets, as one change. If
 // nothing was entered, it takes what was remembered before. Returns false if there's nothing to do.
 pub fn Editor.replace(edit self, term: Str, entered: Draft, targets: [Target]) -> ignorable Bool {
+  spec is_blank = entered.glyphs.is_empty()
+  claim result
+    == (not targets.is_empty() and not (is_blank and (old @draft).replacement_for(term).is_empty()))
+  claim if not result { identical(self, old self) }
+  claim if is_blank { @draft.replacements == old @draft.replacements }
+  claim if result and not is_blank {
+    @draft.replacements.get(term) is some(kept) and @draft.is_copy_of(kept, entered)
+  }
+
+  // It changes the targets and nothing else, and one undo takes that back.
+  claim if result {
+    steps = steps_for(targets, @draft.replacement_for(term))
+    @draft.glyphs == draft.each_replaced(old @draft.glyphs, steps)
+      and @draft.after_undo() == old @draft.glyphs
+  }
+
   if targets.is_empty() { return false }
   if not entered.glyphs.is_empty() {
     @draft.remember(term, entered)
@@ -174,14 +190,21 @@ pub fn Editor.replace(edit self, term: Str, entered: Draft, targets: [Target]) -
     return false
   }
 
-  replacement = @draft.replacement_for(term)
-  steps = targets.map(each => Step { span: each.span, glyphs: each.capitals.apply(replacement) })
+  steps = steps_for(targets, @draft.replacement_for(term))
   cursor = position_after(steps, @pane.cursor)
 
   // allow(slow-guard): Checking that the steps are in order costs less than making them.
   @draft.replace_each(steps)
   @refresh(cursor)
   true
+}
+
+pub fn steps_for(targets: [Target], replacement: [Glyph]) -> List<Step> {
+  claim result.size == targets.size and every at, target in targets {
+    result[at].span == target.span and result[at].glyphs == target.capitals.apply(replacement)
+  }
+
+  targets.map(each => Step { span: each.span, glyphs: each.capitals.apply(replacement) })
 }
 
 // Where the steps move a position to. One that's in a step's span goes to the end of the new text.
@@ -196,6 +219,8 @@ fn position_after(steps: [Step], position: Size) -> Size {
 }
 
 pub fn Editor.undo(edit self) {
+  claim @draft.glyphs == (old @draft).after_undo()
+
   if @draft.undo() is some(span) { @refresh(span.end) }
 }
 

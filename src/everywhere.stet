@@ -1,5 +1,6 @@
 // Replacing a term in several places at once. A place is one of the term's leftovers.
 import ./capitals { Capitals }
+import ./draft { Step }
 import ./editor { Editor, Target }
 import ./leftovers { Leftover }
 import ./prose
@@ -11,6 +12,19 @@ pub data Place { span: Span, paragraph: Size, capitals: Capitals, is_ticked: Boo
 pub data Everywhere { term: Text, places: List<Place>, chosen: Size, field: Editor }
 
 pub fn Everywhere.start(editor: Editor, began_at: Leftover) -> Everywhere {
+  // Each leftover of the term is a place, and nothing else is.
+  claim result.term == editor.term_at(began_at.span)
+  claim every leftover in editor.leftovers {
+    if editor.term_at(leftover.span) == result.term {
+      any place in result.places { place.span == leftover.span }
+    }
+  }
+
+  claim every place in result.places {
+    editor.term_at(place.span) == result.term
+      and any leftover in editor.leftovers { leftover.span == place.span }
+  }
+
   term = editor.term_at(began_at.span)
   chars = editor.pane.chars.value[..]
   spans = editor.leftovers.map(each => each.span).filter(span => editor.term_at(span) == term)
@@ -32,12 +46,36 @@ pub fn Everywhere.toggle(edit self) { @places[@chosen].is_ticked = not @places[@
 
 pub fn Everywhere.ticked_count(self) -> Size { @places.count(place => place.is_ticked) }
 
-// Returns false if nothing is ticked, or there's nothing to put there.
-pub fn Everywhere.replace(self, edit editor: Editor) -> Bool {
-  ticked = @places
+fn Everywhere.targets(self) -> List<Target> {
+  @places
     .filter(place => place.is_ticked)
     .map(place => Target { span: place.span, capitals: place.capitals })
-  editor.replace(@term, @field.draft, ticked)
+}
+
+// Returns false if nothing is ticked, or there's nothing to put there.
+pub fn Everywhere.replace(self, edit editor: Editor) -> Bool {
+  // It changes the ticked places and nothing else.
+  claim if not result { identical(editor, old editor) }
+  claim if result {
+    any steps: List<Step> {
+      steps.map(step => step.span)
+          == @places.filter(place => place.is_ticked).map(place => place.span)
+        and editor.draft.glyphs == draft.each_replaced(old editor.draft.glyphs, steps)
+    }
+  }
+
+  claim if result { editor.draft.after_undo() == old editor.draft.glyphs }
+
+  editor.replace(@term, @field.draft, @targets())
+}
+
+// One undo takes all of that back, with every character's source and approval.
+pub fn one_undo_is_exact(job: Everywhere, before: Editor) -> Bool {
+  claim result
+
+  var editor = copy before
+  if job.replace(edit editor) { editor.undo() }
+  editor.draft.glyphs == before.draft.glyphs
 }
 
 // The draft as it would read afterwards, and where each place would be in it.

@@ -55,14 +55,36 @@ pub fn reopening_is_exact(before: Draft) -> ProofOnly<Bool> {
   )
 }
 
+// So does each remembered replacement, and no other appears.
+pub fn replacements_reopen_exactly(before: Draft, term: Text) -> ProofOnly<Bool> {
+  claim succeeds and result
+
+  after = decode(encode(before))
+  proof_only(remembered_in(after, term) == remembered_in(before, term))
+}
+
+spec fn remembered_in(draft: Draft, term: Text) -> [Fact] {
+  if draft.replacements.get(term) is some(glyphs) { facts_of(glyphs, draft.sources) } else { [] }
+}
+
 pub fn encode(draft: Draft) -> Text { json.encode(SavedDraft.of(draft)) }
 
 fn SavedDraft.of(draft: Draft) -> SavedDraft {
   claim result.client == draft.client and all_fit(result.pieces, result.sources)
   claim spelled(result.pieces, result.sources) == facts_of(draft.glyphs, draft.sources)
+  claim all_texts_fit(result.replacements)
+  claim every term: Text {
+    spelled_for(result.replacements, term) == remembered_in(draft, term)
+  }
 
   var replacements = Map<Text, SavedText>()
   for term, glyphs in draft.replacements {
+    invariant all_texts_fit(replacements)
+    invariant every done: Text {
+      spelled_for(replacements, done)
+        == if _rest.has(done) { [] } else { remembered_in(draft, done) }
+    }
+
     replacements[term] = SavedText.of(glyphs, draft.sources)
   }
 
@@ -129,14 +151,30 @@ pub fn decode(contents: [u8]) -> Draft {
 }
 
 fn SavedDraft.restore(self) -> Draft {
-  claim if all_fit(@pieces, @sources) { succeeds }
+  claim if all_fit(@pieces, @sources) and all_texts_fit(@replacements) { succeeds }
+  claim if succeeds {
+    every term: Text {
+      remembered_in(result, term) == unapproved(spelled_for(@replacements, term))
+    }
+  }
+
   claim if succeeds {
     result.client == @client
       and facts_of(result.glyphs, result.sources) == spelled(@pieces, @sources)
   }
 
   var restored = SavedText { pieces: @pieces, sources: @sources }.restore(@client)
-  for term, text in @replacements { restored.remember(term, text.restore(@client)) }
+  for term, text in @replacements {
+    invariant restored.client == @client
+    invariant facts_of(restored.glyphs, restored.sources) == spelled(@pieces, @sources)
+    invariant every done: Text {
+      remembered_in(restored, done)
+        == if _rest.has(done) { [] } else { unapproved(spelled_for(@replacements, done)) }
+    }
+
+    restored.remember(term, text.restore(@client))
+  }
+
   restored
 }
 
@@ -144,6 +182,7 @@ fn SavedText.restore(self, client: Str) -> Draft {
   claim if all_fit(@pieces, @sources) { succeeds }
   claim if succeeds {
     result.client == client
+      and result.replacements.is_empty()
       and facts_of(result.glyphs, result.sources) == spelled(@pieces, @sources)
   }
 
@@ -158,6 +197,8 @@ fn SavedText.restore(self, client: Str) -> Draft {
 
   for count, piece in @pieces {
     invariant restored.client == client and are_restored(positions, restored.sources, @sources)
+
+    invariant restored.replacements.is_empty()
 
     // The draft so far is what the pieces so far stand for.
     invariant facts_of(restored.glyphs, restored.sources) == spelled(@pieces[..count], @sources)

@@ -33,6 +33,18 @@ spec fn all_fit(pieces: [Piece], sources: [SavedSource]) -> Bool {
   every piece in pieces { fits(piece, sources) }
 }
 
+spec fn all_texts_fit(texts: Map<Text, SavedText>) -> Bool {
+  every _, text in texts { all_fit(text.pieces, text.sources) }
+}
+
+spec fn spelled_for(texts: Map<Text, SavedText>, term: Text) -> [Fact] {
+  if texts.get(term) is some(text) { spelled(text.pieces, text.sources) } else { [] }
+}
+
+spec fn unapproved(facts: [Fact]) -> [Fact] {
+  facts.map(fact => Fact { ..fact, is_approved: false })
+}
+
 spec fn is_copy(saved: SavedSource, source: Source) -> Bool {
   saved.client == source.client
     and saved.title == source.title
