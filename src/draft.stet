@@ -332,14 +332,9 @@ fn apply_all(edit glyphs: List<Glyph>, take change: Change) -> Change {
     invariant applied(glyphs, change) == applied(old glyphs, old change)
     invariant inverse + inverted(glyphs, change) == inverted(old glyphs, old change)
     invariant applied(glyphs, inverse) == old glyphs
+
+    // Undoing the steps so far would give them back, which is what a redo needs.
     invariant change + inverted(glyphs, inverse) == old change
-    invariant every sources: List<Frozen<Source>> {
-      if all_match(old glyphs, sources) and all_steps_match(old change, sources) {
-        all_match(glyphs, sources)
-          and all_steps_match(change, sources)
-          and all_steps_match(inverse, sources)
-      }
-    }
 
     inverse.push(apply(edit glyphs, step))
   }

@@ -109,7 +109,6 @@ fn SavedText.of(glyphs: [Glyph], sources: [Frozen<Source>]) -> SavedText {
     if glyphs.get(at + 1) is some(next) and glyph.is_in_piece_with(next) { continue }
     piece = glyphs[start..at + 1]
     spec before = saved.sources
-    spec done = glyphs[..start]
     start = at + 1
     content: Content = if piece[0].origin is some(origin) {
       source = positions.get(origin.source) else saved.sources.size
@@ -126,7 +125,6 @@ fn SavedText.of(glyphs: [Glyph], sources: [Frozen<Source>]) -> SavedText {
     added = Piece { content, is_approved: glyph.is_approved }
     proof more_sources_spell_the_same(saved.pieces, before, saved.sources)
     prove piece_facts(added, saved.sources) == facts_of(piece, sources)
-    prove glyphs[..start] == done + piece
     saved.pieces.push(added)
   }
 
