@@ -64,6 +64,7 @@ The list of terms:
   leftovers count, and what isn't lit never does.
 - The most frequent term comes first, and ties go by the draft's order. A term is spelled as its first
   leftover is.
+- Ctrl-L and Ctrl-R work from a past proposal too, and go to the draft. Neither works in the review.
 
 Replacing:
 - A replacement is typed or pasted, and only Enter puts it in the draft. What was pasted in it goes in
