@@ -17,6 +17,8 @@ None.
 8. Replacing everywhere changes the ticked places and nothing else, and one undo brings them all back
    with their sources.
 9. Whatever I borrow or paste, a remembered replacement never changes the draft by itself.
+10. Watching a word, or stopping, never changes the draft's text, sources or approvals.
+11. Whatever would be lit with no word watched is still lit.
 
 ## Other rules
 What's lit:
@@ -58,6 +60,22 @@ What's lit:
   Folders named "Acme" and "acme" are one client.
 - Text that's pasted from another program is its own source. A detail in it is lit if an earlier
   client, but not every client, uses that detail or a word of it.
+
+Watching:
+- A watched word is a leftover wherever it came from another client or another program, even if no
+  client uses it. Where it's already in a leftover, that stays as it is.
+- A word that's in every client's proposals can't be watched, and that takes in our own name. If one
+  becomes such a word later, it stays watched but lights nothing, and Ctrl-T still stops watching it.
+- A watched word counts as replaced just as any other does, so only adding to it or only shortening
+  it leaves it lit. Another borrowed word that you make into it in one of those ways is lit while it
+  reads so.
+- An address that had a watched word in it, in the text that it came from, is lit as any address is.
+  A watched figure is still a figure, when it's replaced everywhere.
+- Ctrl-T goes by the cursor, and leaves any selection as it is. The number that it gives is of the
+  leftovers that have the word, or that are lit only as what's left of it.
+- Ctrl-T changes nothing from a past proposal, or on any other screen. Watched words aren't marked in
+  a past proposal, or listed as peculiar to it.
+- Undo and redo don't change which words are watched, and the draft keeps them after you quit.
 
 The list of terms:
 - Two leftovers are the same term if they now read the same, whatever their sources. Only whole
