@@ -29,6 +29,8 @@ pub type Draft {
   pub readonly clipboard: List<Glyph> = [],
   // What each term was last replaced with, as it was entered.
   pub readonly replacements: Map<Text, List<Glyph>> = Map(),
+  // The words that the user has asked to have lit, in the form in which they're compared.
+  pub readonly watched: Set<Text> = Set(),
   undos: List<Change> = [],
   redos: List<Change> = [],
 }
@@ -170,6 +172,11 @@ pub fn Draft.remember(edit self, term: Str, entered: Draft) {
 
 // It's empty if none is remembered.
 pub fn Draft.replacement_for(self, term: Str) -> [Glyph] { @replacements.get(term) else [] }
+
+// Starts or stops watching a word. It isn't a change that undo takes back.
+pub fn Draft.set_watched(edit self, key: Str, is_watched: Bool) {
+  if is_watched { @watched.add(key) } else { @watched.swap_remove(key) }
+}
 
 // Replaces `span` with text of the user's own, which may be empty.
 pub fn Draft.write(edit self, span: Span, text: Str) {

@@ -156,3 +156,15 @@ test "a draft agrees with a model that keeps every version" (steps: List<(Action
     expect labels(draft) == model.versions[model.current]
   }
 }
+
+test "undo and redo don't change which words are watched" {
+  var draft = Draft.new("Harbor")
+  draft.set_watched("van", true)
+  draft.write(Span.at(0), "a lorry")
+  draft.set_watched("lorry", true)
+  expect draft.undo() is not none and draft.text() == ""
+  expect draft.watched == Set.of(["van", "lorry"])
+  draft.set_watched("van", false)
+  expect draft.redo() is not none and draft.text() == "a lorry"
+  expect draft.watched == Set.of(["lorry"])
+}

@@ -11,6 +11,7 @@ data SavedDraft {
   pieces: List<Piece>,
   sources: List<SavedSource>,
   replacements: Map<Text, SavedText> = Map(),
+  watched: List<Text> = [],
 }
 
 // A run of characters, with the sources that its own pieces name.
@@ -89,7 +90,7 @@ fn SavedDraft.of(draft: Draft) -> SavedDraft {
   }
 
   SavedText { pieces, sources } = SavedText.of(draft.glyphs, draft.sources)
-  SavedDraft { client: draft.client, pieces, sources, replacements }
+  SavedDraft { client: draft.client, pieces, sources, replacements, watched: draft.watched.keys() }
 }
 
 fn SavedText.of(glyphs: [Glyph], sources: [Frozen<Source>]) -> SavedText {
@@ -173,6 +174,7 @@ fn SavedDraft.restore(self) -> Draft {
     restored.remember(term, text.restore(@client))
   }
 
+  for key in @watched { restored.set_watched(key, true) }
   restored
 }
 

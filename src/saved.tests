@@ -6,7 +6,7 @@ fn facts(draft: Draft, glyphs: [Glyph]) -> List<(Char, Bool, (Source, Size)?)> {
   })
 }
 
-type Change = write(Text) | borrow(Source) | approve | remember(Text)
+type Change = write(Text) | borrow(Source) | approve | remember(Text) | watch(Text, Bool)
 
 test "every character comes back with its source and its approval" (
   changes: List<(Change, u8, u8)>,
@@ -23,6 +23,7 @@ test "every character comes back with its source and its approval" (
       }
       :approve => before.approve(span)
       :remember(term) => before.remember(term, copy before)
+      :watch(key, is_watched) => before.set_watched(key, is_watched)
     }
   }
 
@@ -33,7 +34,7 @@ test "every character comes back with its source and its approval" (
     expect facts(after, after.replacement_for(term)) == facts(before, glyphs)
   }
 
-  expect after.undo() is none
+  expect after.watched == before.watched and after.undo() is none
 }
 
 test "a source that the draft no longer uses isn't saved" {
@@ -58,6 +59,14 @@ test "a damaged draft is refused" {
 test "a draft that was saved before replacements were remembered still opens" {
   opened = decode(`{"client":"H","pieces":[{"content":{"typed":"Dear all"}}],"sources":[]}`)
   expect opened.text() == "Dear all" and opened.replacements.is_empty()
+}
+
+test "a draft that was saved before words were watched still opens" {
+  opened = decode(
+    `{"client":"H","pieces":[{"content":{"typed":"Dear all"}}],"sources":[],"replacements":{}}`
+  )
+
+  expect opened.text() == "Dear all" and opened.watched.is_empty()
 }
 
 test "a damaged replacement is refused" {
