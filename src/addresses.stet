@@ -109,7 +109,7 @@ fn gap_before(chars: [Char], words: [Span], at: Size) -> [Char] {
 }
 
 // A word such as acme.example, priya@acme or 2026.mp4, but not "e.g", "3.50" or "3.5km".
-fn is_address(word: [Char]) -> Bool {
+pub fn is_address(word: [Char]) -> Bool {
   if word.has('@') { return word.any(char => unicode.is_letter(char)) }
   dot = word.find_last_where(char => char == '.') else return false
   ending = word[dot + 1..]

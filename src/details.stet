@@ -14,7 +14,8 @@ pub table Kind | description: Str {
   jargon       | "a word peculiar to one client"
 }
 
-pub data Detail { span: Span, kind: Kind }
+// `is_watched` is true for one that's only suspect because the user watches a word of it.
+pub data Detail { span: Span, kind: Kind, is_watched: Bool = false }
 
 // An ordinary word is a client's own if no other client uses it, and that one does this often.
 const min_jargon_count = 3
@@ -109,6 +110,14 @@ pub fn standalone_names(source: Source, lexicon: Lexicon) -> List<Text> {
       none
     }
   })
+}
+
+// A watched word, or the address that it's in. Unless it's a figure, it's taken for jargon.
+pub fn watched(chars: [Char], span: Span) -> Detail {
+  part = chars[span.start..span.end]
+  has_figure =
+    prose.read_words(part) is [word] and is_figure(word) and not addresses.is_address(part)
+  Detail { span, kind: if has_figure { :figure } else { :jargon }, is_watched: true }
 }
 
 // Returns the one of these details, which are in order, that has the character at `offset`.

@@ -7,6 +7,7 @@ import ./draft { Draft, Glyph, Origin }
 import ./lexicon { Lexicon }
 import ./prose
 import ./source { Source, Span }
+import ./watchlist { Watchlist }
 
 // `span` is in the draft. It's what remains of `detail`, which is in the source that `origin`
 // names.
@@ -15,6 +16,9 @@ pub data Leftover { span: Span, origin: Origin, detail: Detail }
 // What's been found in one source.
 data Findings { details: List<Detail>, addresses: List<Span> }
 
+// What a word may be traced to: a suspect detail of its source, or a watched word.
+type Sought = suspect | watched
+
 // A Finder serves one draft, and remembers what it found in each of its sources.
 pub type Finder {
   pub readonly lexicon: Frozen<Lexicon>,
@@ -22,6 +26,7 @@ pub type Finder {
   // Whether every client has the term. Asking the lexicon can mean searching all of a client's
   // proposals, which is too slow to do for each leftover at each key.
   known_terms: Map<Text, Bool> = Map(),
+  watchlist: Watchlist = Watchlist.empty(),
 }
   claim every term, is_shared in @known_terms { is_shared == @lexicon.value.is_listed_by_all(term) }
 
@@ -89,6 +94,7 @@ pub fn Finder.find(edit self, draft: Draft) -> List<Leftover> {
     }))
   }
 
+  @watchlist.update(draft, @lexicon.value)
   chars = draft.chars()
   traced = @trace_words(draft, chars)
   for leftover in traced { @remember(prose.term(chars, leftover.span)) }
@@ -285,7 +291,12 @@ fn Finder.trace_words(self, draft: Draft, chars: [Char]) -> List<Leftover> {
     }
 
     whole = addresses.find_at(in_draft, word.start) else word
-    var current = @trace(draft, chars, word) else @trace_rest(draft, chars, word, whole)
+    var current = @trace_word(draft, chars, word, whole, :suspect)
+
+    // Watching only lights what would otherwise be unlit, so it changes no other leftover.
+    if current is none and not @watchlist.keys.is_empty() {
+      current = @trace_word(draft, chars, word, whole, :watched)
+    }
 
     // An edit can make our own name out of words that were suspect in their source.
     if current is not none and @lexicon.own_names.covers(chars, words, at) { current = none }
@@ -319,22 +330,32 @@ fn can_reach_over(gap: [Glyph]) -> Bool {
 }
 
 // A word that's been replaced or typed is lit along with the rest of its address.
-fn Finder.trace_rest(self, draft: Draft, chars: [Char], word: Span, whole: Span) -> Leftover? {
+fn Finder.trace_word(
+  self,
+  draft: Draft,
+  chars: [Char],
+  word: Span,
+  whole: Span,
+  sought: Sought,
+) -> Leftover? {
   proved require chars == draft.chars() and @serves(draft) and @findings.size == draft.sources.size
 
+  if @trace(draft, chars, word, sought) is some(leftover) { return leftover }
   if word == whole or draft.glyphs[word.start..word.end].all(glyph => glyph.is_approved) {
     return none
   }
 
-  rest = try @trace(draft, chars, whole)
+  rest = try @trace(draft, chars, whole, sought)
   if @address_at(rest.origin) is none { none } else { Leftover { ..rest, span: word } }
 }
 
 // `span` is a word or an address. Edits can put pieces of several sources in one word, and any of
 // them can make it a leftover.
-fn Finder.trace(self, draft: Draft, chars: [Char], span: Span) -> Leftover? {
+fn Finder.trace(self, draft: Draft, chars: [Char], span: Span, sought: Sought) -> Leftover? {
   proved require chars == draft.chars() and @serves(draft) and @findings.size == draft.sources.size
-  claim if prose.is_word(chars, span) and @is_suspect_word(draft, chars, span) {
+  claim if sought is :suspect
+      and prose.is_word(chars, span)
+      and @is_suspect_word(draft, chars, span) {
     result is not none
   }
 
@@ -343,8 +364,10 @@ fn Finder.trace(self, draft: Draft, chars: [Char], span: Span) -> Leftover? {
   }
 
   glyphs = draft.glyphs[span.start..span.end]
+  reads_as_watched = sought is :watched and @watchlist.keys.has(prose.key(chars, span))
   for at, glyph in glyphs {
-    invariant if prose.is_word(chars, span)
+    invariant if sought is :suspect
+        and prose.is_word(chars, span)
         and not @lexicon.value.all_have_word(prose.key_at(chars, span)) {
       every earlier in span.start..span.start + at {
         not is_suspect_at(draft, @lexicon.value, span, earlier)
@@ -353,7 +376,12 @@ fn Finder.trace(self, draft: Draft, chars: [Char], span: Span) -> Leftover? {
 
     if glyph.is_approved or (at > 0 and follows_on(glyphs[at - 1], glyph)) { continue }
     origin = glyph.origin else continue
-    detail = details.find_at(@findings[origin.source].details, origin.offset) else continue
+    found = match sought {
+      :suspect => details.find_at(@findings[origin.source].details, origin.offset)
+      :watched => @watchlist.detail_at(draft, origin, reads_as_watched)
+    }
+
+    detail = found else continue
     is_left = if @address_at(origin) is some(address) {
       prose.is_word_char(glyph.char)
         and (not has_typing(glyphs)

@@ -93,6 +93,16 @@ pub fn words(chars: [Char]) -> List<Span> {
   found
 }
 
+// Returns the word that has the character at `position`.
+pub fn word_at(chars: [Char], position: Int) -> Span? {
+  if not 0 <= position < chars.size or is_gap(chars, position) { return none }
+  Span { start: 0, end: chars.size }.around(position, at => is_gap(chars, at))
+}
+
+fn is_gap(chars: [Char], at: Size) -> Bool {
+  not (is_word_char(chars[at]) or is_inner_mark(chars, at))
+}
+
 // Two spellings of a word have the same key if they differ only in case or hidden marks. Spaces
 // divide the keys in a term, so a key has none.
 pub type Key = Text where not it.has(' ')
