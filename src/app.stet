@@ -29,6 +29,7 @@ pub type Command =
   | redo
   | next_leftover
   | approve
+  | watch
   | list_terms
   | replace_everywhere
   | review
@@ -39,7 +40,7 @@ pub type Command =
   | ask(Request)
 
 // A past proposal that's open beside the draft. `details` are what would be lit if it were
-// borrowed.
+// borrowed, with no word watched.
 pub data Past { source: Frozen<Source>, details: Frozen<List<Detail>>, pane: Pane, has_focus: Bool }
 
 pub type Screen =
@@ -142,6 +143,7 @@ pub fn App.run(edit self, command: Command) {
     :redo => @editor.redo()
     :next_leftover => if not @editor.select_next() { @notice = "Nothing is lit." }
     :approve => if not @editor.approve() { @notice = no_leftover }
+    :watch => @notice = @watch()
     :list_terms => @screen = :listing(0)
     :replace_everywhere => if @editor.current_leftover() is some(leftover) {
       @start_replacing(leftover)
@@ -158,6 +160,17 @@ pub fn App.run(edit self, command: Command) {
     }
     :ask(request) => @request = request
     :close_past => if @is_in_past() { @past = none }
+  }
+}
+
+// Returns what to tell the user.
+fn App.watch(edit self) -> Text {
+  if @is_in_past() { return "Words are watched from the draft. Tab goes there." }
+  match @editor.toggle_watch() {
+    :started(word, lit_count) => "Watching {word}: {lit_count} lit"
+    :stopped(word) => "Stopped watching {word}"
+    :shared_by_all(word) => "Can't watch {word}: it's in every client's proposals."
+    :no_word => "There's no word at the cursor."
   }
 }
 

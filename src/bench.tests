@@ -79,6 +79,9 @@ pub fn Bench.rows(self) -> List<Text> {
   })
 }
 
+// The rows of the list of terms, with one space between their cells.
+pub fn Bench.listed(self) -> List<Text> { @rows()[1..].map(row => row.words().list().join(" ")) }
+
 pub fn past_for_nova(acme: Str) -> Archive {
   Archive {
     proposals: [

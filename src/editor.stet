@@ -11,6 +11,13 @@ import ./source { Source, Span }
 // Where a replacement goes, and which capitals it gets there.
 pub data Target { span: Span, capitals: Capitals = :as_typed }
 
+// What came of asking to watch a word, which is given as it's spelled at the cursor.
+pub type Watch =
+  | started(word: Text, lit_count: Size)
+  | stopped(Text)
+  | shared_by_all(Text)
+  | no_word
+
 pub type Editor {
   pub readonly draft: Draft,
   pub readonly finder: Finder,
@@ -268,6 +275,31 @@ pub fn Editor.approve(edit self) -> Bool {
   @draft.approve(leftover.span)
   @refresh(leftover.span.end)
   true
+}
+
+// Starts or stops watching the word that the cursor is in or next to.
+pub fn Editor.toggle_watch(edit self) -> Watch {
+  chars = @pane.chars.value[..]
+  span = prose.word_at(chars, @pane.cursor)
+    else prose.word_at(chars, @pane.cursor - 1)
+    else return :no_word
+  (word, key) = (span.text_in(chars), prose.key(chars, span))
+  was_watched = @draft.watched.has(key)
+  if not was_watched and @finder.lexicon.value.is_shared_by_all(key) { return :shared_by_all(word) }
+
+  @draft.set_watched(key, not was_watched)
+  @leftovers = @finder.find(@draft)
+  @is_saved = false
+  if was_watched { return :stopped(word) }
+  :started(word, @leftovers.count(leftover => @has_word(leftover, key)))
+}
+
+// Whether the leftover has the word, or is only lit as what edits have left of it.
+fn Editor.has_word(self, leftover: Leftover, key: Str) -> Bool {
+  source = @draft.sources[leftover.origin.source]
+  @term_at(leftover.span).split(' ').has(key)
+    or (leftover.detail.is_watched
+      and prose.term(source.chars, leftover.detail.span).split(' ').has(key))
 }
 
 pub fn Editor.clear_for_export(edit self) -> Cleared? {

@@ -13,6 +13,7 @@ const keys: [(Str, Str)] = [
   ("Ctrl-Z, Y", "Undo, redo"),
   ("Ctrl-N", "Select the next leftover. Type to replace it"),
   ("Ctrl-K", "Approve this one occurrence"),
+  ("Ctrl-T", "Watch this word, to light it where it's borrowed, or stop"),
   ("Ctrl-L", "List the lit terms. Enter replaces one everywhere"),
   ("Ctrl-R", "Replace this leftover's term everywhere. Tab unticks one"),
   ("Ctrl-E", "Walk through what's still lit, and then export"),

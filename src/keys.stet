@@ -60,6 +60,7 @@ table control_command(char: Char) -> Command? {
   'o'  => :open
   'n'  => :next_leftover
   'k'  => :approve
+  't'  => :watch
   'l'  => :list_terms
   'r'  => :replace_everywhere
   else => none

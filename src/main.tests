@@ -92,6 +92,25 @@ test "Ctrl-L reaches the program, and what's replaced from its list is saved" wi
   })
 }
 
+test "Ctrl-T reaches the program, and starting or stopping is saved by itself" with scenarios {
+  scenarios.run(main, autostart: false, () => {
+    write_past_proposals()
+    write_file("past/Acme/bid.txt", "We will open in spring")
+    for (keys, shown) in [
+      ("{borrow_from_acme}\t", "in spring"),
+      ("\x1b[F\x14", "Watching spring: 1 lit"),
+      ("\x0e", "spring is lit only because it's watched"),
+      ("\x0e\x14", "Stopped watching spring"),
+      ("", "nothing lit"),
+    ] {
+      editor = start_editor()
+      press(editor, keys, shown)
+      editor.type_text(quit)
+      expect editor.wait_for_exit(1s) == 0
+    }
+  })
+}
+
 test "a draft survives a kill after a moment, and other signals at once" with scenarios {
   scenarios.run(main, autostart: false, () => {
     write_past_proposals()

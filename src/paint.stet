@@ -61,10 +61,12 @@ pub fn draw_pane(edit frame: Frame, shown: Pane, has_focus: Bool, style_at: fn(S
 pub fn on_one_line(text: Str) -> Text { text.replace("\n", " ").replace("\t", " ") }
 
 pub fn about_leftover(editor: Editor, leftover: Leftover, place: Str) -> List<Run> {
+  detail = leftover.detail
+  why = if detail.is_watched { "lit only because it's watched" } else { detail.kind.description }
   [
     Run { text: " " },
     Run { text: on_one_line(leftover.span.text_in(editor.pane.chars.value)), style: lit },
-    Run { text: " is {leftover.detail.kind.description}, from {place}" },
+    Run { text: " is {why}, from {place}" },
   ]
 }
 

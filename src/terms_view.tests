@@ -3,16 +3,13 @@ import ./saved
 
 const leeds = "We pass Leeds Road and visit Leeds daily. Leeds's depot is small."
 
-// The rows below the heading, with one space between their cells.
-fn listed(bench: Bench) -> List<Text> { bench.rows()[1..].map(row => row.words().list().join(" ")) }
-
 test "a term is replaced from the list, as one change" {
   var bench = borrowing_for_nova(leeds)
   bench.press(ctrl('l'))
-  expect listed(bench) == ["Leeds 2", "Leeds Road 1"]
+  expect bench.listed() == ["Leeds 2", "Leeds Road 1"]
   bench.press("\rYork\r")
   expect bench.text() == "We pass Leeds Road and visit York daily. York's depot is small."
-  expect listed(bench) == ["Leeds Road 1"] and bench.shows("Replaced 2 of 2")
+  expect bench.listed() == ["Leeds Road 1"] and bench.shows("Replaced 2 of 2")
 
   bench.press(escape)
   bench.press(ctrl('z'))
@@ -32,7 +29,7 @@ test "a term is spelled as its first leftover is, and each place gets its own ca
   )
 
   bench.press(ctrl('l'))
-  expect listed(bench) == ["Lorries 3", "DUNMORE 2", "NHS 1"]
+  expect bench.listed() == ["Lorries 3", "DUNMORE 2", "NHS 1"]
   bench.press("\rtrucks\r\rNova Foods\r\rcouncil\r\r")
   expect bench.rows() == ["Nothing is lit."]
   expect bench.app.editor.clear_for_export()?.text
@@ -50,7 +47,7 @@ test "what's remembered is listed and offered after a new start, and never put i
   is_everywhere = each(true, false)
   if is_everywhere {
     bench.press(ctrl('l'))
-    expect listed(bench) == ["Leeds Road 2", "Leeds 2 York"]
+    expect bench.listed() == ["Leeds Road 2", "Leeds 2 York"]
     bench.press("{down}\r")
   } else {
     bench.press("{ctrl('e')}nnr")

@@ -40,8 +40,14 @@ pub fn show(edit app: App) {
   title_bar(app)
   if app.save_failure is some(reason) { ui.label(" Not saved: {reason}", style: paint.warning) }
   if app.editor.finder.lexicon.clients.size == 1 {
+    what = if app.editor.draft.watched.is_empty() {
+      "Nothing can be"
+    } else {
+      "Only watched words are"
+    }
+
     ui.label(
-      " Nothing can be lit until there are past proposals for a second client.",
+      " {what} lit until there are past proposals for a second client.",
       style: paint.warning,
     )
   }

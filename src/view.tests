@@ -104,6 +104,7 @@ test "every hint, and all of F1, is in sight from 80 by 24 up" {
 
   bench.press("\t\x1bOP")
   expect bench.shows("^L list") and bench.shows("^R replace") and bench.shows("Esc close")
+  expect bench.shows("Ctrl-T         Watch this word, to light it where it's borrowed, or stop")
   expect bench.shows("Ctrl-L         List the lit terms. Enter replaces one everywhere")
   expect bench.shows("Ctrl-R         Replace this leftover's term everywhere. Tab unticks one")
   expect bench.shows("a, r, e        In that review, approve, replace, replace everywhere")
@@ -164,6 +165,8 @@ const any_keys: List<Text> = [
   "\x12",
   "\x0e",
   "\x0f\r",
+  "\x14",
+  "\x14",
   "\x16",
   "\x17",
   "\x18",
