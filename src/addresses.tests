@@ -76,6 +76,16 @@ fn borrowing(text: Str, is_outside: Bool = false) -> Editor {
   editor
 }
 
+// No client has this address, so it's only lit because its last word is watched.
+fn watching(text: Str) -> Editor {
+  var editor = Editor.new(Draft.new("Nova"), learned("{before}sam{after}"))
+  editor.paste_outside(text)
+  expect editor.leftovers.is_empty()
+  editor.pane.select(Span.at(text.size - after.size))
+  expect editor.toggle_watch() is :started(_, 1)
+  editor
+}
+
 fn lit(editor: Editor) -> List<Text> {
   editor.leftovers.map(leftover => leftover.span.text_in(editor.draft.chars()))
 }
@@ -84,6 +94,7 @@ test "all of an address is one leftover, just while a part of it hasn't been rep
   parts: Parts,
   ending: Ending,
   is_outside: Bool,
+  is_watched: Bool,
 ) {
   var text = copy before, changes = List<(Change, Span)>()
   for at, part in parts {
@@ -96,13 +107,14 @@ test "all of an address is one leftover, just while a part of it hasn't been rep
   changes.push((ending, Span { start: text.size, end: text.size + "example".size }))
   text.add("example{after}")
 
-  var editor = borrowing(text, is_outside)
+  var editor = if is_watched { watching(text) } else { borrowing(text, is_outside) }
   for (change, span) in reverse changes { make(edit editor, change, span) }
 
   address = editor.draft.text().trim_prefix(before).trim_suffix(after)
   is_lit = changes.any(((change, _)) => change.is_left)
   expect lit(editor) == if is_lit { [address] } else { [] }
-  expect lit(Editor.new(saved.decode(saved.encode(editor.draft)), learned(text))) == lit(editor)
+  expect lit(Editor.new(saved.decode(saved.encode(editor.draft)), editor.finder.lexicon.value))
+    == lit(editor)
   expect editor.select_next() == is_lit and editor.approve() == is_lit
   expect editor.clear_for_export() is not none
 }

@@ -9,12 +9,12 @@ import ./saved
 import ./source { Source, Span }
 
 // Each suspect detail is in brackets. The first three have details in the very same places, and
-// every client has "new" and "street". The draft is for Acme.
+// every client has "new" and "street". Only watching lights "soon". The draft is for Acme.
 table Past | client: Str  | marked: Str {
   foods    | "Acme Foods" | "at [New Street] for [48] with Brightline [Leeds]\nin a new street"
-  older    | "Acme Foods" | "at [Old Bridge] for [48] with Brightline"
+  older    | "Acme Foods" | "at [Old Bridge] for [48] soon with Brightline"
   birch    | "Birch"      | "at [New Forest] for [52] with Brightline in a street [Hull]\n[Bath]"
-  same     | "Acme"       | "at Kew Street for 60 with Brightline in a new York"
+  same     | "Acme"       | "at Kew Street for 60 soon with Brightline in a new York"
   outside  | ""           | "at [Old Forest] or Rome with Brightline\nfor [48] or 60"
 }
 
@@ -33,9 +33,9 @@ fn proposals() -> List<Proposal> {
 }
 
 // A character of the model's draft. `detail` numbers the brackets that it was in, and `word` is the
-// word that it was part of.
+// word that it was part of, which began at `word_start`.
 data Cell { char: Char, from: Place? = none, is_approved: Bool = false }
-data Place { past: Past, offset: Size, detail: Int?, word: Text }
+data Place { past: Past, offset: Size, detail: Int?, word: Text, word_start: Size = 0 }
 
 fn Past.cells(self) -> List<Cell> {
   var cells = List<Cell>(), detail: Int? = none
@@ -51,7 +51,7 @@ fn Past.cells(self) -> List<Cell> {
   for word in words_of(cells) {
     text = lower(cells, word)
     for at in word.start..word.end {
-      if edit cells[at].from is some(place) { place.word = text }
+      if edit cells[at].from is some(place) { (place.word, place.word_start) = (text, word.start) }
     }
   }
 
@@ -90,24 +90,30 @@ fn has_letters_of(text: [u8], wanted: [u8]) -> Bool {
 }
 
 // The place of the word's first character that's suspect, and neither approved nor replaced.
-fn suspect_in(cells: [Cell], word: Span) -> Place? {
+// Failing that, it's the first that's watched, and has its word's position, below 0, for a detail.
+fn suspect_in(cells: [Cell], word: Span, watched: [Text]) -> Place? {
   text = lower(cells, word)
   if text == own_name { return none }
   is_typed_in = cells[word.start..word.end].any(cell => cell.from is none)
-  for cell in cells[word.start..word.end] {
-    place = cell.from else continue
+  left = cells[word.start..word.end].filter_map(cell => {
+    place = try cell.from
     is_replaced = is_typed_in and not has_letters_of(text, place.word)
-    if place.detail is not none and not cell.is_approved and not is_replaced { return place }
-  }
+    if cell.is_approved or is_replaced { none } else { place }
+  })
 
-  none
+  if left.first_where(place => place.detail is not none) is some(place) { return place }
+  place = try left.first_where(each => {
+    each.past is not :same and (watched.has(each.word) or watched.has(text))
+  })
+
+  Place { ..place, detail: -1 - place.word_start }
 }
 
 // What's lit, and which source each is from.
-fn lit_in(cells: [Cell]) -> List<(Span, Past)> {
+fn lit_in(cells: [Cell], watched: [Text]) -> List<(Span, Past)> {
   var lit = List<(Span, Past)>(), previous: Place? = none
   for word in words_of(cells) {
-    current = suspect_in(cells, word)
+    current = suspect_in(cells, word, watched)
     if current is some(place) {
       var span = word
       if previous is some(earlier)
@@ -156,6 +162,7 @@ type Action =
   | cut
   | paste
   | approve(u8)
+  | watch
   | replace(choice: u8, toggles: u8, Typed, pasted: Stretch?)
   | undo
   | redo
@@ -167,6 +174,7 @@ type Model {
   current: Size = 0,
   clipboard: List<Cell> = [],
   remembered: Map<Text, List<Cell>> = Map(),
+  watched: List<Text> = [],
 }
 
 fn Model.cells(self) -> List<Cell> { @versions[@current] }
@@ -189,12 +197,13 @@ fn replace_term(
   pasted: Span,
 ) {
   cells = model.cells()
-  lit = lit_in(cells).map(((span, _)) => span)
+  lit = lit_in(cells, model.watched).map(((span, _)) => span)
   if lit.is_empty() { return }
   began_at = lit[choice % lit.size]
   term = spaced(lower(cells, began_at))
   places = lit.filter(span => spaced(lower(cells, span)) == term)
-  is_figure = suspect_in(cells, began_at) is some(place) and place.word is "48" | "52"
+  is_figure =
+    suspect_in(cells, began_at, model.watched) is some(place) and place.word is "48" | "52" | "60"
 
   var job = Everywhere.start(editor, editor.leftovers[choice % lit.size]), ticked = List<Span>()
   expect job.places.map(place => place.span) == places and places[job.chosen] == began_at
@@ -224,6 +233,26 @@ fn replace_term(
 
   model.put(Span { start: 0, end: cells.size }, after)
   model.remembered[term] = entered
+}
+
+fn toggle_watch(edit editor: Editor, edit model: Model, cursor: Size) {
+  cells = model.cells()
+  outcome = editor.toggle_watch()
+  word = words_of(cells).first_where(each => each.start <= cursor <= each.end) else {
+    expect outcome is :no_word
+    return
+  }
+
+  text = lower(cells, word)
+  if model.watched.has(text) {
+    expect outcome is :stopped(_)
+    model.watched.retain(each => each != text)
+  } else if is_shared(text) {
+    expect outcome is :shared_by_all(_)
+  } else {
+    expect outcome is :started(_, _)
+    model.watched.push(text)
+  }
 }
 
 fn act(edit editor: Editor, edit model: Model, action: Action, span: Span) {
@@ -269,6 +298,7 @@ fn act(edit editor: Editor, edit model: Model, action: Action, span: Span) {
       approved = cells[chosen.span.start..chosen.span.end]
       model.put(chosen.span, approved.map(cell => Cell { ..cell, is_approved: true }))
     }
+    :watch => toggle_watch(edit editor, edit model, span.end)
     :replace(choice, toggles, typed, pasted) => {
       passage = pasted?.within(Past.outside.cells()) else Span.at(0)
       replace_term(edit editor, edit model, choice, toggles, typed, passage)
@@ -283,12 +313,13 @@ fn act(edit editor: Editor, edit model: Model, action: Action, span: Span) {
     }
     :reopen => {
       editor = Editor.new(saved.decode(saved.encode(editor.draft)), Lexicon.learn(proposals()))
-      model = Model { versions: [cells], remembered: model.remembered }
+      model = Model { versions: [cells], remembered: model.remembered, watched: model.watched }
     }
   }
 }
 
-fn expect_agreement(edit editor: Editor, cells: [Cell]) {
+fn expect_agreement(edit editor: Editor, model: Model) {
+  cells = model.cells()
   sources = editor.draft.sources
   expect editor.draft.glyphs.size == cells.size
   for at, glyph in editor.draft.glyphs {
@@ -297,7 +328,7 @@ fn expect_agreement(edit editor: Editor, cells: [Cell]) {
       == cells[at].from.map(place => (place.past.source().title, place.offset))
   }
 
-  expected = lit_in(cells)
+  expected = lit_in(cells, model.watched)
   expect editor.leftovers.map(each => (each.span, copy sources[each.origin.source].value))
     == expected.map(((span, past)) => (span, past.source()))
   expect (editor.clear_for_export() is none) == (expected.size > 0)
@@ -311,10 +342,10 @@ fn play(start: [Past], steps: [(Action, Stretch)]) {
     model.put(Span.at(model.cells().size), past.cells())
   }
 
-  expect_agreement(edit editor, model.cells())
+  expect_agreement(edit editor, model)
   for (action, stretch) in steps {
     act(edit editor, edit model, action, stretch.within(model.cells()))
-    expect_agreement(edit editor, model.cells())
+    expect_agreement(edit editor, model)
   }
 }
 
@@ -363,4 +394,18 @@ test "a replacement is remembered with its sources, whatever is done in between"
   }
 
   play([past, past, past], steps)
+}
+
+// Drawn steps seldom watch a word that isn't lit already, so this begins with those.
+test "whatever is done while words are watched, just what the model lights is lit" (steps: Steps) {
+  start = Stretch { word: 0, starts_inside: false, word_count: 0, is_trimmed: false }
+  pasts: List<Past> = [:older, :outside, :same]
+  cells = pasts.flat_map(past => past.cells())
+  words = words_of(cells).map(word => lower(cells, word))
+  watches = ["soon", "or", "rome", "60"].map(text => {
+    at = words.find(text) else panic("the draft has no such word")
+    (Action.watch, Stretch { ..start, word: u8(at + 1) })
+  })
+
+  play(pasts, watches + steps)
 }

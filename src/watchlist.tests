@@ -103,3 +103,52 @@ test "a watched word lights nothing once every client has it, and nor does our o
   desk.retype(".", "x.")
   expect desk.lit() == ["wash*"]
 }
+
+const busy = "A crane at Crane Wharf, Stoke-on-Trent: ask Sam Lee, mary-jane@hire.example/crane,\nor 48 one-off"
+
+table Typed | text: Str {
+  letter    | "e"
+  space     | " "
+  hyphen    | "-"
+  dot       | "."
+  line      | "\n"
+  nothing   | ""
+}
+
+type Move = write(Typed) | borrow(is_outside: Bool, from: u8) | approve | watch
+type Moves = List<(Move, u8, u8)> where it.size <= 30
+
+test "whatever is watched, every other leftover is as it would be with no word watched" (
+  moves: Moves,
+) {
+  var desk = Desk.new(busy, ["crane", "ask", "on", "off"])
+  outside =
+    desk.draft.add_source(Source.outside(busy.replace("mary", "lou").replace("hire", "van")))
+  for (move, place, size) in moves {
+    start = place % (desk.draft.glyphs.size + 1)
+    span = Span { start, end: min(start + size % 8, desk.draft.glyphs.size) }
+    match move {
+      :write(typed) => desk.draft.write(span, typed.text)
+      :borrow(is_outside, from) => {
+        passage = Span { start: from % 70, end: from % 70 + size % 24 }
+        desk.draft.borrow(span, if is_outside { outside } else { 0 }, passage)
+      }
+      :approve => desk.draft.approve(span)
+      :watch => if prose.word_at(desk.draft.chars(), start) is some(word) {
+        key = prose.key(desk.draft.chars(), word)
+        desk.draft.set_watched(key, not desk.draft.watched.has(key))
+      }
+    }
+
+    found = desk.finder.find(desk.draft)
+    var plain = copy desk
+    for key in desk.draft.watched { plain.draft.set_watched(key, false) }
+    expect found.filter(leftover => not leftover.detail.is_watched)
+      == plain.finder.find(plain.draft)
+    for at in 1..found.size { expect found[at - 1].span.end < found[at].span.start }
+
+    // Nothing is left behind from the words that were watched before.
+    var fresh = Finder.new(desk.finder.lexicon.value)
+    expect fresh.find(desk.draft) == found
+  }
+}

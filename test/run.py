@@ -14,7 +14,7 @@ import time
 CLIENTS, PROPOSALS, PARAGRAPHS = 50, 10, 100  # About 25 MB, in proposals of about 20 pages.
 CTRL_A, CTRL_E, CTRL_O, CTRL_Q = "\x01", "\x05", "\x0f", "\x11"
 CTRL_K, CTRL_N, CTRL_V, CTRL_X, CTRL_Y, CTRL_Z = "\x0b", "\x0e", "\x16", "\x18", "\x19", "\x1a"
-CTRL_L = "\x0c"
+CTRL_L, CTRL_T = "\x0c", "\x14"
 RIGHT, CTRL_END = "\x1b[C", "\x1b[1;5F"
 
 
@@ -116,6 +116,24 @@ editor.quit()
 
 with open("everywhere/proposal.txt", encoding="utf-8") as new:
     assert new.read() == text.replace("Leeds", "Newcastle").replace("LEEDS", "NEWCASTLE").replace("£1,500", "£9")
+
+# A draft of 20 pages, with 300 places of a word that a second client has too, so that it isn't lit.
+text = text.replace("We charge", "A lorry, a lorry and a lorry. We charge")
+for name, contents in [("Client 00/0.txt", text), ("Client 01/lorry.txt", "a lorry and we")]:
+    with open(f"past/{name}", "w", encoding="utf-8") as past:
+        past.write(contents)
+
+editor = Editor("past", "watching", "--client", "Harbor")
+editor.press("start", "", "Proposal for Harbor")
+editor.press("borrow a whole proposal", f"{CTRL_O}\r{CTRL_A}\r", "400 leftovers")
+assert editor.press("watch a word", f"\t lorry{CTRL_T}", "Watching lorry: 300 lit") < 1
+editor.press("type 100 characters", " and so on" * 9 + " until now", "until now")
+editor.quit()
+
+editor = Editor("past", "watching")
+editor.press("start again", "", "700 leftovers")
+editor.press("replace 300 watched places", f"{CTRL_L}\rvan\r", "Replaced 300 of 300")
+editor.quit()
 
 
 # Each is a run of keys that change the draft, and leave as many leftovers as there were.
