@@ -81,7 +81,7 @@ spec fn is_used_by_another(key: [u8], lexicon: Lexicon, new_client: Str) -> Bool
 }
 
 // The claims don't use `is_same_client`, so that they judge it too.
-spec fn differ(first: Str, second: Str) -> Bool {
+pub spec fn differ(first: Str, second: Str) -> Bool {
   unicode.name_key(first) returns _
     and unicode.name_key(second) returns _
     and unicode.name_key(first) != unicode.name_key(second)

@@ -55,6 +55,9 @@ pub type Draft {
     every glyph in glyphs { not glyph.is_approved }
   }
 
+  // No edit, undo or redo changes which words are watched.
+  claim every method except [set_watched] { identical(@watched, old @watched) }
+
   // A draft stays with the client that it was started for.
   claim every method { @client == old @client }
 
@@ -173,8 +176,17 @@ pub fn Draft.remember(edit self, term: Str, entered: Draft) {
 // It's empty if none is remembered.
 pub fn Draft.replacement_for(self, term: Str) -> [Glyph] { @replacements.get(term) else [] }
 
+pub spec fn Draft.is_same_but_for_watched(self, other: Draft) -> Bool {
+  identical(other, Draft { ..self, watched: other.watched })
+}
+
 // Starts or stops watching a word. It isn't a change that undo takes back.
 pub fn Draft.set_watched(edit self, key: Str, is_watched: Bool) {
+  claim (old self).is_same_but_for_watched(self)
+  claim every word: Text {
+    @watched.has(word) == if word == key { is_watched } else { (old @watched).has(word) }
+  }
+
   if is_watched { @watched.add(key) } else { @watched.swap_remove(key) }
 }
 

@@ -42,8 +42,12 @@ pub type Editor {
       old @is_saved
         and @draft.glyphs == old @draft.glyphs
         and @draft.replacements == old @draft.replacements
+        and identical(@draft.watched, old @draft.watched)
     }
   }
+
+  // Only this one changes which words are watched.
+  claim every method except [toggle_watch] { identical(@draft.watched, old @draft.watched) }
 
 pub fn Editor.new(take draft: Draft, take lexicon: Lexicon) -> Editor {
   claim result.finder.lights_all(result.draft, result.leftovers) and result.draft == old draft
@@ -279,6 +283,10 @@ pub fn Editor.approve(edit self) -> Bool {
 
 // Starts or stops watching the word that the cursor is in or next to.
 pub fn Editor.toggle_watch(edit self) -> Watch {
+  // The text, its sources and approvals, and what undo and redo would do all stay as they are.
+  claim (old @draft).is_same_but_for_watched(@draft) and identical(@pane, old @pane)
+  claim if result is :shared_by_all(_) | :no_word { identical(self, old self) }
+
   chars = @pane.chars.value[..]
   span = prose.word_at(chars, @pane.cursor)
     else prose.word_at(chars, @pane.cursor - 1)

@@ -34,16 +34,19 @@ pub fn Finder.new(take lexicon: Lexicon) -> Finder { Finder { lexicon: Frozen.of
 
 // Whether what it remembers is true of this draft's sources.
 pub spec fn Finder.serves(self, draft: Draft) -> Bool {
-  @findings.size <= draft.sources.size and every at, known in @findings {
-    known.details == details_of(draft.sources[at].value, @lexicon.value, draft.client)
-      and known.addresses == addresses_of(draft.sources[at].chars)
-  }
+  @watchlist.serves(draft)
+    and @findings.size <= draft.sources.size
+    and every at, known in @findings {
+      known.details == details_of(draft.sources[at].value, @lexicon.value, draft.client)
+        and known.addresses == addresses_of(draft.sources[at].chars)
+    }
 }
 
 spec fn details_of(source: Source, lexicon: Lexicon, client: Text) -> [Detail] {
   opaque
 
   claim details.are_in_order(source.chars, result)
+  claim result.is_empty() or watchlist.is_anothers(source, client)
 
   if details.find(source, lexicon, client) returns _ {
     details.find(source, lexicon, client)
@@ -68,7 +71,7 @@ pub fn Finder.find(edit self, draft: Draft) -> List<Leftover> {
   claim @serves(draft) and identical(@lexicon, old @lexicon)
 
   // A suspect word stays lit, wherever it's moved, until it's typed in or approved. An address does
-  // even if it's typed in, while any part of it is as it was borrowed.
+  // even if it's typed in, while any part of it is as it was borrowed. A watched word is lit too.
   claim @lights_all(draft, result)
 
   // A term that every client has is never a leftover, even if an edit made it out of one that was.
@@ -83,6 +86,10 @@ pub fn Finder.find(edit self, draft: Draft) -> List<Leftover> {
   claim every leftover in result {
     @leaves_out_ours(draft.chars(), prose.words(draft.chars()), leftover.span)
   }
+
+  // No leftover is traced to one of the new client's own proposals, even if a word of it is
+  // watched.
+  claim every leftover in result { is_from_another(draft, leftover) }
 
   // A leftover never spans two sources, or two details of one, so nor does its approval.
   claim every leftover in result { @is_one_detail(draft, draft.chars(), leftover) }
@@ -113,11 +120,12 @@ fn Finder.is_shared_by_all(self, term: Str) -> Bool {
   @known_terms.get(term) else @lexicon.is_shared_by_all(term)
 }
 
-// Whether each suspect word is in a leftover, unless it's in our own name or every client uses it.
+// Whether each suspect or watched word is in a leftover, unless it's in our own name or every
+// client uses it.
 pub spec fn Finder.lights_all(self, draft: Draft, leftovers: [Leftover]) -> Bool {
   chars = draft.glyphs.map(glyph => glyph.char)
   prose.words(chars) returns _ and every at, word in prose.words(chars) {
-    if @is_suspect_word(draft, chars, word)
+    if (@is_suspect_word(draft, chars, word) or @is_watched_word(draft, chars, word))
         and not @lexicon.own_names.is_ours(chars, prose.words(chars), at) {
       any leftover in leftovers { leftover.span.holds(word) }
     }
@@ -136,6 +144,37 @@ spec fn is_suspect_at(draft: Draft, lexicon: Lexicon, word: Span, position: Int)
   draft.glyphs.get(position) is some(glyph)
     and is_suspect(draft, lexicon, glyph)
     and (is_all_borrowed(draft.glyphs, word) or is_in_unchanged_part(draft, position))
+}
+
+// Whether it reads as a watched word that not every client uses, nothing in it was typed, and some
+// of it is another's.
+spec fn Finder.is_watched_word(self, draft: Draft, chars: [Char], word: Span) -> Bool {
+  (any key in draft.watched { key == prose.key_at(chars, word) })
+    and not @lexicon.value.all_have_word(prose.key_at(chars, word))
+    and is_all_borrowed(draft.glyphs, word)
+    and any at in word.start..word.end { is_anothers_at(draft, at) }
+}
+
+// Whether it's a letter or a digit from another client or another program, and hasn't been
+// approved.
+spec fn is_anothers_at(draft: Draft, position: Int) -> Bool {
+  draft.glyphs.get(position) is some(glyph)
+    and prose.is_word_char(glyph.char)
+    and not glyph.is_approved
+    and glyph.origin is some(origin)
+    and draft.sources.get(origin.source) is some(source)
+    and watchlist.is_anothers(source.value, draft.client)
+}
+
+spec fn is_from_another(draft: Draft, leftover: Leftover) -> Bool {
+  draft.sources.get(leftover.origin.source) is some(source)
+    and watchlist.is_anothers(source.value, draft.client)
+}
+
+spec fn Finder.knows_watched(self, draft: Draft) -> Bool {
+  every key in draft.watched {
+    @watchlist.keys.has(key) or @lexicon.value.is_listed_by_all(key)
+  }
 }
 
 spec fn is_all_borrowed(glyphs: [Glyph], span: Span) -> Bool {
@@ -254,8 +293,9 @@ pub fn Finder.clear_for_export(edit self, draft: Draft) -> Cleared? {
 
 fn Finder.trace_words(self, draft: Draft, chars: [Char]) -> List<Leftover> {
   proved require chars == draft.chars() and @serves(draft) and @findings.size == draft.sources.size
+  proved require @knows_watched(draft)
   claim every at, word in prose.words(chars) {
-    if @is_suspect_word(draft, chars, word)
+    if (@is_suspect_word(draft, chars, word) or @is_watched_word(draft, chars, word))
         and not @lexicon.own_names.is_ours(chars, prose.words(chars), at) {
       any leftover in result { leftover.span.holds(word) }
     }
@@ -264,6 +304,7 @@ fn Finder.trace_words(self, draft: Draft, chars: [Char]) -> List<Leftover> {
   claim every leftover in result { has_no_borrowed_break(draft.glyphs, leftover.span) }
   claim every leftover in result { @leaves_out_ours(chars, prose.words(chars), leftover.span) }
   claim every leftover in result { @is_one_detail(draft, chars, leftover) }
+  claim every leftover in result { is_from_another(draft, leftover) }
 
   var found = List<Leftover>(), previous: Leftover? = none
   words = prose.words(chars)
@@ -276,6 +317,7 @@ fn Finder.trace_words(self, draft: Draft, chars: [Char]) -> List<Leftover> {
     invariant if previous is some(earlier) { at > 0 and earlier.span == words[at - 1] }
     invariant every leftover in found { @leaves_out_ours(chars, words, leftover.span) }
 
+    invariant every leftover in found { is_from_another(draft, leftover) }
     invariant every leftover in found { @is_one_detail(draft, chars, leftover) }
     invariant if previous is some(earlier) {
       found.last() is some(last)
@@ -284,7 +326,8 @@ fn Finder.trace_words(self, draft: Draft, chars: [Char]) -> List<Leftover> {
     }
 
     invariant every done in 0..at {
-      if @is_suspect_word(draft, chars, words[done])
+      if (@is_suspect_word(draft, chars, words[done])
+            or @is_watched_word(draft, chars, words[done]))
           and not @lexicon.own_names.is_ours(chars, words, done) {
         any leftover in found { leftover.span.holds(words[done]) }
       }
@@ -339,6 +382,7 @@ fn Finder.trace_word(
   sought: Sought,
 ) -> Leftover? {
   proved require chars == draft.chars() and @serves(draft) and @findings.size == draft.sources.size
+  proved require @knows_watched(draft)
 
   if @trace(draft, chars, word, sought) is some(leftover) { return leftover }
   if word == whole or draft.glyphs[word.start..word.end].all(glyph => glyph.is_approved) {
@@ -353,12 +397,15 @@ fn Finder.trace_word(
 // them can make it a leftover.
 fn Finder.trace(self, draft: Draft, chars: [Char], span: Span, sought: Sought) -> Leftover? {
   proved require chars == draft.chars() and @serves(draft) and @findings.size == draft.sources.size
+  proved require @knows_watched(draft)
   claim if sought is :suspect
       and prose.is_word(chars, span)
       and @is_suspect_word(draft, chars, span) {
     result is not none
   }
 
+  claim if sought is :watched and @is_watched_word(draft, chars, span) { result is not none }
+  claim if result is some(leftover) { is_from_another(draft, leftover) }
   claim if result is some(leftover) {
     leftover.span == span and has_piece(draft.glyphs, span, leftover.origin.source, leftover.detail)
   }
@@ -372,6 +419,10 @@ fn Finder.trace(self, draft: Draft, chars: [Char], span: Span, sought: Sought) -
       every earlier in span.start..span.start + at {
         not is_suspect_at(draft, @lexicon.value, span, earlier)
       }
+    }
+
+    invariant if reads_as_watched and is_all_borrowed(draft.glyphs, span) {
+      every earlier in span.start..span.start + at { not is_anothers_at(draft, earlier) }
     }
 
     if glyph.is_approved or (at > 0 and follows_on(glyphs[at - 1], glyph)) { continue }

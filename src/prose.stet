@@ -95,6 +95,9 @@ pub fn words(chars: [Char]) -> List<Span> {
 
 // Returns the word that has the character at `position`.
 pub fn word_at(chars: [Char], position: Int) -> Span? {
+  claim (result is not none) == is_in_word(chars, position)
+  claim if result is some(word) { is_word(chars, word) and word.has(position) }
+
   if not 0 <= position < chars.size or is_gap(chars, position) { return none }
   Span { start: 0, end: chars.size }.around(position, at => is_gap(chars, at))
 }

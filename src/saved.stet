@@ -64,6 +64,13 @@ pub fn replacements_reopen_exactly(before: Draft, term: Text) -> ProofOnly<Bool>
   proof_only(remembered_in(after, term) == remembered_in(before, term))
 }
 
+// The same words are watched afterwards.
+pub fn watched_words_reopen_exactly(before: Draft, key: Text) -> Bool {
+  claim succeeds and result
+
+  decode(encode(before)).watched.has(key) == before.watched.has(key)
+}
+
 spec fn remembered_in(draft: Draft, term: Text) -> [Fact] {
   if draft.replacements.get(term) is some(glyphs) { facts_of(glyphs, draft.sources) } else { [] }
 }
@@ -73,6 +80,7 @@ pub fn encode(draft: Draft) -> Text { json.encode(SavedDraft.of(draft)) }
 fn SavedDraft.of(draft: Draft) -> SavedDraft {
   claim result.client == draft.client and all_fit(result.pieces, result.sources)
   claim spelled(result.pieces, result.sources) == facts_of(draft.glyphs, draft.sources)
+  claim every key: Text { result.watched.has(key) == draft.watched.has(key) }
   claim all_texts_fit(result.replacements)
   claim every term: Text {
     spelled_for(result.replacements, term) == remembered_in(draft, term)
@@ -162,9 +170,13 @@ fn SavedDraft.restore(self) -> Draft {
       and facts_of(result.glyphs, result.sources) == spelled(@pieces, @sources)
   }
 
+  claim if succeeds {
+    every key: Text { result.watched.has(key) == @watched.has(key) }
+  }
+
   var restored = SavedText { pieces: @pieces, sources: @sources }.restore(@client)
   for term, text in @replacements {
-    invariant restored.client == @client
+    invariant restored.client == @client and restored.watched.is_empty()
     invariant facts_of(restored.glyphs, restored.sources) == spelled(@pieces, @sources)
     invariant every done: Text {
       remembered_in(restored, done)
@@ -183,6 +195,7 @@ fn SavedText.restore(self, client: Str) -> Draft {
   claim if succeeds {
     result.client == client
       and result.replacements.is_empty()
+      and result.watched.is_empty()
       and facts_of(result.glyphs, result.sources) == spelled(@pieces, @sources)
   }
 
@@ -198,7 +211,7 @@ fn SavedText.restore(self, client: Str) -> Draft {
   for count, piece in @pieces {
     invariant restored.client == client and are_restored(positions, restored.sources, @sources)
 
-    invariant restored.replacements.is_empty()
+    invariant restored.replacements.is_empty() and restored.watched.is_empty()
 
     // The draft so far is what the pieces so far stand for.
     invariant facts_of(restored.glyphs, restored.sources) == spelled(@pieces[..count], @sources)

@@ -14,6 +14,11 @@ pub fn Span.text_in(self, chars: [Char]) -> Text { Text.from_chars(chars[@start.
 
 // The longest stretch of the span that has `position`, and no edge on either side of it.
 pub fn Span.around(self, position: Size, is_edge: fn(Size) -> Bool) -> Span {
+  claim result.has(position) and if @has(position) { @holds(result) }
+  claim every at in result.start..result.end { at == position or not is_edge(at) }
+  claim result.start <= @start or is_edge(result.start - 1)
+  claim result.end >= @end or is_edge(result.end)
+
   var start = position, end = position + 1
   while start > @start and not is_edge(start - 1) { start -= 1 }
   while end < @end and not is_edge(end) { end += 1 }

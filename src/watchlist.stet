@@ -5,6 +5,7 @@ import ./details { Detail }
 import ./draft { Draft, Origin }
 import ./lexicon { Lexicon }
 import ./prose
+import ./source { Source }
 
 // A Watchlist serves one draft, and only searches a source again when the words have changed.
 pub type Watchlist {
@@ -16,7 +17,23 @@ pub type Watchlist {
 
 pub fn Watchlist.empty() -> Watchlist { Watchlist {} }
 
+// Whether what it remembers is true of this draft's sources.
+pub spec fn Watchlist.serves(self, draft: Draft) -> Bool {
+  @found.size <= draft.sources.size and every at, known in @found {
+    (known is not none) == is_anothers(draft.sources[at].value, draft.client)
+  }
+}
+
+// Whether it's from another client or another program.
+pub spec fn is_anothers(source: Source, new_client: Str) -> Bool {
+  if source.client is some(client) { details.differ(client, new_client) } else { true }
+}
+
 pub fn Watchlist.update(edit self, draft: Draft, lexicon: Lexicon) {
+  proved require @serves(draft)
+  claim @serves(draft)
+  claim every key in draft.watched { @keys.has(key) or lexicon.is_listed_by_all(key) }
+
   keys = draft.watched.filter(key => not lexicon.is_shared_by_all(key))
   if keys != @keys { self = Watchlist { keys } }
   if @keys.is_empty() { return }
@@ -41,6 +58,19 @@ fn find(chars: [Char], keys: Set<Text>) -> List<Detail> {
 // Returns the watched detail that a character of the draft is from. An edit can make a watched word
 // out of another, so `is_in_watched` says whether the word that it's in now reads as one.
 pub fn Watchlist.detail_at(self, draft: Draft, origin: Origin, is_in_watched: Bool) -> Detail? {
+  proved require @serves(draft)
+  spec source = draft.sources[origin.source].value
+  claim if result is some(detail) {
+    detail.span.has(origin.offset) and is_anothers(source, draft.client)
+  }
+
+  claim if is_in_watched
+      and is_anothers(source, draft.client)
+      and source.chars.get(origin.offset) is some(char)
+      and prose.is_word_char(char) {
+    result is not none
+  }
+
   found = try @found[origin.source]
   if details.find_at(found.value, origin.offset) is some(detail) { return detail }
   if not is_in_watched { return none }
