@@ -350,6 +350,8 @@ fn apply_all(edit glyphs: List<Glyph>, take change: Change) -> Change {
   while change.pop() is some(step) {
     invariant applied(glyphs, change) == applied(old glyphs, old change)
     invariant inverse + inverted(glyphs, change) == inverted(old glyphs, old change)
+
+    // The inverse so far leads back to where this began, which is what an undo needs.
     invariant applied(glyphs, inverse) == old glyphs
 
     // Undoing the steps so far would give them back, which is what a redo needs.
