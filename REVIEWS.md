@@ -68,3 +68,100 @@ I saw each of these. They follow the rules as written, or one reading of them, b
 - **A name can take the next sentence's first word.** Replacing the leftover in `We go to Elm Dr. We wash.`
   with "Oak Road" exports "We go to Oak Road wash." README.md warns of it.
 - **Markdown's backslash divides an address.** In `priya\_shah@acme.example`, "priya" isn't lit.
+
+## 2027-01-08, at e1dcf42
+The code is as it was in the review above, so I looked elsewhere. I drove the built program in a
+terminal, with the same clients and the same borrowing. Where a case gives Cobalt's, that's a third client.
+
+Tried and found sound:
+- SIGHUP, SIGTERM, SIGINT, SIGQUIT and closing the terminal just after an edit. Each saved it.
+- Pastes with control characters, with bytes that aren't UTF-8, and of 6 MB. One of 18 MB was cut at
+  about 16 MiB, which I don't count, since no proposal is that long.
+- Starting with a proposal that has every character up to U+2FFFF.
+- The sample with Windows line endings and three files that can't be read, and each screen at 80 by 24.
+- A table of 3,000 rows, and a draft that borrows from 60 of 500 long proposals. That reopens in 5 seconds.
+
+### Bugs, worst first
+**1. A name or figure in mid-sentence is exported unlit after "U.S.", "A.J." or "Rev.", or after some
+wrapped lines.** Birch's is `We sell bath salts from brown vans in the U.S.`, and Cobalt's is
+`We plan routes in the U.S. for vans.`
+
+| Acme's | Seen |
+|-|-|
+| `We work with U.S. Bank. We pay by bank transfer.` | Nothing is lit |
+| `We wrote to A.J. Brown today.`, or `Rev. Brown` | Only "A.J" or "Rev" is lit. Replacing it with "Sam Lee" exports "We wrote to Sam Lee. Brown today." |
+| `We will deliver every day of the working week to your main depot in`, and on the next line `**Bath**, and back.` | Nothing is lit |
+| The same two lines, each after `> `, and with no `**` | Nothing is lit |
+| `We deliver to your depot in`, and on the next line `Bath, and back.` | Nothing is lit |
+| `We have counted your fleet, and it comes to`, and on the next line `42. We can plan.` | Nothing is lit |
+
+- Right: "U.S. Bank", "Brown", "Bath" and "42" are lit. NOTES.md excuses a capital only where it opens a
+  sentence or a cell, or is in a heading, and a number only in a list. Not every client has "bank",
+  "brown", "bath" or "42", so "What can go unlit" in README.md doesn't cover them.
+- "US Bank", "A. J. Brown" and "Dr. Brown" are lit whole. So are "Bath" and "42" if the line isn't
+  broken, and the third row's "Bath" without its `**`.
+
+**2. If a draft's folder is renamed while it's open, its window overwrites the next draft of that name.**
+- Input: start Nova's draft in `work`, type "Nova text", and wait until it's saved. Leave it open, and
+  run `mv work nova`. In a second window, start a draft for Orion in `work`, and type "Orion text". Type
+  " more" in Nova's window, and quit both.
+- Right: both drafts survive, or one window refuses or warns. NOTES.md says "I don't lose my draft", and
+  that a draft's folder is open in one window at a time.
+- Seen: both windows say "saved", and Orion's exits with 0. `work/draft.json` holds Nova's draft, and
+  Orion's is gone. If Nova's window was already showing "Not saved", it overwrites Orion's with no key
+  pressed. README.md warns of replacing an open `draft.json`, but not of a second draft being let in.
+
+**3. Part of a web address is never lit, if it follows "/@", or a "?" straight after the domain.**
+
+| Acme's | Seen |
+|-|-|
+| `We post at youtube.com/@northdairy daily.` | Only "youtube.com" is lit, or nothing if Birch has that too |
+| `We post at acme.example?depot=leeds daily.` | Only "acme.example" is lit. Replacing it exports "nova.example?depot=leeds" |
+
+- Right: "northdairy" and "leeds" are lit, as they are in `youtube.com/northdairy` and after `/?`.
+  README.md says that a web address stays lit until every part is replaced or gone, and that no part is
+  exempt. What follows a port, as in `:8080/york`, or a "#" straight after the domain, is unlit too.
+
+**4. A client's name of two small letters is never lit.**
+- Input: the folder `bp` has `We thank bp. We will visit bp, and bp will gain.` Birch's is
+  `We plan routes for vans in Hull.` Borrow all of bp's.
+- Right: three leftovers. NOTES.md says that a word is lit if just one client uses it, "either in its own
+  name or at least three times", and this is both. A client named `eon` is lit.
+- Seen: nothing is lit, and it's exported as it was.
+
+**5. Typing takes minutes after borrowing one long run of numbers, such as a drawing in Markdown.**
+- Input: Acme's has an inline `<svg>` whose path is 15,000 numbers such as `123.45`, with a space between
+  each two. That's about 100 KB. Type ` We will be glad to help you.` at the end.
+- Right: it's as quick as with a table of the same size, where 15 keys took 0.2 seconds.
+- Seen: those 29 keys took 132 seconds. With 6,000 numbers a key takes 0.8 seconds, and with 1,000, 0.02.
+
+**6. A list's numbers are lit after a long item that has no full stop.**
+- Input: Acme's is these three lines.
+
+      1. We will begin with a workshop for your whole team at the depot
+      2. We will then run a pilot with the drivers on their usual routes
+      3. We will report
+
+- Right: nothing is lit, since NOTES.md says that a list's numbers aren't figures.
+- Seen: "2" and "3" are leftovers.
+
+### For the owner to decide
+I saw each of these too.
+- **One `u` too many in the review loses text unseen.** Borrow `We go to Leeds.`, and type a new paragraph,
+  "The fee is not refundable". Press Ctrl-E, `a`, `u`, `u`, `a` and Enter. The second `u` changes nothing
+  in the review, but the export ends "The fee is not ", and Ctrl-Y can't bring the word back. Should `u`
+  stop where the review began, or say what it took back?
+- **The old client's own name can go unlit.** With a client named Next, `# Proposal for Next` and
+  `Next has many shops.` are exported as they were, since "next" is a common word.
+- **One use in lower case, by any client, hides a name that begins a line or a sentence.** If only Birch
+  has "bath" and "mill", then `- Bath` in a list is unlit, and so are "Mill" and "Bath" in a postal
+  address. NOTES.md gives the rule, but README.md warns only of a word that every client has.
+- **Adding a proposal puts out jargon in a saved draft.** Acme's has "tanker" three times, and all are
+  lit. Quit, and add a proposal for Nova that has it once. The draft opens with nothing lit, and exports.
+  So a leftover that's sent out once, and filed, isn't lit again. README.md warns only about removing.
+- **Borrowing replaces what's selected in the draft.** Press Ctrl-A and Ctrl-C in the draft, open a
+  proposal, and press Enter. That paragraph replaces the whole draft, and only undo can bring it back.
+- **Replacing part of a word with "_" in it puts out the rest.** Type "Nova" in place of the "Acme" of
+  `Acme_Leeds_2026`, and "Nova_Leeds_2026" is unlit. It has no ending, so it isn't an address.
+- **A fraction isn't a figure.** "¾" isn't lit, and replacing the leftover in "2½ weeks" with "4"
+  exports "4½ weeks".
