@@ -277,3 +277,52 @@ test "a linked folder or file is listed as a link, and isn't a client" with scen
     press(editor, "\r\r\x05", "Used by 1 of 2 past clients")
   })
 }
+
+fn rename(from: Str, to: Str) {
+  main_host().edit_disk(disk => with Fs, Disk, FileInfo, FileControl = edit disk {
+    expect Fs.rename(:path("./{from}"), :path("./{to}")) is :done
+  })
+}
+
+fn start_for(client: Str) -> HostProcess {
+  editor = start_command("past work --client {client}", has_terminal: true)
+  press(editor, "", "Proposal for {client}")
+  editor
+}
+
+fn close(editor: HostProcess) {
+  editor.type_text(quit)
+  expect editor.wait_for_exit(1s) == 0
+}
+
+fn text_in(folder: Str) -> Text {
+  saved.decode(read_file("{folder}/draft.json") else "").text()
+}
+
+test "a window whose folder was renamed leaves the next draft alone, until its own is put back"
+    with scenarios {
+  scenarios.run(main, autostart: false, () => {
+    write_past_proposals()
+    first = start_for("Nova")
+    press(first, "Nova text", "Nova text")
+    wait(2s)
+    rename("work", "nova")
+    second = start_for(each("Orion", "Nova"))
+    press(second, "Orion text\x13", "Orion text")
+    is_open = each(false, true)
+    if not is_open { close(second) }
+
+    press(first, " more", "Not saved: another window")
+    press(first, "\x13\x05\r", "Not exported: another window")
+    press(first, quit, "Ctrl-Q again quits anyway")
+    expect text_in("work") == "Orion text" and read_file("work/proposal.txt") is none
+
+    rename("work", "orion")
+    rename("nova", "work")
+    wait(2s)
+    expect not screen(first).contains("Not saved") and text_in("work") == "Nova text more"
+    close(first)
+    if is_open { press(second, " too", "Not saved: another window") }
+    expect text_in("work") == "Nova text more" and text_in("orion") == "Orion text"
+  })
+}
