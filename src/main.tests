@@ -326,3 +326,95 @@ test "a window whose folder was renamed leaves the next draft alone, until its o
     expect text_in("work") == "Nova text more" and text_in("orion") == "Orion text"
   })
 }
+
+// What comes to be at WORK while the first window is open, and whether that window may write there.
+table Swap        | is_free: Bool {
+  empty_folder    | true
+  own_copy        | true
+  own_backup      | true
+  other_client    | false
+  same_client     | false
+  copy_carried_on | false
+  dropped_in      | false
+  since_damaged   | false
+}
+
+// The first window's draft is empty, so another for its client differs only in who began it.
+fn make_swap(swap: Swap, is_left_open: Bool) {
+  own = read_file("work/draft.json") else panic("the first window has begun a draft")
+  if swap is not :own_backup { rename("work", "aside") }
+  match swap {
+    :empty_folder => return write_file("work/notes.txt", "")
+    :own_copy | :own_backup => return write_file("work/draft.json", own)
+    :copy_carried_on => write_file("work/draft.json", own)
+    else => {}
+  }
+
+  second = start_for(if swap is :other_client { "Orion" } else { "Nova" })
+  if swap is not :same_client { press(second, "theirs\x13", "theirs") }
+  if not is_left_open { close(second) }
+  if swap is :since_damaged { write_file("work/draft.json", `{"client":"No`) }
+  if swap is :dropped_in {
+    rename("work/draft.json", "aside/draft.json")
+    rename("work", "theirs")
+    rename("aside", "work")
+  }
+}
+
+type Writing = by_itself | save | export | quit | signal
+
+test "whatever takes its folder's place, a window writes there just if it's no other window's"
+    with scenarios {
+  scenarios.run(main, autostart: false, () => {
+    write_past_proposals()
+    first = start_for("Nova")
+    swap = each(Swap.all)
+    make_swap(swap, is_left_open: not swap.is_free and each(false, true))
+    before = read_file("work/draft.json")
+    press(first, "mine", "mine")
+    writing = each(Writing.all)
+    match writing {
+      :by_itself => {}
+      :save => first.type_text("\x13")
+      :export => first.type_text("\x05\r")
+      :quit => first.type_text(if swap.is_free { quit } else { quit + quit })
+      :signal => first.signal(:term)
+    }
+
+    wait(2s)
+    is_exported = swap.is_free and writing is :export
+    expect read_file("work/proposal.txt") == if is_exported { "mine" } else { none }
+    if swap.is_free {
+      expect text_in("work") == "mine"
+      return
+    }
+
+    expect read_file("work/draft.json") == before
+    told = if writing is :quit | :signal { `"typed":"mine"` } else { "Not saved" }
+    expect first.terminal_output().contains(told)
+  })
+}
+
+test "a window doesn't take the next draft for its own when it quits" with scenarios {
+  scenarios.run(main, autostart: false, () => {
+    write_past_proposals()
+    first = start_for("Nova")
+    press(first, "precious\x13", "precious")
+    remove_file("work/draft.json")
+    rename("work", "aside")
+    close(start_for("Nova"))
+    press(first, quit, "Ctrl-Q again quits anyway")
+    first.type_text(quit)
+    expect first.wait_for_exit(1s) == 1 and first.terminal_output().contains(`"typed":"precious"`)
+  })
+}
+
+test "a window that has gone on in a new folder keeps other windows out of it" with scenarios {
+  scenarios.run(main, autostart: false, () => {
+    write_past_proposals()
+    first = start_for("Nova")
+    make_swap(:own_copy, is_left_open: false)
+    press(first, "mine\x13", "mine")
+    expect run_command("past work").stderr.contains("open in another window")
+  })
+}
