@@ -19,6 +19,7 @@ None.
 9. Whatever I borrow or paste, a remembered replacement never changes the draft by itself.
 10. Watching a word, or stopping, never changes the draft's text, sources or approvals.
 11. Whatever would be lit with no word watched is still lit.
+12. No window ever overwrites a draft that another window began.
 
 ## Other rules
 What's lit:
@@ -102,6 +103,10 @@ Files:
 - The proposals are learned afresh at each start. A client counts only if one of its files was read.
   Files that weren't read are listed under Ctrl-O, apart from hidden ones.
 - The draft's folder has to be outside the folder of past proposals, and is open in one window at a time.
+- A window only replaces a draft.json that it opened or wrote itself, or that's been damaged in its
+  own folder. While any other is at its folder's name, or another window has the folder of that name
+  open, it neither saves nor exports, and says why. It goes on in an empty folder of that name, or a
+  copy of its own. A draft.json that's a link isn't opened.
 - A draft stays with the client that it was started for.
 - Undo and the clipboard last until you quit.
 - Each export is a new file: proposal.txt, then proposal-2.txt, and so on.

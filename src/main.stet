@@ -13,7 +13,7 @@ import ./draft { Draft }
 import ./editor { Editor }
 import ./saved
 import ./view
-import ./work_folder
+import ./work_folder { WorkFolder }
 
 // Edits a proposal, and lights up what's left over from earlier clients. PAST has a folder of .txt
 // or .md proposals for each client. WORK is a folder for the new proposal, and is made if need be.
@@ -32,8 +32,14 @@ const save_interval = 1s
 // How long the program has to finish after a signal such as SIGTERM.
 const time_to_stop = 5s
 
-// Files are only written by these three, which say what they may replace.
-claim never uses files except [files.read, work_folder.lock, work_folder.save, work_folder.export]
+// Files are only written or locked by these, which say what they may replace.
+claim never uses files except [
+  files.read,
+  work_folder.lock,
+  WorkFolder.load,
+  WorkFolder.save,
+  WorkFolder.export,
+]
 
 // A draft only counts as saved once it has been.
 claim never uses Editor.mark_saved except [save_changes]
@@ -52,7 +58,7 @@ fn load_archive(folder: Path) -> Archive {
   past
 }
 
-fn lock_work_folder(work: Path, past: Path) -> io.Lock {
+fn lock_work_folder(work: Path, past: Path) -> WorkFolder {
   // Otherwise the draft's own exports would be learned from, and its leftovers could look shared.
   is_inside = io.is_within(work, past) catch e { fail Failure { message: "can't use WORK: {e}" } }
   if is_inside {
@@ -68,8 +74,8 @@ fn lock_work_folder(work: Path, past: Path) -> io.Lock {
   }
 }
 
-fn open_draft(work: Path, client: ClientName?) -> Draft {
-  existing = work_folder.load(work) catch e {
+fn open_draft(edit work: WorkFolder, client: ClientName?) -> Draft {
+  existing = work.open() catch e {
     fail match e {
       io.Error(error) => Failure { message: "can't read the draft: {error}" }
       saved.Damaged(damage) => Failure {
@@ -87,21 +93,21 @@ fn open_draft(work: Path, client: ClientName?) -> Draft {
   }
 
   started = Draft.new(client else fail Failure { message: "to start a draft, add --client NAME" })
-  work_folder.save(work, started) catch e { fail Failure { message: "can't save the draft: {e}" } }
+  work.save(started) catch e { fail Failure { message: "can't save the draft: {e}" } }
   started
 }
 
 // Editing goes on after a failure, and the save is tried again.
-fn save_changes(work: Path, edit app: App) {
+fn save_changes(work: WorkFolder, edit app: App) {
   claim before Editor.mark_saved(editor) {
-    last work_folder.save(_, written) returned _ and written == editor.draft
+    last WorkFolder.save(_, written) returned _ and written == editor.draft
   }
 
   // If it still isn't saved, the reason is there to be shown.
   claim app.editor.is_saved or app.save_failure is not none
 
   if app.editor.is_saved { return }
-  work_folder.save(work, app.editor.draft) catch e {
+  work.save(app.editor.draft) catch e {
     app.save_failure = "{e}"
     return
   }
@@ -110,38 +116,38 @@ fn save_changes(work: Path, edit app: App) {
   app.save_failure = none
 }
 
-// The file may have been removed or damaged since the draft was marked as saved.
-fn save_before_leaving(work: Path, edit app: App) {
+// The file may have been removed, damaged or moved away since the draft was marked as saved.
+fn save_before_leaving(work: WorkFolder, edit app: App) {
   if app.editor.is_saved and not has_draft(work) { app.editor.mark_unsaved() }
   save_changes(work, edit app)
 }
 
-fn has_draft(work: Path) -> Bool {
-  found = work_folder.load(work) catch _ { return false }
+fn has_draft(work: WorkFolder) -> Bool {
+  found = work.load() catch _ { return false }
   found is not none
 }
 
 // The first Ctrl-Q after a failed save only warns, so that the user can make room and try again.
-fn quit_if_saved(work: Path, edit app: App) {
+fn quit_if_saved(work: WorkFolder, edit app: App) {
   warning = "Ctrl-Q again quits anyway, and prints the draft's file for you to keep."
   save_before_leaving(work, edit app)
   if app.editor.is_saved or app.notice == warning { return ui.quit() }
   (app.screen, app.notice) = (:editing, warning)
 }
 
-fn export(work: Path, edit app: App) {
+fn export(work: WorkFolder, edit app: App) {
   cleared = app.editor.clear_for_export() else panic("an export is only offered if nothing is lit")
   app.screen = :editing
-  name = work_folder.export(work, cleared) catch e {
+  name = work.export(cleared) catch e {
     app.notice = "Not exported: {e}"
     return
   }
 
-  app.notice = "Exported as {name}, in {work.display()}"
+  app.notice = "Exported as {name}, in {work.path.display()}"
 }
 
-fn serve_requests(work: Path, edit app: App) {
-  claim if old app.request is some(:save) { work_folder.save called }
+fn serve_requests(work: WorkFolder, edit app: App) {
+  claim if old app.request is some(:save) { WorkFolder.save called }
 
   if not app.editor.is_saved and ui.every("save", save_interval) { save_changes(work, edit app) }
   request = app.request.take() else return
@@ -155,7 +161,7 @@ fn serve_requests(work: Path, edit app: App) {
   }
 }
 
-fn run_on_screen(work: Path, edit app: App) -> ui.Ending {
+fn run_on_screen(work: WorkFolder, edit app: App) -> ui.Ending {
   (ending, received) = terminal.full_screen(time_to_stop, screen => with ScreenIo = screen.io() {
     ui.run(edit app, (edit state, edit provider) => with ui.View = edit provider {
       view.show(edit state)
@@ -170,13 +176,13 @@ fn run_on_screen(work: Path, edit app: App) -> ui.Ending {
   ending
 }
 
-fn save_or_print(work: Path, edit app: App) {
+fn save_or_print(work: WorkFolder, edit app: App) {
   claim if succeeds { app.editor.is_saved }
   claim if fails { Console.print called }
 
   // An earlier save isn't trusted: the draft is written now, or its file is seen to open.
   claim if succeeds {
-    work_folder.save returned _ or work_folder.load returned some(_)
+    WorkFolder.save returned _ or WorkFolder.load returned some(_)
   }
 
   save_before_leaving(work, edit app)
@@ -193,10 +199,9 @@ fn run(options: Options) -> u8 {
   claim after run_on_screen(_, _) returned _ { save_or_print called }
   claim after run_on_screen(_, _) failed _ { save_or_print called }
 
-  work = options.work.path()
   past = load_archive(options.past.path())
-  _lock = lock_work_folder(work, options.past.path())
-  var app = App.new(past, open_draft(work, options.client))
+  var work = lock_work_folder(options.work.path(), options.past.path())
+  var app = App.new(past, open_draft(edit work, options.client))
   ending = run_on_screen(work, edit app) catch failure {
     save_or_print(work, edit app)
     fail failure

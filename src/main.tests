@@ -355,7 +355,7 @@ fn make_swap(swap: Swap, is_left_open: Bool) {
   if not is_left_open { close(second) }
   if swap is :since_damaged { write_file("work/draft.json", `{"client":"No`) }
   if swap is :dropped_in {
-    rename("work/draft.json", "aside/draft.json")
+    write_file("aside/draft.json", read_file("work/draft.json") else "")
     rename("work", "theirs")
     rename("aside", "work")
   }
@@ -409,12 +409,17 @@ test "a window doesn't take the next draft for its own when it quits" with scena
   })
 }
 
-test "a window that has gone on in a new folder keeps other windows out of it" with scenarios {
+test "a window that has gone on in a new folder stops once another window opens it" with scenarios {
   scenarios.run(main, autostart: false, () => {
     write_past_proposals()
     first = start_for("Nova")
     make_swap(:own_copy, is_left_open: false)
     press(first, "mine\x13", "mine")
-    expect run_command("past work").stderr.contains("open in another window")
+    second = start_for("Nova")
+    press(first, " more\x13", "Not saved: another window")
+    press(second, "theirs\x13", "theirs")
+    close(second)
+    wait(2s)
+    expect text_in("work") == "theirsmine"
   })
 }

@@ -12,6 +12,8 @@ data SavedDraft {
   sources: List<SavedSource>,
   replacements: Map<Text, SavedText> = Map(),
   watched: List<Text> = [],
+  // The id of the window that saved it.
+  window: Text = "",
 }
 
 // A run of characters, with the sources that its own pieces name.
@@ -46,10 +48,10 @@ spec fn place_of(glyph: Glyph, sources: [Frozen<Source>]) -> Place? {
 }
 
 // A draft that's saved can be opened, and each character comes back with its source and approval.
-pub fn reopening_is_exact(before: Draft) -> ProofOnly<Bool> {
+pub fn reopening_is_exact(before: Draft, window: Text) -> ProofOnly<Bool> {
   claim succeeds and result
 
-  after = decode(encode(before))
+  after = decode(encode(before, window))
   proof_only(
     after.client == before.client
       and facts_of(after.glyphs, after.sources) == facts_of(before.glyphs, before.sources)
@@ -57,25 +59,33 @@ pub fn reopening_is_exact(before: Draft) -> ProofOnly<Bool> {
 }
 
 // So does each remembered replacement, and no other appears.
-pub fn replacements_reopen_exactly(before: Draft, term: Text) -> ProofOnly<Bool> {
+pub fn replacements_reopen_exactly(before: Draft, window: Text, term: Text) -> ProofOnly<Bool> {
   claim succeeds and result
 
-  after = decode(encode(before))
+  after = decode(encode(before, window))
   proof_only(remembered_in(after, term) == remembered_in(before, term))
 }
 
 // The same words are watched afterwards.
-pub fn watched_words_reopen_exactly(before: Draft, key: Text) -> Bool {
+pub fn watched_words_reopen_exactly(before: Draft, window: Text, key: Text) -> Bool {
   claim succeeds and result
 
-  decode(encode(before)).watched.has(key) == before.watched.has(key)
+  decode(encode(before, window)).watched.has(key) == before.watched.has(key)
 }
 
 spec fn remembered_in(draft: Draft, term: Text) -> [Fact] {
   if draft.replacements.get(term) is some(glyphs) { facts_of(glyphs, draft.sources) } else { [] }
 }
 
-pub fn encode(draft: Draft) -> Text { json.encode(SavedDraft.of(draft)) }
+pub fn encode(draft: Draft, window: Str = "") -> Text {
+  json.encode(SavedDraft { ..SavedDraft.of(draft), window })
+}
+
+// Returns the id of the window that saved these contents, or none if they aren't a draft's.
+pub fn window_of(contents: [u8]) -> Text? {
+  saved = json.decode_saved<SavedDraft>(contents) catch _ { return none }
+  saved.window
+}
 
 fn SavedDraft.of(draft: Draft) -> SavedDraft {
   claim result.client == draft.client and all_fit(result.pieces, result.sources)

@@ -5,6 +5,7 @@ import os
 import pty
 import random
 import select
+import shutil
 import signal
 import struct
 import subprocess
@@ -134,6 +135,27 @@ editor = Editor("past", "watching")
 editor.press("start again", "", "700 leftovers")
 editor.press("replace 300 watched places", f"{CTRL_L}\rvan\r", "Replaced 300 of 300")
 editor.quit()
+
+# A real disk can give a removed folder's number to the next one, which the simulated one may not.
+for client in ["Acme", "Birch"]:
+    os.makedirs(f"small/{client}")
+    with open(f"small/{client}/bid.txt", "w", encoding="utf-8") as past:
+        past.write("We plan routes.")
+
+for put_aside in [lambda: os.rename("moved", "nova"), lambda: shutil.rmtree("moved")]:
+    first = Editor("small", "moved", "--client", "Nova")
+    first.press("start", "", "saved")
+    put_aside()
+    second = Editor("small", "moved", "--client", "Nova")
+    second.press("start another draft in its place", "", "saved")
+    second.quit()
+    first.press("refuse to save", "mine", "another window's")
+    shutil.rmtree("moved")
+    os.rename("nova", "moved") if os.path.exists("nova") else os.mkdir("moved")
+    first.quit()
+    with open("moved/draft.json", encoding="utf-8") as saved:
+        assert '"typed":"mine"' in saved.read()
+    shutil.rmtree("moved")
 
 
 # Each is a run of keys that change the draft, and leave as many leftovers as there were.
