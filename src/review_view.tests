@@ -1,4 +1,4 @@
-import ./bench { Bench, ctrl, escape, pasted }
+import ./bench { Bench, borrowing_for_nova, ctrl, escape, pasted }
 
 // Borrows all of Acme's proposal, and starts the review.
 fn reviewing() -> Bench {
@@ -174,4 +174,24 @@ test "only Enter changes the draft, by just what was typed and pasted, and one u
   }
 
   expect bench.app.editor.draft.glyphs == before
+}
+
+const nothing_to_undo = "There's nothing to undo in this review."
+
+test "undo in the review stops where the review began, and in the draft it goes on" {
+  var bench = borrowing_for_nova("We go to Leeds.")
+  bench.press("\t\r\rThe fee is not refundable{ctrl('e')}au")
+  expect bench.leftovers() == ["Leeds"] and not bench.shows(nothing_to_undo)
+  for key in ["u", ctrl('z')] {
+    bench.press(key)
+    expect bench.text().ends_with("not refundable") and bench.shows(nothing_to_undo)
+  }
+
+  bench.press("a")
+  expect bench.app.editor.clear_for_export()?.text == "We go to Leeds.\n\nThe fee is not refundable"
+  bench.press(escape)
+  bench.press(ctrl('z'))
+  expect bench.leftovers() == ["Leeds"] and bench.text().ends_with("not refundable")
+  bench.press(ctrl('z'))
+  expect bench.text().ends_with("The fee is not ")
 }
