@@ -1,4 +1,5 @@
 import ./bench { Bench, borrowing_for_nova, ctrl, escape, pasted }
+import ./draft
 
 // Borrows all of Acme's proposal, and starts the review.
 fn reviewing() -> Bench {
@@ -194,4 +195,48 @@ test "undo in the review stops where the review began, and in the draft it goes 
   expect bench.leftovers() == ["Leeds"] and bench.text().ends_with("not refundable")
   bench.press(ctrl('z'))
   expect bench.text().ends_with("The fee is not ")
+}
+
+// What's done in a review, or from one by way of the draft, which opens another.
+table Turn   | keys: Str {
+  approve    | "a"
+  replace    | "rYork\r"
+  everywhere | "eBath\r"
+  next       | "n"
+  undo       | "u"
+  control_z  | "\x1a"
+  reopen     | ""
+  type_more  | "\x1b[1;5F more"
+  undo_there | "\x1a"
+}
+
+type Turns = List<Turn> where it.size <= 20
+
+test "whatever is done, undo in the review takes back just what's been done since it opened" (
+  turns: Turns,
+) {
+  var bench = reviewing(), versions = List<List<draft.Glyph>>()
+  for turn in turns {
+    before = copy bench.app.editor
+    match turn {
+      :approve | :replace | :everywhere | :next => if not before.leftovers.is_empty() {
+        bench.press(turn.keys)
+        if turn is not :next { versions.push(before.draft.glyphs) }
+      }
+      :undo | :control_z => {
+        bench.press(turn.keys)
+        expect bench.shows(nothing_to_undo) == versions.is_empty()
+        if versions.is_empty() {
+          expect bench.app.editor.pane.selection() == before.pane.selection()
+        }
+
+        expect bench.app.editor.draft.glyphs == (versions.pop() else before.draft.glyphs)
+      }
+      :reopen | :type_more | :undo_there => {
+        bench.press(escape)
+        bench.press("{turn.keys}{ctrl('e')}")
+        versions.clear()
+      }
+    }
+  }
 }
