@@ -20,6 +20,7 @@ None.
 10. Watching a word, or stopping, never changes the draft's text, sources or approvals.
 11. Whatever would be lit with no word watched is still lit.
 12. No window ever overwrites a draft that another window began.
+13. Undo in the review never takes back anything that I did before I opened it.
 
 ## Other rules
 What's lit:

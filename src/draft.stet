@@ -297,6 +297,8 @@ pub fn Draft.undo(edit self) -> Span? {
   span
 }
 
+pub fn Draft.undo_count(self) -> Size { @undos.size }
+
 pub fn Draft.redo(edit self) -> Span? {
   inverse = apply_all(edit @glyphs, try @redos.pop())
   span = first_span(inverse)

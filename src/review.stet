@@ -5,13 +5,15 @@ import ./editor { Editor, Target }
 import ./field
 
 pub data Review {
+  // How many changes there were to undo when it opened. Those are out of sight, so they stay.
+  earlier_changes: Size,
   // What's been entered to replace this leftover, once the user has chosen to.
   replacement: Editor? = none,
 }
 
 pub fn Review.start(edit editor: Editor) -> Review {
   if editor.leftovers.first() is some(first) { editor.pane.select(first.span) }
-  Review {}
+  Review { earlier_changes: editor.draft.undo_count() }
 }
 
 pub fn approve(edit editor: Editor) {
@@ -25,13 +27,17 @@ pub fn approve(edit editor: Editor) {
   if editor.approve() { editor.select_next() }
 }
 
-pub fn undo(edit editor: Editor) {
+// Returns false if nothing is left of what's been done in this review.
+pub fn Review.undo(self, edit editor: Editor) -> Bool {
+  if editor.draft.undo_count() <= @earlier_changes { return false }
   editor.undo()
   if editor.current_leftover() is some(back) {
     editor.pane.select(back.span)
   } else {
     editor.select_next()
   }
+
+  true
 }
 
 // Edits the replacement, which only Enter puts in the draft. Returns false for other commands.

@@ -13,7 +13,7 @@ import ./review { Review }
 import ./source { Span }
 
 pub fn show(edit app: App, take walk: Review) {
-  if app.editor.leftovers.is_empty() { return all_clear(edit app) }
+  if app.editor.leftovers.is_empty() { return all_clear(edit app, walk) }
   leftover = app.editor.current_leftover() else panic("a review keeps a leftover selected")
   number = app.editor.leftovers.count(each => each.span.start <= leftover.span.start)
   ui.label(" Before you export: leftover {number} of {app.editor.leftovers.size}")
@@ -23,6 +23,7 @@ pub fn show(edit app: App, take walk: Review) {
   if walk.replacement is none {
     paint.notice(app.notice)
     decide(edit app.editor, edit walk)
+    offer_undo(edit app, walk)
   } else {
     ask_replacement(edit app.editor, edit walk)
   }
@@ -98,11 +99,13 @@ fn decide(edit editor: Editor, edit walk: Review) {
   if ui.is_pressed(:char('r')) { walk.replacement = Editor.field() }
   if ui.is_pressed(:char('n')) or ui.is_pressed(:right) { editor.select_next() }
   if ui.is_pressed(:char('p')) or ui.is_pressed(:left) { editor.select_previous() }
-  if is_undo_pressed() { review.undo(edit editor) }
 }
 
-fn is_undo_pressed() -> Bool {
-  ui.is_pressed(:char('u')) or ui.is_pressed(:char('z'), mods: :ctrl)
+fn offer_undo(edit app: App, walk: Review) {
+  is_pressed = ui.is_pressed(:char('u')) or ui.is_pressed(:char('z'), mods: :ctrl)
+  if is_pressed and not walk.undo(edit app.editor) {
+    app.notice = "There's nothing to undo in this review."
+  }
 }
 
 fn ask_replacement(edit editor: Editor, edit walk: Review) {
@@ -113,7 +116,7 @@ fn ask_replacement(edit editor: Editor, edit walk: Review) {
   ui.on_event(event => walk.run(edit editor, keys.command_for(event) else return false))
 }
 
-fn all_clear(edit app: App) {
+fn all_clear(edit app: App, walk: Review) {
   ui.panel("Before you export", height: :fill, padding: (1, 1), () => {
     ui.text(
       "Nothing is lit. Every suspect detail has been replaced or approved.",
@@ -124,6 +127,6 @@ fn all_clear(edit app: App) {
   paint.notice(app.notice)
   paint.key_hints([("Enter", "export"), ("u", "undo"), ("Esc", "back to the draft")])
   if ui.is_pressed(:enter) { app.request = :export }
-  if is_undo_pressed() { review.undo(edit app.editor) }
+  offer_undo(edit app, walk)
   if ui.is_pressed(:escape) { app.screen = :editing }
 }
