@@ -1,7 +1,8 @@
 // Where a sentence begins, by what's lit there. Birch writes "bath" and "brown" in lower case, so
 // they're only names in the middle of one.
 import ./archive { Archive, Proposal }
-import ./bench { Bench, ctrl }
+import ./bench { Bench, ctrl, pasted }
+import ./english
 
 // Each client's proposal ends with `ours`.
 fn bench_for(acme: Str, ours: Str = "") -> Bench {
@@ -46,4 +47,121 @@ test "a number that opens a wrapped line is a figure, and a list's isn't" {
     3. We will report
     """
   expect lit(list).is_empty()
+}
+
+// What comes before a word, and whether a sentence begins there.
+table Lead             | text: Str                 | begins: Bool {
+  line                 | "we go to\n"              | false
+  spaced_line          | "we go to  \n  "          | false
+  colon                | "we go to:\n"             | false
+  bold                 | "we go to\n**"            | false
+  italic               | "we go to\n*"             | false
+  quote                | "> we go to\n> "          | false
+  deep_quote           | "we go to\n> > **"        | false
+  wrapped_item         | "- we go to\n  "          | false
+  initials             | "we go to the U.S. "      | false
+  more_initials        | "we go to J.R.É. "        | false
+  initials_line        | "we go to A.J.\n"         | false
+  initial_line         | "we go to J.\n"           | false
+  title                | "we go to Rev. "          | false
+  title_line           | "we go to Dr.\n> "        | false
+  stop                 | "we go. "                 | true
+  capitals_stop        | "we go to the US. "       | true
+  address_stop         | "we go to acme.example. " | true
+  stop_line            | "we go.\"\n> **"          | true
+  question_line        | "we go? \n"               | true
+  paragraph            | "we go\n \n"              | true
+  quoted_paragraph     | "> we go\n>\n> "          | true
+  heading              | "we go\n## "              | true
+  quoted_heading       | "> we go\n> # "           | true
+  after_heading        | "we go\n# we go\n"        | true
+  after_quoted_heading | "we go\n> # we go\n> "    | true
+  after_underline      | "we go\n=====\n"          | true
+  dash_item            | "we go\n- "               | true
+  star_item            | "we go\n  * **"           | true
+  quoted_item          | "> we go\n> + "           | true
+  bullet_item          | "we go\n•\t"              | true
+  numbered_item        | "we go\n1. "              | true
+  cell                 | "we go\n| "               | true
+}
+
+test "a capital makes a name just where no sentence begins, however long the line before it" {
+  (lead, padding) = (each(Lead.all), each("", " and on".repeat(9)))
+  text = "{lead.text.replace("we go", "we{padding} go")}Bath, and back."
+  expect lit(text).any(term => term.ends_with("Bath")) == not lead.begins
+}
+
+test "a row begins a sentence in a table that has no outer edges" {
+  expect lit("we | go\n--- | ---\nBrown | vans\nBath | salts").is_empty()
+}
+
+test "a common word is only a name after a long line, a single initial or a title other than Rev." {
+  for common in english.common_words {
+    word = common[..1].upper_ascii() + common[1..]
+    if word is "I" | "May" | "We" | "In" | "The" { continue }
+    for before in ["we go\n", "we go\n> **", "we go to the U.S. ", "we go to Rev. "] {
+      expect not lit("{before}{word} we go").any(term => term.ends_with(word))
+    }
+
+    for before in ["{"we go ".repeat(9)}\n", "we go to J. ", "we go to Dr. "] {
+      expect lit("{before}{word} we go").any(term => term.ends_with(word))
+    }
+  }
+}
+
+test "an initial isn't a common word, and a name still ends with its line" {
+  expect lit("We go to Rev. A. Brown, and to\nA. Brown.") == ["Rev. A. Brown", "A. Brown"]
+  expect lit("We go to A.J.\nBrown, in Leeds\nBath.") == ["A.J", "Brown", "Leeds", "Bath"]
+}
+
+// How a line of the drawn text ends.
+table Ending | text: Str {
+  short      | "we go\n"
+  long       | "we go on and on and on and on and on and on and on and on\n"
+  stop       | "we go.\n"
+  paragraph  | "we go\n\n"
+}
+
+type Number = Int where 1 <= it <= 5
+type Lines = List<(Ending, Number, Bool)> where it.size <= 8
+
+test "a line's number is a list's just if it's 1, begins a sentence, or counts on in its paragraph" (
+  lines: Lines,
+  is_quoted: Bool,
+) {
+  var text = "", counted = List<Int>(), figures = List<Text>()
+  for (ending, number, has_bracket) in lines {
+    text.add("{ending.text}{number}{if has_bracket { ")" } else { "." }} ")
+    if ending is :paragraph { counted.clear() }
+    if number == 1 or ending is :stop | :paragraph or counted.has(number - 1) {
+      counted.push(number)
+    } else {
+      figures.push("{number}")
+    }
+  }
+
+  expect lit(if is_quoted { "> {text.replace("\n", "\n> ")}" } else { "{text}we go" }) == figures
+}
+
+test "the review shows a wrapped sentence whole, and a list's item by itself" {
+  (text, sentence) = each(
+    ("We plan. We come to\n42. We plan.", "We come to 42."),
+    ("We plan\n1) we go\n2) we go to\nBath\n3) we plan", "2) we go to Bath"),
+  )
+
+  var bench = borrowing(text)
+  bench.press(ctrl('e'))
+  expect bench.rows()[0].words().list().join(" ").starts_with("{sentence} {sentence}")
+}
+
+test "a name doesn't become our own by following a short line in every client's proposals" {
+  expect borrowing("We go to Bath Road.", ours: "\n\nfor the road\nBath").leftovers()
+    == ["Bath Road"]
+}
+
+test "a pasted name is still lit when it's joined to a word that no longer opens a sentence" {
+  var bench = bench_for("We go to New Street U.S.", ours: " Our street is new, and greater.")
+  name = each("Greater New Street", "U.S. New Street", "New Street U.S. Zed")
+  bench.press(pasted("we go to\n{name}"))
+  expect bench.leftovers().any(term => term.contains("New Street"))
 }
