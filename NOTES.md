@@ -1,7 +1,9 @@
 # Notes
 
 ## Open questions about the spec
-None.
+- If every client's proposals have "A.J. Brown" standing by itself, all of it is now our own name. So its
+  "Brown" isn't lit in "A.J. Brown Street", where it was before. Rule 2 was put ahead of keeping every
+  light. Is that right?
 
 ## Rules that must always hold
 1. Every character that I paste keeps its source, through cutting, moving, rewriting around it,
@@ -30,12 +32,19 @@ What's lit:
 - A name is a run of words with capitals, or an e-mail or web address. A capital that opens a
   sentence or a table's cell, or is in a Markdown heading, doesn't make a name of a common word. Nor
   does it of a word that the proposals write in lower case, unless they also use that as a name.
+- A line break alone doesn't begin a sentence, whatever ">" or "**" follows it. A paragraph, a heading,
+  the line after a heading, a list's item and a cell do, also in a quotation. So does the line after one
+  that has no words. Nor does the full stop of initials or a title begin one, and "Rev." is a title.
+- A common word does open a sentence after "Rev.", after two or more initials, and at the start of a
+  line, unless it comes straight after a line of 50 characters or more.
 - A word is an address if it has a letter and an "@", or an ending such as ".uk", ".mp4" or ".7z".
   That takes in file names. An ending has a letter. Unless the word has a "_", it also has two
   characters or more, and isn't a number's decimals, as in "3.5km".
 - An address is lit in pieces where a mark such as "/" or "+" divides it, and each is judged by itself.
 - A figure has a digit, a currency sign, a month or a number word from two up. A list's numbers aren't:
-  those are one or two digits that begin a line, outside a table, and end in "." or ")".
+  those are one or two digits that begin a line, outside a table, and end in "." or ")". Such a number
+  is only a list's if it's 1, or begins a sentence, or is one more than a list's number earlier in its
+  paragraph.
 - "One" is part of a figure after "twenty" to "ninety" and a hyphen, and straight before "dozen",
   "hundred", "thousand", "million" or "billion", with a space or a hyphen between. If the line wraps
   there, each side is judged by itself. Anywhere else it's a common word.
@@ -61,7 +70,8 @@ What's lit:
 - Two clients are the same only if their whole names are, ignoring case. "Acme Foods" isn't "Acme".
   Folders named "Acme" and "acme" are one client.
 - Text that's pasted from another program is its own source. A detail in it is lit if an earlier
-  client, but not every client, uses that detail or a word of it.
+  client, but not every client, uses that detail or a word of it. A word that may open a sentence
+  marks off pieces of the detail, and those count too.
 
 Watching:
 - A watched word is a leftover wherever it came from another client or another program, even if no

@@ -49,7 +49,9 @@ pub fn find(source: Source, lexicon: Lexicon, new_client: Str) -> List<Detail> {
 
     // Nobody knows whose outside text is, so it's suspect only where it echoes a past proposal.
     not lexicon.is_shared_by_all(term)
-      and (source.client is not none or echoes_another_client(term, lexicon, new_client))
+      and (source.client is not none
+        or echoes_another_client(term, lexicon, new_client)
+        or has_echoing_piece(words_in(words, detail.span), lexicon, new_client))
   })
 }
 
@@ -58,15 +60,7 @@ pub fn find(source: Source, lexicon: Lexicon, new_client: Str) -> List<Detail> {
 pub spec fn is_telling(chars: [Char], word: Word) -> Bool {
   (not word.is_lower and not word.is_opening and word.key != "i")
     or ((any char in word.key.chars.remaining() { unicode.is_digit(char) })
-      and is_inside_line(chars, word.span.start))
-}
-
-// Whether a word, or the edge of a table's cell, comes before `position` on its line.
-spec fn is_inside_line(chars: [Char], position: Size) -> Bool {
-  position <= chars.size and any at in 0..position {
-    (prose.is_word_char(chars[at]) or chars[at] == '|')
-      and prose.is_on_one_line(chars, Span { start: at, end: position })
-  }
+      and prose.is_inside_line(chars, word.span.start))
 }
 
 // Whether the word is in another client's proposal, or is outside text that another client has
@@ -103,13 +97,18 @@ spec fn are_apart(details: [Detail]) -> Bool {
 pub fn standalone_names(source: Source, lexicon: Lexicon) -> List<Text> {
   words = prose.read_words(source.chars)
   candidates(source, words, lexicon, OwnNames.empty()).filter_map(detail => {
-    first = words[words.partition_point(word => word.span.start < detail.span.start)]
-    if detail.kind is :name and not first.is_opening {
+    first = words_in(words, detail.span)[0]
+    if detail.kind is :name and not first.may_open {
       prose.term(source.chars, detail.span)
     } else {
       none
     }
   })
+}
+
+fn words_in(words: [Word], span: Span) -> [Word] {
+  rest = words[words.partition_point(word => word.span.start < span.start)..]
+  rest[..rest.partition_point(word => word.span.start < span.end)]
 }
 
 // A watched word, or the address that it's in. Unless it's a figure, it's taken for jargon.
@@ -139,6 +138,24 @@ fn echoes_another_client(term: Str, lexicon: Lexicon, new_client: Str) -> Bool {
   if is_echo(term, lexicon, new_client) { return true }
   for word in term.split(' ').list() {
     if is_echo(word, lexicon, new_client) { return true }
+  }
+
+  false
+}
+
+// A word that may open a sentence may be no part of the name beside it, so this tries each piece
+// that such words mark off.
+fn has_echoing_piece(words: [Word], lexicon: Lexicon, new_client: Str) -> Bool {
+  edges = List.filled_by(words.size + 1, at => at).filter(at => {
+    at == 0 or at == words.size or words[at - 1].may_open or words[at].may_open
+  })
+
+  for at, start in edges {
+    for end in edges[at + 1..] {
+      piece = words[start..end].map(word => word.key).join(" ")
+      if lexicon.users(piece).is_empty() { break }
+      if is_echo(piece, lexicon, new_client) { return true }
+    }
   }
 
   false
@@ -224,7 +241,7 @@ fn keys_in(name: Str) -> List<Text> { prose.read_words(name.char_list()).map(wor
 fn kind_of(chars: [Char], word: Word, lexicon: Lexicon, is_in_client_name: Bool) -> Kind? {
   claim if is_telling(chars, word) { result is not none }
 
-  if is_list_number(chars, word) { return none }
+  if prose.is_list_number(chars, word) { return none }
   if is_figure(word) { return :figure }
   if not word.is_lower and not word.is_opening and word.key != "i" { return :name }
   if english.common_words.has(word.key) { return none }
@@ -249,26 +266,6 @@ fn other_form_count(key: Str, lexicon: Lexicon) -> Int {
   } else {
     0
   }
-}
-
-fn is_list_number(chars: [Char], word: Word) -> Bool {
-  word.is_opening
-    and word.key.size <= 2
-    and word.key.to_int() is not none
-    and chars.get(word.span.end) is some('.' | ')')
-    and begins_line(chars, word.span.start)
-}
-
-// A bullet or a heading's mark may come before `position`, but not a word or a table's edge.
-fn begins_line(chars: [Char], position: Size) -> Bool {
-  claim result == not is_inside_line(chars, position)
-
-  for at in reverse 0..position {
-    if chars[at] == '\n' { return true }
-    if prose.is_word_char(chars[at]) or chars[at] == '|' { return false }
-  }
-
-  true
 }
 
 fn is_figure(word: Word) -> Bool {
@@ -298,7 +295,7 @@ fn is_one_in_figure(chars: [Char], words: [Word], at: Size) -> Bool {
 // is often an ordinary word, so after an initial, only a common word suggests that it does.
 fn may_open_sentence(chars: [Char], before: Word, word: Word, lexicon: Lexicon) -> Bool {
   if chars[before.span.end] != '.' or english.titles.has(before.key) { return false }
-  if word.span.size() == 1 and chars.get(word.span.end) == '.' { return false }
+  if prose.is_initial(chars, word.span) { return false }
   english.common_words.has(word.key)
     or (before.key == "st" and lexicon.usage(word.key).is_ever_lower)
 }

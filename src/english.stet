@@ -41,4 +41,7 @@ pub const abbreviations = titles.union(set_of("st mt vs approx e.g i.e"))
 // A name always follows one of these.
 pub const titles = set_of("mr mrs ms dr prof")
 
+// Each of these is a title too, but can also be a word that ends a sentence.
+pub const doubtful_titles = set_of("rev")
+
 fn set_of(text: Str) -> Set<Text> { Set.of(text.words().map(word => Text(word))) }

@@ -165,3 +165,8 @@ test "a pasted name is still lit when it's joined to a word that no longer opens
   bench.press(pasted("we go to\n{name}"))
   expect bench.leftovers().any(term => term.contains("New Street"))
 }
+
+test "our own name can run across initials, and then none of it is lit" {
+  expect borrowing("We go to A.J. Brown & Acme.", ours: " We are A.J. Brown.").leftovers()
+    == ["Acme"]
+}
