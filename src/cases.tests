@@ -259,6 +259,25 @@ test "an e-mail address is lit if it begins with an accented letter" {
 
 const with_ones = "We run twenty-one vans for one million people."
 
+test "a pasted address is lit if it has a part that's another client's" {
+  past = Archive {
+    proposals: [
+      proposal("Acme", "Acme writes to priya@northwind.example and to sam@brightline.example."),
+      proposal("Birch", "We write to sam@brightline.example."),
+    ],
+  }
+
+  var bench = Bench.new(past, client: "Nova")
+  bench.press(
+    pasted(
+      "accounts@northwind.example, Acme_prices.xlsx, kim@brightline.example, owen@nova.example"
+    )
+  )
+  expect leftovers(bench) == ["accounts@northwind.example", "Acme_prices.xlsx"]
+  type_over(edit bench, "northwind", "nova")
+  expect leftovers(bench) == ["accounts@nova.example", "Acme_prices.xlsx"]
+}
+
 test "the one of a figure is lit with the rest of it, and replaced with it" {
   var bench = borrowing_paragraph(with_ones)
   expect leftovers(bench) == ["twenty-one", "one million"]

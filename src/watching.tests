@@ -27,6 +27,17 @@ test "a watched word is counted, listed and replaced like any other leftover" {
     == "Van drivers wait, and a late van holds up York."
 }
 
+test "a watched word lights each pasted address that has it as a part" {
+  var bench = Bench.new(past_for_nova("We go to Leeds."), client: "Nova")
+  bench.press(pasted("a lorry, report-lorry.pdf, lorry@fleet.example, lorries.pdf"))
+  expect bench.leftovers().is_empty()
+  watch_after(edit bench, "lorry")
+  expect bench.leftovers() == ["lorry", "report-lorry.pdf", "lorry@fleet.example"]
+  expect bench.shows("Watching lorry: 3 lit")
+  bench.press(ctrl('t'))
+  expect bench.leftovers().is_empty()
+}
+
 test "a word that I typed can be watched, and the review says why the others are lit" {
   var bench = borrowing_for_nova("We wash a lorry, then a lorry.")
   bench.press("\t Our lorry is new.")
