@@ -246,3 +246,62 @@ test "only adding to a part leaves it lit, even if the rest of the address has g
   edits = [("at ", "q"), ("e@leeds.", "e")]
   expect lit(retyped("at mary{mark}jane@leeds.example", edits)) == ["qmary{mark}janeexample"]
 }
+
+// How a past client uses the word "dale".
+table Use   | text: Str {
+  unused    | "we go"
+  as_word   | "we go to the Dale"
+  as_part   | "we go to old_dale.doc"
+  as_ending | "we go to old.dale"
+}
+
+// An address to paste, and whether "dale" is one of its parts, other than its ending.
+table Pasted | text: Str             | has_part: Bool {
+  user       | "dale@qq.test"        | true
+  domain     | "kim@DALE.test"       | true
+  host       | "kim.lou@dale"        | true
+  middle     | "www.dale.co.test"    | true
+  underscore | "Dale_qq.xlsx"        | true
+  hyphen     | "qq-dale.pdf"         | true
+  ending     | "qq-kim.dale"         | false
+  longer     | "dales@airedale.test" | false
+}
+
+test "a pasted address is one leftover just if a part is watched, or another's but not everyone's" {
+  (acme, birch, nova) = (each(Use.all), each(Use.all), each(Use.all))
+  proposals = [("Acme", acme), ("Birch", birch), ("Nova", nova)].map(((client, use)) => {
+    Proposal { client, title: "bid.txt", text: use.text }
+  })
+
+  users = [acme, birch, nova].count(use => use is not :unused)
+  is_anothers = users < 3 and (acme is not :unused or birch is not :unused)
+  can_watch = [acme, birch, nova].any(use => use is not :as_word)
+  is_watched = each(false, true)
+  for address in Pasted.all {
+    var draft = Draft.new("Nova")
+    draft.set_watched("dale", is_watched)
+    var editor = Editor.new(draft, Lexicon.learn(proposals))
+
+    // What's beside it would be one name with it, but is no client's.
+    editor.paste_outside("Ask {address.text} owen@nova.test")
+    is_lit = address.has_part and (is_anothers or (is_watched and can_watch))
+    expect lit(editor) == if is_lit { [address.text] } else { [] }
+  }
+}
+
+test "a part of an address doesn't count as a word anywhere else" {
+  lexicon = Lexicon.learn([
+    Proposal { client: "Acme", title: "bid.txt", text: "we go to Leeds, or york_depot.pdf" },
+    Proposal { client: "Birch", title: "bid.txt", text: "we go to leeds_prices.xlsx" },
+  ])
+
+  var editor = Editor.new(Draft.new("Nova"), lexicon)
+  editor.paste_outside("we go to Leeds, or York")
+  expect lit(editor) == ["Leeds"]
+}
+
+test "each piece of a pasted address is judged by its own parts" {
+  var editor = Editor.new(Draft.new("Nova"), learned("we are at priya@north-wind.example"))
+  editor.paste_outside("qq.test/wind_qq/yard, priya+bids@qq.test")
+  expect lit(editor) == ["wind_qq", "priya"]
+}
