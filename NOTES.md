@@ -72,6 +72,9 @@ What's lit:
 - Text that's pasted from another program is its own source. A detail in it is lit if an earlier
   client, but not every client, uses that detail or a word of it. A word that may open a sentence
   marks off pieces of the detail, and those count too.
+- An address from another program is also lit if an earlier client, but not every client, uses one of
+  its parts, as a word or as a part of an address. Its ending doesn't count, which is its last part if a
+  "." comes before that. This lights nothing beside the address, and a part is no word anywhere else.
 
 Watching:
 - A watched word is a leftover wherever it came from another client or another program, even if no
@@ -82,9 +85,9 @@ Watching:
   it leaves it lit. Another borrowed word that you make into it in one of those ways is lit while it
   reads so.
 - An address that had a watched word in it, in the text that it came from, is lit as any address is.
-  A watched figure is still a figure, when it's replaced everywhere.
+  That takes in any part but its ending. A watched figure is still a figure, when it's replaced everywhere.
 - Ctrl-T goes by the cursor, and leaves any selection as it is. The number that it gives is of the
-  leftovers that have the word, or that are lit only as what's left of it.
+  leftovers that have the word, even as such a part, or that are lit only as what's left of it.
 - Ctrl-T changes nothing from a past proposal, or on any other screen. Watched words aren't marked in
   a past proposal, or listed as peculiar to it.
 - Undo and redo don't change which words are watched, and the draft keeps them after you quit.

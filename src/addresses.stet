@@ -73,6 +73,20 @@ pub fn part_at(chars: [Char], address: Span, offset: Size) -> Span {
   address.around(offset, at => is_divider(chars[at]))
 }
 
+// Each of the address's parts, in the form in which terms are compared.
+pub fn parts(chars: [Char], address: Span) -> List<Text> {
+  chars[address.start..address.end]
+    .split_where(char => is_divider(char))
+    .map(part => prose.term(part, Span { start: 0, end: part.size }))
+}
+
+// The same, without an ending such as "pdf" or "com".
+pub fn parts_before_ending(chars: [Char], address: Span) -> List<Text> {
+  var found = parts(chars, address)
+  if chars[address.start..address.end].last_where(char => is_divider(char)) == '.' { found.pop() }
+  found
+}
+
 // Whether `part` is all that lies between two of the address's "@", ".", "_" and "-", or its ends.
 pub spec fn is_part(chars: [Char], address: Span, part: Span) -> Bool {
   address.holds(part)

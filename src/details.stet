@@ -44,15 +44,76 @@ pub fn find(source: Source, lexicon: Lexicon, new_client: Str) -> List<Detail> {
 
   if source.client is some(client) and archive.is_same_client(client, new_client) { return [] }
   words = prose.read_words(source.chars)
-  candidates(source, words, lexicon, lexicon.own_names).filter(detail => {
-    term = prose.term(source.chars, detail.span)
+  chars = source.chars[..]
+  is_outside = source.client is none
+  pasted: List<Span> = if is_outside {
+    addresses.find(chars, words.map(word => word.span))
+  } else {
+    []
+  }
+
+  echoing = pasted.filter(address => has_anothers_part(chars, address, lexicon, new_client))
+
+  possible = candidates(source, words, lexicon, lexicon.own_names)
+  var found = List<Detail>()
+  for at, detail in possible {
+    invariant are_in_order(chars, found)
+    invariant every each in found { prose.is_on_one_line(chars, each.span) }
+    invariant every each in found { at > 0 and each.span.end <= possible[at - 1].span.end }
+    invariant every done in possible[..at] {
+      every word in words {
+        if done.span.holds(word.span)
+            and is_anothers(word, source, lexicon, new_client)
+            and not lexicon.all_have_word(word.key) {
+          any each in found { each.span.holds(word.span) }
+        }
+      }
+    }
+
+    term = prose.term(chars, detail.span)
+    if lexicon.is_shared_by_all(term) { continue }
 
     // Nobody knows whose outside text is, so it's suspect only where it echoes a past proposal.
-    not lexicon.is_shared_by_all(term)
-      and (source.client is not none
+    if not is_outside
         or echoes_another_client(term, lexicon, new_client)
-        or has_echoing_piece(words_in(words, detail.span), lexicon, new_client))
-  })
+        or has_echoing_piece(words_in(words, detail.span), lexicon, new_client) {
+      found.push(detail)
+    } else {
+      found.extend(addresses_within(chars, detail.span, echoing))
+    }
+  }
+
+  found
+}
+
+fn has_anothers_part(chars: [Char], address: Span, lexicon: Lexicon, new_client: Str) -> Bool {
+  not lexicon.is_shared_by_all(prose.term(chars, address))
+    and addresses.parts_before_ending(chars, address).any(part => {
+      users = lexicon.part_users(part)
+      users.size < lexicon.clients.size
+        and users.any(client => not archive.is_same_client(client, new_client))
+    })
+}
+
+// As much of each of these addresses, which are in order, as lies in `span`.
+fn addresses_within(chars: [Char], span: Span, in_text: [Span]) -> List<Detail> {
+  proved require prose.is_whole_words(chars, span) and addresses.are_in_order(chars, in_text)
+  claim are_in_order(chars, result) and every detail in result { span.holds(detail.span) }
+
+  var found = List<Detail>()
+  rest = in_text[in_text.partition_point(each => each.end <= span.start)..]
+  for at, address in rest {
+    invariant are_in_order(chars, found)
+    invariant every detail in found {
+      span.holds(detail.span) and at > 0 and detail.span.end <= rest[at - 1].end
+    }
+
+    if address.start >= span.end { break }
+    inside = Span { start: max(address.start, span.start), end: min(address.end, span.end) }
+    found.push(Detail { span: inside, kind: :name })
+  }
+
+  found
 }
 
 // A word inside a sentence that isn't in lower case, or a number anywhere but where a list has one.

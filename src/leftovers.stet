@@ -449,7 +449,7 @@ fn Finder.trace(self, draft: Draft, chars: [Char], span: Span, sought: Sought) -
   none
 }
 
-fn Finder.address_at(self, origin: Origin) -> Span? {
+pub fn Finder.address_at(self, origin: Origin) -> Span? {
   addresses.find_at(@findings[origin.source].addresses, origin.offset)
 }
 

@@ -2,6 +2,7 @@
 // A term is one or more words, in the form that `prose.term` gives.
 part proofs/lexicon
 
+import ./addresses
 import ./archive { Proposal, client_key, is_same_client }
 import ./own_names { OwnNames }
 import ./prose { Word }
@@ -20,6 +21,8 @@ pub type Vocabulary {
   words: Set<Text> = Set(),
   // Each proposal's words in order, on a line of its own, with a space on both sides of every word.
   running_text: Text = "",
+  // These aren't words, so they only count in judging another address.
+  address_parts: Set<Text> = Set(),
 }
 
 // Whether the term is in any of this client's proposals.
@@ -106,7 +109,9 @@ pub fn Lexicon.learn(proposals: [Proposal]) -> Lexicon {
     }
 
     spec earlier = lexicon.clients[at]
-    lexicon.clients[at].add(words_in(proposal), edit lexicon.usages)
+    words = words_in(proposal)
+    lexicon.clients[at].add(words, edit lexicon.usages)
+    lexicon.clients[at].address_parts.extend(address_parts_in(proposal, words))
     proof reads_one_more(earlier, lexicon.clients[at], proposals[..read_count + 1])
   }
 
@@ -116,8 +121,16 @@ pub fn Lexicon.learn(proposals: [Proposal]) -> Lexicon {
 
 fn words_in(proposal: Proposal) -> List<Word> {
   claim every word in result { not word.key.has(' ') }
+  claim prose.are_words(proposal.text.char_list(), result.map(word => word.span))
 
   prose.read_words(proposal.text.char_list())
+}
+
+fn address_parts_in(proposal: Proposal, words: [Word]) -> List<Text> {
+  proved require prose.are_words(proposal.text.char_list(), words.map(word => word.span))
+
+  chars = proposal.text.char_list()
+  addresses.find(chars, words.map(word => word.span)).flat_map(each => addresses.parts(chars, each))
 }
 
 // Whether each client has a proposal that has the term.
@@ -169,4 +182,15 @@ pub fn Lexicon.users(self, term: Str) -> List<Text> {
   }
 
   @clients.filter_map(vocabulary => if vocabulary.has(term) { vocabulary.client } else { none })
+}
+
+// The clients whose proposals have it, whether as a word or as a part of an address.
+pub fn Lexicon.part_users(self, part: Str) -> List<Text> {
+  @clients.filter_map(vocabulary => {
+    if vocabulary.address_parts.has(part) or vocabulary.has(part) {
+      vocabulary.client
+    } else {
+      none
+    }
+  })
 }

@@ -148,6 +148,14 @@ test "what a slip has left of the word is counted" {
   expect bench.shows("Watching lorry: 2 lit") and bench.leftovers() == ["lorry", "lorr"]
 }
 
+test "an address is counted if it has the word as a part, or is only lit because it had" {
+  var bench = borrowing_for_nova("We keep lorry_list.pdf, and list.lorry too.")
+  bench.press("\t lorry{ctrl('t')}")
+  expect bench.leftovers().size == 2 and bench.shows("Watching lorry: 1 lit")
+  bench.press(" {pasted("kim@crane")}{"\x7f".repeat(5)}hire crane{ctrl('t')}")
+  expect bench.leftovers()[2] == "kim@hire" and bench.shows("Watching crane: 1 lit")
+}
+
 test "a watched figure starts with one place ticked, as any figure does" {
   var bench = Bench.new()
   (word, ticked) = each(("48", 1), ("forty", 1), ("lorry", 2), ("48.example", 2))

@@ -44,13 +44,17 @@ pub fn Watchlist.update(edit self, draft: Draft, lexicon: Lexicon) {
   }
 }
 
-// Returns each of these words, or the address that it's in, in order.
+// Returns each of these words, or the address that it's a word or a part of, in order.
 fn find(chars: [Char], keys: Set<Text>) -> List<Detail> {
   words = prose.words(chars)
   in_text = addresses.find(chars, words)
   var spans = words
     .filter(word => keys.has(prose.key(chars, word)))
     .map(word => addresses.find_at(in_text, word.start) else word)
+  spans.extend(
+    in_text.filter(each => addresses.parts_before_ending(chars, each).any(part => keys.has(part)))
+  )
+  spans.sort_by(span => span.start)
   spans.dedup()
   spans.map(span => details.watched(chars, span))
 }
