@@ -278,6 +278,28 @@ test "a pasted address is lit if it has a part that's another client's" {
   expect leftovers(bench) == ["accounts@nova.example", "Acme_prices.xlsx"]
 }
 
+fn borrowing_post(address: Str) -> Bench {
+  borrowing(Archive {
+    proposals: [
+      proposal("Acme", "We post at {address} daily."),
+      proposal("Birch", "We post at youtube.com daily."),
+    ],
+  })
+}
+
+test "the end of a web address is lit" {
+  expect leftovers(borrowing_post("youtube.com/@northdairy")) == ["northdairy"]
+  var bench = borrowing_post(
+    each("acme.example?depot=leeds", "acme.example#leeds", "acme.example:8080/leeds")
+  )
+  type_over(edit bench, "acme.example", "nova.test")
+  expect leftovers(bench).last() == "leeds" and not leftovers(bench).has("nova.test")
+}
+
+test "a question mark that ends the sentence isn't lit with a web address" {
+  expect leftovers(borrowing(past_with("Have you seen acme.example? We have."))) == ["acme.example"]
+}
+
 test "the one of a figure is lit with the rest of it, and replaced with it" {
   var bench = borrowing_paragraph(with_ones)
   expect leftovers(bench) == ["twenty-one", "one million"]
