@@ -222,6 +222,37 @@ test "each word of an address is lit, and none that's around it" (
     == address.bytes.filter(byte => byte.is_letter())
 }
 
+const marks = `!"#$%&'()*+,-./:;<=>?@[\]^_{|}~—…`
+
+test "each word after a domain is lit up to the next space, whatever marks come between" {
+  start = each("/", "/@", "?", "#", ":8080/", ":8080?", "/#!/", ";", ",")
+  for mark in marks.char_list() {
+    for text in [
+      "at leeds.example{start}{mark}yard or",
+      "at leeds.example{start}q{mark}yard{mark} or",
+    ] {
+      found = lit(text)
+      expect found.any(term => term.contains("yard"))
+        and not found.any(term => term.ends_with("or"))
+    }
+  }
+}
+
+test "a path ends with the brackets or the cell that its address is in, but not with its own" {
+  (before, after) = each(("(see ", ")"), ("[", "]"), ("<", ">"), ("| ", "|"))
+  expect lit("{before}leeds.example?q=(a)[b]yard{after}or")[1..] == ["q", "a", "b", "yard"]
+}
+
+test "a figure that begins in a path is still lit whole" {
+  expect lit("at leeds.example#2026 million") == ["leeds.example", "2026 million"]
+}
+
+test "a piece of a path that every client has doesn't become our own name" {
+  ours = "at brightline.example#street or brightline.example:80/"
+  lexicon = Lexicon.learn([proposal("Acme Dairy", ours), proposal("Birch", ours)])
+  expect lexicon.own_names.terms.keys() == ["brightline.example"]
+}
+
 table Token | text: Str {
   acme      | "acme"
   dairy     | "dairy"
