@@ -1,9 +1,11 @@
 # Notes
 
 ## Open questions about the spec
-- If every client's proposals have "A.J. Brown" standing by itself, all of it is now our own name. So its
-  "Brown" isn't lit in "A.J. Brown Street", where it was before. Rule 2 was put ahead of keeping every
-  light. Is that right?
+- Which names are our own follows from where names end, so a few lights from before the rules for
+  initials and paths have gone out. If every client has "A.J. Brown" standing by itself, all of it is
+  ours, and its "Brown" isn't lit in "A.J. Brown Street". And a pasted name whose every word is shared
+  can go out if it's now joined to a word that used to count as ours. Rule 2 was put ahead of keeping
+  those lights. Is that right?
 
 ## Rules that must always hold
 1. Every character that I paste keeps its source, through cutting, moving, rewriting around it,
@@ -41,6 +43,9 @@ What's lit:
   That takes in file names. An ending has a letter. Unless the word has a "_", it also has two
   characters or more, and isn't a number's decimals, as in "3.5km".
 - An address is lit in pieces where a mark such as "/" or "+" divides it, and each is judged by itself.
+- Whatever follows an address up to the next space is more such pieces, unless it begins with just a
+  hyphen or an apostrophe. It also ends with the brackets or the table's cell that the address is in. A
+  figure that begins there and goes on after a space is one leftover.
 - A figure has a digit, a currency sign, a month or a number word from two up. A list's numbers aren't:
   those are one or two digits that begin a line, outside a table, and end in "." or ")". Such a number
   is only a list's if it's 1, or begins a sentence, or is one more than a list's number earlier in its
@@ -55,7 +60,8 @@ What's lit:
 - A name ends at "St." or an initial if a common word comes next, and at "St." if a word comes next
   that the proposals also write in lower case. That word is judged by itself.
 - Our own name is recognized in any case, and also where an edit has made it. A word that counts
-  as a figure, such as "3M" or the "Three" of "Three Rivers", is never part of it.
+  as a figure, such as "3M" or the "Three" of "Three Rivers", is never part of it. Nor is a name learned
+  from a piece in lower case of a longer address, such as the "contact" of brightline.example/contact.
 - Our own name isn't ours as a whole where a line break divides it. In "Acme & Sam", with "Okafor" on
   the next line, "Sam" is lit along with "Acme".
 - A line break that you type inside a lit name leaves it one leftover. A blank line, or a line break
@@ -71,7 +77,7 @@ What's lit:
   Folders named "Acme" and "acme" are one client.
 - Text that's pasted from another program is its own source. A detail in it is lit if an earlier
   client, but not every client, uses that detail or a word of it. A word that may open a sentence
-  marks off pieces of the detail, and those count too.
+  marks off pieces of the detail, and those count too. So does a word of an address.
 - An address from another program is also lit if an earlier client, but not every client, uses one of
   its parts, as a word or as a part of an address. Its ending doesn't count, which is its last part if a
   "." comes before that. This lights nothing beside the address, and a part is no word anywhere else.

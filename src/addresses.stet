@@ -98,14 +98,15 @@ pub spec fn is_part(chars: [Char], address: Span, part: Span) -> Bool {
 
 // Says of each word whether it's part of an address.
 pub fn mark(chars: [Char], words: [Span]) -> List<Bool> {
-  var marks = words.map(word => is_address(chars[word.start..word.end])), is_in_path = false
+  var marks = words.map(word => is_address(chars[word.start..word.end])), scan = PathScan {}
 
-  // A path follows the domain, as in acme.example/depots?town=leeds.
-  for at in 1..words.size {
+  // A path follows the domain, as in acme.example/depots?town=leeds or acme.example:8080, but not
+  // as in "acme.example's".
+  for at in 0..words.size {
     gap = gap_before(chars, words, at)
-    starts_path = marks[at - 1] and gap.first() == '/'
-    is_in_path = (is_in_path or starts_path) and gap.all(char => is_path_mark(char))
-    if is_in_path { marks[at] = true }
+    if at > 0 and marks[at - 1] and gap is not ['-' | '\'' | '’'] { scan.start_path() }
+    for char in gap { scan.pass(char) }
+    if scan.is_in_path() { marks[at] = true }
   }
 
   // More of the name may come before it, as in mary-jane@acme.example.
@@ -119,7 +120,7 @@ pub fn mark(chars: [Char], words: [Span]) -> List<Bool> {
 }
 
 fn gap_before(chars: [Char], words: [Span], at: Size) -> [Char] {
-  chars[words[at - 1].end..words[at].start]
+  chars[(words.get(at - 1)?.end else 0)..words[at].start]
 }
 
 // A word such as acme.example, priya@acme or 2026.mp4, but not "e.g", "3.50" or "3.5km".
@@ -135,6 +136,28 @@ pub fn is_address(word: [Char]) -> Bool {
     and (unicode.is_letter(ending[0]) or (ending[0].is_digit() and not word[dot - 1].is_digit()))
 }
 
-fn is_path_mark(char: Char) -> Bool {
-  char is '/' | '?' | '=' | '&' | '#' | '-' | '+' | '~' | ':' | '.' | '_'
+// Follows the marks between words, to tell where a path ends. That's at a space, or with the
+// brackets or the table's cell that its address is in.
+type PathScan {
+  // How many brackets are open on this line, and how many were when the path began.
+  depth: Int = 0,
+  path_depth: Int? = none,
+  is_in_table: Bool = false,
+}
+
+fn PathScan.is_in_path(self) -> Bool { @path_depth is not none }
+
+fn PathScan.start_path(edit self) { @path_depth = @path_depth else @depth }
+
+fn PathScan.pass(edit self, char: Char) {
+  match char {
+    '\n' => self = PathScan {}
+    '(' | '[' | '<' => @depth += 1
+    ')' | ']' | '>' if @depth > 0 => {
+      if @path_depth == @depth { @path_depth = none }
+      @depth -= 1
+    }
+    '|' if @is_in_table or not @is_in_path() => (@is_in_table, @path_depth) = (true, none)
+    else => if char.is_space() { @path_depth = none }
+  }
 }

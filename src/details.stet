@@ -76,7 +76,7 @@ pub fn find(source: Source, lexicon: Lexicon, new_client: Str) -> List<Detail> {
     // Nobody knows whose outside text is, so it's suspect only where it echoes a past proposal.
     if not is_outside
         or echoes_another_client(term, lexicon, new_client)
-        or has_echoing_piece(words_in(words, detail.span), lexicon, new_client) {
+        or has_echoing_piece(words_in(words, detail.span), pasted, lexicon, new_client) {
       found.push(detail)
     } else {
       found.extend(addresses_within(chars, detail.span, echoing))
@@ -153,18 +153,24 @@ spec fn are_apart(details: [Detail]) -> Bool {
   }
 }
 
-// Returns the terms of the names that stand by themselves: each is no part of a longer name, and
-// isn't where any word might have a capital.
+// Returns the terms of the names that stand by themselves: each is no part of a longer name or
+// address, and isn't where any word might have a capital.
 pub fn standalone_names(source: Source, lexicon: Lexicon) -> List<Text> {
   words = prose.read_words(source.chars)
   candidates(source, words, lexicon, OwnNames.empty()).filter_map(detail => {
     first = words_in(words, detail.span)[0]
-    if detail.kind is :name and not first.may_open {
+    if detail.kind is :name and not first.may_open and not is_path_piece(source.chars, first) {
       prose.term(source.chars, detail.span)
     } else {
       none
     }
   })
+}
+
+// Whether a name's first word would be none outside an address, and is no address by itself.
+fn is_path_piece(chars: [Char], word: Word) -> Bool {
+  piece = addresses.linked_words_at(chars, word.span.start)
+  (word.is_lower or is_figure(word)) and not addresses.is_address(chars[piece.start..piece.end])
 }
 
 fn words_in(words: [Word], span: Span) -> [Word] {
@@ -204,11 +210,13 @@ fn echoes_another_client(term: Str, lexicon: Lexicon, new_client: Str) -> Bool {
   false
 }
 
-// A word that may open a sentence may be no part of the name beside it, so this tries each piece
-// that such words mark off.
-fn has_echoing_piece(words: [Word], lexicon: Lexicon, new_client: Str) -> Bool {
+// A word that may open a sentence, or is in one of these addresses, may be no part of the name
+// beside it. So this tries each piece that such words mark off.
+fn has_echoing_piece(words: [Word], in_text: [Span], lexicon: Lexicon, new_client: Str) -> Bool {
+  is_loose =
+    words.map(word => word.may_open or addresses.find_at(in_text, word.span.start) is not none)
   edges = List.filled_by(words.size + 1, at => at).filter(at => {
-    at == 0 or at == words.size or words[at - 1].may_open or words[at].may_open
+    at == 0 or at == words.size or is_loose[at - 1] or is_loose[at]
   })
 
   for at, start in edges {
@@ -280,7 +288,8 @@ fn candidates(
 
     if can_continue
         and edit found.last() is some(last)
-        and continues(chars, last, word.span, kind) {
+        and continues(chars, last, words, at, kind) {
+      last.kind = kind
       last.span = Span { start: last.span.start, end: word.span.end }
     } else {
       found.push(Detail { span: word.span, kind })
@@ -361,7 +370,16 @@ fn may_open_sentence(chars: [Char], before: Word, word: Word, lexicon: Lexicon) 
     or (before.key == "st" and lexicon.usage(word.key).is_ever_lower)
 }
 
-// Whether the word belongs to the detail before it, as York does to New, and March to 14.
-fn continues(chars: [Char], last: Detail, word: Span, kind: Kind) -> Bool {
-  kind == last.kind and kind is not :jargon and prose.are_joined(chars, last.span, word)
+// Whether `words[at]` belongs to the detail before it, as York does to New, and March to 14. That's
+// so even where the 14 ends a path, and was taken for a name.
+fn continues(chars: [Char], last: Detail, words: [Word], at: Size, kind: Kind) -> Bool {
+  (kind == last.kind or (kind is :figure and is_bare_figure(chars, words, at - 1)))
+    and kind is not :jargon
+    and prose.are_joined(chars, last.span, words[at].span)
+}
+
+fn is_bare_figure(chars: [Char], words: [Word], at: Size) -> Bool {
+  word = words[at]
+  (is_figure(word) or is_one_in_figure(chars, words, at))
+    and not addresses.is_address(chars[word.span.start..word.span.end])
 }

@@ -244,7 +244,8 @@ test "a path ends with the brackets or the cell that its address is in, but not 
 }
 
 test "a figure that begins in a path is still lit whole" {
-  expect lit("at leeds.example#2026 million") == ["leeds.example", "2026 million"]
+  figure = each("2026 million", "one million")
+  expect lit("at leeds.example—{figure}") == ["leeds.example", figure]
 }
 
 test "a piece of a path that every client has doesn't become our own name" {
