@@ -36,7 +36,8 @@ What's lit:
   does it of a word that the proposals write in lower case, unless they also use that as a name.
 - A line break alone doesn't begin a sentence, whatever ">" or "**" follows it. A paragraph, a heading,
   the line after a heading, a list's item and a cell do, also in a quotation. So does the line after one
-  that has no words. Nor does the full stop of initials or a title begin one, and "Rev." is a title.
+  that has no words.
+- The full stop of initials or of a title doesn't begin a sentence either, and "Rev." is a title.
 - A common word does open a sentence after "Rev.", after two or more initials, and at the start of a
   line, unless it comes straight after a line of 50 characters or more.
 - A word is an address if it has a letter and an "@", or an ending such as ".uk", ".mp4" or ".7z".
@@ -91,7 +92,8 @@ Watching:
   it leaves it lit. Another borrowed word that you make into it in one of those ways is lit while it
   reads so.
 - An address that had a watched word in it, in the text that it came from, is lit as any address is.
-  That takes in any part but its ending. A watched figure is still a figure, when it's replaced everywhere.
+  That takes in any part but its ending. A watched figure is still a figure, when it's replaced
+  everywhere.
 - Ctrl-T goes by the cursor, and leaves any selection as it is. The number that it gives is of the
   leftovers that have the word, even as such a part, or that are lit only as what's left of it.
 - Ctrl-T changes nothing from a past proposal, or on any other screen. Watched words aren't marked in
@@ -126,7 +128,8 @@ Files:
 - A window only replaces a draft.json that it opened or wrote itself, or that's been damaged in its
   own folder. While any other is at its folder's name, or another window has the folder of that name
   open, it neither saves nor exports, and says why. It goes on in an empty folder of that name, or a
-  copy of its own. A draft.json that's a link isn't opened.
+  copy of its own, but doesn't keep a second window out of those.
+- A draft.json that's a link isn't opened.
 - A draft stays with the client that it was started for.
 - Undo and the clipboard last until you quit.
 - Each export is a new file: proposal.txt, then proposal-2.txt, and so on.
