@@ -375,19 +375,27 @@ pub fn are_spaced(chars: [Char], first: Span, second: Span) -> Bool {
 
 // The whole of the sentence, or sentences, that `span` is in.
 pub fn sentence_around(chars: [Char], span: Span) -> Span {
-  items = item_starts(chars, paragraph_at(chars, span.start))
   var start = span.start, end = span.end
-  while start > 0 and not (is_sentence_break(chars, start - 1) or items.has(start)) { start -= 1 }
+  while start > 0 and not is_sentence_break(chars, start - 1) { start -= 1 }
+  while end < chars.size and not is_sentence_break(chars, end) { end += 1 }
+
+  // A list's numbers divide it too. Finding those means reading the whole paragraph.
+  if chars[start..end].has('\n') {
+    for item in item_starts(chars, paragraph_at(chars, span.start)) {
+      if item <= span.start { start = max(start, item) }
+      if item > span.end { end = min(end, item - 1) }
+    }
+  }
+
   while start < span.start and chars[start].is_space() { start += 1 }
-  while end < chars.size and not (is_sentence_break(chars, end) or items.has(end + 1)) { end += 1 }
   Span { start, end }
 }
 
 // Where each of the paragraph's lines that has a list's number starts.
-fn item_starts(chars: [Char], paragraph: Span) -> Set<Size> {
+fn item_starts(chars: [Char], paragraph: Span) -> List<Size> {
   part = chars[paragraph.start..paragraph.end]
   numbers = read_words(part).filter(word => is_list_number(part, word))
-  Set.of(numbers.map(word => line_start(chars, paragraph.start + word.span.start)))
+  numbers.map(word => line_start(chars, paragraph.start + word.span.start))
 }
 
 // The paragraph at `position`, with the blank lines that follow it.
