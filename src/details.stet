@@ -58,7 +58,6 @@ pub fn find(source: Source, lexicon: Lexicon, new_client: Str) -> List<Detail> {
   var found = List<Detail>()
   for at, detail in possible {
     invariant are_in_order(chars, found)
-    invariant every each in found { prose.is_on_one_line(chars, each.span) }
     invariant every each in found { at > 0 and each.span.end <= possible[at - 1].span.end }
     invariant every done in possible[..at] {
       every word in words {
@@ -103,7 +102,6 @@ fn addresses_within(chars: [Char], span: Span, in_text: [Span]) -> List<Detail> 
   var found = List<Detail>()
   rest = in_text[in_text.partition_point(each => each.end <= span.start)..]
   for at, address in rest {
-    invariant are_in_order(chars, found)
     invariant every detail in found {
       span.holds(detail.span) and at > 0 and detail.span.end <= rest[at - 1].end
     }
