@@ -1,12 +1,5 @@
 # Notes
 
-## Open questions about the spec
-- Which names are our own follows from where names end, so a few lights from before the rules for
-  initials and paths have gone out. If every client has "A.J. Brown" standing by itself, all of it is
-  ours, and its "Brown" isn't lit in "A.J. Brown Street". And a pasted name whose every word is shared
-  can go out if it's now joined to a word that used to count as ours. Rule 2 was put ahead of keeping
-  those lights. Is that right?
-
 ## Rules that must always hold
 1. Every character that I paste keeps its source, through cutting, moving, rewriting around it,
    undo and redo, and after I close the draft and open it again.
