@@ -1,7 +1,7 @@
 // Whole cases, from the keys to the screen, in which a draft for Nova borrows Acme's proposal.
 import ./app { App }
 import ./archive { Archive, Proposal }
-import ./bench { Bench, ctrl, pasted }
+import ./bench { Bench, ctrl, past_for_nova, pasted }
 import ./paint
 import ./saved
 import ./source { Span }
@@ -276,6 +276,12 @@ test "a pasted address is lit if it has a part that's another client's" {
   expect leftovers(bench) == ["accounts@northwind.example", "Acme_prices.xlsx"]
   type_over(edit bench, "northwind", "nova")
   expect leftovers(bench) == ["accounts@nova.example", "Acme_prices.xlsx"]
+}
+
+test "a piece of a pasted path is lit only if it has a part that's another client's" {
+  var bench = Bench.new(past_for_nova("We go to Leeds."), client: "Nova")
+  bench.press(pasted("see maps.example/leeds_depot and then maps.example/york_depot"))
+  expect leftovers(bench) == ["leeds_depot"]
 }
 
 fn borrowing_post(address: Str) -> Bench {

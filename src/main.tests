@@ -252,6 +252,22 @@ test "nothing is exported until the review is done, and no export is replaced" w
   })
 }
 
+test "each export takes the first name that's free" with scenarios {
+  scenarios.run(main, autostart: false, () => {
+    write_file("past/Acme/bid.txt", "We plan routes.")
+    write_file("past/Birch/bid.txt", "We plan routes for vans in Hull.")
+    write_file("work/proposal.txt", "first")
+    write_file("work/proposal-3.txt", "third")
+    editor = start_for("Nova")
+    press(editor, "\x0f\r\x01\r\x05\r", "Exported as proposal-2.txt")
+    press(editor, "\x05\r", "Exported as proposal-4.txt")
+    expect read_file("work/proposal.txt") == "first" and read_file("work/proposal-3.txt") == "third"
+    for number in [2, 4] {
+      expect read_file("work/proposal-{number}.txt") == "We plan routes."
+    }
+  })
+}
+
 test "an export that fails says so" with scenarios {
   scenarios.run(main, autostart: false, () => {
     write_past_proposals()
@@ -297,6 +313,29 @@ fn close(editor: HostProcess) {
 
 fn text_in(folder: Str) -> Text {
   saved.decode(read_file("{folder}/draft.json") else "").text()
+}
+
+test "a draft.json that's a link isn't opened, and is left as it was" with scenarios {
+  scenarios.run(main, autostart: false, () => {
+    write_past_proposals()
+    first = start_for("Nova")
+    press(first, borrow_from_acme, "1 leftover")
+    close(first)
+    before = read_file("work/draft.json") else panic("the draft was saved")
+    write_file("moved.json", before)
+    remove_file("work/draft.json")
+    main_host().edit_disk(disk => with Fs, Disk, FileInfo, FileControl = edit disk {
+      file_details.make_symlink("../moved.json", "work/draft.json")
+    })
+
+    second = start_command("past work", has_terminal: true)
+    expect second.wait_for_exit(1s) == 1
+    expect second.terminal_output().contains("can't read the draft")
+    expect read_file("moved.json") == before
+    main_host().edit_disk(disk => with Fs, Disk, FileInfo, FileControl = edit disk {
+      expect file_details.link_target("work/draft.json") == "../moved.json"
+    })
+  })
 }
 
 test "a window whose folder was renamed leaves the next draft alone, until its own is put back"

@@ -1,4 +1,4 @@
-import ./bench { Bench, borrowing_for_nova, ctrl, escape, pasted }
+import ./bench { Bench, borrowing_for_nova, ctrl, escape, left, pasted, right }
 import ./draft
 
 // Borrows all of Acme's proposal, and starts the review.
@@ -195,6 +195,17 @@ test "undo in the review stops where the review began, and in the draft it goes 
   expect bench.leftovers() == ["Leeds"] and bench.text().ends_with("not refundable")
   bench.press(ctrl('z'))
   expect bench.text().ends_with("The fee is not ")
+}
+
+test "Left and Right go round, and a second review can't undo what the first did" {
+  var bench = borrowing_for_nova("We visit Leeds, then Derby, then York.")
+  bench.press("{ctrl('e')}{left}")
+  expect bench.shows("leftover 3 of 3")
+  bench.press(right)
+  expect bench.shows("leftover 1 of 3")
+  bench.press("a{escape}")
+  bench.press("{ctrl('e')}u")
+  expect bench.shows(nothing_to_undo) and bench.leftovers() == ["Derby", "York"]
 }
 
 // What's done in a review, or from one by way of the draft, which opens another.

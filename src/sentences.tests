@@ -32,6 +32,11 @@ test "a name is lit whole across the full stop of initials or a title" {
   expect lit("We work in the U.S. We plan routes.").is_empty()
 }
 
+test "a common word opens a sentence after Rev., any word does after Capt., and no other after U.S." {
+  expect lit("We met Rev. Will Jones. We met Capt. Brown. We work in the U.S. Drivers like it.")
+    == ["Rev", "Jones", "Capt", "U.S. Drivers"]
+}
+
 test "a name is lit at the start of a wrapped line" {
   (quote, bold) = each(("", ""), ("", "**"), ("> ", ""))
   expect lit("{quote}We deliver to your depot in\n{quote}{bold}Bath{bold}, and back.") == ["Bath"]
@@ -47,6 +52,18 @@ test "a number that opens a wrapped line is a figure, and a list's isn't" {
     3. We will report
     """
   expect lit(list).is_empty()
+}
+
+test "a list that skips a number has the next ones lit, until a new paragraph" {
+  list = """
+    We will do as follows
+    1. We will plan
+    3. We will report
+    4. We will leave
+
+    5. We will return
+    """
+  expect lit(list) == ["3", "4"]
 }
 
 // What comes before a word, and whether a sentence begins there.

@@ -1,5 +1,5 @@
 import ./archive { Archive, Unread }
-import ./bench { Bench, ctrl, escape, left, pasted, sample_archive }
+import ./bench { Bench, borrowing_for_nova, ctrl, escape, left, pasted, sample_archive }
 import ./draft
 import ./saved
 
@@ -28,6 +28,15 @@ test "a selection is cut and pasted" {
   expect ui.highlighted_text(bench.frame).trim() == "two"
   bench.press("{ctrl('x')}{left}{ctrl('v')}")
   expect bench.text() == "onetwo "
+}
+
+test "with nothing selected, Ctrl-X takes the paragraph, and Ctrl-W the word before the cursor" {
+  var bench = borrowing_for_nova("We visit Leeds.\n\nWe visit Derby.\n\n")
+  bench.press("\t\x1b[1;5H{ctrl('x')}\x1b[1;5F{ctrl('v')}")
+  moved = "We visit Derby.\n\nWe visit Leeds.\n\n"
+  expect bench.text() == moved and bench.lit() == ["Derby", "Leeds"]
+  bench.press("We like vans{ctrl('w')}")
+  expect bench.text() == "{moved}We like "
 }
 
 test "a key that can't act says why" {

@@ -38,6 +38,13 @@ test "a watched word lights each pasted address that has it as a part" {
   expect bench.leftovers().is_empty()
 }
 
+test "an address counts once, and neither its ending nor a part of any other word is watched" {
+  var bench = Bench.new(past_for_nova("We go to Leeds."), client: "Nova")
+  bench.press(pasted("a lorry, lorry-lorry.pdf, old.lorry, lorry_list"))
+  watch_after(edit bench, "a lo")
+  expect bench.shows("Watching lorry: 2 lit") and bench.leftovers() == ["lorry", "lorry-lorry.pdf"]
+}
+
 test "a word that I typed can be watched, and the review says why the others are lit" {
   var bench = borrowing_for_nova("We wash a lorry, then a lorry.")
   bench.press("\t Our lorry is new.")
