@@ -1,17 +1,21 @@
 // Finds e-mail addresses, web addresses and file names, which punctuation may divide into several
 // words. All three are called addresses here.
 import unicode
-import ./prose
+import ./figures
+import ./prose { Word }
 import ./source { Span }
+
+// Where an address is in its text.
+pub type Address = Span
 
 // Returns the addresses in order. What a "/" or a "+" divides is several, and what a hyphen or an
 // apostrophe joins is one.
-pub fn find(chars: [Char], words: [Span]) -> List<Span> {
+pub fn find(chars: [Char], words: [Span]) -> List<Address> {
   proved require prose.are_words(chars, words)
   claim are_in_order(chars, result)
 
   marks = mark(chars, words)
-  var found = List<Span>()
+  var found = List<Address>()
   for at, word in words {
     if not marks[at] { continue }
     if edit found.last() is some(last) and last.end + 1 == word.start and is_link(chars, last.end) {
@@ -25,18 +29,18 @@ pub fn find(chars: [Char], words: [Span]) -> List<Span> {
 }
 
 // Whether they're in order, don't overlap, and are each made of whole words.
-pub spec fn are_in_order(chars: [Char], addresses: [Span]) -> Bool {
+pub spec fn are_in_order(chars: [Char], addresses: [Address]) -> Bool {
   (every address in addresses { prose.is_whole_words(chars, address) }) and are_apart(addresses)
 }
 
-spec fn are_apart(addresses: [Span]) -> Bool {
+spec fn are_apart(addresses: [Address]) -> Bool {
   every later in 0..addresses.size {
     every earlier in 0..later { addresses[earlier].end <= addresses[later].start }
   }
 }
 
 // Returns the one of these addresses, which are in order, that has the character at `offset`.
-pub fn find_at(addresses: [Span], offset: Size) -> Span? {
+pub fn find_at(addresses: [Address], offset: Size) -> Address? {
   claim if result is some(found) { addresses.has(found) and found.has(offset) }
   claim every address in addresses {
     if are_apart(addresses) and address.has(offset) { result == address }
@@ -65,7 +69,7 @@ fn is_link(chars: [Char], at: Size) -> Bool {
 pub fn is_divider(char: Char) -> Bool { char is '@' | '.' | '_' | '-' }
 
 // Returns the part of the address that has the character at `offset`.
-pub fn part_at(chars: [Char], address: Span, offset: Size) -> Span {
+pub fn part_at(chars: [Char], address: Address, offset: Size) -> Span {
   claim every part: Span {
     if is_part(chars, address, part) and part.has(offset) { result == part }
   }
@@ -74,21 +78,21 @@ pub fn part_at(chars: [Char], address: Span, offset: Size) -> Span {
 }
 
 // Each of the address's parts, in the form in which terms are compared.
-pub fn parts(chars: [Char], address: Span) -> List<Text> {
+pub fn parts(chars: [Char], address: Address) -> List<Text> {
   chars[address.start..address.end]
     .split_where(char => is_divider(char))
     .map(part => prose.term(part, Span { start: 0, end: part.size }))
 }
 
 // The same, without an ending such as "pdf" or "com".
-pub fn parts_before_ending(chars: [Char], address: Span) -> List<Text> {
+pub fn parts_before_ending(chars: [Char], address: Address) -> List<Text> {
   var found = parts(chars, address)
   if chars[address.start..address.end].last_where(char => is_divider(char)) == '.' { found.pop() }
   found
 }
 
 // Whether `part` is all that lies between two of the address's "@", ".", "_" and "-", or its ends.
-pub spec fn is_part(chars: [Char], address: Span, part: Span) -> Bool {
+pub spec fn is_part(chars: [Char], address: Address, part: Span) -> Bool {
   address.holds(part)
     and address.end <= chars.size
     and (every at in part.start..part.end { chars[at] is not '@' | '.' | '_' | '-' })
@@ -97,7 +101,7 @@ pub spec fn is_part(chars: [Char], address: Span, part: Span) -> Bool {
 }
 
 // Says of each word whether it's part of an address.
-pub fn mark(chars: [Char], words: [Span]) -> List<Bool> {
+fn mark(chars: [Char], words: [Span]) -> List<Bool> {
   var marks = words.map(word => is_address(chars[word.start..word.end])), scan = PathScan {}
 
   // A path follows the domain, as in acme.example/depots?town=leeds or acme.example:8080, but not
@@ -160,4 +164,22 @@ fn PathScan.pass(edit self, char: Char) {
     '|' if @is_in_table or not @is_in_path() => (@is_in_table, @path_depth) = (true, none)
     else => if char.is_space() { @path_depth = none }
   }
+}
+
+// Every word of an address is taken for a name, and a path can hold any word. The two rules below
+// keep that from affecting the text outside the address.
+
+// Whether a name's first word would be none outside an address, and is no address by itself, like
+// the "contact" of brightline.example/contact. Our own name isn't learned from such a piece.
+pub fn is_path_piece(chars: [Char], word: Word) -> Bool {
+  if not word.is_lower and not figures.is_figure(word) { return false }
+  piece = linked_words_at(chars, word.span.start)
+  not is_address(chars[piece.start..piece.end])
+}
+
+// Whether a figure may begin at `words[at]`, even if that ends a path, as in "a.example/14 March".
+pub fn may_begin_figure(chars: [Char], words: [Word], at: Size) -> Bool {
+  word = words[at]
+  (figures.is_figure(word) or figures.is_one_in_figure(chars, words, at))
+    and not is_address(chars[word.span.start..word.span.end])
 }

@@ -1,8 +1,9 @@
 // Picks out the details of a source that would be out of place in another client's proposal.
 import unicode
-import ./addresses
+import ./addresses { Address }
 import ./archive
 import ./english
+import ./figures
 import ./lexicon { Lexicon }
 import ./own_names { OwnNames }
 import ./prose { Word }
@@ -46,15 +47,12 @@ pub fn find(source: Source, lexicon: Lexicon, new_client: Str) -> List<Detail> {
   words = prose.read_words(source.chars)
   chars = source.chars[..]
   is_outside = source.client is none
-  pasted: List<Span> = if is_outside {
-    addresses.find(chars, words.map(word => word.span))
-  } else {
-    []
-  }
+  all_addresses = addresses.find(chars, words.map(word => word.span))
+  pasted: List<Address> = if is_outside { all_addresses } else { [] }
 
   echoing = pasted.filter(address => has_anothers_part(chars, address, lexicon, new_client))
 
-  possible = candidates(source, words, lexicon, lexicon.own_names)
+  possible = candidates(source, words, all_addresses, lexicon, lexicon.own_names)
   var found = List<Detail>()
   for at, detail in possible {
     invariant are_in_order(chars, found)
@@ -155,20 +153,17 @@ spec fn are_apart(details: [Detail]) -> Bool {
 // address, and isn't where any word might have a capital.
 pub fn standalone_names(source: Source, lexicon: Lexicon) -> List<Text> {
   words = prose.read_words(source.chars)
-  candidates(source, words, lexicon, OwnNames.empty()).filter_map(detail => {
+  all_addresses = addresses.find(source.chars, words.map(word => word.span))
+  candidates(source, words, all_addresses, lexicon, OwnNames.empty()).filter_map(detail => {
     first = words_in(words, detail.span)[0]
-    if detail.kind is :name and not first.may_open and not is_path_piece(source.chars, first) {
+    if detail.kind is :name
+        and not first.may_open
+        and not addresses.is_path_piece(source.chars, first) {
       prose.term(source.chars, detail.span)
     } else {
       none
     }
   })
-}
-
-// Whether a name's first word would be none outside an address, and is no address by itself.
-fn is_path_piece(chars: [Char], word: Word) -> Bool {
-  piece = addresses.linked_words_at(chars, word.span.start)
-  (word.is_lower or is_figure(word)) and not addresses.is_address(chars[piece.start..piece.end])
 }
 
 fn words_in(words: [Word], span: Span) -> [Word] {
@@ -180,7 +175,7 @@ fn words_in(words: [Word], span: Span) -> [Word] {
 pub fn watched(chars: [Char], span: Span) -> Detail {
   part = chars[span.start..span.end]
   has_figure =
-    prose.read_words(part) is [word] and is_figure(word) and not addresses.is_address(part)
+    prose.read_words(part) is [word] and figures.is_figure(word) and not addresses.is_address(part)
   Detail { span, kind: if has_figure { :figure } else { :jargon }, is_watched: true }
 }
 
@@ -241,6 +236,7 @@ fn is_echo(term: Str, lexicon: Lexicon, new_client: Str) -> Bool {
 fn candidates(
   source: Source,
   words: [Word],
+  all_addresses: [Address],
   lexicon: Lexicon,
   own_names: OwnNames,
 ) -> List<Detail> {
@@ -258,7 +254,6 @@ fn candidates(
   chars = source.chars[..]
   client_name = client_name_keys(source, lexicon)
   spans = words.map(word => word.span)
-  in_address = addresses.mark(chars, spans)
   var found = List<Detail>(), can_continue = false
   for at, word in words {
     invariant are_in_order(chars, found)
@@ -276,9 +271,9 @@ fn candidates(
     }
 
     if at > 0 and may_open_sentence(chars, words[at - 1], word, lexicon) { can_continue = false }
-    kind: Kind = if in_address[at] {
+    kind: Kind = if addresses.find_at(all_addresses, word.span.start) is not none {
       :name
-    } else if is_one_in_figure(chars, words, at) {
+    } else if figures.is_one_in_figure(chars, words, at) {
       :figure
     } else {
       kind_of(chars, word, lexicon, client_name.has(word.key)) else continue
@@ -310,7 +305,7 @@ fn kind_of(chars: [Char], word: Word, lexicon: Lexicon, is_in_client_name: Bool)
   claim if is_telling(chars, word) { result is not none }
 
   if prose.is_list_number(chars, word) { return none }
-  if is_figure(word) { return :figure }
+  if figures.is_figure(word) { return :figure }
   if not word.is_lower and not word.is_opening and word.key != "i" { return :name }
   if english.common_words.has(word.key) { return none }
 
@@ -336,29 +331,6 @@ fn other_form_count(key: Str, lexicon: Lexicon) -> Int {
   }
 }
 
-fn is_figure(word: Word) -> Bool {
-  is_month = english.months.has(word.key) and not word.is_lower
-  is_month or english.number_words.has(word.key) or word.key.char_list().any(char => {
-    unicode.is_digit(char) or char == '%' or unicode.category(char) is :currency_symbol
-  })
-}
-
-// Whether `words[at]` is the "one" of a figure such as "twenty-one" or "one million".
-fn is_one_in_figure(chars: [Char], words: [Word], at: Size) -> Bool {
-  one = words[at]
-  if one.key != "one" { return false }
-  if words.get(at - 1) is some(before)
-      and english.tens.has(before.key)
-      and prose.are_hyphenated(chars, before.span, one.span) {
-    return true
-  }
-
-  words.get(at + 1) is some(after)
-    and english.multiples.has(after.key)
-    and (prose.are_hyphenated(chars, one.span, after.span)
-      or prose.are_spaced(chars, one.span, after.span))
-}
-
 // The full stop of "St." or of an initial may end the sentence too, as in "Park St. We". A surname
 // is often an ordinary word, so after an initial, only a common word suggests that it does.
 fn may_open_sentence(chars: [Char], before: Word, word: Word, lexicon: Lexicon) -> Bool {
@@ -368,16 +340,9 @@ fn may_open_sentence(chars: [Char], before: Word, word: Word, lexicon: Lexicon) 
     or (before.key == "st" and lexicon.usage(word.key).is_ever_lower)
 }
 
-// Whether `words[at]` belongs to the detail before it, as York does to New, and March to 14. That's
-// so even where the 14 ends a path, and was taken for a name.
+// Whether `words[at]` belongs to the detail before it, as York does to New, and March to 14.
 fn continues(chars: [Char], last: Detail, words: [Word], at: Size, kind: Kind) -> Bool {
-  (kind == last.kind or (kind is :figure and is_bare_figure(chars, words, at - 1)))
+  (kind == last.kind or (kind is :figure and addresses.may_begin_figure(chars, words, at - 1)))
     and kind is not :jargon
     and prose.are_joined(chars, last.span, words[at].span)
-}
-
-fn is_bare_figure(chars: [Char], words: [Word], at: Size) -> Bool {
-  word = words[at]
-  (is_figure(word) or is_one_in_figure(chars, words, at))
-    and not addresses.is_address(chars[word.span.start..word.span.end])
 }
