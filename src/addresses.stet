@@ -50,6 +50,12 @@ pub fn find_at(addresses: [Address], offset: Size) -> Address? {
   if address.has(offset) { address } else { none }
 }
 
+// Returns those of these addresses, which are in order, that have a character in `span`.
+pub fn overlapping(addresses: [Address], span: Span) -> [Address] {
+  rest = addresses[addresses.partition_point(each => each.end <= span.start)..]
+  rest[..rest.partition_point(each => each.start < span.end)]
+}
+
 // Returns the word at `position`, along with those that hyphens or apostrophes join to it. That's
 // what an address has become, even if edits have left it looking like none.
 pub fn linked_words_at(chars: [Char], position: Size) -> Span {

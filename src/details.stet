@@ -2,6 +2,7 @@
 import unicode
 import ./addresses { Address }
 import ./archive
+import ./echoes
 import ./english
 import ./figures
 import ./lexicon { Lexicon }
@@ -44,72 +45,13 @@ pub fn find(source: Source, lexicon: Lexicon, new_client: Str) -> List<Detail> {
   }
 
   if source.client is some(client) and archive.is_same_client(client, new_client) { return [] }
-  words = prose.read_words(source.chars)
   chars = source.chars[..]
-  is_outside = source.client is none
+  words = prose.read_words(chars)
   all_addresses = addresses.find(chars, words.map(word => word.span))
-  pasted: List<Address> = if is_outside { all_addresses } else { [] }
-
-  echoing = pasted.filter(address => has_anothers_part(chars, address, lexicon, new_client))
-
-  possible = candidates(source, words, all_addresses, lexicon, lexicon.own_names)
-  var found = List<Detail>()
-  for at, detail in possible {
-    invariant are_in_order(chars, found)
-    invariant every each in found { at > 0 and each.span.end <= possible[at - 1].span.end }
-    invariant every done in possible[..at] {
-      every word in words {
-        if done.span.holds(word.span)
-            and is_anothers(word, source, lexicon, new_client)
-            and not lexicon.all_have_word(word.key) {
-          any each in found { each.span.holds(word.span) }
-        }
-      }
-    }
-
-    term = prose.term(chars, detail.span)
-    if lexicon.is_shared_by_all(term) { continue }
-
-    // Nobody knows whose outside text is, so it's suspect only where it echoes a past proposal.
-    if not is_outside
-        or echoes_another_client(term, lexicon, new_client)
-        or has_echoing_piece(words_in(words, detail.span), pasted, lexicon, new_client) {
-      found.push(detail)
-    } else {
-      found.extend(addresses_within(chars, detail.span, echoing))
-    }
-  }
-
-  found
-}
-
-fn has_anothers_part(chars: [Char], address: Span, lexicon: Lexicon, new_client: Str) -> Bool {
-  not lexicon.is_shared_by_all(prose.term(chars, address))
-    and addresses.parts_before_ending(chars, address).any(part => {
-      users = lexicon.part_users(part)
-      users.size < lexicon.clients.size
-        and users.any(client => not archive.is_same_client(client, new_client))
-    })
-}
-
-// As much of each of these addresses, which are in order, as lies in `span`.
-fn addresses_within(chars: [Char], span: Span, in_text: [Span]) -> List<Detail> {
-  proved require prose.is_whole_words(chars, span) and addresses.are_in_order(chars, in_text)
-  claim are_in_order(chars, result) and every detail in result { span.holds(detail.span) }
-
-  var found = List<Detail>()
-  rest = in_text[in_text.partition_point(each => each.end <= span.start)..]
-  for at, address in rest {
-    invariant every detail in found {
-      span.holds(detail.span) and at > 0 and detail.span.end <= rest[at - 1].end
-    }
-
-    if address.start >= span.end { break }
-    inside = Span { start: max(address.start, span.start), end: min(address.end, span.end) }
-    found.push(Detail { span: inside, kind: :name })
-  }
-
-  found
+  unshared = candidates(source, words, all_addresses, lexicon, lexicon.own_names)
+    .filter(detail => not lexicon.is_shared_by_all(prose.term(chars, detail.span)))
+  if source.client is not none { return unshared }
+  echoes.among(unshared, chars, words, all_addresses, lexicon, new_client)
 }
 
 // A word inside a sentence that isn't in lower case, or a number anywhere but where a list has one.
@@ -124,11 +66,7 @@ pub spec fn is_telling(chars: [Char], word: Word) -> Bool {
 // used.
 spec fn is_anothers(word: Word, source: Source, lexicon: Lexicon, new_client: Str) -> Bool {
   if source.client is some(client) { return differ(client, new_client) }
-  is_used_by_another(word.key, lexicon, new_client)
-}
-
-spec fn is_used_by_another(key: [u8], lexicon: Lexicon, new_client: Str) -> Bool {
-  any user in lexicon.clients { user.has_word(key) and differ(user.client, new_client) }
+  echoes.is_used_by_another(word.key, lexicon, new_client)
 }
 
 // The claims don't use `is_same_client`, so that they judge it too.
@@ -155,7 +93,7 @@ pub fn standalone_names(source: Source, lexicon: Lexicon) -> List<Text> {
   words = prose.read_words(source.chars)
   all_addresses = addresses.find(source.chars, words.map(word => word.span))
   candidates(source, words, all_addresses, lexicon, OwnNames.empty()).filter_map(detail => {
-    first = words_in(words, detail.span)[0]
+    first = prose.words_in(words, detail.span)[0]
     if detail.kind is :name
         and not first.may_open
         and not addresses.is_path_piece(source.chars, first) {
@@ -164,11 +102,6 @@ pub fn standalone_names(source: Source, lexicon: Lexicon) -> List<Text> {
       none
     }
   })
-}
-
-fn words_in(words: [Word], span: Span) -> [Word] {
-  rest = words[words.partition_point(word => word.span.start < span.start)..]
-  rest[..rest.partition_point(word => word.span.start < span.end)]
 }
 
 // A watched word, or the address that it's in. Unless it's a figure, it's taken for jargon.
@@ -188,48 +121,6 @@ pub fn find_at(details: [Detail], offset: Size) -> Detail? {
 
   detail = try details.get(details.partition_point(each => each.span.end <= offset))
   if detail.span.has(offset) { detail } else { none }
-}
-
-fn echoes_another_client(term: Str, lexicon: Lexicon, new_client: Str) -> Bool {
-  claim every key in term.bytes.parts(' ') {
-    if is_used_by_another(key, lexicon, new_client) and not lexicon.all_have_word(key) { result }
-  }
-
-  if is_echo(term, lexicon, new_client) { return true }
-  for word in term.split(' ').list() {
-    if is_echo(word, lexicon, new_client) { return true }
-  }
-
-  false
-}
-
-// A word that may open a sentence, or is in one of these addresses, may be no part of the name
-// beside it. So this tries each piece that such words mark off.
-fn has_echoing_piece(words: [Word], in_text: [Span], lexicon: Lexicon, new_client: Str) -> Bool {
-  is_loose =
-    words.map(word => word.may_open or addresses.find_at(in_text, word.span.start) is not none)
-  edges = List.filled_by(words.size + 1, at => at).filter(at => {
-    at == 0 or at == words.size or is_loose[at - 1] or is_loose[at]
-  })
-
-  for at, start in edges {
-    for end in edges[at + 1..] {
-      piece = words[start..end].map(word => word.key).join(" ")
-      if lexicon.users(piece).is_empty() { break }
-      if is_echo(piece, lexicon, new_client) { return true }
-    }
-  }
-
-  false
-}
-
-fn is_echo(term: Str, lexicon: Lexicon, new_client: Str) -> Bool {
-  claim if not term.has(' ') and is_used_by_another(term, lexicon, new_client) {
-    result == not lexicon.all_have_word(term)
-  }
-
-  not lexicon.is_shared_by_all(term)
-    and lexicon.users(term).any(client => not archive.is_same_client(client, new_client))
 }
 
 // Returns every name, figure and piece of jargon, whoever else uses it, apart from `own_names`.

@@ -181,6 +181,8 @@ pub fn Lexicon.users(self, term: Str) -> List<Text> {
     if vocabulary.lists(term) { result.has(vocabulary.client) }
   }
 
+  claim (result.size < @clients.size) == not @is_listed_by_all(term)
+
   @clients.filter_map(vocabulary => if vocabulary.has(term) { vocabulary.client } else { none })
 }
 

@@ -165,7 +165,7 @@ pub fn term_of(chars: [Char], spans: [Span]) -> Text {
 // `is_opening` is true where any word might have a capital, so that one says nothing about a name:
 // at the start of a sentence or of a table's cell, and anywhere in a Markdown heading. `may_open`
 // is true there too, and where it's doubtful whether a sentence starts.
-pub data Word { span: Span, key: Text, is_lower: Bool, is_opening: Bool, may_open: Bool }
+pub data Word { span: Span, key: Key, is_lower: Bool, is_opening: Bool, may_open: Bool }
 
 pub fn read_words(chars: [Char]) -> List<Word> {
   claim every word in result { is_on_one_line(chars, word.span) }
@@ -211,6 +211,12 @@ pub fn read_words(chars: [Char]) -> List<Word> {
   }
 
   found
+}
+
+// Those of the words, which are in order, that start in `span`.
+pub fn words_in(words: [Word], span: Span) -> [Word] {
+  rest = words[words.partition_point(word => word.span.start < span.start)..]
+  rest[..rest.partition_point(word => word.span.start < span.end)]
 }
 
 pub spec fn is_on_one_line(chars: [Char], span: Span) -> Bool {
