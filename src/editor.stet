@@ -2,8 +2,9 @@
 import ./addresses
 import ./archive
 import ./capitals { Capitals }
+import ./clearance { Cleared }
 import ./draft { Draft, Glyph, Step }
-import ./leftovers { Cleared, Finder, Leftover }
+import ./leftovers { Finder, Leftover }
 import ./lexicon { Lexicon }
 import ./pane { Pane }
 import ./prose
@@ -331,7 +332,7 @@ pub fn Editor.clear_for_export(edit self) -> Cleared? {
     cleared.text == @draft.text() and @finder.lights_all(@draft, [])
   }
 
-  @finder.clear_for_export(@draft)
+  clearance.clear(edit @finder, @draft)
 }
 
 // Says where the character at the cursor came from, if it was borrowed.

@@ -1,4 +1,5 @@
 import ./archive { Proposal }
+import ./clearance
 import ./source { Source }
 
 const acme = Proposal {
@@ -127,7 +128,7 @@ test "whatever is done, just the right things are lit" (moves: List<(Move, u8, u
 
   found = desk.finder.find(desk.draft)
   glyphs = desk.draft.glyphs
-  expect (desk.finder.clear_for_export(desk.draft) is none) == (found.size > 0)
+  expect (clearance.clear(edit desk.finder, desk.draft) is none) == (found.size > 0)
 
   // Each "Leeds" that's whole and not approved is lit.
   leeds = List.filled_by(5, at => Glyph {

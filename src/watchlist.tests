@@ -1,4 +1,5 @@
 import ./archive { Proposal }
+import ./clearance
 import ./leftovers { Finder }
 import ./source { Source, Span }
 
@@ -39,7 +40,7 @@ fn Desk.lit(edit self) -> List<Text> {
 test "a watched word is lit in any case, but not in another form" {
   var desk = Desk.new("Lorry or lor\u{ad}ry's lorries", ["lorry"], each<Text?>("Acme", none))
   expect desk.lit() == ["Lorry*", "lor\u{ad}ry*"]
-  expect desk.finder.clear_for_export(desk.draft) is none
+  expect clearance.clear(edit desk.finder, desk.draft) is none
   desk.draft.set_watched("lorry", false)
   expect desk.lit().is_empty()
   desk.draft.set_watched("lorries", true)

@@ -1,8 +1,8 @@
 // The folder that holds one draft and its exports. This is the only module that writes files.
 import io
 import uuid
+import ./clearance { Cleared }
 import ./draft { Draft }
-import ./leftovers { Cleared }
 import ./saved
 
 const draft_file = "draft.json"
