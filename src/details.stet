@@ -37,7 +37,7 @@ pub fn find(source: Source, lexicon: Lexicon, new_client: Str) -> List<Detail> {
   // client uses it.
   claim every at, word in prose.read_words(source.chars) {
     if is_telling(source.chars, word)
-        and is_anothers(word, source, lexicon, new_client)
+        and is_another_clients_word(word, source, lexicon, new_client)
         and not lexicon.own_names.is_ours(source.chars, prose.words(source.chars), at)
         and not lexicon.all_have_word(word.key) {
       any detail in result { detail.span.holds(word.span) }
@@ -62,9 +62,14 @@ pub spec fn is_telling(chars: [Char], word: Word) -> Bool {
       and prose.is_inside_line(chars, word.span.start))
 }
 
-// Whether the word is in another client's proposal, or is outside text that another client has
-// used.
-spec fn is_anothers(word: Word, source: Source, lexicon: Lexicon, new_client: Str) -> Bool {
+// Whether the word is known to be another client's. One from another program only is if another
+// client has used it.
+spec fn is_another_clients_word(
+  word: Word,
+  source: Source,
+  lexicon: Lexicon,
+  new_client: Str,
+) -> Bool {
   if source.client is some(client) { return differ(client, new_client) }
   echoes.is_used_by_another(word.key, lexicon, new_client)
 }

@@ -18,9 +18,6 @@ pub data Leftover { span: Span, origin: Origin, detail: Detail }
 // What's been found in one source.
 data Findings { details: List<Detail>, addresses: List<Address> }
 
-// What a word may be traced to: a suspect detail of its source, or a watched word.
-type Sought = suspect | watched
-
 // A Finder serves one draft, and remembers what it found in each of its sources.
 pub type Finder {
   pub readonly lexicon: Frozen<Lexicon>,
@@ -44,8 +41,9 @@ pub spec fn Finder.serves(self, draft: Draft) -> Bool {
     }
 }
 
-spec fn Finder.knows_watched(self, draft: Draft) -> Bool {
-  every key in draft.watched {
+// Whether it has searched all of the draft's sources, for all of its watched words.
+spec fn Finder.is_up_to_date(self, draft: Draft) -> Bool {
+  @serves(draft) and @findings.size == draft.sources.size and every key in draft.watched {
     @watchlist.keys.has(key) or @lexicon.value.is_listed_by_all(key)
   }
 }

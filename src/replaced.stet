@@ -5,14 +5,28 @@ import ./draft { Draft, Glyph, Origin }
 import ./prose
 import ./source { Span }
 
-// A word counts as replaced once something has been typed in it and something of the original has
-// gone. So a stray key or a stray Backspace doesn't put its light out. Accents are taken off their
-// letters first, since a key joins one that was typed to the letter before it.
-pub fn is_rewritten(glyphs: [Glyph], key: Str, original: Str) -> Bool {
-  has_typing(glyphs) and not has_in_order(unicode.nfd(key), unicode.nfd(original))
+// Whether the word that `origin` is in hasn't been replaced. `now` is what it has become in the
+// draft, whose characters are `chars`.
+pub fn is_word_left(draft: Draft, chars: [Char], now: Span, origin: Origin) -> Bool {
+  source = draft.sources[origin.source].chars[..]
+  prose.word_at(source, origin.offset) is some(original)
+    and not is_rewritten(draft.glyphs, chars, now, source, original)
 }
 
-pub fn has_typing(glyphs: [Glyph]) -> Bool { glyphs.any(glyph => glyph.origin is none) }
+// A word or a part counts as replaced once something has been typed in it and something of the
+// original has gone. So a stray key or a stray Backspace doesn't put its light out.
+fn is_rewritten(glyphs: [Glyph], chars: [Char], now: Span, source: [Char], original: Span) -> Bool {
+  // Accents are taken off their letters, since a key joins one that was typed to the letter before.
+  has_typing(glyphs, now)
+    and not has_in_order(
+      unicode.nfd(prose.key(chars, now)),
+      unicode.nfd(prose.key(source, original)),
+    )
+}
+
+pub fn has_typing(glyphs: [Glyph], span: Span) -> Bool {
+  glyphs[span.start..span.end].any(glyph => glyph.origin is none)
+}
 
 fn has_in_order(text: Str, wanted: Str) -> Bool {
   var matched: Size = 0
@@ -43,7 +57,7 @@ pub fn is_part_left(draft: Draft, chars: [Char], position: Size, address: Addres
     part.start == address.start or is_from(glyphs, wide.start - 1, origin.source, part.start - 1)
   has_own_end = part.end == address.end or is_from(glyphs, wide.end, origin.source, part.end)
   now = if has_own_start and has_own_end { wide } else { addresses.part_at(chars, whole, position) }
-  not is_rewritten(glyphs[now.start..now.end], prose.key(chars, now), prose.key(source, part))
+  not is_rewritten(glyphs, chars, now, source, part)
 }
 
 fn is_unchanged(glyphs: [Glyph], shift: Int, source: Size, passage: Span) -> Bool {

@@ -20,12 +20,12 @@ pub fn Watchlist.empty() -> Watchlist { Watchlist {} }
 // Whether what it remembers is true of this draft's sources.
 pub spec fn Watchlist.serves(self, draft: Draft) -> Bool {
   @found.size <= draft.sources.size and every at, known in @found {
-    (known is not none) == is_anothers(draft.sources[at].value, draft.client)
+    (known is not none) == is_from_elsewhere(draft.sources[at].value, draft.client)
   }
 }
 
 // Whether it's from another client or another program.
-pub spec fn is_anothers(source: Source, new_client: Str) -> Bool {
+pub spec fn is_from_elsewhere(source: Source, new_client: Str) -> Bool {
   if source.client is some(client) { details.differ(client, new_client) } else { true }
 }
 
@@ -65,11 +65,11 @@ pub fn Watchlist.detail_at(self, draft: Draft, origin: Origin, is_in_watched: Bo
   proved require @serves(draft)
   spec source = draft.sources[origin.source].value
   claim if result is some(detail) {
-    detail.span.has(origin.offset) and is_anothers(source, draft.client)
+    detail.span.has(origin.offset) and is_from_elsewhere(source, draft.client)
   }
 
   claim if is_in_watched
-      and is_anothers(source, draft.client)
+      and is_from_elsewhere(source, draft.client)
       and source.chars.get(origin.offset) is some(char)
       and prose.is_word_char(char) {
     result is not none

@@ -44,12 +44,12 @@ spec fn is_anothers_at(draft: Draft, position: Int) -> Bool {
     and not glyph.is_approved
     and glyph.origin is some(origin)
     and draft.sources.get(origin.source) is some(source)
-    and watchlist.is_anothers(source.value, draft.client)
+    and watchlist.is_from_elsewhere(source.value, draft.client)
 }
 
 spec fn is_from_another(draft: Draft, leftover: Leftover) -> Bool {
   draft.sources.get(leftover.origin.source) is some(source)
-    and watchlist.is_anothers(source.value, draft.client)
+    and watchlist.is_from_elsewhere(source.value, draft.client)
 }
 
 spec fn is_all_borrowed(glyphs: [Glyph], span: Span) -> Bool {
@@ -125,7 +125,7 @@ spec fn details_of(source: Source, lexicon: Lexicon, client: Text) -> [Detail] {
   opaque
 
   claim details.are_in_order(source.chars, result)
-  claim result.is_empty() or watchlist.is_anothers(source, client)
+  claim result.is_empty() or watchlist.is_from_elsewhere(source, client)
 
   if details.find(source, lexicon, client) returns _ {
     details.find(source, lexicon, client)

@@ -1,9 +1,11 @@
 // Traces each word of the draft back to the detail that it came from.
 part of leftovers
 
+// What a word may be traced to: a suspect detail of its source, or a watched word.
+type Sought = suspect | watched
+
 fn Finder.trace_words(self, draft: Draft, chars: [Char]) -> List<Leftover> {
-  proved require chars == draft.chars() and @serves(draft) and @findings.size == draft.sources.size
-  proved require @knows_watched(draft)
+  proved require chars == draft.chars() and @is_up_to_date(draft)
   claim every at, word in prose.words(chars) {
     if (@is_suspect_word(draft, chars, word) or @is_watched_word(draft, chars, word))
         and not @lexicon.own_names.is_ours(chars, prose.words(chars), at) {
@@ -91,8 +93,7 @@ fn Finder.trace_word(
   whole: Span,
   sought: Sought,
 ) -> Leftover? {
-  proved require chars == draft.chars() and @serves(draft) and @findings.size == draft.sources.size
-  proved require @knows_watched(draft)
+  proved require chars == draft.chars() and @is_up_to_date(draft)
 
   if @trace(draft, chars, word, sought) is some(leftover) { return leftover }
   if word == whole or draft.glyphs[word.start..word.end].all(glyph => glyph.is_approved) {
@@ -106,61 +107,61 @@ fn Finder.trace_word(
 // `span` is a word or an address. Edits can put pieces of several sources in one word, and any of
 // them can make it a leftover.
 fn Finder.trace(self, draft: Draft, chars: [Char], span: Span, sought: Sought) -> Leftover? {
-  proved require chars == draft.chars() and @serves(draft) and @findings.size == draft.sources.size
-  proved require @knows_watched(draft)
-  claim if sought is :suspect
-      and prose.is_word(chars, span)
-      and @is_suspect_word(draft, chars, span) {
-    result is not none
-  }
-
-  claim if sought is :watched and @is_watched_word(draft, chars, span) { result is not none }
+  proved require chars == draft.chars() and @is_up_to_date(draft)
   claim if result is some(leftover) { is_from_another(draft, leftover) }
   claim if result is some(leftover) {
     leftover.span == span and has_piece(draft.glyphs, span, leftover.origin.source, leftover.detail)
   }
 
-  glyphs = draft.glyphs[span.start..span.end]
-  reads_as_watched = sought is :watched and @watchlist.keys.has(prose.key(chars, span))
-  for at, glyph in glyphs {
-    invariant if sought is :suspect
-        and prose.is_word(chars, span)
+  match sought {
+    :suspect => @trace_suspect(draft, chars, span)
+    :watched => @trace_watched(draft, chars, span)
+  }
+}
+
+fn Finder.trace_suspect(self, draft: Draft, chars: [Char], span: Span) -> Leftover? {
+  proved require chars == draft.chars() and @is_up_to_date(draft)
+  claim if prose.is_word(chars, span) and @is_suspect_word(draft, chars, span) {
+    result is not none
+  }
+
+  for at in span.start..span.end {
+    invariant if prose.is_word(chars, span)
         and not @lexicon.value.all_have_word(prose.key_at(chars, span)) {
-      every earlier in span.start..span.start + at {
-        not is_suspect_at(draft, @lexicon.value, span, earlier)
-      }
+      every earlier in span.start..at { not is_suspect_at(draft, @lexicon.value, span, earlier) }
     }
 
-    invariant if reads_as_watched and is_all_borrowed(draft.glyphs, span) {
-      every earlier in span.start..span.start + at { not is_anothers_at(draft, earlier) }
-    }
-
-    if glyph.is_approved or (at > 0 and follows_on(glyphs[at - 1], glyph)) { continue }
-    origin = glyph.origin else continue
-    found = match sought {
-      :suspect => details.find_at(@findings[origin.source].details, origin.offset)
-      :watched => @watchlist.detail_at(draft, origin, reads_as_watched)
-    }
-
-    detail = found else continue
-    is_left = if @address_at(origin) is some(address) {
-      prose.is_word_char(glyph.char)
-        and (not replaced.has_typing(glyphs)
-          or (replaced.is_part_left(draft, chars, span.start + at, address)
-            and not @is_shared_by_all(prose.term(chars, span))))
-    } else {
-      word_at(draft.sources[origin.source].chars, detail.span, origin.offset) is some(original)
-        and not replaced.is_rewritten(glyphs, prose.key(chars, span), original)
-    }
-
-    if is_left { return Leftover { span, origin, detail } }
+    origin = piece_starting(draft.glyphs, span, at) else continue
+    detail = details.find_at(@findings[origin.source].details, origin.offset) else continue
+    if @is_left(draft, chars, span, at, origin) { return Leftover { span, origin, detail } }
   }
 
   none
 }
 
-pub fn Finder.address_at(self, origin: Origin) -> Address? {
-  addresses.find_at(@findings[origin.source].addresses, origin.offset)
+fn Finder.trace_watched(self, draft: Draft, chars: [Char], span: Span) -> Leftover? {
+  proved require chars == draft.chars() and @is_up_to_date(draft)
+  claim if @is_watched_word(draft, chars, span) { result is not none }
+
+  reads_as_watched = @watchlist.keys.has(prose.key(chars, span))
+  for at in span.start..span.end {
+    invariant if reads_as_watched and is_all_borrowed(draft.glyphs, span) {
+      every earlier in span.start..at { not is_anothers_at(draft, earlier) }
+    }
+
+    origin = piece_starting(draft.glyphs, span, at) else continue
+    detail = @watchlist.detail_at(draft, origin, reads_as_watched) else continue
+    if @is_left(draft, chars, span, at, origin) { return Leftover { span, origin, detail } }
+  }
+
+  none
+}
+
+// Returns the origin of the piece of `span` that starts at `at`, if one does and it isn't approved.
+fn piece_starting(glyphs: [Glyph], span: Span, at: Size) -> Origin? {
+  glyph = glyphs[at]
+  if glyph.is_approved or (at > span.start and follows_on(glyphs[at - 1], glyph)) { return none }
+  glyph.origin
 }
 
 // Whether the second glyph has nothing to add to what the first has shown.
@@ -171,10 +172,17 @@ fn follows_on(first: Glyph, second: Glyph) -> Bool {
     and second.origin == Origin { ..origin, offset: origin.offset + 1 }
 }
 
-// Returns the key of the word at `offset`, which is inside `within`.
-fn word_at(chars: [Char], within: Span, offset: Size) -> Text? {
-  claim if within.has(offset) and prose.is_word_char(chars[offset]) { result is not none }
+// Whether the piece of `span` that starts at `at`, and came from `origin`, hasn't been replaced.
+fn Finder.is_left(self, draft: Draft, chars: [Char], span: Span, at: Size, origin: Origin) -> Bool {
+  address = @address_at(origin) else return replaced.is_word_left(draft, chars, span, origin)
+  if not prose.is_word_char(chars[at]) { return false }
+  if not replaced.has_typing(draft.glyphs, span) { return true }
 
-  part = chars[within.start..within.end]
-  prose.key(part, try prose.words(part).first_where(word => word.has(offset - within.start)))
+  // Typing in an address can also make it one that every client has.
+  replaced.is_part_left(draft, chars, at, address)
+    and not @is_shared_by_all(prose.term(chars, span))
+}
+
+pub fn Finder.address_at(self, origin: Origin) -> Address? {
+  addresses.find_at(@findings[origin.source].addresses, origin.offset)
 }
