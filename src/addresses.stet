@@ -2,7 +2,8 @@
 // words. All three are called addresses here.
 import unicode
 import ./figures
-import ./prose { Word }
+import ./prose
+import ./sentences { Word }
 import ./source { Span }
 
 // Where an address is in its text.

@@ -5,9 +5,11 @@ import ./archive
 import ./echoes
 import ./english
 import ./figures
+import ./joins
 import ./lexicon { Lexicon }
 import ./own_names { OwnNames }
-import ./prose { Word }
+import ./prose
+import ./sentences { Word }
 import ./source { Source, Span }
 
 pub table Kind | description: Str {
@@ -35,7 +37,7 @@ pub fn find(source: Source, lexicon: Lexicon, new_client: Str) -> List<Detail> {
 
   // Each telling word that's another client's is in a detail, unless it's in our own name or every
   // client uses it.
-  claim every at, word in prose.read_words(source.chars) {
+  claim every at, word in sentences.read_words(source.chars) {
     if is_telling(source.chars, word)
         and is_another_clients_word(word, source, lexicon, new_client)
         and not lexicon.own_names.is_ours(source.chars, prose.words(source.chars), at)
@@ -46,7 +48,7 @@ pub fn find(source: Source, lexicon: Lexicon, new_client: Str) -> List<Detail> {
 
   if source.client is some(client) and archive.is_same_client(client, new_client) { return [] }
   chars = source.chars[..]
-  words = prose.read_words(chars)
+  words = sentences.read_words(chars)
   all_addresses = addresses.find(chars, words.map(word => word.span))
   unshared = candidates(source, words, all_addresses, lexicon, lexicon.own_names)
     .filter(detail => not lexicon.is_shared_by_all(prose.term(chars, detail.span)))
@@ -59,7 +61,7 @@ pub fn find(source: Source, lexicon: Lexicon, new_client: Str) -> List<Detail> {
 pub spec fn is_telling(chars: [Char], word: Word) -> Bool {
   (not word.is_lower and not word.is_opening and word.key != "i")
     or ((any char in word.key.chars.remaining() { unicode.is_digit(char) })
-      and prose.is_inside_line(chars, word.span.start))
+      and sentences.is_inside_line(chars, word.span.start))
 }
 
 // Whether the word is known to be another client's. One from another program only is if another
@@ -95,10 +97,10 @@ spec fn are_apart(details: [Detail]) -> Bool {
 // Returns the terms of the names that stand by themselves: each is no part of a longer name or
 // address, and isn't where any word might have a capital.
 pub fn standalone_names(source: Source, lexicon: Lexicon) -> List<Text> {
-  words = prose.read_words(source.chars)
+  words = sentences.read_words(source.chars)
   all_addresses = addresses.find(source.chars, words.map(word => word.span))
   candidates(source, words, all_addresses, lexicon, OwnNames.empty()).filter_map(detail => {
-    first = prose.words_in(words, detail.span)[0]
+    first = sentences.words_in(words, detail.span)[0]
     if detail.kind is :name
         and not first.may_open
         and not addresses.is_path_piece(source.chars, first) {
@@ -112,8 +114,9 @@ pub fn standalone_names(source: Source, lexicon: Lexicon) -> List<Text> {
 // A watched word, or the address that it's in. Unless it's a figure, it's taken for jargon.
 pub fn watched(chars: [Char], span: Span) -> Detail {
   part = chars[span.start..span.end]
-  has_figure =
-    prose.read_words(part) is [word] and figures.is_figure(word) and not addresses.is_address(part)
+  has_figure = sentences.read_words(part) is [word]
+    and figures.is_figure(word)
+    and not addresses.is_address(part)
   Detail { span, kind: if has_figure { :figure } else { :jargon }, is_watched: true }
 }
 
@@ -195,12 +198,12 @@ fn client_name_keys(source: Source, lexicon: Lexicon) -> Set<Text> {
   Set.of(lexicon.clients.flat_map(known => keys_in(known.client).filter(key => known.has(key))))
 }
 
-fn keys_in(name: Str) -> List<Text> { prose.read_words(name.char_list()).map(word => word.key) }
+fn keys_in(name: Str) -> List<Text> { sentences.read_words(name.char_list()).map(word => word.key) }
 
 fn kind_of(chars: [Char], word: Word, lexicon: Lexicon, is_in_client_name: Bool) -> Kind? {
   claim if is_telling(chars, word) { result is not none }
 
-  if prose.is_list_number(chars, word) { return none }
+  if sentences.is_list_number(chars, word) { return none }
   if figures.is_figure(word) { return :figure }
   if not word.is_lower and not word.is_opening and word.key != "i" { return :name }
   if english.common_words.has(word.key) { return none }
@@ -231,7 +234,7 @@ fn other_form_count(key: Str, lexicon: Lexicon) -> Int {
 // is often an ordinary word, so after an initial, only a common word suggests that it does.
 fn may_open_sentence(chars: [Char], before: Word, word: Word, lexicon: Lexicon) -> Bool {
   if chars[before.span.end] != '.' or english.titles.has(before.key) { return false }
-  if prose.is_initial(chars, word.span) { return false }
+  if sentences.is_initial(chars, word.span) { return false }
   english.common_words.has(word.key)
     or (before.key == "st" and lexicon.usage(word.key).is_ever_lower)
 }
@@ -240,5 +243,5 @@ fn may_open_sentence(chars: [Char], before: Word, word: Word, lexicon: Lexicon) 
 fn continues(chars: [Char], last: Detail, words: [Word], at: Size, kind: Kind) -> Bool {
   (kind == last.kind or (kind is :figure and addresses.may_begin_figure(chars, words, at - 1)))
     and kind is not :jargon
-    and prose.are_joined(chars, last.span, words[at].span)
+    and joins.are_joined(chars, last.span, words[at].span)
 }

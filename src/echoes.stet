@@ -4,7 +4,8 @@ import ./addresses { Address }
 import ./archive
 import ./details { Detail }
 import ./lexicon { Lexicon }
-import ./prose { Word }
+import ./prose
+import ./sentences { Word }
 import ./source { Span }
 
 // Returns what's suspect of a pasted text's details. That's all of one that has an echo in it. Of
@@ -39,7 +40,7 @@ pub fn among(
 
     invariant every done in possible[..at] { keeps_echoes(found, done, words, lexicon, new_client) }
 
-    if has_echo(prose.words_in(words, detail.span), all_addresses, lexicon, new_client) {
+    if has_echo(sentences.words_in(words, detail.span), all_addresses, lexicon, new_client) {
       found.push(detail)
     } else {
       found.extend(cut_to(chars, echoing_addresses, detail.span))

@@ -7,6 +7,7 @@ import ./draft { Draft, Glyph, Step }
 import ./leftovers { Finder, Leftover }
 import ./lexicon { Lexicon }
 import ./pane { Pane }
+import ./paragraphs
 import ./prose
 import ./source { Source, Span }
 
@@ -343,5 +344,5 @@ pub fn Editor.whereabouts(self) -> Text? {
 
 pub fn Editor.place_of(self, origin: draft.Origin) -> Text {
   source = @draft.sources[origin.source]
-  "{source.value.name()}, paragraph {prose.paragraph_number(source.chars, origin.offset)}"
+  "{source.value.name()}, paragraph {paragraphs.number_at(source.chars, origin.offset)}"
 }

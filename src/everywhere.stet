@@ -3,7 +3,7 @@ import ./capitals { Capitals }
 import ./draft { Step }
 import ./editor { Editor, Target }
 import ./leftovers { Leftover }
-import ./prose
+import ./paragraphs
 import ./source { Span }
 
 pub data Place { span: Span, paragraph: Size, capitals: Capitals, is_ticked: Bool }
@@ -28,11 +28,11 @@ pub fn Everywhere.start(editor: Editor, began_at: Leftover) -> Everywhere {
   term = editor.term_at(began_at.span)
   chars = editor.pane.chars.value[..]
   spans = editor.leftovers.map(each => each.span).filter(span => editor.term_at(span) == term)
-  paragraphs = prose.paragraph_starts(chars)
+  paragraph_starts = paragraphs.starts_in(chars)
   cases = capitals.for_each(spans.map(span => chars[span.start..span.end]))
   places = List.filled_by(spans.size, at => Place {
     span: spans[at],
-    paragraph: paragraphs.partition_point(start => start <= spans[at].start),
+    paragraph: paragraph_starts.partition_point(start => start <= spans[at].start),
     capitals: cases[at],
     // The same figure can count vans here and days there.
     is_ticked: began_at.detail.kind is not :figure or spans[at] == began_at.span,
@@ -109,7 +109,7 @@ pub fn Preview.around(self, span: Span, reach: Size) -> (Text, Text) {
   before = @chars[max(span.start - reach, 0)..span.start + 1]
   after = @chars[span.end - 1..min(span.end + reach, @chars.size)]
   (
-    Text.from_chars(before[prose.paragraph_at(before, before.size - 1).start..before.size - 1]),
-    Text.from_chars(after[1..prose.paragraph_at(after, 0).end]),
+    Text.from_chars(before[paragraphs.around(before, before.size - 1).start..before.size - 1]),
+    Text.from_chars(after[1..paragraphs.around(after, 0).end]),
   )
 }

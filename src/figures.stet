@@ -1,7 +1,8 @@
 // Which words are figures: numbers, amounts and dates.
 import unicode
 import ./english
-import ./prose { Word }
+import ./joins
+import ./sentences { Word }
 
 pub fn is_figure(word: Word) -> Bool {
   is_month = english.months.has(word.key) and not word.is_lower
@@ -16,12 +17,12 @@ pub fn is_one_in_figure(chars: [Char], words: [Word], at: Size) -> Bool {
   if one.key != "one" { return false }
   if words.get(at - 1) is some(before)
       and english.tens.has(before.key)
-      and prose.are_hyphenated(chars, before.span, one.span) {
+      and joins.are_hyphenated(chars, before.span, one.span) {
     return true
   }
 
   words.get(at + 1) is some(after)
     and english.multiples.has(after.key)
-    and (prose.are_hyphenated(chars, one.span, after.span)
-      or prose.are_spaced(chars, one.span, after.span))
+    and (joins.are_hyphenated(chars, one.span, after.span)
+      or joins.are_spaced(chars, one.span, after.span))
 }

@@ -5,7 +5,8 @@ part proofs/lexicon
 import ./addresses
 import ./archive { Proposal, client_key, is_same_client }
 import ./own_names { OwnNames }
-import ./prose { Word }
+import ./prose
+import ./sentences { Word }
 
 // How a word is used across all of the proposals.
 pub data Usage {
@@ -123,7 +124,7 @@ fn words_in(proposal: Proposal) -> List<Word> {
   claim every word in result { not word.key.has(' ') }
   claim prose.are_words(proposal.text.char_list(), result.map(word => word.span))
 
-  prose.read_words(proposal.text.char_list())
+  sentences.read_words(proposal.text.char_list())
 }
 
 fn address_parts_in(proposal: Proposal, words: [Word]) -> List<Text> {

@@ -1,6 +1,7 @@
 // The names that are our own, such as the firm's and its people's. These are never lit.
 import ./archive { Proposal, client_key }
 import ./details
+import ./joins
 import ./lexicon { Lexicon }
 import ./prose
 import ./source { Source, Span }
@@ -134,7 +135,7 @@ pub spec fn OwnNames.is_ours(self, chars: [Char], words: [Span], at: Int) -> Boo
 }
 
 spec fn OwnNames.is_name(self, chars: [Char], words: [Span]) -> Bool {
-  (every at in 1..words.size { prose.is_join(chars, words[at - 1], words[at]) })
+  (every at in 1..words.size { joins.is_join(chars, words[at - 1], words[at]) })
     and any term in @terms { term == prose.keys_at(chars, words).join(" ") }
 }
 
@@ -142,7 +143,7 @@ fn OwnNames.has(self, chars: [Char], words: [Span]) -> Bool {
   claim result == @is_name(chars, words)
 
   for at in 1..words.size {
-    if not prose.are_joined(chars, words[at - 1], words[at]) { return false }
+    if not joins.are_joined(chars, words[at - 1], words[at]) { return false }
   }
 
   @terms.has(prose.term_of(chars, words))

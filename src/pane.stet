@@ -1,5 +1,6 @@
 // A window on a text: how it's wrapped and scrolled, and what's selected. It doesn't edit the text.
 import unicode
+import ./paragraphs
 import ./prose
 import ./source { Span }
 
@@ -116,7 +117,7 @@ pub fn Pane.selection(self) -> Span {
 
 // What Copy and Cut act on: the selection, or if there's none, the paragraph at the cursor.
 pub fn Pane.passage(self) -> Span {
-  if @anchor == @cursor { prose.paragraph_at(@chars.value, @cursor) } else { @selection() }
+  if @anchor == @cursor { paragraphs.around(@chars.value, @cursor) } else { @selection() }
 }
 
 pub fn Pane.select(edit self, span: Span) {
@@ -158,8 +159,8 @@ pub fn Pane.move(edit self, motion: Motion, extends: Bool) {
     :down => @position_at(goal, row + 1)
     :word_left => @word_start_before(@cursor)
     :word_right => @word_end_after(@cursor)
-    :paragraph_up => prose.paragraph_at(@chars.value, @before(@cursor)).start
-    :paragraph_down => prose.paragraph_at(@chars.value, @cursor).end
+    :paragraph_up => paragraphs.around(@chars.value, @before(@cursor)).start
+    :paragraph_down => paragraphs.around(@chars.value, @cursor).end
     :row_start => @row(row).start
     :row_end => @position_at(Int.max_value(), row)
     :page_up => @position_at(goal, row - @height)

@@ -8,8 +8,10 @@ import ./keys
 import ./leftovers { Leftover }
 import ./paint
 import ./pane { Pane }
+import ./paragraphs
 import ./prose
 import ./review { Review }
+import ./sentences
 import ./source { Span }
 
 pub fn show(edit app: App, take walk: Review) {
@@ -38,13 +40,13 @@ fn side_by_side(editor: Editor, leftover: Leftover) {
   chars = editor.pane.chars.value[..]
   ui.row(height: :fill, () => {
     sentence_panel(
-      "Original, paragraph {prose.paragraph_number(source.chars, leftover.origin.offset)}",
+      "Original, paragraph {paragraphs.number_at(source.chars, leftover.origin.offset)}",
       source.chars,
       leftover.detail.span,
       paint.suspect,
     )
     sentence_panel(
-      "Your draft, paragraph {prose.paragraph_number(chars, leftover.span.start)}",
+      "Your draft, paragraph {paragraphs.number_at(chars, leftover.span.start)}",
       chars,
       leftover.span,
       paint.lit,
@@ -54,7 +56,7 @@ fn side_by_side(editor: Editor, leftover: Leftover) {
 
 // A sentence that's too long for the panel is scrolled to the marked part.
 fn sentence_panel(title: Str, chars: [Char], marked: Span, style: Style) {
-  sentence = prose.sentence_around(chars, marked)
+  sentence = sentences.around(chars, marked)
   ui.panel(title, width: :fill, height: :fill, padding: (1, 0), () => ui.canvas((edit frame) => {
     var shown = Pane.new(chars[sentence.start..sentence.end].map(char => if char == '\n' {
       ' '

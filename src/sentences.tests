@@ -187,3 +187,31 @@ test "our own name can run across initials, and then none of it is lit" {
   expect borrowing("We go to A.J. Brown & Acme.", ours: " We are A.J. Brown.").leftovers()
     == ["Acme"]
 }
+
+// Returns the sentence around the "^" in the text.
+fn sentence_of(text: Str) -> Text {
+  chars = text.char_list()
+  around(chars, Span.at(chars.find('^') else panic("there's no mark"))).text_in(chars)
+}
+
+expect sentence_of("One. Two^ is \"here.\"  Three!") == "Two^ is \"here.\""
+expect sentence_of("One?  Ask Dr. J. Nair^ in St. Albans. No.") == "Ask Dr. J. Nair^ in St. Albans."
+expect sentence_of("Title\nIt^ costs 3.5 times\nthat\n- item") == "It^ costs 3.5 times\nthat"
+expect sentence_of("{"word ".repeat(10)}in^\nLeeds. Next").ends_with("in^\nLeeds.")
+expect sentence_of("# {"word ".repeat(10)}\nLeeds^\n\nnext") == "Leeds^"
+
+test "a word opens a sentence, a cell or a heading" {
+  found = read_words("# Big Plan\nWe like Dr. Nair. | One two | Three".char_list())
+  openers = found.filter(word => word.is_opening).map(word => word.key)
+  expect openers == ["big", "plan", "we", "one", "three"]
+  expect found.filter(word => word.is_lower).map(word => word.key) == ["like", "two"]
+}
+
+test "every word is inside its sentence and its paragraph" (text: Text) {
+  chars = text.char_list()
+  for word in prose.words(chars) {
+    for whole in [around(chars, word), paragraphs.around(chars, word.start)] {
+      expect whole.start <= word.start and word.end <= whole.end <= chars.size
+    }
+  }
+}
