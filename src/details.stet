@@ -59,7 +59,7 @@ pub fn find(source: Source, lexicon: Lexicon, new_client: Str) -> List<Detail> {
 // A word inside a sentence that isn't in lower case, or a number anywhere but where a list has one.
 // Others can be suspect too, by rules of thumb.
 pub spec fn is_telling(chars: [Char], word: Word) -> Bool {
-  (not word.is_lower and not word.is_opening and word.key != "i")
+  (not word.is_lower and word.opening is not :certain and word.key != "i")
     or ((any char in word.key.chars.remaining() { unicode.is_digit(char) })
       and sentences.is_inside_line(chars, word.span.start))
 }
@@ -102,7 +102,7 @@ pub fn standalone_names(source: Source, lexicon: Lexicon) -> List<Text> {
   candidates(source, words, all_addresses, lexicon, OwnNames.empty()).filter_map(detail => {
     first = sentences.words_in(words, detail.span)[0]
     if detail.kind is :name
-        and not first.may_open
+        and first.opening is :absent
         and not addresses.is_path_piece(source.chars, first) {
       prose.term(source.chars, detail.span)
     } else {
@@ -169,7 +169,7 @@ fn candidates(
       continue
     }
 
-    if at > 0 and may_open_sentence(chars, words[at - 1], word, lexicon) { can_continue = false }
+    if at > 0 and stop_ends_name(chars, words[at - 1], word, lexicon) { can_continue = false }
     kind: Kind = if addresses.find_at(all_addresses, word.span.start) is not none {
       :name
     } else if figures.is_one_in_figure(chars, words, at) {
@@ -205,7 +205,7 @@ fn kind_of(chars: [Char], word: Word, lexicon: Lexicon, is_in_client_name: Bool)
 
   if sentences.is_list_number(chars, word) { return none }
   if figures.is_figure(word) { return :figure }
-  if not word.is_lower and not word.is_opening and word.key != "i" { return :name }
+  if not word.is_lower and word.opening is not :certain and word.key != "i" { return :name }
   if english.common_words.has(word.key) { return none }
 
   // A capital that opens a sentence proves nothing, so go by how the word is written elsewhere.
@@ -230,9 +230,10 @@ fn other_form_count(key: Str, lexicon: Lexicon) -> Int {
   }
 }
 
-// The full stop of "St." or of an initial may end the sentence too, as in "Park St. We". A surname
-// is often an ordinary word, so after an initial, only a common word suggests that it does.
-fn may_open_sentence(chars: [Char], before: Word, word: Word, lexicon: Lexicon) -> Bool {
+// Whether a name ends at the full stop of "St." or of an initial, as in "Park St. We", though no
+// sentence is taken to. A surname is often an ordinary word, so after an initial, only a common
+// word ends it.
+fn stop_ends_name(chars: [Char], before: Word, word: Word, lexicon: Lexicon) -> Bool {
   if chars[before.span.end] != '.' or english.titles.has(before.key) { return false }
   if sentences.is_initial(chars, word.span) { return false }
   english.common_words.has(word.key)

@@ -115,7 +115,7 @@ fn is_echoing_word(key: Str, lexicon: Lexicon, new_client: Str) -> Bool {
 // each side of a word that may open a sentence or is in an address, which may be no part of it.
 fn edges_of(words: [Word], all_addresses: [Address]) -> List<Int> {
   is_loose = words.map(word => {
-    word.may_open or addresses.find_at(all_addresses, word.span.start) is not none
+    word.opening is not :absent or addresses.find_at(all_addresses, word.span.start) is not none
   })
 
   List.filled_by(words.size + 1, at => at).filter(at => {

@@ -8,7 +8,7 @@ const joiners: List<Text> = [" ", "\u{a0}", "-", "–", "'", "’", "&", " & ", 
 pub fn are_joined(chars: [Char], first: Span, second: Span) -> Bool {
   gap = Span { start: first.end, end: second.start }
   for at in gap.start..gap.end {
-    if chars[at] == '\n' or sentences.is_sentence_break(chars, at) { return false }
+    if chars[at] == '\n' or sentences.stop_at(chars, at) is :certain { return false }
   }
 
   // The second test is for names such as Stoke-on-Trent.

@@ -64,7 +64,7 @@ fn Vocabulary.add(edit self, words: [Word], edit usages: Map<Text, Usage>) {
     if @words.add(word.key) { usage.client_count += 1 }
     if word.is_lower {
       usage.is_ever_lower = true
-    } else if not word.is_opening {
+    } else if word.opening is not :certain {
       usage.is_name = true
     }
   }

@@ -103,6 +103,12 @@ fn is_gap(chars: [Char], at: Size) -> Bool {
   not (is_word_char(chars[at]) or is_inner_mark(chars, at))
 }
 
+// A script that has no capitals isn't lower case, since any of its words may be a name.
+pub fn is_lower(chars: [Char], word: Span) -> Bool {
+  letters = chars[word.start..word.end]
+  letters.any(char => unicode.is_lower(char)) and not letters.any(char => unicode.is_upper(char))
+}
+
 // Two spellings of a word have the same key if they differ only in case or hidden marks. Spaces
 // divide the keys in a term, so a key has none.
 pub type Key = Text where not it.has(' ')

@@ -202,7 +202,7 @@ expect sentence_of("# {"word ".repeat(10)}\nLeeds^\n\nnext") == "Leeds^"
 
 test "a word opens a sentence, a cell or a heading" {
   found = read_words("# Big Plan\nWe like Dr. Nair. | One two | Three".char_list())
-  openers = found.filter(word => word.is_opening).map(word => word.key)
+  openers = found.filter(word => word.opening is :certain).map(word => word.key)
   expect openers == ["big", "plan", "we", "one", "three"]
   expect found.filter(word => word.is_lower).map(word => word.key) == ["like", "two"]
 }
