@@ -1,7 +1,7 @@
 // Drawn addresses, with a drawn change to each part, against the rule for when one goes out.
-import ./archive { Proposal }
 import ./draft { Draft }
 import ./editor { Editor }
+import ./fixtures { learned, leftovers_in, span_in }
 import ./lexicon { Lexicon }
 import ./saved
 import ./source { Source }
@@ -62,15 +62,10 @@ fn make(edit editor: Editor, change: Change, part: Span) {
 const before = "we are at "
 const after = "'s door"
 
-fn learned(text: Str) -> Lexicon {
-  Lexicon.learn([
-    Proposal { client: "Acme", title: "bid.txt", text },
-    Proposal { client: "Birch", title: "bid.txt", text: "{before}sam{after}" },
-  ])
-}
+fn lexicon_with(text: Str) -> Lexicon { learned([("Acme", text), ("Birch", "{before}sam{after}")]) }
 
-fn borrowing(text: Str, is_outside: Bool = false) -> Editor {
-  var editor = Editor.new(Draft.new("Nova"), learned(text))
+fn editor_with(text: Str, is_outside: Bool = false) -> Editor {
+  var editor = Editor.new(Draft.new("Nova"), lexicon_with(text))
   source = Source { ..Source.outside(text), client: if is_outside { none } else { "Acme" } }
   editor.borrow(source, Span { start: 0, end: source.chars.size })
   editor
@@ -78,16 +73,12 @@ fn borrowing(text: Str, is_outside: Bool = false) -> Editor {
 
 // No client has this address, so it's only lit because its last word is watched.
 fn watching(text: Str) -> Editor {
-  var editor = Editor.new(Draft.new("Nova"), learned("{before}sam{after}"))
+  var editor = Editor.new(Draft.new("Nova"), lexicon_with("{before}sam{after}"))
   editor.paste_outside(text)
   expect editor.leftovers.is_empty()
   editor.pane.select(Span.at(text.size - after.size))
   expect editor.toggle_watch() is :started(_, 1)
   editor
-}
-
-fn lit(editor: Editor) -> List<Text> {
-  editor.leftovers.map(leftover => leftover.span.text_in(editor.draft.chars()))
 }
 
 test "all of an address is one leftover, just while a part of it hasn't been replaced" (
@@ -107,95 +98,90 @@ test "all of an address is one leftover, just while a part of it hasn't been rep
   changes.push((ending, Span { start: text.size, end: text.size + "example".size }))
   text.add("example{after}")
 
-  var editor = if is_watched { watching(text) } else { borrowing(text, is_outside) }
+  var editor = if is_watched { watching(text) } else { editor_with(text, is_outside) }
   for (change, span) in reverse changes { make(edit editor, change, span) }
 
   address = editor.draft.text().trim_prefix(before).trim_suffix(after)
   is_lit = changes.any(((change, _)) => change.is_left)
-  expect lit(editor) == if is_lit { [address] } else { [] }
-  expect lit(Editor.new(saved.decode(saved.encode(editor.draft)), editor.finder.lexicon.value))
-    == lit(editor)
+  expect leftovers_in(editor) == if is_lit { [address] } else { [] }
+  expect leftovers_in(
+    Editor.new(saved.decode(saved.encode(editor.draft)), editor.finder.lexicon.value)
+  ) == leftovers_in(editor)
   expect editor.select_next() == is_lit and editor.approve() == is_lit
   expect editor.clear_for_export() is not none
 }
 
 // Types each pair's second text over the first place that has its first.
 fn retyped(text: Str, edits: [(Str, Str)]) -> Editor {
-  var editor = borrowing(text)
+  var editor = editor_with(text)
   for (part, typed) in edits {
-    (start, some(_)) = editor.draft.text().cut_text(part) else panic("the draft has no such text")
-    put(edit editor, start.char_count(), start.char_count() + part.char_count(), typed)
+    editor.pane.select(span_in(editor.draft.text(), part))
+    editor.write(typed)
   }
 
   editor
 }
 
 test "a part that's gone counts as replaced, and what's left stays lit without its ending" {
-  expect lit(retyped("at www.leeds.example", [("www.", ""), ("leeds", "q"), ("ple", "q")])) == []
-  expect lit(retyped("at Acme_Leeds.xlsx", [("Leeds.xlsx", "York")])) == ["Acme_York"]
+  expect leftovers_in(retyped("at www.leeds.example", [("www.", ""), ("leeds", "q"), ("ple", "q")]))
+    == []
+  expect leftovers_in(retyped("at Acme_Leeds.xlsx", [("Leeds.xlsx", "York")])) == ["Acme_York"]
 }
 
 test "retyping what's beside a shortened part doesn't replace it" {
-  expect lit(retyped("at northwind.example", [("wind.example", ".test")])) == ["north.test"]
-  expect lit(retyped("at priya@northwind", [("priya@north", "owen@")])) == ["owen@wind"]
+  expect leftovers_in(retyped("at northwind.example", [("wind.example", ".test")]))
+    == ["north.test"]
+  expect leftovers_in(retyped("at priya@northwind", [("priya@north", "owen@")])) == ["owen@wind"]
 }
 
 test "a hyphen divides an address's parts" {
   text = "at north-wind.example"
-  expect lit(retyped(text, [("north", "south")])) == ["south-wind.example"]
-  expect lit(retyped(text, [("north", "south"), ("example", "test")])) == ["south-wind.test"]
-  expect lit(retyped(text, [("wind", "star"), ("example", "test")])) == ["north-star.test"]
-  expect lit(retyped(text, [("north", "south"), ("wind", "star"), ("example", "test")])) == []
+  expect leftovers_in(retyped(text, [("north", "south")])) == ["south-wind.example"]
+  expect leftovers_in(retyped(text, [("north", "south"), ("example", "test")]))
+    == ["south-wind.test"]
+  expect leftovers_in(retyped(text, [("wind", "star"), ("example", "test")])) == ["north-star.test"]
+  expect leftovers_in(retyped(text, [("north", "south"), ("wind", "star"), ("example", "test")]))
+    == []
 }
 
 test "an apostrophe doesn't divide a part, but a word that wasn't typed in is still lit" {
   text = "at north'wind.example"
-  expect lit(retyped(text, [("north", "south")])) == ["south'wind.example"]
-  expect lit(retyped(text, [("north", "south"), ("example", "test")])) == []
-  expect lit(retyped(text, [("wind", "star"), ("example", "test")])) == ["north"]
+  expect leftovers_in(retyped(text, [("north", "south")])) == ["south'wind.example"]
+  expect leftovers_in(retyped(text, [("north", "south"), ("example", "test")])) == []
+  expect leftovers_in(retyped(text, [("wind", "star"), ("example", "test")])) == ["north"]
 }
 
 test "what a slash or a plus divides is judged piece by piece, and each piece by its parts" {
-  expect lit(retyped("at priya+bids@leeds.example", [("priya", "owen")])) == ["bids@leeds.example"]
+  expect leftovers_in(retyped("at priya+bids@leeds.example", [("priya", "owen")]))
+    == ["bids@leeds.example"]
   text = "at leeds.example/north_yard"
-  expect lit(retyped(text, [("leeds.example", "york.test"), ("yard", "q")])) == ["north_q"]
+  expect leftovers_in(retyped(text, [("leeds.example", "york.test"), ("yard", "q")])) == ["north_q"]
 }
 
 test "a word that isn't an address goes out when some of it is retyped" {
   word =
     each("£48,000", "48.50", "£48.5m", "48.5km", "48@£4.50", "48@£4", "v48.1", "c.£48m", "48_Leeds")
-  expect lit(borrowing("at {word}")) == [word]
-  expect lit(retyped("at {word}", [("48", "52")])) == []
+  expect leftovers_in(editor_with("at {word}")) == [word]
+  expect leftovers_in(retyped("at {word}", [("48", "52")])) == []
 }
 
 test "an edit that makes a shared address puts it out, even in a longer name" {
   text = "sam@bright-line.example\n\nat Priya priya@north-line.example"
-  var editor = Editor.new(
-    Draft.new("Nova"),
-    Lexicon.learn([
-      Proposal { client: "Acme", title: "bid.txt", text },
-      Proposal { client: "Birch", title: "bid.txt", text: "sam@bright-line.example" },
-    ]),
-  )
+  var editor =
+    Editor.new(Draft.new("Nova"), learned([("Acme", text), ("Birch", "sam@bright-line.example")]))
 
   editor.paste_outside("at Priya priya@north-line.example")
   put(edit editor, "at Priya ".size, "at Priya priya@north-l".size, "sam@bright-l")
-  expect lit(editor) == ["Priya"]
+  expect leftovers_in(editor) == ["Priya"]
 }
 
 test "where our own name divides an address, each side is approved by itself" {
   text = "at leeds-brightline-north.example, at Brightline"
-  var editor = Editor.new(
-    Draft.new("Nova"),
-    Lexicon.learn([
-      Proposal { client: "Acme", title: "bid.txt", text },
-      Proposal { client: "Birch", title: "bid.txt", text: "at Brightline" },
-    ]),
-  )
+  var editor = Editor.new(Draft.new("Nova"), learned([("Acme", text), ("Birch", "at Brightline")]))
 
   editor.paste_outside(text)
-  expect lit(editor) == ["leeds", "north.example"]
-  expect editor.select_next() and editor.approve() and lit(editor) == ["north.example"]
+  expect leftovers_in(editor) == ["leeds", "north.example"]
+  expect editor.select_next() and editor.approve() and leftovers_in(editor) == ["north.example"]
 }
 
 test "an address is lit and stays lit, however it begins and ends" {
@@ -203,8 +189,8 @@ test "an address is lit and stays lit, however it begins and ends" {
   divider = each("@", ".", "_")
   ending = each(".xlsx", ".mp4", ".7z", ".co.uk", ".рф", "-2026.pdf", "_2.c", "_2.7z", "@intranet")
   address = "{first}{divider}northwind{ending}"
-  expect lit(borrowing("at {address}")) == [address]
-  expect lit(retyped("at {address}", [(first, "qq")])) == ["qq{divider}northwind{ending}"]
+  expect leftovers_in(editor_with("at {address}")) == [address]
+  expect leftovers_in(retyped("at {address}", [(first, "qq")])) == ["qq{divider}northwind{ending}"]
 }
 
 const typed_chars = "q@._-/ "
@@ -214,7 +200,7 @@ test "however addresses are edited, an unchanged part is lit, and approving puts
   slips: Slips,
 ) {
   text = "at mary-jane@leeds.example/north_yard or Acme_Leeds.xlsx"
-  var editor = borrowing(text)
+  var editor = editor_with(text)
   for (place, size, key) in slips {
     start = place % (editor.draft.glyphs.size + 1)
     end = min(start + size % 8, editor.draft.glyphs.size)
@@ -244,7 +230,8 @@ test "however addresses are edited, an unchanged part is lit, and approving puts
 test "only adding to a part leaves it lit, even if the rest of the address has gone" {
   mark = each("-", "'")
   edits = [("at ", "q"), ("e@leeds.", "e")]
-  expect lit(retyped("at mary{mark}jane@leeds.example", edits)) == ["qmary{mark}janeexample"]
+  expect leftovers_in(retyped("at mary{mark}jane@leeds.example", edits))
+    == ["qmary{mark}janeexample"]
 }
 
 // How a past client uses the word "dale".
@@ -269,10 +256,7 @@ table Pasted | text: Str             | has_part: Bool {
 
 test "a pasted address is one leftover just if a part is watched, or another's but not everyone's" {
   (acme, birch, nova) = (each(Use.all), each(Use.all), each(Use.all))
-  proposals = [("Acme", acme), ("Birch", birch), ("Nova", nova)].map(((client, use)) => {
-    Proposal { client, title: "bid.txt", text: use.text }
-  })
-
+  lexicon = learned([("Acme", acme.text), ("Birch", birch.text), ("Nova", nova.text)])
   users = [acme, birch, nova].count(use => use is not :unused)
   is_anothers = users < 3 and (acme is not :unused or birch is not :unused)
   can_watch = [acme, birch, nova].any(use => use is not :as_word)
@@ -280,28 +264,28 @@ test "a pasted address is one leftover just if a part is watched, or another's b
   for address in Pasted.all {
     var draft = Draft.new("Nova")
     draft.set_watched("dale", is_watched)
-    var editor = Editor.new(draft, Lexicon.learn(proposals))
+    var editor = Editor.new(draft, lexicon)
 
     // What's beside it would be one name with it, but is no client's.
     editor.paste_outside("Ask {address.text} owen@nova.test")
     is_lit = address.has_part and (is_anothers or (is_watched and can_watch))
-    expect lit(editor) == if is_lit { [address.text] } else { [] }
+    expect leftovers_in(editor) == if is_lit { [address.text] } else { [] }
   }
 }
 
 test "a part of an address doesn't count as a word anywhere else" {
-  lexicon = Lexicon.learn([
-    Proposal { client: "Acme", title: "bid.txt", text: "we go to Leeds, or york_depot.pdf" },
-    Proposal { client: "Birch", title: "bid.txt", text: "we go to leeds_prices.xlsx" },
+  lexicon = learned([
+    ("Acme", "we go to Leeds, or york_depot.pdf"),
+    ("Birch", "we go to leeds_prices.xlsx"),
   ])
 
   var editor = Editor.new(Draft.new("Nova"), lexicon)
   editor.paste_outside("we go to Leeds, or York")
-  expect lit(editor) == ["Leeds"]
+  expect leftovers_in(editor) == ["Leeds"]
 }
 
 test "each piece of a pasted address is judged by its own parts" {
-  var editor = Editor.new(Draft.new("Nova"), learned("we are at priya@north-wind.example"))
+  var editor = Editor.new(Draft.new("Nova"), lexicon_with("we are at priya@north-wind.example"))
   editor.paste_outside("qq.test/wind_qq/yard, priya+bids@qq.test")
-  expect lit(editor) == ["wind_qq", "priya"]
+  expect leftovers_in(editor) == ["wind_qq", "priya"]
 }

@@ -4,6 +4,7 @@ import extra/tui { Frame }
 import ./app { App }
 import ./archive { Archive, Proposal }
 import ./draft { Draft }
+import ./fixtures { leftovers_in, past_of, span_in }
 import ./paint
 import ./view
 
@@ -55,11 +56,17 @@ pub fn Bench.press(edit self, keys: Str) {
   @render()
 }
 
+// Presses the keys with the first `part` of the draft selected.
+pub fn Bench.type_over(edit self, part: Str, keys: Str) {
+  @app.editor.pane.select(span_in(@text(), part))
+  @press(keys)
+}
+
 pub fn Bench.shows(self, text: Str) -> Bool { @frame.text().contains(text) }
 
 pub fn Bench.text(self) -> Text { @app.editor.draft.text() }
 
-// The text that's lit inside the panels on the screen.
+// The text that's lit inside the panels on the screen. No other helper is called `lit`.
 pub fn Bench.lit(self) -> List<Text> {
   rows = @frame.runs().filter(runs => runs.first() is some(run) and run.text.starts_with("│"))
   rows.flat_map(runs => runs.filter_map(run => {
@@ -67,9 +74,8 @@ pub fn Bench.lit(self) -> List<Text> {
   }))
 }
 
-pub fn Bench.leftovers(self) -> List<Text> {
-  @app.editor.leftovers.map(leftover => leftover.span.text_in(@app.editor.pane.chars.value))
-}
+// What the editor has found, whether or not it's on the screen.
+pub fn Bench.leftovers(self) -> List<Text> { leftovers_in(@app.editor) }
 
 // The rows of the one panel that's on the screen.
 pub fn Bench.rows(self) -> List<Text> {
@@ -83,17 +89,14 @@ pub fn Bench.rows(self) -> List<Text> {
 pub fn Bench.listed(self) -> List<Text> { @rows()[1..].map(row => row.words().list().join(" ")) }
 
 pub fn past_for_nova(acme: Str) -> Archive {
-  Archive {
-    proposals: [
-      Proposal { client: "Acme", title: "bid.txt", text: acme },
-      Proposal { client: "Birch", title: "bid.txt", text: "We plan routes for vans in Hull." },
-    ],
-  }
+  past_of([("Acme", acme), ("Birch", "We plan routes for vans in Hull.")])
 }
 
-// Borrows all of Acme's text, on a screen of 80 by 24.
-pub fn borrowing_for_nova(acme: Str) -> Bench {
-  var bench = Bench.new(past_for_nova(acme), size: (80, 24), client: "Nova")
+// Starts a draft for Nova, and borrows all of the first proposal.
+pub fn borrowing(take past: Archive, columns: Int = 200) -> Bench {
+  var bench = Bench.new(past, size: (columns, 24), client: "Nova")
   bench.press("{ctrl('o')}\r{ctrl('a')}\r")
   bench
 }
+
+pub fn borrowing_for_nova(acme: Str) -> Bench { borrowing(past_for_nova(acme), columns: 80) }

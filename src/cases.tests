@@ -1,7 +1,8 @@
 // Whole cases, from the keys to the screen, in which a draft for Nova borrows Acme's proposal.
 import ./app { App }
 import ./archive { Archive, Proposal }
-import ./bench { Bench, ctrl, past_for_nova, pasted }
+import ./bench { Bench, borrowing, ctrl, past_for_nova, pasted }
+import ./fixtures { proposal }
 import ./paint
 import ./saved
 import ./source { Span }
@@ -16,45 +17,32 @@ const birch = """
 const thanks = "\n\nThank you for meeting Sam Okafor of Brightline."
 const letterhead = "Attention: Priya Nair, Regional Head of Fleet Operations\nDate: 3 May"
 
-fn proposal(client: Str, text: Str) -> Proposal { Proposal { client, title: "bid.txt", text } }
-
 fn past_with(acme: Str) -> Archive {
   Archive { proposals: [proposal("Acme", acme + thanks), proposal("Birch", birch)] }
 }
 
-fn borrowing(take past: Archive) -> Bench {
-  var bench = Bench.new(past, size: (200, 24), client: "Nova")
-  bench.press("{ctrl('o')}\r{ctrl('a')}\r")
-  bench
-}
-
-fn leftovers(bench: Bench) -> List<Text> {
-  editor = bench.app.editor
-  editor.leftovers.map(leftover => leftover.span.text_in(editor.pane.chars.value))
-}
-
 test "a name ends with its line, so replacing it leaves the next line alone" {
   var bench = borrowing(past_with(letterhead))
-  expect leftovers(bench) == ["Priya Nair", "Regional Head", "Fleet Operations", "3 May"]
+  expect bench.leftovers() == ["Priya Nair", "Regional Head", "Fleet Operations", "3 May"]
   bench.press("{ctrl('e')}nnrSales\r")
   expect bench.text() == "Attention: Priya Nair, Regional Head of Sales\nDate: 3 May{thanks}"
 }
 
 test "a figure ends with its line" {
   prices = "The cost of a tracker for every tanker in the fleet: £4,200\n12 months of support: £900"
-  expect leftovers(borrowing(past_with(prices))) == ["£4,200", "£900"]
+  expect borrowing(past_with(prices)).leftovers() == ["£4,200", "£900"]
 }
 
 test "a name that ends in a full stop doesn't take the next sentence's first word with it" {
   var bench = borrowing(past_with("Our depot is on Park St. Your vans will start there."))
-  expect leftovers(bench) == ["Park St"]
+  expect bench.leftovers() == ["Park St"]
   bench.press("{ctrl('n')}Mill Lane")
   expect bench.text() == "Our depot is on Mill Lane. Your vans will start there.{thanks}"
 }
 
 test "a soft hyphen doesn't divide a name" {
   var bench = borrowing(past_with("We are Bright\u{ad}line, in Birming\u{ad}ham."))
-  expect leftovers(bench) == ["Birming\u{ad}ham"]
+  expect bench.leftovers() == ["Birming\u{ad}ham"]
   bench.press("{ctrl('n')}York")
   expect bench.text() == "We are Bright\u{ad}line, in York.{thanks}"
 }
@@ -62,19 +50,19 @@ test "a soft hyphen doesn't divide a name" {
 test "each part of a wrapped name is reviewed by itself, in the whole sentence" {
   sentence = "We collect from all of the farms that lie right across West\nYorkshire."
   var bench = borrowing(past_with(sentence))
-  expect leftovers(bench) == ["West", "Yorkshire"]
+  expect bench.leftovers() == ["West", "Yorkshire"]
   for (keys, lit) in [(ctrl('e'), "West"), ("a", "Yorkshire")] {
     bench.press(keys)
     expect bench.lit() == [lit] and bench.frame.text().count(sentence.replace("\n", " ")) == 2
   }
 
-  expect leftovers(bench) == ["Yorkshire"]
+  expect bench.leftovers() == ["Yorkshire"]
 }
 
 test "a name ends with its line in outside text, and in the list of what's peculiar" {
   var bench = Bench.new(past_with(letterhead))
   bench.press("{pasted(letterhead)}{ctrl('o')}")
-  expect leftovers(bench) == ["Priya Nair", "Regional Head", "Fleet Operations", "3 May"]
+  expect bench.leftovers() == ["Priya Nair", "Regional Head", "Fleet Operations", "3 May"]
   expect bench.shows("Peculiar: Priya Nair · Regional Head · Fleet Operations · 3 May")
 }
 
@@ -82,41 +70,41 @@ test "a name that I type a line break in is still one leftover" {
   var bench = borrowing(past_with("We are in New Street."))
   bench.app.editor.pane.move_to("We are in New ".size, extends: false)
   bench.press("\t\r")
-  expect leftovers(bench) == ["New \nStreet"]
+  expect bench.leftovers() == ["New \nStreet"]
 }
 
 test "a blank line that I type in a name divides it" {
   var bench = borrowing(past_with("We are in West Yorkshire."))
   bench.app.editor.pane.move_to("We are in West ".size, extends: false)
   bench.press("\t\r\r")
-  expect leftovers(bench) == ["West", "Yorkshire"]
+  expect bench.leftovers() == ["West", "Yorkshire"]
 }
 
 test "our own name isn't lit with the client's, so it's still there after a replacement" {
   var bench = borrowing(past_with("Brightline & Acme will plan the routes."))
-  expect leftovers(bench) == ["Acme"]
+  expect bench.leftovers() == ["Acme"]
   bench.press("{ctrl('n')}Nova")
   expect bench.text() == "Brightline & Nova will plan the routes.{thanks}"
 }
 
 test "what's beside our own name is judged by itself, and other names stay whole" {
   contact = "Contact Brightline about the depot in New Street."
-  expect leftovers(borrowing(past_with(contact))) == ["New Street"]
+  expect borrowing(past_with(contact)).leftovers() == ["New Street"]
   workshop = "We met Sam Jones at the Acme Brightline Leeds workshop."
-  expect leftovers(borrowing(past_with(workshop))) == ["Sam Jones", "Acme", "Leeds"]
+  expect borrowing(past_with(workshop)).leftovers() == ["Sam Jones", "Acme", "Leeds"]
 }
 
 test "a name isn't our own if one client doesn't have it" {
   var past = past_with("Brightline & Acme will plan the routes.")
   past.proposals.push(proposal("Cobalt", "We thank Sam Okafor."))
-  expect leftovers(borrowing(past)) == ["Brightline & Acme", "Brightline"]
+  expect borrowing(past).leftovers() == ["Brightline & Acme", "Brightline"]
 }
 
 test "two folders whose names differ only in case are one client" {
   var past = past_with("Brightline & Acme will plan the routes.")
   past.proposals.push(proposal("acme", "Call them back."))
   var bench = borrowing(past)
-  expect leftovers(bench) == ["Acme"]
+  expect bench.leftovers() == ["Acme"]
   bench.press(ctrl('e'))
   expect bench.shows("Used by 1 of 2 past clients: Acme")
 }
@@ -124,7 +112,7 @@ test "two folders whose names differ only in case are one client" {
 test "our own name isn't lit in outside text, or listed as peculiar" {
   var bench = Bench.new(past_with("Brightline & Acme will plan the routes."))
   bench.press("{pasted("Ask Sam Okafor & Acme, or Brightline Hull.")}{ctrl('o')}")
-  expect leftovers(bench) == ["Acme"] and bench.shows("Peculiar: Acme ")
+  expect bench.leftovers() == ["Acme"] and bench.shows("Peculiar: Acme ")
 }
 
 test "our own name isn't marked in an open past proposal, and nor is the next line" {
@@ -147,7 +135,7 @@ test "a saved approval that takes in our own name still covers just its own occu
   )
 
   bench = Bench { ..Bench.new(), app: App.new(past_with(text), draft) }
-  expect bench.text() == text and leftovers(bench) == ["Priya"]
+  expect bench.text() == text and bench.leftovers() == ["Priya"]
 }
 
 const write_to_sam = "Please write to sam@brightline.example"
@@ -169,18 +157,10 @@ fn borrowing_paragraph(paragraph: Str) -> Bench {
   bench
 }
 
-// Presses the keys with the first `part` of the draft selected.
-fn type_over(edit bench: Bench, part: Str, keys: Str) {
-  (before, some(_)) = bench.text().cut_text(part) else panic("the draft has no such text")
-  start = before.char_count()
-  bench.app.editor.pane.select(Span { start, end: start + part.char_count() })
-  bench.press(keys)
-}
-
 test "a half-retyped address is one leftover, also in a saved draft, until it's approved" {
   var bench = borrowing_paragraph(write_to_priya)
-  type_over(edit bench, "priya", "owen")
-  expect leftovers(bench) == ["owen@northwind.example"]
+  bench.type_over("priya", "owen")
+  expect bench.leftovers() == ["owen@northwind.example"]
 
   reopened = saved.decode(saved.encode(bench.app.editor.draft))
   bench.app = App.new(past_beginning(write_to_priya), reopened)
@@ -195,28 +175,28 @@ test "a half-retyped address is one leftover, also in a saved draft, until it's 
 
 test "an address goes out with its last part, and undo lights it again" {
   var bench = borrowing_paragraph(write_to_priya)
-  type_over(edit bench, "northwind", "nova")
-  expect leftovers(bench) == ["priya@nova.example"]
-  type_over(edit bench, "priya", "owen")
-  expect leftovers(bench) == ["owen@nova.example"]
-  type_over(edit bench, "example", "test")
-  expect leftovers(bench).is_empty()
+  bench.type_over("northwind", "nova")
+  expect bench.leftovers() == ["priya@nova.example"]
+  bench.type_over("priya", "owen")
+  expect bench.leftovers() == ["owen@nova.example"]
+  bench.type_over("example", "test")
+  expect bench.leftovers().is_empty()
   bench.press(ctrl('z'))
-  expect leftovers(bench) == ["owen@nova.example"]
+  expect bench.leftovers() == ["owen@nova.example"]
 }
 
 test "an address goes out when all of it is replaced, in the draft or in the review" {
   var bench = borrowing_paragraph(write_to_priya)
   bench.press(each("{ctrl('n')}owen@nova.example", "{ctrl('e')}rowen@nova.example\r"))
   expect bench.text() == "Please write to owen@nova.example today.\n\n"
-  expect leftovers(bench).is_empty()
+  expect bench.leftovers().is_empty()
 }
 
 test "an address goes out when an edit makes it one that every client has" {
   var bench = borrowing_paragraph(write_to_priya)
-  type_over(edit bench, "priya", "sam")
-  type_over(edit bench, "northwind", "brightline")
-  expect bench.text() == "{write_to_sam} today.\n\n" and leftovers(bench).is_empty()
+  bench.type_over("priya", "sam")
+  bench.type_over("northwind", "brightline")
+  expect bench.text() == "{write_to_sam} today.\n\n" and bench.leftovers().is_empty()
 }
 
 test "a half-retyped web address or file name stays lit, and a figure doesn't" {
@@ -224,36 +204,36 @@ test "a half-retyped web address or file name stays lit, and a figure doesn't" {
     "Please see portal.northwind.example and Northwind_Leeds.xlsx by 14/03/2026."
   )
 
-  type_over(edit bench, "portal", "www")
-  type_over(edit bench, "Leeds", "York")
-  type_over(edit bench, "14", "21")
-  expect leftovers(bench) == ["www.northwind.example", "Northwind_York.xlsx"]
+  bench.type_over("portal", "www")
+  bench.type_over("Leeds", "York")
+  bench.type_over("14", "21")
+  expect bench.leftovers() == ["www.northwind.example", "Northwind_York.xlsx"]
 }
 
 test "a half-retyped address stays lit if it was pasted from another program" {
   var bench = Bench.new(past_beginning(write_to_priya), client: "Nova")
   bench.press(pasted(write_to_priya))
-  type_over(edit bench, "priya", "owen")
-  expect leftovers(bench) == ["owen@northwind.example"]
+  bench.type_over("priya", "owen")
+  expect bench.leftovers() == ["owen@northwind.example"]
 }
 
 test "a half-retyped file name stays lit if it begins with a year" {
   var bench = borrowing_paragraph("Please see 2026_Northwind.xlsx today.")
-  type_over(edit bench, "2026", "2027")
-  expect leftovers(bench) == ["2027_Northwind.xlsx"]
+  bench.type_over("2026", "2027")
+  expect bench.leftovers() == ["2027_Northwind.xlsx"]
 }
 
 test "a half-retyped file name stays lit while a part beside a hyphen is as it was" {
   var bench = borrowing_paragraph("Please see Leeds-Northwind.xlsx today.")
-  type_over(edit bench, "Leeds", "York")
-  type_over(edit bench, "xlsx", "pdf")
-  expect leftovers(bench) == ["York-Northwind.pdf"]
-  type_over(edit bench, "Northwind", "Nova")
-  expect leftovers(bench).is_empty()
+  bench.type_over("Leeds", "York")
+  bench.type_over("xlsx", "pdf")
+  expect bench.leftovers() == ["York-Northwind.pdf"]
+  bench.type_over("Northwind", "Nova")
+  expect bench.leftovers().is_empty()
 }
 
 test "an e-mail address is lit if it begins with an accented letter" {
-  expect leftovers(borrowing_paragraph("Please write to émile@northwind.example."))
+  expect borrowing_paragraph("Please write to émile@northwind.example.").leftovers()
     == ["émile@northwind.example"]
 }
 
@@ -273,15 +253,15 @@ test "a pasted address is lit if it has a part that's another client's" {
       "accounts@northwind.example, Acme_prices.xlsx, kim@brightline.example, owen@nova.example"
     )
   )
-  expect leftovers(bench) == ["accounts@northwind.example", "Acme_prices.xlsx"]
-  type_over(edit bench, "northwind", "nova")
-  expect leftovers(bench) == ["accounts@nova.example", "Acme_prices.xlsx"]
+  expect bench.leftovers() == ["accounts@northwind.example", "Acme_prices.xlsx"]
+  bench.type_over("northwind", "nova")
+  expect bench.leftovers() == ["accounts@nova.example", "Acme_prices.xlsx"]
 }
 
 test "a piece of a pasted path is lit only if it has a part that's another client's" {
   var bench = Bench.new(past_for_nova("We go to Leeds."), client: "Nova")
   bench.press(pasted("see maps.example/leeds_depot and then maps.example/york_depot"))
-  expect leftovers(bench) == ["leeds_depot"]
+  expect bench.leftovers() == ["leeds_depot"]
 }
 
 fn borrowing_post(address: Str) -> Bench {
@@ -294,21 +274,22 @@ fn borrowing_post(address: Str) -> Bench {
 }
 
 test "the end of a web address is lit" {
-  expect leftovers(borrowing_post("youtube.com/@northdairy")) == ["northdairy"]
+  expect borrowing_post("youtube.com/@northdairy").leftovers() == ["northdairy"]
   var bench = borrowing_post(
     each("acme.example?depot=leeds", "acme.example#leeds", "acme.example:8080/leeds")
   )
-  type_over(edit bench, "acme.example", "nova.test")
-  expect leftovers(bench).last() == "leeds" and not leftovers(bench).has("nova.test")
+  bench.type_over("acme.example", "nova.test")
+  expect bench.leftovers().last() == "leeds" and not bench.leftovers().has("nova.test")
 }
 
 test "a question mark that ends the sentence isn't lit with a web address" {
-  expect leftovers(borrowing(past_with("Have you seen acme.example? We have."))) == ["acme.example"]
+  expect borrowing(past_with("Have you seen acme.example? We have.")).leftovers()
+    == ["acme.example"]
 }
 
 test "the one of a figure is lit with the rest of it, and replaced with it" {
   var bench = borrowing_paragraph(with_ones)
-  expect leftovers(bench) == ["twenty-one", "one million"]
+  expect bench.leftovers() == ["twenty-one", "one million"]
   bench.press("{ctrl('e')}rforty\rr900\r")
   expect bench.app.editor.clear_for_export()?.text == "We run forty vans for 900 people.\n\n"
 }
@@ -316,7 +297,7 @@ test "the one of a figure is lit with the rest of it, and replaced with it" {
 test "the one of a figure is lit in outside text" {
   var bench = Bench.new(past_beginning(with_ones), client: "Nova")
   bench.press(pasted(with_ones))
-  expect leftovers(bench) == ["twenty-one", "one million"]
+  expect bench.leftovers() == ["twenty-one", "one million"]
 }
 
 test "a saved approval of the rest of a figure doesn't cover its one" {
@@ -324,10 +305,10 @@ test "a saved approval of the rest of a figure doesn't cover its one" {
   start = "We run twenty-one vans for one ".size
   draft.approve(Span { start, end: start + "million".size })
   app = App.new(past_beginning(with_ones), saved.decode(saved.encode(draft)))
-  expect leftovers(Bench { ..Bench.new(), app }) == ["twenty-one", "one"]
+  expect Bench { ..Bench.new(), app }.leftovers() == ["twenty-one", "one"]
 }
 
 test "any other one isn't lit" {
-  expect leftovers(borrowing_paragraph("We run two one-hour sessions, and one is a one-off."))
+  expect borrowing_paragraph("We run two one-hour sessions, and one is a one-off.").leftovers()
     == ["two"]
 }

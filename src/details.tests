@@ -1,118 +1,117 @@
-import ./archive { Proposal }
+import ./fixtures { proposal }
 
 const other =
   "We will plan the new project in 2026. Brightline has read the contract. Training helps."
 
-fn proposal(client: Str, text: Str) -> Proposal { Proposal { client, title: "bid.txt", text } }
-
-fn lit_in(source: Source, acme: Str, new_client: Str) -> List<Text> {
+fn details_of(source: Source, acme: Str, new_client: Str) -> List<Text> {
   lexicon = Lexicon.learn([proposal("Acme Dairy", acme), proposal("Birch", other)])
   find(source, lexicon, new_client).map(detail => detail.span.text_in(source.chars))
 }
 
 // Returns the details of a proposal for Acme Dairy, when the only other one is `other`.
-fn lit(text: Str) -> List<Text> {
-  lit_in(Source.of(proposal("Acme Dairy", text)), text, "Harbor")
+fn details_in(text: Str) -> List<Text> {
+  details_of(Source.of(proposal("Acme Dairy", text)), text, "Harbor")
 }
 
 test "names and places" {
-  expect lit("We will meet Dr. Priya O'Neil in Stoke-on-Trent.")
+  expect details_in("We will meet Dr. Priya O'Neil in Stoke-on-Trent.")
     == ["Dr. Priya O'Neil", "Stoke-on-Trent"]
-  expect lit("In New York, Ware & Sons use iPads. Leeds too.")
+  expect details_in("In New York, Ware & Sons use iPads. Leeds too.")
     == ["New York", "Ware & Sons", "iPads", "Leeds"]
-  expect lit("We cover Acme's sites in 東京, e.g. at acme.example")
+  expect details_in("We cover Acme's sites in 東京, e.g. at acme.example")
     == ["Acme", "東京", "acme.example"]
-  expect lit("For Priya\nLeeds") == ["Priya", "Leeds"]
+  expect details_in("For Priya\nLeeds") == ["Priya", "Leeds"]
 }
 
 test "no common word is joined to a name that may end its sentence, but a title keeps it" {
   for common in english.common_words {
     word = common[..1].upper_ascii() + common[1..]
     for name in ["Park St", "Route B", "B"] {
-      expect lit("We are in {name}. {word} we are")[0] == name
+      expect details_in("We are in {name}. {word} we are")[0] == name
     }
 
     if common != "i" and common != "may" {
-      expect lit("We are with Mr. {word} Jones") == ["Mr. {word} Jones"]
+      expect details_in("We are with Mr. {word} Jones") == ["Mr. {word} Jones"]
     }
   }
 }
 
 test "after a full stop that may end a sentence, a word is judged by itself if it's ordinary" {
-  expect lit("We are on Park St. Plan the day.") == ["Park St"]
-  expect lit("We are with K. Than.") == ["K", "Than"]
-  expect lit("We are with J. A. Plan, in St. Albans.") == ["J. A. Plan", "St. Albans"]
+  expect details_in("We are on Park St. Plan the day.") == ["Park St"]
+  expect details_in("We are with K. Than.") == ["K", "Than"]
+  expect details_in("We are with J. A. Plan, in St. Albans.") == ["J. A. Plan", "St. Albans"]
 }
 
 test "hyphens don't carry a name over a line break" {
-  expect lit("We are in Stoke-\non-Trent.") == ["Stoke", "Trent"]
+  expect details_in("We are in Stoke-\non-Trent.") == ["Stoke", "Trent"]
 }
 
 test "figures and dates" {
-  expect lit("It's £1.2 million, or 12% by 14 March 2026.")
+  expect details_in("It's £1.2 million, or 12% by 14 March 2026.")
     == ["£1.2 million", "12%", "14 March 2026"]
-  expect lit("We have forty-two vans at LS1 4AP, and may add one.") == ["forty-two", "LS1 4AP"]
-  expect lit("7. We need 7.") == ["7"]
+  expect details_in("We have forty-two vans at LS1 4AP, and may add one.")
+    == ["forty-two", "LS1 4AP"]
+  expect details_in("7. We need 7.") == ["7"]
 }
 
 test "an e-mail address is a name, with or without a full stop" {
-  expect lit("We are at priya@acme.example or sales@acme now.")
+  expect details_in("We are at priya@acme.example or sales@acme now.")
     == ["priya@acme.example", "sales@acme"]
 }
 
 test "all of an address is lit, with its hyphens and its path" {
-  expect lit("We are mary-jane@acme.example") == ["mary-jane@acme.example"]
-  expect lit("We are at https://north-wind.example/wakefield/plan, by van.")
+  expect details_in("We are mary-jane@acme.example") == ["mary-jane@acme.example"]
+  expect details_in("We are at https://north-wind.example/wakefield/plan, by van.")
     == ["north-wind.example", "wakefield"]
 }
 
 test "a currency sign or a percent sign is a figure by itself, or with a word" {
   sign = each("$", "€", "£", "%")
-  expect lit("{sign}") == [sign] and lit("We pay in {sign}k.") == ["{sign}k"]
+  expect details_in("{sign}") == [sign] and details_in("We pay in {sign}k.") == ["{sign}k"]
 }
 
 test "a number that opens a sentence is a figure, unless it numbers a list" {
-  expect lit("12 are in.\n\n13) we are\n\n450. We are") == ["12", "450"]
+  expect details_in("12 are in.\n\n13) we are\n\n450. We are") == ["12", "450"]
 }
 
 test "a number inside a line doesn't number a list" {
-  expect lit("We start on Sept. 14. We are at no. 42.") == ["Sept", "14", "42"]
-  expect lit("## We have (57)\n\n| (63) | (64) |") == ["57", "63", "64"]
-  expect lit("## 2. We are\n\n  - (3) we are\n**4.** We are").is_empty()
+  expect details_in("We start on Sept. 14. We are at no. 42.") == ["Sept", "14", "42"]
+  expect details_in("## We have (57)\n\n| (63) | (64) |") == ["57", "63", "64"]
+  expect details_in("## 2. We are\n\n  - (3) we are\n**4.** We are").is_empty()
 }
 
 test "the invisible mark in an emoji isn't a name" {
-  expect lit("We are \u{2714}\u{fe0f} in Leeds \u{26a0}\u{fe0f}") == ["Leeds"]
+  expect details_in("We are \u{2714}\u{fe0f} in Leeds \u{26a0}\u{fe0f}") == ["Leeds"]
 }
 
 test "a # only makes a heading at the start of a line" {
-  expect lit("We are # in Over.") == ["Over"] and lit("# We are in Over").is_empty()
+  expect details_in("We are # in Over.") == ["Over"] and details_in("# We are in Over").is_empty()
 }
 
 test "a term that every client has is left alone, unless it's part of a longer name" {
-  expect lit("We are BRIGHTLINE, in 2026, with a New Project.").is_empty()
-  expect lit("We are on New Street.") == ["New Street"]
+  expect details_in("We are BRIGHTLINE, in 2026, with a New Project.").is_empty()
+  expect details_in("We are on New Street.") == ["New Street"]
 }
 
 test "a name isn't lit by itself if every client has the ordinary word" {
-  expect lit("We met Will, and Will Jones.") == ["Will Jones"]
+  expect details_in("We met Will, and Will Jones.") == ["Will Jones"]
 }
 
 test "a capital that opens a sentence or is in a heading needs other evidence" {
-  expect lit("# Our Routes\nDrivers know routes. However, drivers vary.").is_empty()
-  expect lit("Reading comes first. We are reading up on Reading.")
+  expect details_in("# Our Routes\nDrivers know routes. However, drivers vary.").is_empty()
+  expect details_in("Reading comes first. We are reading up on Reading.")
     == ["Reading", "reading", "Reading"]
-  expect lit("Bath is first. We take Bath.") == ["Bath", "Bath"]
+  expect details_in("Bath is first. We take Bath.") == ["Bath", "Bath"]
 }
 
 test "an ordinary word is lit if only one client uses it, and often or in its name" {
-  expect lit("A tanker, a tanker, a tanker, a van, a van, a dairy.")
+  expect details_in("A tanker, a tanker, a tanker, a van, a van, a dairy.")
     == ["tanker", "tanker", "tanker", "dairy"]
-  expect lit("A plan, a plan, a plan, because because because.").is_empty()
+  expect details_in("A plan, a plan, a plan, because because because.").is_empty()
 }
 
 test "a word of the client's name is a name where it opens a sentence" {
-  expect lit("Dairy Leeds is a dairy.") == ["Dairy Leeds", "dairy"]
+  expect details_in("Dairy Leeds is a dairy.") == ["Dairy Leeds", "dairy"]
 }
 
 test "a name that several clients use is lit, but their ordinary words aren't" {
@@ -128,7 +127,7 @@ test "a name that several clients use is lit, but their ordinary words aren't" {
 }
 
 test "a word and its plural count together" {
-  expect lit("A tanker, a tanker, some tankers, a van, some vans.")
+  expect details_in("A tanker, a tanker, some tankers, a van, some vans.")
     == ["tanker", "tanker", "tankers"]
 }
 
@@ -140,29 +139,30 @@ test "another client's plural doesn't count" {
 
 test "the new client's own proposals have no leftovers" {
   text = "We open in Leeds."
-  expect lit_in(Source.of(proposal("Acme Dairy", text)), text, "acme dairy").is_empty()
+  expect details_of(Source.of(proposal("Acme Dairy", text)), text, "acme dairy").is_empty()
 }
 
 test "a client whose name only resembles the new client's is another client" {
   text = "We open in Leeds."
   new_client = each("Acme", "Dairy", "Acme Dairy North", "AcmeDairy", "Acme Diary", "Acmé Dairy")
   source = each(Source.of(proposal("Acme Dairy", text)), Source.outside(text))
-  expect lit_in(source, text, new_client) == ["Leeds"]
+  expect details_of(source, text, new_client) == ["Leeds"]
 }
 
 test "outside text isn't lit for echoing the new client's own proposals" {
   text = "We open in Leeds."
-  expect lit_in(Source.outside(text), text, " ACME dairy ").is_empty()
+  expect details_of(Source.outside(text), text, " ACME dairy ").is_empty()
 }
 
 test "outside text is lit only where it echoes an earlier client" {
   pasted = Source.outside("See Brightline in Hull, or Greater Leeds, for £5 or £6.")
-  expect lit_in(pasted, "We are Brightline, in Leeds, for £5.", "Harbor") == ["Greater Leeds", "£5"]
+  expect details_of(pasted, "We are Brightline, in Leeds, for £5.", "Harbor")
+    == ["Greater Leeds", "£5"]
 }
 
 test "a word of an earlier client's name is lit in outside text too" {
   text = "We are in your dairy, at acme."
-  expect lit_in(Source.outside(text), text, "Harbor") == ["dairy", "acme"]
+  expect details_of(Source.outside(text), text, "Harbor") == ["dairy", "acme"]
 }
 
 test "details are in order, and don't overlap" (text: Text) {
@@ -217,7 +217,7 @@ test "each word of an address is lit, and none that's around it" (
     for at, link in steps { address.add("{link.mark}{"q".repeat(at + 1)}") }
   }
 
-  marked = lit("{setting.before}{address}{setting.after}").join("")
+  marked = details_in("{setting.before}{address}{setting.after}").join("")
   expect marked.bytes.filter(byte => byte.is_letter())
     == address.bytes.filter(byte => byte.is_letter())
 }
@@ -231,7 +231,7 @@ test "each word after a domain is lit up to the next space, whatever marks come 
       "at leeds.example{start}{mark}yard or",
       "at leeds.example{start}q{mark}yard{mark} or",
     ] {
-      found = lit(text)
+      found = details_in(text)
       expect found.any(term => term.contains("yard"))
         and not found.any(term => term.ends_with("or"))
     }
@@ -240,12 +240,12 @@ test "each word after a domain is lit up to the next space, whatever marks come 
 
 test "a path ends with the brackets or the cell that its address is in, but not with its own" {
   (before, after) = each(("(see ", ")"), ("[", "]"), ("<", ">"), ("| ", "|"))
-  expect lit("{before}leeds.example?q=(a)[b]yard{after}or")[1..] == ["q", "a", "b", "yard"]
+  expect details_in("{before}leeds.example?q=(a)[b]yard{after}or")[1..] == ["q", "a", "b", "yard"]
 }
 
 test "a figure that begins in a path is still lit whole" {
   figure = each("2026 million", "one million")
-  expect lit("at leeds.example—{figure}") == ["leeds.example", figure]
+  expect details_in("at leeds.example—{figure}") == ["leeds.example", figure]
 }
 
 test "a piece of a path that every client has doesn't become our own name" {
@@ -331,12 +331,12 @@ test "beside any number word, one is lit as a digit is if it's in the figure, or
       gap.after_ten and tens.has(number)
     }
 
-    as_digit = lit(text.replace("one", "111")).map(term => term.replace("111", "one"))
-    expect lit(text) == if is_figure { as_digit } else { [number] }
+    as_digit = details_in(text.replace("one", "111")).map(term => term.replace("111", "one"))
+    expect details_in(text) == if is_figure { as_digit } else { [number] }
   }
 }
 
 test "the one of a figure is part of it in any case" {
-  expect lit("One million are in. We are Twenty-One, of ONE HUNDRED and one.")
+  expect details_in("One million are in. We are Twenty-One, of ONE HUNDRED and one.")
     == ["One million", "Twenty-One", "ONE HUNDRED"]
 }

@@ -1,12 +1,7 @@
-import ./archive { Proposal }
+import ./fixtures { leftovers_in, proposal }
 
-const acme = Proposal {
-  client: "Acme",
-  title: "bid.txt",
-  text: "We open.\n\nWe open in Leeds for £5.\n\n",
-}
-
-const birch = Proposal { client: "Birch", title: "bid.txt", text: "We open in Hull." }
+const acme = proposal("Acme", "We open.\n\nWe open in Leeds for £5.\n\n")
+const birch = proposal("Birch", "We open in Hull.")
 
 fn empty_editor() -> Editor {
   Editor.new(Draft.new("Harbor"), Lexicon.learn([acme, birch]))
@@ -21,8 +16,6 @@ fn with_acme() -> Editor {
 fn Editor.type_text(edit self, text: Str) {
   for char in text.chars { @type_char(char) }
 }
-
-fn Editor.lit(self) -> List<Text> { @leftovers.map(each => each.span.text_in(@pane.chars.value)) }
 
 test "typing is undone a word at a time" {
   var editor = empty_editor()
@@ -40,11 +33,11 @@ test "typing over a leftover replaces it, and one undo lights it again" {
   var editor = with_acme()
   editor.select_next()
   editor.type_text("York")
-  expect editor.draft.text().contains("in York for") and editor.lit() == ["£5"]
+  expect editor.draft.text().contains("in York for") and leftovers_in(editor) == ["£5"]
   editor.undo()
-  expect editor.lit() == ["Leeds", "£5"]
+  expect leftovers_in(editor) == ["Leeds", "£5"]
   editor.redo()
-  expect editor.lit() == ["£5"]
+  expect leftovers_in(editor) == ["£5"]
 }
 
 test "only the leftover at the cursor is approved" {
@@ -52,7 +45,7 @@ test "only the leftover at the cursor is approved" {
   expect not editor.approve()
   editor.select_next()
   editor.select_next()
-  expect editor.approve() and editor.lit() == ["Leeds"]
+  expect editor.approve() and leftovers_in(editor) == ["Leeds"]
   editor.pane.move(:left, extends: false)
   expect editor.whereabouts() == "approved, from Acme / bid.txt, paragraph 2"
 }
@@ -75,7 +68,7 @@ test "text from another program is checked too, and doesn't displace what was cu
   editor.paste_outside("From Hull to York\r")
   editor.paste()
   expect editor.draft.text().starts_with("From Hull to York\nWe open.")
-  expect editor.lit() == ["Hull", "Leeds", "£5"]
+  expect leftovers_in(editor) == ["Hull", "Leeds", "£5"]
 }
 
 test "a replacement leaves the cursor by the text that it was at" {

@@ -1,6 +1,4 @@
-fn learned(texts: [(Str, Str)]) -> Lexicon {
-  Lexicon.learn(texts.map(((client, text)) => Proposal { client, title: "bid.txt", text }))
-}
+import ./fixtures { learned }
 
 test "a term is shared if any proposal of each client has it, in any case" {
   lexicon =

@@ -1,18 +1,9 @@
 import ./archive { Proposal }
 import ./details
-import ./draft { Draft }
+import ./fixtures { draft_of, proposal }
 import ./leftovers { Finder }
 import ./lexicon { Lexicon }
 import ./source { Source, Span }
-
-fn proposal(client: Str, text: Str) -> Proposal { Proposal { client, title: "bid.txt", text } }
-
-fn draft_of(source: Source) -> Draft {
-  var draft = Draft.new("Nova")
-  added = draft.add_source(source)
-  draft.borrow(Span.at(0), added, Span { start: 0, end: source.chars.size })
-  draft
-}
 
 // Returns what's marked in Acme's text, when each client also has a proposal that says `ours`.
 fn marked_in(text: Str, ours: Str) -> List<Text> {
@@ -101,7 +92,7 @@ fn is_shared(tokens: [Token], clients: [List<Run>]) -> Bool {
 }
 
 // What's left of the run on each side of our own names, unless every client has it.
-fn Run.lit(self, clients: [List<Run>]) -> List<Text> {
+fn Run.expected(self, clients: [List<Run>]) -> List<Text> {
   own = @stretches().filter(((start, end)) => is_own(@tokens[start..end], clients))
   var found = List<Text>(), from: Size = 0
   for at in 0..=@tokens.size {
@@ -129,7 +120,7 @@ test "just what the model leaves of each run of capitals is marked and lit" (
     proposal("Acme", text_of(everywhere)),
   ])
 
-  expected = acme.flat_map(run => run.lit(clients))
+  expected = acme.flat_map(run => run.expected(clients))
   for source in [Source.of(proposal("Acme", text_of(acme))), Source.outside(text_of(acme))] {
     marked = details.find(source, lexicon, "Nova")
     expect marked.map(detail => detail.span.text_in(source.chars)) == expected

@@ -1,57 +1,52 @@
 // Where a sentence begins, by what's lit there. Birch writes "bath" and "brown" in lower case, so
 // they're only names in the middle of one.
-import ./archive { Archive, Proposal }
-import ./bench { Bench, ctrl, pasted }
+import ./archive { Archive }
+import ./bench { Bench, borrowing, ctrl, pasted }
 import ./english
+import ./fixtures { past_of }
 
 // Each client's proposal ends with `ours`.
-fn bench_for(acme: Str, ours: Str = "") -> Bench {
-  texts = [
-    ("Acme", acme),
-    ("Birch", "We sell bath salts from brown vans in the U.S."),
-    ("Cobalt", "We plan routes in the U.S. for vans."),
-  ]
-
-  proposals =
-    texts.map(((client, text)) => Proposal { client, title: "bid.txt", text: text + ours })
-  Bench.new(Archive { proposals }, size: (120, 24), client: "Nova")
+fn past_for(acme: Str, ours: Str = "") -> Archive {
+  past_of([
+    ("Acme", acme + ours),
+    ("Birch", "We sell bath salts from brown vans in the U.S.{ours}"),
+    ("Cobalt", "We plan routes in the U.S. for vans.{ours}"),
+  ])
 }
 
-fn borrowing(acme: Str, ours: Str = "") -> Bench {
-  var bench = bench_for(acme, ours)
-  bench.press("{ctrl('o')}\r{ctrl('a')}\r")
-  bench
+fn leftovers_from(acme: Str, ours: Str = "") -> List<Text> {
+  borrowing(past_for(acme, ours), columns: 120).leftovers()
 }
-
-fn lit(acme: Str) -> List<Text> { borrowing(acme).leftovers() }
 
 test "a name is lit whole across the full stop of initials or a title" {
-  expect lit(
+  expect leftovers_from(
     "We work with U.S. Bank. We pay by bank transfer. We wrote to A.J. Brown and to Rev. Brown today."
   ) == ["U.S. Bank", "A.J. Brown", "Rev. Brown"]
-  expect lit("We work in the U.S. We plan routes.").is_empty()
+  expect leftovers_from("We work in the U.S. We plan routes.").is_empty()
 }
 
 test "a common word opens a sentence after Rev., any word does after Capt., and no other after U.S." {
-  expect lit("We met Rev. Will Jones. We met Capt. Brown. We work in the U.S. Drivers like it.")
-    == ["Rev", "Jones", "Capt", "U.S. Drivers"]
+  expect leftovers_from(
+    "We met Rev. Will Jones. We met Capt. Brown. We work in the U.S. Drivers like it."
+  ) == ["Rev", "Jones", "Capt", "U.S. Drivers"]
 }
 
 test "a name is lit at the start of a wrapped line" {
   (quote, bold) = each(("", ""), ("", "**"), ("> ", ""))
-  expect lit("{quote}We deliver to your depot in\n{quote}{bold}Bath{bold}, and back.") == ["Bath"]
-  expect lit("We plan routes.\nBath salts sell.").is_empty()
+  expect leftovers_from("{quote}We deliver to your depot in\n{quote}{bold}Bath{bold}, and back.")
+    == ["Bath"]
+  expect leftovers_from("We plan routes.\nBath salts sell.").is_empty()
 }
 
 test "a number that opens a wrapped line is a figure, and a list's isn't" {
-  expect lit("We have counted your fleet, and it comes to\n42. We can plan.") == ["42"]
+  expect leftovers_from("We have counted your fleet, and it comes to\n42. We can plan.") == ["42"]
   list = """
     We will do as follows
     1. We will begin with a workshop for your whole team at the depot
     2. We will run a pilot
     3. We will report
     """
-  expect lit(list).is_empty()
+  expect leftovers_from(list).is_empty()
 }
 
 test "a list that skips a number has the next ones lit, until a new paragraph" {
@@ -63,7 +58,7 @@ test "a list that skips a number has the next ones lit, until a new paragraph" {
 
     5. We will return
     """
-  expect lit(list) == ["3", "4"]
+  expect leftovers_from(list) == ["3", "4"]
 }
 
 // What comes before a word, and whether a sentence begins there.
@@ -105,11 +100,11 @@ table Lead             | text: Str                 | begins: Bool {
 test "a capital makes a name just where no sentence begins, however long the line before it" {
   (lead, padding) = (each(Lead.all), each("", " and on".repeat(9)))
   text = "{lead.text.replace("we go", "we{padding} go")}Bath, and back."
-  expect lit(text).any(term => term.ends_with("Bath")) == not lead.begins
+  expect leftovers_from(text).any(term => term.ends_with("Bath")) == not lead.begins
 }
 
 test "a row begins a sentence in a table that has no outer edges" {
-  expect lit("we | go\n--- | ---\nBrown | vans\nBath | salts").is_empty()
+  expect leftovers_from("we | go\n--- | ---\nBrown | vans\nBath | salts").is_empty()
 }
 
 test "a common word is only a name after a long line, a single initial or a title other than Rev." {
@@ -117,18 +112,20 @@ test "a common word is only a name after a long line, a single initial or a titl
     word = common[..1].upper_ascii() + common[1..]
     if word is "I" | "May" | "We" | "In" | "The" { continue }
     for before in ["we go\n", "we go\n> **", "we go to the U.S. ", "we go to Rev. "] {
-      expect not lit("{before}{word} we go").any(term => term.ends_with(word))
+      expect not leftovers_from("{before}{word} we go").any(term => term.ends_with(word))
     }
 
     for before in ["{"we go ".repeat(9)}\n", "we go to J. ", "we go to Dr. "] {
-      expect lit("{before}{word} we go").any(term => term.ends_with(word))
+      expect leftovers_from("{before}{word} we go").any(term => term.ends_with(word))
     }
   }
 }
 
 test "an initial isn't a common word, and a name still ends with its line" {
-  expect lit("We go to Rev. A. Brown, and to\nA. Brown.") == ["Rev. A. Brown", "A. Brown"]
-  expect lit("We go to A.J.\nBrown, in Leeds\nBath.") == ["A.J", "Brown", "Leeds", "Bath"]
+  expect leftovers_from("We go to Rev. A. Brown, and to\nA. Brown.")
+    == ["Rev. A. Brown", "A. Brown"]
+  expect leftovers_from("We go to A.J.\nBrown, in Leeds\nBath.")
+    == ["A.J", "Brown", "Leeds", "Bath"]
 }
 
 // How a line of the drawn text ends.
@@ -157,7 +154,8 @@ test "a line's number is a list's just if it's 1, begins a sentence, or counts o
     }
   }
 
-  expect lit(if is_quoted { "> {text.replace("\n", "\n> ")}" } else { "{text}we go" }) == figures
+  expect leftovers_from(if is_quoted { "> {text.replace("\n", "\n> ")}" } else { "{text}we go" })
+    == figures
 }
 
 test "the review shows a wrapped sentence whole, and a list's item by itself" {
@@ -166,26 +164,25 @@ test "the review shows a wrapped sentence whole, and a list's item by itself" {
     ("We plan\n1) we go\n2) we go to\nBath\n3) we plan", "2) we go to Bath"),
   )
 
-  var bench = borrowing(text)
+  var bench = borrowing(past_for(text), columns: 120)
   bench.press(ctrl('e'))
   expect bench.rows()[0].words().list().join(" ").starts_with("{sentence} {sentence}")
 }
 
 test "a name doesn't become our own by following a short line in every client's proposals" {
-  expect borrowing("We go to Bath Road.", ours: "\n\nfor the road\nBath").leftovers()
-    == ["Bath Road"]
+  expect leftovers_from("We go to Bath Road.", ours: "\n\nfor the road\nBath") == ["Bath Road"]
 }
 
 test "a pasted name is still lit when it's joined to a word that no longer opens a sentence" {
-  var bench = bench_for("We go to New Street U.S.", ours: " Our street is new, and greater.")
+  past = past_for("We go to New Street U.S.", ours: " Our street is new, and greater.")
+  var bench = Bench.new(past, client: "Nova")
   name = each("Greater New Street", "U.S. New Street", "New Street U.S. Zed")
   bench.press(pasted("we go to\n{name}"))
   expect bench.leftovers().any(term => term.contains("New Street"))
 }
 
 test "our own name can run across initials, and then none of it is lit" {
-  expect borrowing("We go to A.J. Brown & Acme.", ours: " We are A.J. Brown.").leftovers()
-    == ["Acme"]
+  expect leftovers_from("We go to A.J. Brown & Acme.", ours: " We are A.J. Brown.") == ["Acme"]
 }
 
 // Returns the sentence around the "^" in the text.

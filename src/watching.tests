@@ -2,15 +2,15 @@
 import ./app { App }
 import ./archive { Archive, Proposal }
 import ./bench { Bench, borrowing_for_nova, ctrl, escape, pasted, past_for_nova }
+import ./fixtures { span_in }
 import ./saved
 
 const to_end = "\x1b[1;5F"
 
 // Goes to the draft, and presses Ctrl-T just after the first place that reads `before`.
 fn watch_after(edit bench: Bench, before: Str) {
-  (start, some(_)) = bench.text().cut_text(before) else panic("the draft has no such text")
   bench.app.focus_past(false)
-  bench.app.editor.pane.move_to(start.char_count() + before.char_count(), extends: false)
+  bench.app.editor.pane.move_to(span_in(bench.text(), before).end, extends: false)
   bench.press(ctrl('t'))
 }
 
