@@ -1,64 +1,43 @@
-import ./archive { Proposal }
 import ./clearance
+import ./desk { Desk }
+import ./fixtures { proposal }
 import ./leftovers { Finder }
 import ./source { Source, Span }
 
-const birch = Proposal { client: "Birch", title: "bid.txt", text: "We ask Sam Lee to plan a van." }
+// The text is from another program if it's no client's.
+fn watching(text: Str, watched: [Str], client: Text? = "Acme") -> Desk {
+  lexicon = Lexicon.learn([
+    if client is some(name) { proposal(name, text) } else { proposal("Acme", "We") },
+    proposal("Birch", "We ask Sam Lee to plan a van."),
+  ])
 
-type Desk { draft: Draft, finder: Finder }
-
-// Begins with all of the text in a draft for Nova. It's from another program if it's no client's.
-fn Desk.new(text: Str, watched: [Str], client: Text? = "Acme") -> Desk {
-  past = Proposal {
-    client: client else "Acme",
-    title: "bid.txt",
-    text: if client is none { "We" } else { text },
-  }
-
-  var desk = Desk { draft: Draft.new("Nova"), finder: Finder.new(Lexicon.learn([past, birch])) }
-  source = desk.draft.add_source(Source { ..Source.outside(text), client })
-  desk.draft.borrow(Span.at(0), source, Span { start: 0, end: text.char_count() })
+  var desk = Desk.new(Source { ..Source.outside(text), client }, lexicon)
   for key in watched { desk.draft.set_watched(key, true) }
   desk
 }
 
-fn Desk.span(self, part: Str) -> Span {
-  (before, some(_)) = @draft.text().cut_text(part) else panic("the draft has no such text")
-  Span { start: before.char_count(), end: before.char_count() + part.char_count() }
-}
-
-fn Desk.retype(edit self, part: Str, typed: Str) { @draft.write(@span(part), typed) }
-
-// What's lit. A leftover that's only lit because it's watched has a star.
-fn Desk.lit(edit self) -> List<Text> {
-  chars = @draft.chars()
-  @finder.find(@draft).map(leftover => {
-    "{leftover.span.text_in(chars)}{if leftover.detail.is_watched { "*" } else { "" }}"
-  })
-}
-
 test "a watched word is lit in any case, but not in another form" {
-  var desk = Desk.new("Lorry or lor\u{ad}ry's lorries", ["lorry"], each<Text?>("Acme", none))
-  expect desk.lit() == ["Lorry*", "lor\u{ad}ry*"]
+  var desk = watching("Lorry or lor\u{ad}ry's lorries", ["lorry"], each<Text?>("Acme", none))
+  expect desk.leftovers() == ["Lorry*", "lor\u{ad}ry*"]
   expect clearance.clear(edit desk.finder, desk.draft) is none
   desk.draft.set_watched("lorry", false)
-  expect desk.lit().is_empty()
+  expect desk.leftovers().is_empty()
   desk.draft.set_watched("lorries", true)
-  expect desk.lit() == ["lorries*"]
+  expect desk.leftovers() == ["lorries*"]
 }
 
 test "it isn't lit where it was typed, approved or borrowed from this client" {
-  var desk = Desk.new("We wash a lorry.", ["lorry"])
+  var desk = watching("We wash a lorry.", ["lorry"])
   desk.draft.approve(desk.span("lorry"))
   desk.draft.write(Span.at(0), "A lorry. ")
-  expect desk.lit().is_empty()
-  var own = Desk.new("We wash a lorry.", ["lorry"], " NOVA")
-  expect own.lit().is_empty()
+  expect desk.leftovers().is_empty()
+  var own = watching("We wash a lorry.", ["lorry"], " NOVA")
+  expect own.leftovers().is_empty()
 }
 
 test "it leaves other leftovers as they are, and isn't joined to one beside it" {
-  var desk = Desk.new("We wash Stoke-on-Trent, a Crane Wharf crane hook", ["crane", "hook", "on"])
-  expect desk.lit() == ["Stoke-on-Trent", "Crane Wharf", "crane*", "hook*"]
+  var desk = watching("We wash Stoke-on-Trent, a Crane Wharf crane hook", ["crane", "hook", "on"])
+  expect desk.leftovers() == ["Stoke-on-Trent", "Crane Wharf", "crane*", "hook*"]
 }
 
 test "a slip doesn't put it out, and replacing it does" {
@@ -70,39 +49,39 @@ test "a slip doesn't put it out, and replacing it does" {
     ("lorry", "lorry", []),
   )
 
-  var desk = Desk.new("We wash a lorry.", ["lorry"])
+  var desk = watching("We wash a lorry.", ["lorry"])
   desk.retype(part, typed)
-  expect desk.lit() == lit
+  expect desk.leftovers() == lit
 }
 
 test "a word that's shortened or added to until it's a watched one is lit, unless it's replaced" {
-  var desk = Desk.new("We wash tankers, a hook and lorries.", ["tanker", "hooks", "lorry"])
+  var desk = watching("We wash tankers, a hook and lorries.", ["tanker", "hooks", "lorry"])
   desk.retype("s,", ",")
   desk.retype(" and", "s and")
   desk.retype("ies", "y")
-  expect desk.lit() == ["tanker*", "hooks*"]
+  expect desk.leftovers() == ["tanker*", "hooks*"]
 }
 
 test "an address with a watched word is one leftover, while any part is as it was" {
-  var desk = Desk.new("Ask mary-jane@hire.example", [each("mary", "jane@hire.example")], none)
-  expect desk.lit() == ["mary-jane@hire.example*"]
+  var desk = watching("Ask mary-jane@hire.example", [each("mary", "jane@hire.example")], none)
+  expect desk.leftovers() == ["mary-jane@hire.example*"]
   desk.retype("jane@hire", "lou@nova")
   desk.retype("mary", "di")
-  expect desk.lit() == ["di-lou@nova.example*"]
+  expect desk.leftovers() == ["di-lou@nova.example*"]
   desk.retype("example", "test")
-  expect desk.lit().is_empty()
+  expect desk.leftovers().is_empty()
 }
 
 test "a watched word that I type doesn't light the address that it's joined to" {
-  var desk = Desk.new("See hire.example", ["lorry"], none)
+  var desk = watching("See hire.example", ["lorry"], none)
   desk.retype(" ", " lorry-")
-  expect desk.lit().is_empty()
+  expect desk.leftovers().is_empty()
 }
 
 test "a watched word lights nothing once every client has it, and nor does our own name" {
-  var desk = Desk.new("We ask Sam Lee to wash a van.", ["van", "sam", "wash"])
+  var desk = watching("We ask Sam Lee to wash a van.", ["van", "sam", "wash"])
   desk.retype(".", "x.")
-  expect desk.lit() == ["wash*"]
+  expect desk.leftovers() == ["wash*"]
 }
 
 const busy = "A crane at Crane Wharf, Stoke-on-Trent: ask Sam Lee, mary-jane@hire.example/crane,\nor 48 one-off"
@@ -122,7 +101,7 @@ type Moves = List<(Move, u8, u8)> where it.size <= 30
 test "whatever is watched, every other leftover is as it would be with no word watched" (
   moves: Moves,
 ) {
-  var desk = Desk.new(busy, ["crane", "ask", "on", "off"])
+  var desk = watching(busy, ["crane", "ask", "on", "off"])
   outside =
     desk.draft.add_source(Source.outside(busy.replace("mary", "lou").replace("hire", "van")))
   for (move, place, size) in moves {
