@@ -4,7 +4,7 @@ import extra/tui { Frame }
 import ./app { App }
 import ./archive { Archive, Proposal }
 import ./draft { Draft }
-import ./fixtures { leftovers_in, past_of, span_in }
+import ./fixtures { leftovers_in, past_beginning, past_of, span_in }
 import ./paint
 import ./view
 
@@ -100,3 +100,10 @@ pub fn borrowing(take past: Archive, columns: Int = 200) -> Bench {
 }
 
 pub fn borrowing_for_nova(acme: Str) -> Bench { borrowing(past_for_nova(acme), columns: 80) }
+
+// Borrows just this paragraph of Acme's proposal, and goes to the draft.
+pub fn borrowing_paragraph(paragraph: Str) -> Bench {
+  var bench = Bench.new(past_beginning(paragraph), size: (200, 24), client: "Nova")
+  bench.press("{ctrl('o')}\r\r\t")
+  bench
+}

@@ -1,17 +1,4 @@
-import ./fixtures { proposal }
-
-const other =
-  "We will plan the new project in 2026. Brightline has read the contract. Training helps."
-
-fn details_of(source: Source, acme: Str, new_client: Str) -> List<Text> {
-  lexicon = Lexicon.learn([proposal("Acme Dairy", acme), proposal("Birch", other)])
-  find(source, lexicon, new_client).map(detail => detail.span.text_in(source.chars))
-}
-
-// Returns the details of a proposal for Acme Dairy, when the only other one is `other`.
-fn details_in(text: Str) -> List<Text> {
-  details_of(Source.of(proposal("Acme Dairy", text)), text, "Harbor")
-}
+import ./fixtures { details_in, details_of, plain_bid, proposal }
 
 test "names and places" {
   expect details_in("We will meet Dr. Priya O'Neil in Stoke-on-Trent.")
@@ -52,17 +39,6 @@ test "figures and dates" {
   expect details_in("We have forty-two vans at LS1 4AP, and may add one.")
     == ["forty-two", "LS1 4AP"]
   expect details_in("7. We need 7.") == ["7"]
-}
-
-test "an e-mail address is a name, with or without a full stop" {
-  expect details_in("We are at priya@acme.example or sales@acme now.")
-    == ["priya@acme.example", "sales@acme"]
-}
-
-test "all of an address is lit, with its hyphens and its path" {
-  expect details_in("We are mary-jane@acme.example") == ["mary-jane@acme.example"]
-  expect details_in("We are at https://north-wind.example/wakefield/plan, by van.")
-    == ["north-wind.example", "wakefield"]
 }
 
 test "a currency sign or a percent sign is a figure by itself, or with a word" {
@@ -119,7 +95,7 @@ test "a name that several clients use is lit, but their ordinary words aren't" {
   lexicon = Lexicon.learn([
     proposal("Acme Dairy", text),
     proposal("Birch", "A tanker, some vans, in Leeds."),
-    proposal("Cobalt", other),
+    proposal("Cobalt", plain_bid),
   ])
 
   source = Source.of(proposal("Acme Dairy", text))
@@ -168,90 +144,10 @@ test "a word of an earlier client's name is lit in outside text too" {
 test "details are in order, and don't overlap" (text: Text) {
   source = Source.of(proposal("Acme Dairy", text))
   var end = 0
-  for detail in find(source, Lexicon.learn([proposal("Birch", other)]), "Harbor") {
+  for detail in find(source, Lexicon.learn([proposal("Birch", plain_bid)]), "Harbor") {
     expect end <= detail.span.start < detail.span.end <= source.chars.size
     end = detail.span.end
   }
-}
-
-// Marks that divide words. None of the words that the addresses are made of is any other client's.
-table Link   | mark: Str {
-  hyphen     | "-"
-  plus       | "+"
-  apostrophe | "'"
-  dot        | "."
-}
-
-table PathLink | mark: Str {
-  slash        | "/"
-  hyphen       | "-"
-  query        | "?"
-  equals       | "="
-  ampersand    | "&"
-  fragment     | "#"
-  home         | "/~"
-}
-
-table Setting | before: Str     | after: Str {
-  spaces      | "at "           | " or"
-  sentence    | "at.\n"         | ". or"
-  brackets    | "at <"          | ">or"
-  link        | "[at](https://" | ")or"
-  cell        | "|at|"          | "|or"
-}
-
-type Links = List<Link> where it.size <= 4
-type PathLinks = List<PathLink> where it.size <= 4
-
-test "each word of an address is lit, and none that's around it" (
-  links: Links,
-  is_mail: Bool,
-  path: PathLinks?,
-  setting: Setting,
-) {
-  var address = ""
-  for at, link in links { address.add("{"p".repeat(at + 1)}{link.mark}") }
-  address.add(if is_mail { "priya@leeds.example" } else { "leeds.example" })
-  if path is some(steps) {
-    address.add("/yard")
-    for at, link in steps { address.add("{link.mark}{"q".repeat(at + 1)}") }
-  }
-
-  marked = details_in("{setting.before}{address}{setting.after}").join("")
-  expect marked.bytes.filter(byte => byte.is_letter())
-    == address.bytes.filter(byte => byte.is_letter())
-}
-
-const marks = `!"#$%&'()*+,-./:;<=>?@[\]^_{|}~—…`
-
-test "each word after a domain is lit up to the next space, whatever marks come between" {
-  start = each("/", "/@", "?", "#", ":8080/", ":8080?", "/#!/", ";", ",")
-  for mark in marks.char_list() {
-    for text in [
-      "at leeds.example{start}{mark}yard or",
-      "at leeds.example{start}q{mark}yard{mark} or",
-    ] {
-      found = details_in(text)
-      expect found.any(term => term.contains("yard"))
-        and not found.any(term => term.ends_with("or"))
-    }
-  }
-}
-
-test "a path ends with the brackets or the cell that its address is in, but not with its own" {
-  (before, after) = each(("(see ", ")"), ("[", "]"), ("<", ">"), ("| ", "|"))
-  expect details_in("{before}leeds.example?q=(a)[b]yard{after}or")[1..] == ["q", "a", "b", "yard"]
-}
-
-test "a figure that begins in a path is still lit whole" {
-  figure = each("2026 million", "one million")
-  expect details_in("at leeds.example—{figure}") == ["leeds.example", figure]
-}
-
-test "a piece of a path that every client has doesn't become our own name" {
-  ours = "at brightline.example#street or brightline.example:80/"
-  lexicon = Lexicon.learn([proposal("Acme Dairy", ours), proposal("Birch", ours)])
-  expect lexicon.own_names.terms.keys() == ["brightline.example"]
 }
 
 table Token | text: Str {
