@@ -55,6 +55,8 @@ const letter_to_birch = """
 
 pub const thanks = "\n\nThank you for meeting Sam Okafor of Brightline."
 
+pub const letterhead = "Attention: Priya Nair, Regional Head of Fleet Operations\nDate: 3 May"
+
 // Acme's text and a letter to Birch. "Brightline" and "Sam Okafor" are our own names in them.
 pub fn letters_with(acme: Str) -> Archive {
   past_of([("Acme", acme + thanks), ("Birch", letter_to_birch)])

@@ -1,5 +1,6 @@
 // Drawn edits of a draft that borrows from several sources, against a plain model of what's lit.
-// The model follows NOTES.md, and uses none of the code that finds words, terms or details.
+// The model follows the written rules, and uses none of the code that finds words, terms or
+// details.
 import ./archive { Proposal }
 import ./draft { Draft }
 import ./editor { Editor }

@@ -1,8 +1,12 @@
+import ./app { App }
 import ./archive { Proposal }
+import ./bench { Bench, borrowing, ctrl, pasted }
 import ./details
-import ./fixtures { draft_of, proposal }
+import ./fixtures { draft_of, letterhead, letters_with, proposal, thanks }
 import ./leftovers { Finder }
 import ./lexicon { Lexicon }
+import ./paint
+import ./saved
 import ./source { Source, Span }
 
 // Returns what's marked in Acme's text, when each client also has a proposal that says `ours`.
@@ -43,6 +47,64 @@ test "our own name is found in whichever of a client's proposals has it by itsel
   source = Source.of(acme)
   marked = details.find(source, Lexicon.learn(proposals), "Nova")
   expect marked.map(detail => detail.span.text_in(source.chars)) == ["Acme", "Leeds"]
+}
+
+test "our own name isn't lit with the client's, so it's still there after a replacement" {
+  var bench = borrowing(letters_with("Brightline & Acme will plan the routes."))
+  expect bench.leftovers() == ["Acme"]
+  bench.press("{ctrl('n')}Nova")
+  expect bench.text() == "Brightline & Nova will plan the routes.{thanks}"
+}
+
+test "what's beside our own name is judged by itself, and other names stay whole" {
+  contact = "Contact Brightline about the depot in New Street."
+  expect borrowing(letters_with(contact)).leftovers() == ["New Street"]
+  workshop = "We met Sam Jones at the Acme Brightline Leeds workshop."
+  expect borrowing(letters_with(workshop)).leftovers() == ["Sam Jones", "Acme", "Leeds"]
+}
+
+test "a name isn't our own if one client doesn't have it" {
+  var past = letters_with("Brightline & Acme will plan the routes.")
+  past.proposals.push(proposal("Cobalt", "We thank Sam Okafor."))
+  expect borrowing(past).leftovers() == ["Brightline & Acme", "Brightline"]
+}
+
+test "two folders whose names differ only in case are one client" {
+  var past = letters_with("Brightline & Acme will plan the routes.")
+  past.proposals.push(proposal("acme", "Call them back."))
+  var bench = borrowing(past)
+  expect bench.leftovers() == ["Acme"]
+  bench.press(ctrl('e'))
+  expect bench.shows("Used by 1 of 2 past clients: Acme")
+}
+
+test "our own name isn't lit in outside text, or listed as peculiar" {
+  var bench = Bench.new(letters_with("Brightline & Acme will plan the routes."))
+  bench.press("{pasted("Ask Sam Okafor & Acme, or Brightline Hull.")}{ctrl('o')}")
+  expect bench.leftovers() == ["Acme"] and bench.shows("Peculiar: Acme ")
+}
+
+test "our own name isn't marked in an open past proposal, and nor is the next line" {
+  var bench = Bench.new(letters_with("{letterhead}\n\nBrightline & Acme agree."), size: (200, 24))
+  bench.press("{ctrl('o')}\r")
+  marked = bench.frame.runs().flat_map(runs => runs.filter(run => run.style == paint.suspect))
+  expect marked.map(run => run.text)
+    == ["Priya Nair", "Regional Head", "Fleet Operations", "3 May", "Acme"]
+}
+
+test "a saved approval that takes in our own name still covers just its own occurrence" {
+  text = "Brightline & Acme met Brightline & Priya."
+  draft = saved.decode(
+    `{"client":"Nova","pieces":[`
+      + `{"content":{"borrowed":{"source":0,"start":0,"end":17}},"is_approved":true},`
+      + `{"content":{"borrowed":{"source":0,"start":17,"end":41}},"is_approved":false}],`
+      + `"sources":[{"client":"Acme","title":"bid.txt","text":"`
+      + text
+      + `"}]}`
+  )
+
+  bench = Bench { ..Bench.new(), app: App.new(letters_with(text), draft) }
+  expect bench.text() == text and bench.leftovers() == ["Priya"]
 }
 
 // The model's proposals are runs of capitals, with common words between them.

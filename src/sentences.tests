@@ -3,7 +3,7 @@
 import ./archive { Archive }
 import ./bench { Bench, borrowing, ctrl, pasted }
 import ./english
-import ./fixtures { past_of }
+import ./fixtures { details_in, past_of }
 
 // Each client's proposal ends with `ours`.
 fn past_for(acme: Str, ours: Str = "") -> Archive {
@@ -59,6 +59,27 @@ test "a list that skips a number has the next ones lit, until a new paragraph" {
     5. We will return
     """
   expect leftovers_from(list) == ["3", "4"]
+}
+
+test "a number that opens a sentence is a figure, unless it numbers a list" {
+  expect details_in("12 are in.\n\n13) we are\n\n450. We are") == ["12", "450"]
+}
+
+test "a number inside a line doesn't number a list" {
+  expect details_in("We start on Sept. 14. We are at no. 42.") == ["Sept", "14", "42"]
+  expect details_in("## We have (57)\n\n| (63) | (64) |") == ["57", "63", "64"]
+  expect details_in("## 2. We are\n\n  - (3) we are\n**4.** We are").is_empty()
+}
+
+test "a # only makes a heading at the start of a line" {
+  expect details_in("We are # in Over.") == ["Over"] and details_in("# We are in Over").is_empty()
+}
+
+test "a capital that opens a sentence or is in a heading needs other evidence" {
+  expect details_in("# Our Routes\nDrivers know routes. However, drivers vary.").is_empty()
+  expect details_in("Reading comes first. We are reading up on Reading.")
+    == ["Reading", "reading", "Reading"]
+  expect details_in("Bath is first. We take Bath.") == ["Bath", "Bath"]
 }
 
 // What comes before a word, and whether a sentence begins there.
