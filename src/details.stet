@@ -111,15 +111,6 @@ pub fn standalone_names(source: Source, lexicon: Lexicon) -> List<Text> {
   })
 }
 
-// A watched word, or the address that it's in. Unless it's a figure, it's taken for jargon.
-pub fn watched(chars: [Char], span: Span) -> Detail {
-  part = chars[span.start..span.end]
-  has_figure = sentences.read_words(part) is [word]
-    and figures.is_figure(word)
-    and not addresses.is_address(part)
-  Detail { span, kind: if has_figure { :figure } else { :jargon }, is_watched: true }
-}
-
 // Returns the one of these details, which are in order, that has the character at `offset`.
 pub fn find_at(details: [Detail], offset: Size) -> Detail? {
   claim if result is some(found) { details.has(found) and found.span.has(offset) }

@@ -1,5 +1,4 @@
 // A draft with a cursor in it, and its leftovers, which are found again after every change.
-import ./addresses
 import ./archive
 import ./capitals { Capitals }
 import ./clearance { Cleared }
@@ -302,30 +301,7 @@ pub fn Editor.toggle_watch(edit self) -> Watch {
   @leftovers = @finder.find(@draft)
   @is_saved = false
   if was_watched { return :stopped(word) }
-  :started(word, @count_with_word(key))
-}
-
-// Counts the leftovers that have the word, even as a part of an address.
-fn Editor.count_with_word(self, key: Str) -> Size {
-  chars = @pane.chars.value[..]
-  with_part = addresses.find(chars, prose.words(chars))
-    .filter(address => addresses.parts_before_ending(chars, address).has(key))
-  @leftovers.count(leftover => {
-    @has_word(leftover, key)
-      or with_part.any(
-        address => address.start < leftover.span.end and leftover.span.start < address.end
-      )
-  })
-}
-
-// Whether the leftover has the word, or is only lit as what edits have left of it.
-fn Editor.has_word(self, leftover: Leftover, key: Str) -> Bool {
-  if @term_at(leftover.span).split(' ').has(key) { return true }
-  if not leftover.detail.is_watched { return false }
-  chars = @draft.sources[leftover.origin.source].chars[..]
-  prose.term(chars, leftover.detail.span).split(' ').has(key)
-    or (@finder.address_at(leftover.origin) is some(address)
-      and addresses.parts_before_ending(chars, address).has(key))
+  :started(word, @finder.count_with_word(@draft, @leftovers, key))
 }
 
 pub fn Editor.clear_for_export(edit self) -> Cleared? {

@@ -104,3 +104,19 @@ fn Finder.is_shared_by_all(self, term: Str) -> Bool {
 
   @known_terms.get(term) else @lexicon.is_shared_by_all(term)
 }
+
+fn Finder.address_at(self, origin: Origin) -> Address? {
+  addresses.find_at(@findings[origin.source].addresses, origin.offset)
+}
+
+// Counts those of the draft's leftovers that hold the word, or are only lit as what's left of it.
+pub fn Finder.count_with_word(self, draft: Draft, leftovers: [Leftover], key: Str) -> Size {
+  (chars, keys) = (draft.chars(), Set.of([Text(key)]))
+  draft_addresses = addresses_in(chars)
+  leftovers.count(leftover => {
+    if watchlist.holds_any(chars, leftover.span, draft_addresses, keys) { return true }
+    if not leftover.detail.is_watched { return false }
+    (source, known) = (draft.sources[leftover.origin.source], @findings[leftover.origin.source])
+    watchlist.holds_any(source.chars, leftover.detail.span, known.addresses, keys)
+  })
+}

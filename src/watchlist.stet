@@ -1,11 +1,13 @@
 // Where the watched words are in a draft's sources.
-import ./addresses
+import ./addresses { Address }
 import ./archive
 import ./details { Detail }
 import ./draft { Draft, Origin }
+import ./figures
 import ./lexicon { Lexicon }
 import ./prose
-import ./source { Source }
+import ./sentences
+import ./source { Source, Span }
 
 // A Watchlist serves one draft, and only searches a source again when the words have changed.
 pub type Watchlist {
@@ -44,19 +46,41 @@ pub fn Watchlist.update(edit self, draft: Draft, lexicon: Lexicon) {
   }
 }
 
-// Returns each of these words, or the address that it's a word or a part of, in order.
+// The rule of watching. Returns each of the words that's one of `keys`, and then each of the
+// addresses that has one as a part, other than its ending.
+fn matches(chars: [Char], words: [Span], some_addresses: [Address], keys: Set<Text>) -> List<Span> {
+  words.filter(word => keys.has(prose.key(chars, word))) + some_addresses.filter(address => {
+    addresses.parts_before_ending(chars, address).any(part => keys.has(part))
+  })
+}
+
+// Whether `span`, which is made of whole words, has any of a match in it.
+pub fn holds_any(chars: [Char], span: Span, all_addresses: [Address], keys: Set<Text>) -> Bool {
+  words = prose.words(chars[span.start..span.end]).map(word => {
+    Span { start: span.start + word.start, end: span.start + word.end }
+  })
+
+  not matches(chars, words, addresses.overlapping(all_addresses, span), keys).is_empty()
+}
+
+// Returns a source's matches in order. A word that's in an address brings all of that address.
 fn find(chars: [Char], keys: Set<Text>) -> List<Detail> {
   words = prose.words(chars)
-  in_text = addresses.find(chars, words)
-  var spans = words
-    .filter(word => keys.has(prose.key(chars, word)))
-    .map(word => addresses.find_at(in_text, word.start) else word)
-  spans.extend(
-    in_text.filter(each => addresses.parts_before_ending(chars, each).any(part => keys.has(part)))
-  )
+  all_addresses = addresses.find(chars, words)
+  var spans = matches(chars, words, all_addresses, keys)
+    .map(span => addresses.find_at(all_addresses, span.start) else span)
   spans.sort_by(span => span.start)
   spans.dedup()
-  spans.map(span => details.watched(chars, span))
+  spans.map(span => watched_detail(chars, span))
+}
+
+// A watched word, or the address that it's in. Unless it's a figure, it's taken for jargon.
+fn watched_detail(chars: [Char], span: Span) -> Detail {
+  part = chars[span.start..span.end]
+  has_figure = sentences.read_words(part) is [word]
+    and figures.is_figure(word)
+    and not addresses.is_address(part)
+  Detail { span, kind: if has_figure { :figure } else { :jargon }, is_watched: true }
 }
 
 // Returns the watched detail that a character of the draft is from. An edit can make a watched word
@@ -79,5 +103,5 @@ pub fn Watchlist.detail_at(self, draft: Draft, origin: Origin, is_in_watched: Bo
   if details.find_at(found.value, origin.offset) is some(detail) { return detail }
   if not is_in_watched { return none }
   chars = draft.sources[origin.source].chars[..]
-  details.watched(chars, try prose.word_at(chars, origin.offset))
+  watched_detail(chars, try prose.word_at(chars, origin.offset))
 }

@@ -20,7 +20,7 @@ fn Finder.trace_words(self, draft: Draft, chars: [Char]) -> List<Leftover> {
 
   var found = List<Leftover>(), previous: Leftover? = none
   words = prose.words(chars)
-  in_draft = addresses.find(chars, words)
+  draft_addresses = addresses.find(chars, words)
   for at, word in words {
     invariant if previous is some(earlier) {
       found.last() is some(last) and last.span.end == earlier.span.end
@@ -45,7 +45,7 @@ fn Finder.trace_words(self, draft: Draft, chars: [Char]) -> List<Leftover> {
       }
     }
 
-    whole = addresses.find_at(in_draft, word.start) else word
+    whole = addresses.find_at(draft_addresses, word.start) else word
     var current = @trace_word(draft, chars, word, whole, :suspect)
 
     // Watching only lights what would otherwise be unlit, so it changes no other leftover.
@@ -181,8 +181,4 @@ fn Finder.is_left(self, draft: Draft, chars: [Char], span: Span, at: Size, origi
   // Typing in an address can also make it one that every client has.
   replaced.is_part_left(draft, chars, at, address)
     and not @is_shared_by_all(prose.term(chars, span))
-}
-
-pub fn Finder.address_at(self, origin: Origin) -> Address? {
-  addresses.find_at(@findings[origin.source].addresses, origin.offset)
 }
