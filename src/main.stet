@@ -36,7 +36,7 @@ const time_to_stop = 5s
 claim never uses files except [
   files.read,
   work_folder.lock,
-  WorkFolder.load,
+  WorkFolder.peek_at_draft,
   WorkFolder.save,
   WorkFolder.export,
 ]
@@ -75,7 +75,7 @@ fn lock_work_folder(work: Path, past: Path) -> WorkFolder {
 }
 
 fn open_draft(edit work: WorkFolder, client: ClientName?) -> Draft {
-  existing = work.open() catch e {
+  existing = work.adopt_draft() catch e {
     fail match e {
       io.Error(error) => Failure { message: "can't read the draft: {error}" }
       saved.Damaged(damage) => Failure {
@@ -123,7 +123,7 @@ fn save_before_leaving(work: WorkFolder, edit app: App) {
 }
 
 fn has_draft(work: WorkFolder) -> Bool {
-  found = work.load() catch _ { return false }
+  found = work.peek_at_draft() catch _ { return false }
   found is not none
 }
 
@@ -182,7 +182,7 @@ fn save_or_print(work: WorkFolder, edit app: App) {
 
   // An earlier save isn't trusted: the draft is written now, or its file is seen to open.
   claim if succeeds {
-    WorkFolder.save returned _ or WorkFolder.load returned some(_)
+    WorkFolder.save returned _ or WorkFolder.peek_at_draft returned some(_)
   }
 
   save_before_leaving(work, edit app)

@@ -12,7 +12,7 @@ data SavedDraft {
   sources: List<SavedSource>,
   replacements: Map<Text, SavedText> = Map(),
   watched: List<Text> = [],
-  // The id of the window that saved it.
+  // The id of the window that saved it, or empty if it names none.
   window: Text = "",
 }
 
@@ -81,10 +81,11 @@ pub fn encode(draft: Draft, window: Str = "") -> Text {
   json.encode(SavedDraft { ..SavedDraft.of(draft), window })
 }
 
-// Returns the id of the window that saved these contents, or none if they aren't a draft's.
+// Returns the id of the window that saved these contents, or fails if they aren't a draft's. It's
+// none for a draft from before windows had ids, and for one that was printed instead of saved.
 pub fn window_of(contents: [u8]) -> Text? {
-  saved = json.decode_saved<SavedDraft>(contents) catch _ { return none }
-  saved.window
+  saved = json.decode_saved<SavedDraft>(contents) catch e { fail Damaged { reason: "{e}" } }
+  if saved.window.is_empty() { none } else { saved.window }
 }
 
 fn SavedDraft.of(draft: Draft) -> SavedDraft {

@@ -77,3 +77,9 @@ test "a damaged replacement is refused" {
   (part, wrong) = each((`"source":0`, `"source":1`), (":3", ":4"))
   expect decode(good.replace(part, wrong)) fails Damaged { .. }
 }
+
+test "a draft names the window that saved it, an older one names none, and a damaged one fails" {
+  expect window_of(encode(Draft.new("Harbor"), "first")) == "first"
+  expect window_of(`{"client":"H","pieces":[],"sources":[]}`) is none
+  expect window_of(`{"client":"H`) fails Damaged { .. }
+}

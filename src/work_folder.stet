@@ -13,11 +13,12 @@ const draft_file = "draft.json"
 pub type WorkFolder {
   pub readonly path: Path,
   folder: io.Folder,
+  // This is never read. The folder stays locked until it's dropped.
   lock: io.Lock,
   // Each draft.json that this window writes has this id in it.
   pub readonly window: Text,
-  // What draft.json held when this window opened it.
-  opened: List<u8>? = none,
+  // What draft.json held when this window adopted it.
+  adopted: List<u8>? = none,
 }
 
 pub data Taken {}
@@ -35,25 +36,52 @@ pub fn lock(path: Path) -> WorkFolder {
   WorkFolder { path, folder, lock: held, window: "{uuid.v4(Random.bytes(16))}" }
 }
 
-fn read_draft(folder: io.Folder) -> List<u8>? {
+fn read_draft_file(folder: io.Folder) -> List<u8>? {
   folder.read(draft_file) catch io.Error { reason: :missing, .. } { return none }
 }
 
-// Returns the draft for this window to carry on with, or none if none has been started here.
-pub fn WorkFolder.open(edit self) -> Draft? {
-  @opened = read_draft(@folder)
-  if @opened is some(contents) { saved.decode(contents) } else { none }
+// Makes the folder's draft this window's own, so that it may save over it. Returns none if no draft
+// has been started here.
+pub fn WorkFolder.adopt_draft(edit self) -> Draft? {
+  @adopted = read_draft_file(@folder)
+  if @adopted is some(contents) { saved.decode(contents) } else { none }
 }
 
-// Whether this window opened or wrote these contents of draft.json.
-fn WorkFolder.is_own(self, contents: [u8]) -> Bool {
-  @opened == contents or saved.window_of(contents) == @window
+// Returns the draft that's in this window's folder now. It may be another window's, and stays so.
+pub fn WorkFolder.peek_at_draft(self) -> Draft? {
+  claim never uses files except [files.read, io.Folder.open_to_edit, io.Folder.lock]
+
+  here = @visit()
+  saved.decode(try read_draft_file(here.folder))
 }
 
-// The folder that's at the path just now. `lock` is none if it's the one that this window holds.
-data Visit { folder: io.Folder, lock: io.Lock? = none }
+// What a folder has as its draft.json, and whether this window may then write there. That goes by
+// whether it's the folder that this window holds, or a stand-in that has taken that one's place. A
+// damaged file doesn't say whose it was, so it's only taken for this window's in the first.
+table Occupant  | is_held_free: Bool | is_stand_in_free: Bool {
+  nothing       | true               | true
+  own_draft     | true               | true
+  damaged_file  | true               | false
+  another_draft | false              | false
+}
 
-// A folder that has taken the place of this window's will do, unless it has another draft.json.
+// A draft is this window's own if it adopted or wrote that very version.
+fn WorkFolder.occupant_of(self, folder: io.Folder) -> Occupant {
+  contents = read_draft_file(folder) else return :nothing
+  if @adopted == contents { return :own_draft }
+  writer = saved.window_of(contents) catch saved.Damaged(_) { return :damaged_file }
+  if writer == @window { :own_draft } else { :another_draft }
+}
+
+// The folder that's at the path just now.
+data Visit {
+  folder: io.Folder,
+  // This is never read. It keeps other windows out of a stand-in until the visit is dropped, so
+  // that none can start a draft there between the check and the write. The held folder needs none.
+  lock: io.Lock? = none,
+}
+
+// Fails if the folder is a stand-in that isn't free, or that another window has open.
 fn WorkFolder.visit(self) -> Visit {
   folder = io.Folder.open_to_edit(@path)
   if folder.stat() is some(found) and @folder.stat() is some(held) and found.is_same_file(held) {
@@ -61,32 +89,19 @@ fn WorkFolder.visit(self) -> Visit {
   }
 
   // Looking before the lock too saves keeping out a window that has a right to the folder.
-  @check_free(folder)
+  if not @occupant_of(folder).is_stand_in_free { fail Taken {} }
   taken = folder.lock(wait: 0s) catch io.Error { reason: :busy, .. } { fail Taken {} }
-  @check_free(folder)
+  if not @occupant_of(folder).is_stand_in_free { fail Taken {} }
   Visit { folder, lock: taken }
 }
 
-fn WorkFolder.check_free(self, folder: io.Folder) {
-  if read_draft(folder) is some(contents) and not @is_own(contents) { fail Taken {} }
-}
-
-// Another window's draft can be put in this window's own folder too. A damaged file isn't one.
+// Another window's draft can be put in the folder that this window holds too.
 fn WorkFolder.visit_to_write(self) -> Visit {
   claim never uses files except [files.read, io.Folder.open_to_edit, io.Folder.lock]
 
   here = @visit()
-  contents = read_draft(here.folder) else return here
-  if not @is_own(contents) and saved.window_of(contents) is not none { fail Taken {} }
+  if not @occupant_of(here.folder).is_held_free { fail Taken {} }
   here
-}
-
-// Returns the draft that's in this window's folder now.
-pub fn WorkFolder.load(self) -> Draft? {
-  claim never uses files except [files.read, io.Folder.open_to_edit, io.Folder.lock]
-
-  here = @visit()
-  saved.decode(try read_draft(here.folder))
 }
 
 pub fn WorkFolder.save(self, draft: Draft) {
