@@ -94,6 +94,14 @@ fn Finder.trace_word(
   sought: Sought,
 ) -> Leftover? {
   proved require chars == draft.chars() and @is_up_to_date(draft)
+  claim if sought is :suspect
+      and prose.is_word(chars, word)
+      and @is_suspect_word(draft, chars, word) {
+    result is not none
+  }
+
+  claim if sought is :watched and @is_watched_word(draft, chars, word) { result is not none }
+  claim if result is some(leftover) { leftover.span == word and is_from_another(draft, leftover) }
 
   if @trace(draft, chars, word, sought) is some(leftover) { return leftover }
   if word == whole or draft.glyphs[word.start..word.end].all(glyph => glyph.is_approved) {
