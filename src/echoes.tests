@@ -18,6 +18,13 @@ test "a word of an earlier client's name is lit in outside text too" {
   expect details_of(Source.outside(text), text, "Harbor") == ["dairy", "acme"]
 }
 
+test "a pasted name of shared words goes unlit beside another shared word, unless that's ours" {
+  ours = "We are Brightline, in a new house on your street."
+  lexicon = learned([("Acme", "We go to New Street. {ours}"), ("Birch", ours)])
+  expect details.find(Source.outside("at New Street Brightline"), lexicon, "Nova").size == 1
+  expect details.find(Source.outside("at New Street House"), lexicon, "Nova").is_empty()
+}
+
 table Token | text: Str {
   acme      | "acme"
   dairy     | "dairy"

@@ -35,6 +35,10 @@ test "neither a figure nor the end of a name that opens a sentence is our own" {
   expect marked_in("We are with Jo Okafor.", "Sam Okafor is here.") == ["Jo Okafor"]
 }
 
+test "our own name comes first, even inside a client's longer one" {
+  expect marked_in("We go to A.J. Brown Street.", "We are A.J. Brown.") == ["Street"]
+}
+
 test "our own name is found in whichever of a client's proposals has it by itself" {
   acme = proposal("Acme", "We are Brightline & Acme, with Sam Okafor & Leeds.")
   var proposals: List<Proposal> = [acme]
